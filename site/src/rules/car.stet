@@ -1,0 +1,137 @@
+// An elevator car. Other modules can only move it, fill it and empty it through these methods, so
+// its rules hold whatever the dispatcher asks of it.
+import ./tower { Floor, WorkerId }
+
+// Heights are in decimeters, and times are in seconds.
+pub const floor_height = 40
+
+// An express is big and fast, but its heavy doors make every stop costly.
+pub table Kind | title: Str | capacity: Int | top_speed: Int | door_seconds: Int
+    | people_per_second: Int {
+  local   | "Local"   | 20 | 80  | 2 | 2
+  express | "Express" | 48 | 180 | 6 | 4
+}
+
+const acceleration = 14
+
+pub data Passenger { worker: WorkerId, to: Floor }
+
+// `floor` is where the car is standing, or where it will stop next.
+pub type Car {
+  pub readonly kind: Kind,
+  pub readonly floor: Floor,
+  pub readonly height: Int,
+  pub readonly speed: Size = 0,
+  pub readonly aboard: List<Passenger> = [],
+}
+  claim @aboard.size <= @kind.capacity
+  claim 0 <= @height <= tower.top_floor * floor_height
+  // The next stop is on everyone's way.
+  claim every rider in @aboard {
+    is_between(@height, @floor * floor_height, rider.to * floor_height)
+  }
+  // No two passengers want to go opposite ways, which would leave the car unable to move.
+  claim every one in @aboard {
+    every other in @aboard { not (one.to < @floor < other.to) }
+  }
+
+spec fn is_between(start: Int, middle: Int, end: Int) -> Bool {
+  start <= middle <= end or start >= middle >= end
+}
+
+pub fn Car.new(kind: Kind, floor: Floor) -> Car {
+  Car { kind, floor, height: floor * floor_height }
+}
+
+pub fn Car.is_standing(self) -> Bool { @height == @floor * floor_height }
+
+// Lets someone in, unless the car is under way, is full or is going the other way.
+pub fn Car.admit(edit self, passenger: Passenger) -> Bool {
+  claim identical(self, Car { ..old self, aboard: @aboard })
+  claim @aboard == (if result { old @aboard + [passenger] } else { old @aboard })
+  claim if old @is_standing() and old @aboard.is_empty() { result }
+
+  (here, to) = (@floor, passenger.to)
+  is_against_others = @aboard.any(other => other.to < here < to or to < here < other.to)
+  if not @is_standing() or @aboard.size >= @kind.capacity or is_against_others { return false }
+  @aboard.push(passenger)
+  true
+}
+
+// Lets out one passenger who has reached their floor, if there is one.
+pub fn Car.let_off(edit self) -> Passenger? {
+  claim identical(self, Car { ..old self, aboard: @aboard })
+  claim match result {
+    some(rider) =>
+      rider.to * floor_height == @height and is_permutation(old @aboard, @aboard + [rider])
+    none => @aboard == old @aboard and @aboard.all(rider => rider.to * floor_height != @height)
+  }
+
+  if not @is_standing() { return none }
+  here = @floor
+  place = try @aboard.find_where(rider => rider.to == here)
+  @aboard.remove(place)
+}
+
+// Sets off for a floor, or for as much of the way there as suits everyone aboard.
+pub fn Car.head_for(edit self, wish: Floor) {
+  claim @height == old @height and @aboard == old @aboard
+  claim if old @is_standing() and @aboard.all(rider => is_between(old @floor, wish, rider.to)) {
+    @floor == wish
+  }
+
+  if not @is_standing() { return }
+  var stop = wish
+  for rider in @aboard {
+    stop = stop.clamp(min(@floor, rider.to), max(@floor, rider.to))
+  }
+
+  (@floor, @speed) = (stop, 0)
+}
+
+// Travels for one second.
+pub fn Car.move(edit self) {
+  claim @aboard == old @aboard and @floor == old @floor
+
+  // Nobody is ever carried away from their floor, or past it.
+  claim every rider in @aboard { is_between(old @height, @height, rider.to * floor_height) }
+
+  // The car doesn't keep that rule by stalling.
+  claim is_between(old @height, @height, @floor * floor_height)
+  claim old @is_standing() or @height != old @height
+
+  gap = @floor * floor_height - @height
+  @speed = next_speed(@kind, @speed, gap.abs())
+  @height += if gap > 0 { @speed } else { -@speed }
+}
+
+// The fastest that a car can go in the next second, and still brake gently in what's left.
+fn next_speed(kind: Kind, speed: Size, distance: Size) -> Size {
+  claim min(distance, 1) <= result <= distance
+
+  var next = min(speed + acceleration, kind.top_speed)
+  while next > acceleration and next * (next + acceleration) > 2 * acceleration * distance {
+    next -= 1
+  }
+
+  min(next, distance)
+}
+
+// How long a car takes to travel between two floors, from rest to rest.
+pub fn flight_seconds(kind: Kind, from: Floor, to: Floor) -> Int {
+  flight_times[Int(kind)][(to - from).abs()]
+}
+
+const flight_times: List<List<Int>> =
+  Kind.all.map(kind => List.filled_by(tower.levels, floors => time_flight(kind, floors)))
+
+fn time_flight(kind: Kind, floors: Floor) -> Int {
+  var car = Car.new(kind, tower.street), seconds = 0
+  car.head_for(floors)
+  while not car.is_standing() {
+    car.move()
+    seconds += 1
+  }
+
+  seconds
+}
