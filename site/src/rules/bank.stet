@@ -1,0 +1,61 @@
+// A bank: a row of shafts side by side, with one car in each, that all serve the same floors.
+import ./car { Kind }
+import ./tower { Bay, Column, Floor, Trip }
+
+// Whether there's a door at each floor of the tower.
+pub type Doors = List<Bool> where it.size == tower.levels
+
+// The rectangle of bays that a bank fills. It includes all four of its edges.
+pub data Footprint { left: Column, right: Column, bottom: Floor, top: Floor }
+  where left <= right and bottom <= top
+
+pub fn Footprint.between(one: Bay, other: Bay) -> Footprint {
+  Footprint {
+    left: min(one.column, other.column),
+    right: max(one.column, other.column),
+    bottom: min(one.floor, other.floor),
+    top: max(one.floor, other.floor),
+  }
+}
+
+pub fn Footprint.width(self) -> Int { @right - @left + 1 }
+
+pub fn Footprint.spans(self, floor: Int) -> Bool { @bottom <= floor <= @top }
+
+pub fn Footprint.covers(self, bay: Bay) -> Bool {
+  @spans(bay.floor) and @left <= bay.column <= @right
+}
+
+pub fn Footprint.overlaps(self, other: Footprint) -> Bool {
+  @left <= other.right and other.left <= @right and @bottom <= other.top and other.bottom <= @top
+}
+
+pub fn Footprint.fits_tower(self) -> Bool {
+  tower.is_inside(@top, @left) and tower.is_inside(@top, @right)
+}
+
+// A bank keeps its `number` for life, and takes its name and its color from it.
+pub data Bank { key number: Size, kind: Kind, footprint: Footprint, doors: Doors }
+
+pub fn Bank.stops_at(self, floor: Floor) -> Bool { @footprint.spans(floor) and @doors[floor] }
+
+pub fn Bank.serves(self, trip: Trip) -> Bool { @stops_at(trip.from) and @stops_at(trip.to) }
+
+pub fn Bank.stops(self) -> List<Floor> {
+  var floors = List<Floor>()
+  for floor in @footprint.bottom..=@footprint.top {
+    if @doors[floor] { floors.push(floor) }
+  }
+
+  floors
+}
+
+// Banks are lettered from A to Z, and then from A2 to Z2.
+pub fn Bank.name(self) -> Text {
+  (round, letter) = (@number / 26, Char(u8('A' + @number % 26)))
+  if round == 0 { "{@kind.title} {letter}" } else { "{@kind.title} {letter}{round + 1}" }
+}
+
+pub fn doors_where(has_door: fn(Floor) -> Bool) -> Doors {
+  List.filled_by(tower.levels, floor => has_door(floor))
+}

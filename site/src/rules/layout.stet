@@ -1,0 +1,114 @@
+// What the architect has drawn: banks of shafts and transfer lobbies, and the offices they cost.
+import ./bank { Bank, Doors, Footprint }
+import ./car { Kind }
+import ./tower { Bay, Floor, street }
+
+pub type Refusal = too_short | outside_tower | blocked
+
+// The street is always a lobby, and isn't listed in `sky_lobbies`.
+pub type Layout { pub readonly banks: List<Bank> = [], pub readonly sky_lobbies: List<Floor> = [] }
+  // Every shaft is inside the tower, and no two banks share a bay.
+  claim every bank in @banks { bank.footprint.fits_tower() }
+  claim every later in 0..@banks.size {
+    every earlier in 0..later {
+      not @banks[earlier].footprint.overlaps(@banks[later].footprint)
+    }
+  }
+
+pub fn Layout.new() -> Layout { Layout {} }
+
+// ## Lobbies and offices
+
+// Riders can only change cars at a lobby.
+pub fn Layout.is_lobby(self, floor: Floor) -> Bool { floor == street or @sky_lobbies.has(floor) }
+
+// A sky lobby is two floors high, and has no offices on either.
+pub fn Layout.has_offices_on(self, floor: Floor) -> Bool {
+  floor != street and not @sky_lobbies.any(lobby => lobby <= floor <= lobby + 1)
+}
+
+pub fn Layout.has_office(self, bay: Bay) -> Bool {
+  tower.is_inside(bay.floor, bay.column) and @has_offices_on(bay.floor) and @bank_at(bay) is none
+}
+
+pub fn Layout.desk_count(self) -> Int {
+  tower.offices.count(bay => @has_office(bay)) * tower.desks_per_bay
+}
+
+// The desks that would be there if nothing were built on this footprint.
+pub fn Layout.desks_under(self, footprint: Footprint) -> Int {
+  var floors = 0
+  for floor in footprint.bottom..=footprint.top {
+    if @has_offices_on(floor) { floors += 1 }
+  }
+
+  floors * footprint.width() * tower.desks_per_bay
+}
+
+pub fn Layout.set_lobby(edit self, floor: Floor, is_lobby: Bool) {
+  @sky_lobbies.retain(lobby => lobby != floor)
+  if is_lobby and floor != street { @sky_lobbies.push(floor) }
+  @sky_lobbies.sort()
+}
+
+// ## Banks
+
+pub fn Layout.bank_at(self, bay: Bay) -> read Bank? {
+  @banks.first_where(bank => bank.footprint.covers(bay))
+}
+
+pub fn Layout.bank(self, number: Size) -> read Bank? {
+  @banks.first_where(bank => bank.number == number)
+}
+
+pub fn Layout.refusal(self, footprint: Footprint) -> Refusal? {
+  if footprint.bottom == footprint.top { return :too_short }
+  if not footprint.fits_tower() { return :outside_tower }
+  if @banks.any(bank => bank.footprint.overlaps(footprint)) { return :blocked }
+  none
+}
+
+// Adds a bank, and returns its number. A local stops everywhere. An express gets a lobby at each
+// end, and stops at lobbies alone.
+pub fn Layout.build(edit self, kind: Kind, footprint: Footprint) -> Size {
+  claim fails == (old @refusal(footprint) is not none)
+  claim if fails { identical(self, old self) }
+
+  if @refusal(footprint) is some(refusal) { fail refusal }
+  if kind == :express {
+    @set_lobby(footprint.bottom, true)
+    @set_lobby(footprint.top, true)
+  }
+
+  doors = bank.doors_where(floor => kind == :local or @is_lobby(floor))
+  number = @unused_number()
+  @banks.push(Bank { number, kind, footprint, doors })
+  number
+}
+
+fn Layout.unused_number(self) -> Size {
+  var number = 0
+  while @bank(number) is not none { number += 1 }
+  number
+}
+
+pub fn Layout.demolish(edit self, number: Size) {
+  place = @banks.find_where(bank => bank.number == number) else return
+  _ = @banks.remove(place)
+}
+
+pub fn Layout.set_doors(edit self, number: Size, doors: Doors) {
+  place = @banks.find_where(bank => bank.number == number) else return
+  @banks[place].doors = doors
+}
+
+// Gives a bank a new footprint, and keeps its doors.
+pub fn Layout.reshape(edit self, number: Size, footprint: Footprint) {
+  claim if fails { identical(self, old self) }
+
+  place = @banks.find_where(bank => bank.number == number) else return
+  var others = copy self
+  _ = others.banks.remove(place)
+  if others.refusal(footprint) is some(refusal) { fail refusal }
+  @banks[place].footprint = footprint
+}

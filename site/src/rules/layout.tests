@@ -1,0 +1,62 @@
+const low_rise = Footprint { left: 30, right: 32, bottom: 0, top: 20 }
+
+test "a shaft takes four desks from each floor that it passes, even if it doesn't stop" {
+  var layout = Layout()
+  expect layout.desk_count() == 40_000
+
+  number = layout.build(:local, low_rise)
+  layout.set_doors(number, bank.doors_where(floor => floor == 0 or floor == 20))
+  expect layout.desks_under(low_rise) == 240
+  expect layout.desk_count() == 40_000 - 240
+
+  layout.demolish(number)
+  expect layout.desk_count() == 40_000
+}
+
+test "a sky lobby takes two whole floors" {
+  var layout = Layout()
+  layout.set_lobby(100, true)
+  expect layout.desk_count() == 40_000 - (54 + 50) * 4
+
+  layout.set_lobby(100, false)
+  layout.set_lobby(street, false)
+  expect layout.desk_count() == 40_000 and layout.is_lobby(street)
+}
+
+test "an express makes lobbies of its ends, and stops only at lobbies" {
+  var layout = Layout()
+  layout.set_lobby(40, true)
+  _ = layout.build(:express, Footprint { left: 30, right: 30, bottom: 0, top: 90 })
+  expect layout.sky_lobbies == [40, 90]
+  expect layout.banks[0].stops() == [0, 40, 90]
+}
+
+test "banks can be stacked or touch, but can't overlap or stick out" {
+  var layout = Layout()
+  _ = layout.build(:local, low_rise)
+  expect layout.refusal(Footprint { ..low_rise, bottom: 21, top: 40 }) is none
+  expect layout.refusal(Footprint { ..low_rise, left: 33, right: 35 }) is none
+  expect layout.build(:local, Footprint { ..low_rise, bottom: 20, top: 40 }) fails Refusal.blocked
+  expect layout.refusal(Footprint { left: 0, right: 0, bottom: 0, top: 26 }) == :outside_tower
+  expect layout.refusal(Footprint { left: 0, right: 0, bottom: 5, top: 5 }) == :too_short
+}
+
+test "a bank can grow until it meets another" {
+  var layout = Layout()
+  number = layout.build(:local, low_rise)
+  _ = layout.build(:local, Footprint { ..low_rise, left: 34, right: 34 })
+  layout.reshape(number, Footprint { ..low_rise, right: 33 })
+  expect layout.reshape(number, Footprint { ..low_rise, right: 34 }) fails Refusal.blocked
+  expect layout.banks[0].footprint.width() == 4
+}
+
+test "a new bank takes the first free letter" {
+  var layout = Layout()
+  for column in 0..27 {
+    _ = layout.build(:local, Footprint { ..low_rise, left: column, right: column })
+  }
+
+  layout.demolish(1)
+  _ = layout.build(:express, low_rise)
+  expect layout.banks[25..].map(bank => bank.name()) == ["Local A2", "Express B"]
+}
