@@ -1,0 +1,118 @@
+// A lift is a car in its shaft, with its doors, its itinerary and the people who wait for it.
+import ./bank { Bank }
+import ./car { Car, Passenger }
+import ./itinerary { Itinerary, Mark, Quote, Timer }
+import ./tower { Column, Floor, Trip, WorkerId }
+
+// Someone who has been assigned to this car, and hasn't boarded yet.
+pub data Booking { worker: WorkerId, trip: Trip, pickup: Mark }
+
+// What happened at the doors. Someone who is `released` is standing on the car's floor.
+pub type Passage = boarded(WorkerId) | released(WorkerId)
+
+// `doors` runs from 0, which is shut, to the kind's `door_seconds`. `ready_in` counts down to when
+// they're open at the next stop. A lift is retired when its shaft is demolished, and then only
+// delivers those who are already aboard.
+pub type Lift {
+  pub readonly bank: Bank,
+  pub readonly column: Column,
+  pub readonly car: Car,
+  pub readonly doors: Int,
+  pub readonly waiting: List<Booking> = [],
+  pub readonly is_retired: Bool = false,
+  itinerary: Itinerary,
+  ready_in: Int = 0,
+}
+
+pub fn Lift.new(bank: Bank, column: Column) -> Lift {
+  floor = bank.footprint.bottom
+  Lift {
+    bank,
+    column,
+    car: Car.new(bank.kind, floor),
+    doors: bank.kind.door_seconds,
+    itinerary: Itinerary.new(floor),
+  }
+}
+
+// How many times this worker is in the car or in its queue.
+pub fn Lift.holds(self, worker: WorkerId) -> Int {
+  @car.aboard.count(rider => rider.worker == worker)
+    + @waiting.count(booking => booking.worker == worker)
+}
+
+pub fn Lift.is_empty(self) -> Bool { @car.aboard.is_empty() and @waiting.is_empty() }
+
+// ## Booking
+
+pub fn Lift.serves(self, trip: Trip) -> Bool { not @is_retired and @bank.serves(trip) }
+
+pub fn Lift.quote(self, trip: Trip) -> Quote {
+  @itinerary.quote(trip, @car.aboard.size, Timer.new(@car.kind, @car.floor, @ready_in))
+}
+
+pub fn Lift.book(edit self, worker: WorkerId, trip: Trip, quote: Quote) {
+  @itinerary.book(quote)
+  @waiting.push(Booking { worker, trip, pickup: quote.pickup })
+}
+
+// ## Running
+
+// Lets one person out or in, if the doors are open and anyone is ready.
+pub fn Lift.exchange(edit self) -> Passage? {
+  if not @car.is_standing() or @doors < @car.kind.door_seconds { return none }
+  if @car.let_off() is some(rider) {
+    @itinerary.cross_off()
+    return :released(rider.worker)
+  }
+
+  mark = try @itinerary.stops.first()?.mark
+  if itinerary.floor_at(mark) != @car.floor { return none }
+  booking = @waiting.remove(try @waiting.find_where(booking => booking.pickup == mark))
+  @itinerary.cross_off()
+
+  // The itinerary doesn't overbook, but the car has the last word.
+  is_admitted = @car.admit(Passenger { worker: booking.worker, to: booking.trip.to })
+  if is_admitted { :boarded(booking.worker) } else { :released(booking.worker) }
+}
+
+// Spends a second in which nobody passed through the doors.
+pub fn Lift.run(edit self) {
+  if @ready_in == 0 { @set_off() }
+  if @ready_in == 0 { return }
+
+  @ready_in -= 1
+  if @car.is_standing() { @doors += 1 } else if @doors > 0 { @doors -= 1 } else { @car.move() }
+}
+
+fn Lift.set_off(edit self) {
+  wish = @itinerary.commit() else @car.aboard.first()?.to else return
+  from = @car.floor
+  @car.head_for(wish)
+  if @car.floor != from {
+    @ready_in = 2 * @car.kind.door_seconds + car.flight_seconds(@car.kind, from, @car.floor)
+  }
+}
+
+// ## Rebuilding
+
+// Whether the bank has this very shaft, though it may have other doors or neighbors.
+pub fn Lift.belongs_in(self, bank: Bank) -> Bool {
+  (mine, theirs) = (@bank.footprint, bank.footprint)
+  not @is_retired
+    and bank.kind == @bank.kind
+    and (theirs.bottom, theirs.top) == (mine.bottom, mine.top)
+    and theirs.left <= @column <= theirs.right
+}
+
+// Moves the lift to its place among these banks, or else retires it, and returns its queue.
+pub fn Lift.refit(edit self, banks: [Bank]) -> List<Booking> {
+  if banks.first_where(bank => @belongs_in(bank)) is some(bank) {
+    @bank = bank
+    return []
+  }
+
+  @is_retired = true
+  @itinerary = Itinerary.new(@car.floor)
+  replace(edit @waiting, [])
+}
