@@ -1,0 +1,50 @@
+import ./bank { Footprint }
+import ./layout { Layout }
+import ./car
+
+const pair = Footprint { left: 30, right: 31, bottom: 0, top: 20 }
+const going_up = Trip { from: 0, to: 20 }
+
+fn banks_on(footprint: Footprint) -> List<Bank> {
+  var layout = Layout()
+  _ = layout.build(:local, footprint) catch _ { panic("the footprint doesn't fit") }
+  layout.banks
+}
+
+// Only workers 0 and 1 are due, and the rest are out of the way until the afternoon.
+fn quiet_roll() -> Roll {
+  var roll = Roll.new(0)
+  for worker in reverse 2..tower.worker_count { roll.reschedule(worker, 0, 50_000) }
+  roll.rebuild(banks_on(pair))
+  roll
+}
+
+test "a rider is off the agenda until the car lets them out" {
+  var roll = quiet_roll()
+  roll.reschedule(0, 0, 50_000)
+  expect roll.hail(1, going_up, 60) is not none
+
+  var passages = List<Passage>()
+  while roll.next_due() is none { passages.extend(roll.tick().map(report => report.passage)) }
+  expect passages == [:boarded(1), :released(1)]
+  expect roll.next_due() == 1 and roll.now == 2 + 4 + car.flight_seconds(:local, 0, 20)
+}
+
+test "someone who isn't due, or won't wait so long, gets no car" {
+  var roll = quiet_roll()
+  expect roll.hail(2, going_up, 60) is none
+  expect roll.hail(1, Trip { from: 20, to: 0 }, 5) is none
+  expect roll.next_due() == 1 and roll.lifts.all(lift => lift.is_empty())
+}
+
+test "widening a bank keeps its queues, and demolishing it sets them free" {
+  var roll = quiet_roll()
+  _ = roll.hail(0, going_up, 60)
+  _ = roll.hail(1, going_up, 60)
+  roll.rebuild(banks_on(Footprint { ..pair, right: 32 }))
+  expect roll.lifts.map(lift => lift.column) == [30, 31, 32]
+  expect roll.next_due() is none
+
+  roll.rebuild([])
+  expect roll.lifts.is_empty() and roll.next_due() is not none
+}
