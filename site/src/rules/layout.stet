@@ -31,10 +31,6 @@ pub fn Layout.has_office(self, bay: Bay) -> Bool {
   tower.is_inside(bay.floor, bay.column) and @has_offices_on(bay.floor) and @bank_at(bay) is none
 }
 
-pub fn Layout.desk_count(self) -> Int {
-  tower.offices.count(bay => @has_office(bay)) * tower.desks_per_bay
-}
-
 // The desks that would be there if nothing were built on this footprint.
 pub fn Layout.desks_under(self, footprint: Footprint) -> Int {
   var floors = 0

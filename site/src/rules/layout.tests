@@ -1,26 +1,28 @@
 const low_rise = Footprint { left: 30, right: 32, bottom: 0, top: 20 }
 
+fn desk_count(layout: Layout) -> Int { tower.offices.count(bay => layout.has_office(bay)) * 4 }
+
 test "a shaft takes four desks from each floor that it passes, even if it doesn't stop" {
   var layout = Layout()
-  expect layout.desk_count() == 40_000
+  expect desk_count(layout) == 40_000
 
   number = layout.build(:local, low_rise)
   layout.set_doors(number, bank.doors_where(floor => floor == 0 or floor == 20))
   expect layout.desks_under(low_rise) == 240
-  expect layout.desk_count() == 40_000 - 240
+  expect desk_count(layout) == 40_000 - 240
 
   layout.demolish(number)
-  expect layout.desk_count() == 40_000
+  expect desk_count(layout) == 40_000
 }
 
 test "a sky lobby takes two whole floors" {
   var layout = Layout()
   layout.set_lobby(100, true)
-  expect layout.desk_count() == 40_000 - (54 + 50) * 4
+  expect desk_count(layout) == 40_000 - (54 + 50) * 4
 
   layout.set_lobby(100, false)
   layout.set_lobby(street, false)
-  expect layout.desk_count() == 40_000 and layout.is_lobby(street)
+  expect desk_count(layout) == 40_000 and layout.is_lobby(street)
 }
 
 test "an express makes lobbies of its ends, and stops only at lobbies" {
