@@ -15,15 +15,15 @@ pub fn Blueprint.layout(self) -> Layout {
   var layout = Layout()
   match self {
     :sky_lobbies => {
-      add_shuttle(edit layout, 30, 4, street, 150)
-      add_shuttle(edit layout, 25, 4, street, 100)
-      add_shuttle(edit layout, 35, 3, street, 50)
+      add_shuttle(edit layout, 31, 3, street, 150)
+      add_shuttle(edit layout, 26, 3, street, 100)
+      add_shuttle(edit layout, 36, 3, street, 50)
       add_stacked_locals(edit layout)
     }
     :relay => {
       add_shuttle(edit layout, 24, 7, street, 50)
-      add_shuttle(edit layout, 33, 5, 50, 100)
-      add_shuttle(edit layout, 27, 2, 100, 150)
+      add_shuttle(edit layout, 35, 4, 50, 100)
+      add_shuttle(edit layout, 31, 2, 100, 150)
       add_stacked_locals(edit layout)
     }
     :direct => add_direct_zones(edit layout)
@@ -35,13 +35,13 @@ pub fn Blueprint.layout(self) -> Layout {
 
 // Each lobby has a low bank for the 25 floors above it, and a high bank for the rest of its zone.
 fn add_stacked_locals(edit layout: Layout) {
-  add_zone(edit layout, 14, 5, street, 1, 25)
-  add_zone(edit layout, 44, 6, street, 26, 49)
+  add_zone(edit layout, 17, 4, street, 1, 25)
+  add_zone(edit layout, 43, 5, street, 26, 49)
   add_zone(edit layout, 17, 4, 50, 52, 75)
-  add_zone(edit layout, 42, 5, 50, 76, 99)
-  add_zone(edit layout, 19, 4, 100, 102, 125)
-  add_zone(edit layout, 39, 4, 100, 126, 149)
-  add_zone(edit layout, 23, 3, 150, 152, 175)
+  add_zone(edit layout, 43, 4, 50, 76, 99)
+  add_zone(edit layout, 18, 3, 100, 102, 125)
+  add_zone(edit layout, 43, 4, 100, 126, 149)
+  add_zone(edit layout, 26, 3, 150, 152, 175)
   add_zone(edit layout, 36, 3, 150, 176, 200)
 }
 

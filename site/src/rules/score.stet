@@ -1,0 +1,28 @@
+// How well the elevators have done in one day.
+
+// A running mean of some times, in seconds.
+pub data Mean { count: Int = 0, total: Int = 0 }
+
+pub fn Mean.add(edit self, seconds: Int) {
+  @count += 1
+  @total += seconds
+}
+
+pub fn Mean.seconds(self) -> Int? {
+  if @count == 0 { none } else { @total / @count }
+}
+
+// A wait is for one car. A journey runs from the first call to the last floor, with its transfers.
+pub data Score {
+  date: Size,
+  reached_desk: Int = 0,
+  gave_up: Int = 0,
+  waits: Mean = Mean {},
+  journeys: Mean = Mean {},
+  waits_by_bank: Map<Size, Mean> = Map(),
+}
+
+pub fn Score.add_wait(edit self, bank: Size, seconds: Int) {
+  @waits.add(seconds)
+  @waits_by_bank.get_or_insert(bank, Mean {}).add(seconds)
+}

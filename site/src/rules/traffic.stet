@@ -1,0 +1,211 @@
+// The tower's day: it wakes each worker when they're due, and decides what they do next.
+import ./agenda { Time, day, hour, minute }
+import ./building { Building }
+import ./census { Activity, Census }
+import ./diary { Diary, Errand, scramble }
+import ./layout { Layout }
+import ./roll { Report, Roll }
+import ./score { Score }
+import ./tower { Trip, WorkerId, desks_per_bay, street, worker_count }
+import ./worker { Place, Spot, Worker }
+
+// Nobody joins a queue that's longer than this.
+pub const patience = 20 * minute
+const too_late_to_come_in = 16 * hour
+const seconds_per_flight_of_stairs = 12
+
+pub type Traffic {
+  pub readonly building: Building,
+  pub readonly roll: Roll,
+  pub readonly census: Census,
+  pub readonly workers: List<Worker>,
+  pub readonly today: Score,
+  pub readonly past_days: List<Score> = [],
+}
+
+pub fn Traffic.new(layout: Layout, start: Time) -> Traffic {
+  var roll = Roll.new(start)
+  roll.rebuild(layout.banks)
+  Traffic {
+    building: Building.new(layout),
+    roll,
+    census: Census(),
+    workers: List.filled(worker_count, Worker { since: start, until: start }),
+    today: Score { date: start / day },
+  }
+}
+
+pub fn Traffic.now(self) -> Time { @roll.now }
+
+// Moves on by one second.
+pub fn Traffic.tick(edit self) {
+  @wake_those_due()
+  for report in @roll.tick() { @hear(report) }
+  @wake_those_due()
+  if @now() % day == 0 {
+    @past_days.push(replace(edit @today, Score { date: @now() / day }))
+  }
+}
+
+// Changes the tower around the people who are in it.
+pub fn Traffic.rebuild(edit self, layout: Layout) {
+  before = replace(edit @building, Building.new(layout))
+  @roll.rebuild(layout.banks)
+  @wake_those_due()
+
+  // Word of a change to their own office takes a while to reach people at home.
+  for id in 0..worker_count {
+    if @building.office_of(id) == before.office_of(id) { continue }
+    match @census.activities[id] {
+      :at_home => @hasten(id, @now() + 1 + scramble(id) % (30 * minute))
+      :at_desk if @building.office_of(id) == :demolished => @hasten(id, @now() + 1)
+      else => {}
+    }
+  }
+}
+
+fn Traffic.hasten(edit self, id: WorkerId, time: Time) {
+  if time >= @workers[id].until { return }
+  @roll.reschedule(id, @workers[id].until, time)
+  @workers[id].until = time
+}
+
+fn Traffic.hear(edit self, report: Report) {
+  match report.passage {
+    :boarded(id) => {
+      @today.add_wait(@roll.lifts[report.lift].bank.number, @now() - @workers[id].since)
+      @census.record(id, :riding)
+    }
+    :released(id) => {
+      lift = @roll.lifts[report.lift]
+      edit rider = @workers[id]
+      rider.at = Place { floor: lift.car.floor, spot: lift.column * desks_per_bay + 2 }
+      if rider.at.floor == rider.goal.floor and rider.first_called_at is some(start) {
+        @today.journeys.add(@roll.now - start)
+      }
+    }
+  }
+}
+
+// ## Deciding what to do
+
+// Each of the functions below ends by giving the worker to a lift, or a later time in the agenda.
+fn Traffic.wake_those_due(edit self) {
+  while @roll.next_due() is some(id) {
+    match @census.activities[id] {
+      :at_home => @consider_coming_in(id)
+      :at_desk if @building.office_of(id) == :demolished => @begin(id, :home)
+      :at_desk => @begin(id, copy @workers[id].errand)
+      :out_to_lunch | :dining | :visiting => @begin(id, :desk)
+      :on_stairs => @leave_stairs(id)
+      :walking | :waiting | :riding => @carry_on(id)
+    }
+  }
+}
+
+fn Traffic.consider_coming_in(edit self, id: WorkerId) {
+  now = @now()
+  midnight = now - now % day
+  arrival = Diary.new(id, now).arrival()
+  if now < arrival { return @spend(id, :at_home, arrival - now) }
+
+  has_been_in = @workers[id].last_came_in is some(time) and time >= midnight
+  if has_been_in or now > midnight + too_late_to_come_in or @building.office_of(id) != :open {
+    return @spend(id, :at_home, midnight + day + scramble(id) % hour - now)
+  }
+
+  @workers[id].last_came_in = now
+  @workers[id].has_sat_down = false
+  @workers[id].at = worker.street_door(id)
+  @begin(id, :desk)
+}
+
+fn Traffic.begin(edit self, id: WorkerId, errand: Errand) {
+  goal = @goal_of(id, errand) else return @sit_down(id)
+  edit person = @workers[id]
+  (person.errand, person.goal, person.first_called_at) = (errand, goal, none)
+  @carry_on(id)
+}
+
+// It's none for a visit to someone who has no office to be visited in.
+fn Traffic.goal_of(self, id: WorkerId, errand: Errand) -> Place? {
+  floor = @workers[id].at.floor
+  match errand {
+    :desk => worker.desk_of(id)
+    :visit(host) => if @building.office_of(host) == :open { worker.desk_of(host) } else { none }
+    :cafe => worker.cafe_table(id, @building.cafe_for(floor))
+    :stairs => worker.from_edge(id, floor, 0)
+    :lunch_out | :home => worker.street_door(id)
+  }
+}
+
+// Takes the next step toward the goal. The route is looked up afresh each time, since the tower may
+// have changed.
+fn Traffic.carry_on(edit self, id: WorkerId) {
+  (at, goal) = (@workers[id].at, @workers[id].goal)
+  if at == goal { return @arrive(id) }
+  if at.floor == goal.floor { return @walk(id, goal.spot) }
+
+  leg = @building.routes.next_leg(at.floor, goal.floor) else return @give_up(id)
+  bank = @building.layout.bank(leg.bank) else panic("routes only use the layout's banks")
+  spot = worker.call_point(id, bank.footprint)
+  if at.spot == spot { @call_car(id, leg.trip) } else { @walk(id, spot) }
+}
+
+fn Traffic.call_car(edit self, id: WorkerId, trip: Trip) {
+  if @roll.hail(id, trip, patience) is none { return @give_up(id) }
+  @census.record(id, :waiting)
+  edit person = @workers[id]
+  person.since = @roll.now
+  person.first_called_at = person.first_called_at else @roll.now
+}
+
+// Lunch or a visit can be skipped. Anyone else who can't get a car walks down, and goes home.
+fn Traffic.give_up(edit self, id: WorkerId) {
+  floor = @workers[id].at.floor
+  if floor == worker.desk_of(id).floor and @workers[id].errand != :home { return @begin(id, :desk) }
+  @today.gave_up += 1
+  @begin(id, if floor == street { :home } else { :stairs })
+}
+
+fn Traffic.arrive(edit self, id: WorkerId) {
+  extra = scramble(id) % (20 * minute)
+  match @workers[id].errand {
+    :desk if @building.office_of(id) == :demolished => @begin(id, :home)
+    :desk => @sit_down(id)
+    :visit(_) => @spend(id, :visiting, 15 * minute + extra)
+    :cafe => @spend(id, :dining, 15 * minute + extra)
+    :lunch_out => @spend(id, :out_to_lunch, 25 * minute + extra)
+    :stairs => @spend(id, :on_stairs, @workers[id].at.floor * seconds_per_flight_of_stairs)
+    :home => @spend(id, :at_home, hour)
+  }
+}
+
+fn Traffic.sit_down(edit self, id: WorkerId) {
+  now = @now()
+  edit person = @workers[id]
+  if not person.has_sat_down { @today.reached_desk += 1 }
+  next = Diary.new(id, now).next_appointment(now)
+  (person.has_sat_down, person.errand) = (true, next.errand)
+  @spend(id, :at_desk, max(next.time - now, 1))
+}
+
+fn Traffic.leave_stairs(edit self, id: WorkerId) {
+  @workers[id].at = worker.from_edge(id, street, worker.wing_columns * desks_per_bay)
+  @begin(id, :home)
+}
+
+fn Traffic.walk(edit self, id: WorkerId, to: Spot) {
+  from = replace(edit @workers[id].at.spot, to)
+  @workers[id].came_from = from
+  @spend(id, :walking, worker.walking_seconds(id, from, to))
+}
+
+fn Traffic.spend(edit self, id: WorkerId, activity: Activity, seconds: Int) {
+  require 0 < seconds < day
+
+  now = @now()
+  @census.record(id, activity)
+  @roll.reschedule(id, now, now + seconds)
+  (@workers[id].since, @workers[id].until) = (now, now + seconds)
+}

@@ -1,0 +1,138 @@
+import random { Rng }
+import ./bank { Footprint }
+import ./blueprints { Blueprint }
+import ./car { Kind }
+
+fn run_until(edit traffic: Traffic, time: Time) {
+  while traffic.now() < time { traffic.tick() }
+}
+
+// The roll and the census are proved apart, and this checks that they tell the same story.
+fn audit(traffic: Traffic) {
+  census = traffic.census
+  for lift in traffic.roll.lifts {
+    expect lift.car.aboard.all(rider => census.activities[rider.worker] == :riding)
+    expect lift.waiting.all(booking => census.activities[booking.worker] == :waiting)
+    expect lift.waiting.all(
+      booking => traffic.workers[booking.worker].at.floor == booking.trip.from
+    )
+    expect lift.bank.footprint.spans(lift.car.floor)
+  }
+
+  expect census.count(:riding) == traffic.roll.lifts.sum(lift => lift.car.aboard.size)
+  expect census.count(:waiting) == traffic.roll.lifts.sum(lift => lift.waiting.size)
+}
+
+fn run_audited(edit traffic: Traffic, until: Time) {
+  while traffic.now() < until {
+    run_until(edit traffic, min(traffic.now() + 10 * minute, until))
+    audit(traffic)
+  }
+}
+
+fn expect_everyone_home(traffic: Traffic) {
+  expect traffic.census.count(:at_home) == worker_count
+  expect traffic.census.entered == traffic.census.left
+}
+
+fn one_slow_car() -> Layout {
+  var layout = Layout()
+  _ = layout.build(:local, Footprint { left: 30, right: 30, bottom: street, top: 60 })
+  layout
+}
+
+test "in each furnished tower, everyone who has a desk gets to it and gets home again" {
+  set_time_limit(120s)
+  layout = each(Blueprint.sky_lobbies, Blueprint.relay, Blueprint.direct).layout()
+  var traffic = Traffic.new(layout, 5 * hour)
+  run_audited(edit traffic, day + hour)
+
+  expect_everyone_home(traffic)
+  score = traffic.past_days[0]
+  expect score.reached_desk == traffic.building.desks(:open) > 20_000
+  expect score.gave_up == 0 and traffic.today.reached_desk == 0
+}
+
+test "there's a morning rush, a lunch and an evening rush, with lulls between them" {
+  set_time_limit(120s)
+  var traffic = Traffic.new(Blueprint.sky_lobbies.layout(), 5 * hour), riding = List<Int>()
+  for minutes in [8 * 60 + 45, 11 * 60, 12 * 60 + 45, 15 * 60, 17 * 60 + 30] {
+    run_until(edit traffic, minutes * minute)
+    riding.push(traffic.census.count(:riding))
+    expect (traffic.census.count(:dining) > 1000) == (minutes == 12 * 60 + 45)
+  }
+
+  expect riding[0] > 3 * riding[1] and riding[2] > 2 * riding[1] and riding[4] > 3 * riding[3]
+}
+
+test "people come back the next day" {
+  set_time_limit(120s)
+  var traffic = Traffic.new(one_slow_car(), 5 * hour)
+  run_until(edit traffic, day + 10 * hour)
+  expect traffic.today.date == 1 and traffic.census.count(:at_desk) > 500
+}
+
+test "when one car can't cope, people give up, and still all get home" {
+  set_time_limit(120s)
+  var traffic = Traffic.new(one_slow_car(), 5 * hour)
+  run_audited(edit traffic, day + hour)
+  expect traffic.past_days[0].gave_up > 5000
+  expect_everyone_home(traffic)
+}
+
+test "if every shaft is demolished in the rush, people leave by the stairs" {
+  set_time_limit(120s)
+  var traffic = Traffic.new(Blueprint.sky_lobbies.layout(), 5 * hour)
+  run_until(edit traffic, 9 * hour)
+  traffic.rebuild(Layout())
+  audit(traffic)
+
+  run_audited(edit traffic, 18 * hour)
+  expect traffic.census.count(:on_stairs) > 1000
+  run_audited(edit traffic, day + hour)
+  expect_everyone_home(traffic)
+}
+
+test "a new shaft brings in those it reaches, and sends home those whose desks it takes" {
+  var layout = Layout(), traffic = Traffic.new(layout, 14 * hour)
+  _ = layout.build(:local, Footprint { left: 30, right: 35, bottom: street, top: 2 })
+  traffic.rebuild(layout)
+  run_until(edit traffic, 14 * hour + 40 * minute)
+  expect traffic.today.reached_desk == 2 * 58 * 4
+
+  _ = layout.build(:local, Footprint { left: 0, right: 9, bottom: street, top: 2 })
+  traffic.rebuild(layout)
+  run_until(edit traffic, 15 * hour + 20 * minute)
+  expect traffic.census.entered - traffic.census.left <= 2 * 48 * 4
+  expect traffic.census.activities[..40].all(activity => activity == :at_home)
+}
+
+fn edit_at_random(edit layout: Layout, edit dice: Rng) {
+  (number, floor, other_floor) = (dice.below(12), dice.below(201), dice.below(201))
+  match dice.below(4) {
+    0 => {
+      (left, bottom, top) = (17 + dice.below(29), min(floor, other_floor), max(floor, other_floor))
+      footprint = Footprint { left, right: left + 1, bottom, top }
+      if layout.refusal(footprint) is none { _ = layout.build(Kind.all[number % 2], footprint) }
+    }
+    1 => layout.demolish(number)
+    2 => layout.set_doors(number, bank.doors_where(level => level % (1 + floor % 5) == 0))
+    else => layout.set_lobby(floor / 10 * 10, not layout.is_lobby(floor / 10 * 10))
+  }
+}
+
+// A run is a whole day, so this tries a few seeds in place of hundreds of generated inputs.
+test "however the tower is rebuilt under them, everyone gets home" {
+  set_time_limit(300s)
+  var dice = random.new(each(0..12)), layout = Blueprint.sky_lobbies.layout()
+  var traffic = Traffic.new(layout, 5 * hour)
+  for half_hour in 16..38 {
+    run_audited(edit traffic, half_hour * 30 * minute)
+    edit_at_random(edit layout, edit dice)
+    traffic.rebuild(layout)
+    audit(traffic)
+  }
+
+  run_audited(edit traffic, day + 2 * hour)
+  expect_everyone_home(traffic)
+}
