@@ -1,0 +1,40 @@
+// Where things are in the picture. The unit is one floor's height, x is measured from the tower's
+// middle, and y runs down from the street, so the tower's is negative.
+import shading { Vec2, clamp, floor }
+import ../rules/tower { Bay, Floor }
+
+pub const bay_width: F32 = 1.2
+pub const hall_height: F32 = 3
+pub const roof: F32 = hall_height + F32(tower.top_floor)
+pub const spire: F32 = roof + 24
+pub const half_width: F32 = bay_width * F32(tower.columns) / 2
+
+// The height of a floor's carpet. The street's hall is taller than the floors above it.
+pub fn elevation(level: F32) -> F32 { level + (hall_height - 1) * clamp(level, 0, 1) }
+
+pub fn level_at(y: F32) -> F32 {
+  if -y < hall_height { -y / hall_height } else { 1 - hall_height - y }
+}
+
+// The left edge of a column.
+pub fn column_x(column: F32) -> F32 { column * bay_width - half_width }
+
+pub fn column_at(x: F32) -> F32 { (x + half_width) / bay_width }
+
+// The middle of a desk's width.
+pub fn spot_x(spot: F32) -> F32 { column_x((spot + 0.5) / F32(tower.desks_per_bay)) }
+
+pub fn half_width_of(level: Floor) -> F32 { half_width - F32(tower.setback(level)) * bay_width }
+
+// The bay of the tower that's nearest to a point.
+pub fn nearest_bay(at: Vec2) -> Bay {
+  level = floor(level_at(at.y)).to_int_clamped(0, tower.top_floor)
+  setback = tower.setback(level)
+  column = floor(column_at(at.x)).to_int_clamped(setback, tower.columns - 1 - setback)
+  Bay { floor: level, column }
+}
+
+test "a point in the middle of a bay picks that bay" (bay: Bay) {
+  at = shading.vec2(column_x(F32(bay.column) + 0.5), -elevation(F32(bay.floor) + 0.5))
+  expect (nearest_bay(at) == bay) == tower.is_inside(bay.floor, bay.column)
+}
