@@ -7,8 +7,8 @@ test "the tower stands in a dawn sky" with test_tabs {
   tab.resize(400, 246)
   tab.visit("/")
   wait(50ms)
-  zenith = tab.color_at(css("canvas"), 20.0, 10.0)
-  horizon = tab.color_at(css("canvas"), 20.0, 190.0)
+  zenith = tab.color_at(css("canvas"), 390.0, 10.0)
+  horizon = tab.color_at(css("canvas"), 390.0, 126.0)
   expect zenith.b > zenith.r and horizon.r > 2 * zenith.r
 }
 

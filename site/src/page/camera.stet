@@ -1,0 +1,73 @@
+// Which part of the world the window shows. It can zoom in on any part of the whole view, but can't
+// leave it, so the tower can't be lost.
+import shading { Camera2d, Vec2, vec2 }
+import extra/gestures { Motion, Placement }
+
+// These are in CSS pixels, and have to agree with style.css.
+const narrow_window = 760.0
+const side_panel = 300.0
+const top_bar = 64.0
+const bottom_bar = 110.0
+
+const most_pixels_per_floor = 90.0
+
+// `zoomed` is none while the whole view is shown, which then follows the window's size.
+pub type Camera { width: F64, height: F64, zoomed: Placement? = none }
+
+pub fn Camera.new(width: Int, height: Int) -> Camera {
+  Camera { width: F64(max(width, 1)), height: F64(max(height, 1)) }
+}
+
+pub fn Camera.resize(edit self, width: Int, height: Int) {
+  (@width, @height) = (F64(max(width, 1)), F64(max(height, 1)))
+  if @zoomed is not none { @follow(Motion { x: 0.0, y: 0.0 }) }
+}
+
+// The tower stands clear of the controls, and leaves the rest of the sky to the weave.
+fn Camera.whole(self) -> Placement {
+  if @width < narrow_window {
+    scale = max(min((@height - top_bar - bottom_bar) / 230.0, @width / 140.0), 0.5)
+    return Placement { x: 52.0 * scale, y: @height - bottom_bar, scale }
+  }
+
+  scale = min(@height / 246.0, (@width - side_panel) / 170.0)
+  Placement { x: side_panel + 66.0 * scale, y: @height - 14.0 * scale, scale }
+}
+
+fn Camera.placement(self) -> Placement { @zoomed else @whole() }
+
+pub fn Camera.is_zoomed(self) -> Bool { @zoomed is not none }
+
+pub fn Camera.show_whole(edit self) { @zoomed = none }
+
+pub fn Camera.follow(edit self, motion: Motion) {
+  whole = @whole()
+  var moved = @placement()
+  moved.follow(motion, min_scale: whole.scale, max_scale: max(whole.scale, most_pixels_per_floor))
+  zoom = moved.scale / whole.scale
+  if zoom < 1.001 { return @show_whole() }
+
+  moved.x = moved.x.clamp(@width - (@width - whole.x) * zoom, whole.x * zoom)
+  moved.y = moved.y.clamp(@height - (@height - whole.y) * zoom, whole.y * zoom)
+  @zoomed = moved
+}
+
+// Brings a point of the world to the middle of the window, at so many pixels to a floor.
+pub fn Camera.look_at(edit self, point: Vec2, scale: F64) {
+  (x, y) = (@width / 2.0 - F64(point.x) * scale, @height / 2.0 - F64(point.y) * scale)
+  @zoomed = Placement { x, y, scale }
+  @follow(Motion { x: 0.0, y: 0.0 })
+}
+
+pub fn Camera.point_under(self, x: F64, y: F64) -> Vec2 {
+  (across, down) = @placement().point_under(x, y)
+  vec2(F32(across), F32(down))
+}
+
+pub fn Camera.view(self) -> Camera2d {
+  top_left = @point_under(0.0, 0.0)
+  Camera2d { top_left, size: @point_under(@width, @height) - top_left }
+}
+
+// Where the sky ends on the right, in the whole view.
+pub fn Camera.horizon_end(self) -> F32 { F32(@whole().point_under(@width, 0.0).0) }
