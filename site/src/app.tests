@@ -1,18 +1,67 @@
-import test_tabs { css, open_blank_tab, open_tab, wait }
+import shading { Vec2, vec2 }
+import test_tabs { BrowserTab, TestColor, css, open_blank_tab, open_tab, wait }
+import ./page/camera { Camera }
+import ./picture/space
 
-test "the tower stands in a dawn sky" with test_tabs {
-  set_time_limit(120s)
+with test_tabs
+
+const picture = css("#stage")
+const window_width = 1000
+const window_height = 738
+
+// Drawing is slow without a real GPU, so it's off except in `take_picture`.
+fn open_with_gpu() -> BrowserTab {
   tab = open_blank_tab()
   tab.add_gpu()
-  tab.resize(400, 246)
+  tab.resize(window_width, window_height)
+  tab.set_frame_rate(10)
+  tab.set_gpu_drawing(false)
   tab.visit("/")
-  wait(50ms)
-  zenith = tab.color_at(css("canvas"), 390.0, 10.0)
-  horizon = tab.color_at(css("canvas"), 390.0, 126.0)
+  wait(300ms)
+  tab
+}
+
+fn take_picture(tab: BrowserTab) {
+  tab.set_gpu_drawing(true)
+  wait(200ms)
+}
+
+// Where a point of the world is in the window, in the whole view.
+fn on_screen(point: Vec2) -> (F64, F64) {
+  view = Camera.new(window_width, window_height).view()
+  share = (point - view.top_left) / view.size
+  (F64(share.x) * F64(window_width), F64(share.y) * F64(window_height))
+}
+
+fn middle_of(column: Int, floor: Int) -> Vec2 {
+  vec2(space.column_x(F32(column) + 0.5), -space.elevation(F32(floor) + 0.5))
+}
+
+fn color_of(tab: BrowserTab, point: Vec2) -> TestColor {
+  (x, y) = on_screen(point)
+  tab.color_at(picture, x, y)
+}
+
+fn brightness(color: TestColor) -> Int { color.r + color.g + color.b }
+
+test "the tower stands in a dawn sky" {
+  set_time_limit(120s)
+  tab = open_with_gpu()
+  take_picture(tab)
+  (zenith, horizon) = (color_of(tab, vec2(-60, -220)), color_of(tab, vec2(-48, -40)))
   expect zenith.b > zenith.r and horizon.r > 2 * zenith.r
 }
 
-test "a browser without WebGPU is told so" with test_tabs {
+test "a shaft is lit in its bank's color where it stops, and dark where it doesn't" {
+  set_time_limit(120s)
+  tab = open_with_gpu()
+  take_picture(tab)
+  (served, passed) = (color_of(tab, middle_of(45, 40)), color_of(tab, middle_of(45, 12)))
+  expect served.g > served.r > served.b
+  expect brightness(served) > brightness(passed) + 30
+}
+
+test "a browser without WebGPU is told so" {
   tab = open_tab("/")
   wait(50ms)
   expect tab.is_visible("This page needs WebGPU.")

@@ -3,8 +3,12 @@ import browser
 import gpu
 import graphics { Frame }
 import shading { Camera2d, transparent }
+import ./picture/crowd { Crowd }
+import ./picture/figures { Figure }
 import ./picture/film
+import ./picture/halls
 import ./picture/offices
+import ./picture/shafts
 import ./picture/shot { Light, Shot }
 import ./picture/sky
 import ./rules/agenda { day, hour, minute }
@@ -17,7 +21,12 @@ const first_light = 5 * hour
 const opening_time = 8 * hour + 25 * minute
 
 // The rules move in whole seconds, and `fraction` is how far the picture is into the latest one.
-pub type World { pub readonly traffic: Traffic, fraction: F64 = 0.0 }
+pub type World {
+  pub readonly traffic: Traffic,
+  fraction: F64 = 0.0,
+  crowd: Crowd = Crowd(),
+  figures: List<Figure> = [],
+}
 
 pub fn World.new(layout: Layout) -> World {
   var world = World { traffic: Traffic.new(layout, first_light) }
@@ -32,6 +41,8 @@ pub fn World.advance(edit self, seconds: F64) {
     @traffic.tick()
     @fraction -= 1.0
   }
+
+  @figures = @crowd.arrange(@traffic, F32(@fraction), F32(seconds))
 }
 
 pub fn World.draw(self, canvas: HTMLCanvasElement, camera: Camera2d, seconds: F32) {
@@ -43,6 +54,11 @@ pub fn World.draw(self, canvas: HTMLCanvasElement, camera: Camera2d, seconds: F3
     pass.camera = camera
     pass.fill(pixel => sky.backdrop(shot, pixel.position_2d()))
     offices.draw(edit pass, shot, bays)
+    halls.draw_walls(edit pass, shot, @traffic.building.layout)
+    shafts.draw_shafts(edit pass, shot, @traffic.building.layout.banks)
+    halls.draw_floors(edit pass, shot, @traffic.building.layout)
+    shafts.draw_cars(edit pass, shot, @traffic.roll.lifts, F32(@fraction))
+    figures.draw(edit pass, shot, gpu.Buffer.of(@figures))
   })
 
   film.develop(frame, shot, scene)

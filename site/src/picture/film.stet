@@ -38,7 +38,7 @@ pub fn develop(take frame: Frame, shot: Shot, scene: Texture) {
         scene.sample(pixel.uv).rgb() + glow.sample(pixel.uv).rgb() * 0.45
       }
 
-      color.map(amount => 1 - exp(amount * -1.25))
+      color.map(amount => (1 - exp(max(amount, 0) * -1.6)).pow(1.14))
     })
   })
 }
@@ -64,8 +64,8 @@ fn blur(source: Texture, uv: Vec2, step: Vec2) -> Rgb {
 
 fn harbor(shot: Shot, scene: Texture, at: Vec2) -> Rgb {
   depth = at.y - waterline
-  ripple = noise(vec2(at.x * 0.35, at.y * 2.6 - shot.seconds * 0.8)) - 0.5
-  mirrored = vec2(at.x + ripple * (0.6 + depth * 0.22), -depth * 1.7 + ripple * 0.6)
+  ripple = noise(vec2(at.x * 0.5, at.y * 4.5 - shot.seconds * 0.8)) - 0.5
+  mirrored = vec2(at.x + ripple * (0.3 + depth * 0.22), -depth * 1.7 + ripple * 0.3)
   reflection = scene.sample((mirrored - shot.camera.top_left) / shot.camera.size).rgb()
   reflection * (exp(-depth / 14) * (0.36 + ripple * 0.25))
     + shot.light.middle * 0.14

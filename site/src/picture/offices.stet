@@ -13,7 +13,7 @@ import ./space { bay_width, roof }
 // A bay is a number, with a bit for each desk that's in use, and this one if nobody can get there.
 const stranded_bit: u32 = 16
 
-const concrete = rgb(0.016, 0.019, 0.034)
+const concrete = rgb(0.009, 0.01, 0.02)
 
 // The bays of the whole grid, a floor at a time.
 pub fn survey(traffic: Traffic) -> List<u32> {
@@ -87,7 +87,11 @@ fn office(shot: Shot, at: Vec2, bits: u32) -> Rgb {
     room = room * 0.7 + rgb(0.075, 0.004, 0.012) * (0.5 + shot.stripes(at.x + at.y, 4, 0.5))
   }
 
-  lit = mix(fullness, fullness * 0.6 + is_here * 0.4, shot.closeness())
+  // Up close, each desk has its own pool of light.
+  pool =
+    is_here * smoothstep(0.55, 0.1, abs(fract(column * 4) - 0.5) + (fract(level) - 0.3).powi(2))
+  lit = fullness * (0.3 + 0.7 * fullness) * (1 - shot.closeness() * 0.5)
+    + pool * shot.closeness() * 0.3
   room += lamplight(column, level) * (lit * (0.55 + 0.7 * fract(level)))
   if shot.closeness() > 0 {
     in_cubicle = vec2((fract(column * 4) - 0.5) * bay_width / 4, fract(level))
@@ -103,7 +107,7 @@ fn office(shot: Shot, at: Vec2, bits: u32) -> Rgb {
 fn lamplight(column: F32, level: F32) -> Rgb {
   tenant = chance(level / 3, floor(column / 32) + 9)
   color =
-    rgb(1, 0.47, 0.13).mix(rgb(1, 0.68, 0.33), tenant).mix(rgb(0.6, 0.75, 0.8), step(0.9, tenant))
+    rgb(1, 0.4, 0.08).mix(rgb(1, 0.6, 0.22), tenant).mix(rgb(0.6, 0.75, 0.8), step(0.94, tenant))
   color * (0.42 + 0.3 * chance(column, level) + 0.35 * fract(tenant * 17))
 }
 

@@ -6,6 +6,7 @@ import ./shot { Shot, chance }
 
 pub fn backdrop(shot: Shot, at: Vec2) -> Rgb {
   var color = with_clouds(shot, at, air(shot, -at.y) + sun(shot, at) + stars(shot, at))
+  if at.y > 0 { return quay(shot, at) }
   if at.y > -48 {
     for row in 0..3 { color = with_city(shot, at, F32(row), color) }
   }
@@ -18,6 +19,11 @@ pub fn air(shot: Shot, height: F32) -> Rgb {
   light.middle
     .mix(light.zenith, smoothstep(20, 210, height))
     .mix(light.horizon, exp(-max(height, 0) / 27))
+}
+
+fn quay(shot: Shot, at: Vec2) -> Rgb {
+  stones = shot.stripes(at.x + floor(at.y / 0.4) * 0.6, 1.2, 0.96) * shot.stripes(at.y, 0.4, 0.9)
+  (shot.light.middle * 0.12 + 0.006) * (0.4 + stones * exp(-at.y))
 }
 
 // The sun keeps to the left, where it doesn't outshine the weave.

@@ -10,13 +10,14 @@ pub data Booking { worker: WorkerId, trip: Trip, pickup: Mark }
 // What happened at the doors. Someone who is `released` is standing on the car's floor.
 pub type Passage = boarded(WorkerId) | released(WorkerId)
 
-// `doors` runs from 0, which is shut, to the kind's `door_seconds`. `ready_in` counts down to when
-// they're open at the next stop. A lift is retired when its shaft is demolished, and then only
-// delivers those who are already aboard.
+// `last_height` is where the car was a second ago. `doors` runs from 0, which is shut, to the
+// kind's `door_seconds`. `ready_in` counts down to when they're open at the next stop. A lift is
+// retired when its shaft is demolished, and then only delivers those who are already aboard.
 pub type Lift {
   pub readonly bank: Bank,
   pub readonly column: Column,
   pub readonly car: Car,
+  pub readonly last_height: Int,
   pub readonly doors: Int,
   pub readonly waiting: List<Booking> = [],
   pub readonly is_retired: Bool = false,
@@ -30,6 +31,7 @@ pub fn Lift.new(bank: Bank, column: Column) -> Lift {
     bank,
     column,
     car: Car.new(bank.kind, floor),
+    last_height: floor * car.floor_height,
     doors: bank.kind.door_seconds,
     itinerary: Itinerary.new(floor),
   }
@@ -78,6 +80,7 @@ pub fn Lift.exchange(edit self) -> Passage? {
 
 // Spends a second in which nobody passed through the doors.
 pub fn Lift.run(edit self) {
+  @last_height = @car.height
   if @ready_in == 0 { @set_off() }
   if @ready_in == 0 { return }
 
