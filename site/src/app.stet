@@ -1,8 +1,8 @@
 // The page.
 import browser
 import gpu
-import graphics
 import ./page/stage { Stage }
+import ./picture/painter { Painter }
 import ./rules/blueprints { Blueprint }
 import ./world { World }
 
@@ -23,6 +23,7 @@ task find_gpu {
 
 task play {
   var world = World.new(Blueprint.sky_lobbies.layout())
+  var painter: Painter? = none
   var last_frame = await Window.next_frame()
   loop {
     now = await Window.next_frame()
@@ -30,9 +31,10 @@ task play {
     // A hidden tab gets no frames, so the gap is limited.
     world.advance(min(now - last_frame, 250.0) / 1000.0 * 30.0)
     last_frame = now
-    if @has_gpu == true and stage.canvas is some(canvas) {
-      graphics.resize_to_display(canvas)
-      world.draw(canvas, stage.camera.view(), F32(now / 1000.0))
+    if @has_gpu != true { painter = none } else if painter is none { painter = Painter() }
+    if edit painter is some(ready) and stage.canvas is some(canvas) {
+      ready.prepare(world, stage.camera.horizon_end(), F32(now / 1000.0))
+      ready.paint(world, canvas, stage.camera.view())
     }
   }
 }

@@ -57,8 +57,22 @@ test "a shaft is lit in its bank's color where it stops, and dark where it doesn
   tab = open_with_gpu()
   take_picture(tab)
   (served, passed) = (color_of(tab, middle_of(45, 40)), color_of(tab, middle_of(45, 12)))
-  expect served.g > served.r > served.b
+  expect served.b > served.r > served.g
   expect brightness(served) > brightness(passed) + 30
+}
+
+fn colors_along(tab: BrowserTab, from: Vec2, to: Vec2, count: Int) -> List<TestColor> {
+  List.filled_by(count, k => color_of(tab, from.mix(to, F32(k) / F32(count - 1))))
+}
+
+fn is_mint(color: TestColor) -> Bool { color.g > color.r + 40 and color.g > color.b }
+
+test "the top zone's threads are in the sky on the right, and not on the left" {
+  set_time_limit(120s)
+  tab = open_with_gpu()
+  take_picture(tab)
+  expect colors_along(tab, vec2(50, -165), vec2(60, -165), 12).count(is_mint) >= 3
+  expect not colors_along(tab, vec2(-40, -165), vec2(-50, -165), 12).any(is_mint)
 }
 
 test "a browser without WebGPU is told so" {

@@ -4,7 +4,7 @@ import shading { Vec2, clamp, fract, mix, saturate, vec2 }
 import ../rules/census { Activity }
 import ../rules/diary { scramble }
 import ../rules/lift { Lift }
-import ../rules/tower { Floor, WorkerId, levels, street, worker_count }
+import ../rules/tower { Floor, WorkerId, levels, worker_count }
 import ../rules/traffic { Traffic }
 import ./figures { Figure }
 import ./halls
@@ -40,8 +40,8 @@ pub fn Crowd.arrange(edit self, traffic: Traffic, fraction: F32, elapsed: F32) -
   }
 
   for lift in traffic.roll.lifts {
-    tableau.add_passengers(lift, traffic, edit @shown_x)
-    tableau.add_queues(lift, traffic, edit @shown_x)
+    tableau.add_passengers(lift, edit @shown_x)
+    tableau.add_queues(lift, edit @shown_x)
   }
 
   for id, activity in traffic.census.activities {
@@ -55,11 +55,8 @@ pub fn Crowd.arrange(edit self, traffic: Traffic, fraction: F32, elapsed: F32) -
   figures
 }
 
-// People wear the color of the floor that they're bound for, or on the way out, of their own.
-fn figure_of(id: WorkerId, traffic: Traffic, at: Vec2) -> Figure {
-  goal = traffic.workers[id].goal.floor
-  floor = if goal == street { tower.office_of(id).floor } else { goal }
-  Figure { at, floor: F32(floor), worker: u32(id) }
+fn figure_of(id: WorkerId, at: Vec2) -> Figure {
+  Figure { at, floor: F32(tower.office_of(id).floor), worker: u32(id) }
 }
 
 fn Tableau.stand(edit self, id: WorkerId, floor: Floor, take figure: Figure) {
@@ -71,7 +68,7 @@ fn Tableau.stand(edit self, id: WorkerId, floor: Floor, take figure: Figure) {
 }
 
 // Passengers stand ten or twelve abreast, and fill the decks evenly.
-fn Tableau.add_passengers(edit self, lift: Lift, traffic: Traffic, edit shown_x: List<F32>) {
+fn Tableau.add_passengers(edit self, lift: Lift, edit shown_x: List<F32>) {
   car = shafts.car_position(lift, @fraction)
   decks = shafts.decks_of(lift.car.kind)
   for place, rider in lift.car.aboard {
@@ -80,12 +77,12 @@ fn Tableau.add_passengers(edit self, lift: Lift, traffic: Traffic, edit shown_x:
     across = fract(F32(on_deck) * 0.381966 + 0.5) - 0.5
     at = car + vec2(across * 0.88, -F32(deck) - (if is_behind { 0.2 } else { 0.06 }))
     shown_x[rider.worker] = at.x
-    @figures_by_row[if is_behind { 0 } else { 1 }].push(figure_of(rider.worker, traffic, at))
+    @figures_by_row[if is_behind { 0 } else { 1 }].push(figure_of(rider.worker, at))
   }
 }
 
 // A queue spreads out on both sides of its car's doors, with the first to call nearest to them.
-fn Tableau.add_queues(edit self, lift: Lift, traffic: Traffic, edit shown_x: List<F32>) {
+fn Tableau.add_queues(edit self, lift: Lift, edit shown_x: List<F32>) {
   if lift.waiting.is_empty() { return }
   doors_x = space.column_x(F32(lift.column) + 0.5)
   var lengths = List.filled(levels, 0)
@@ -95,7 +92,7 @@ fn Tableau.add_queues(edit self, lift: Lift, traffic: Traffic, edit shown_x: Lis
     reach = F32(lengths[floor]) * queue_spacing + F32(id % 11) * 0.04
     x = within_walls(doors_x + (if id % 2 == 0 { reach } else { -reach }), floor)
     shown_x[id] += clamp(x - shown_x[id], -@stride, @stride)
-    @stand(id, floor, figure_of(id, traffic, vec2(shown_x[id], 0)))
+    @stand(id, floor, figure_of(id, vec2(shown_x[id], 0)))
   }
 }
 
@@ -110,7 +107,7 @@ fn Tableau.add_loner(edit self, id: WorkerId, activity: Activity, traffic: Traff
   person = traffic.workers[id]
   spent = F32(traffic.now() - person.since) + @fraction
   progress = saturate(spent / F32(person.until - person.since))
-  var figure = figure_of(id, traffic, vec2(space.spot_x(F32(person.at.spot)), 0))
+  var figure = figure_of(id, vec2(space.spot_x(F32(person.at.spot)), 0))
   match activity {
     :walking => {
       figure.at.x = mix(space.spot_x(F32(person.came_from)), figure.at.x, progress)

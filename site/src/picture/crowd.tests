@@ -34,6 +34,6 @@ test "passengers are drawn in their car, and those who wait are on their floor" 
   }
 }
 
-expect (within_walls(3, street) - 3).abs() < 0.001
-expect (within_walls(40, street) - 36.4).abs() < 0.001
-expect (within_walls(-40, street) + 36.4).abs() < 0.001
+expect (within_walls(3, tower.street) - 3).abs() < 0.001
+expect (within_walls(40, tower.street) - 36.4).abs() < 0.001
+expect (within_walls(-40, tower.street) + 36.4).abs() < 0.001

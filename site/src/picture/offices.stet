@@ -92,14 +92,18 @@ fn office(shot: Shot, at: Vec2, bits: u32) -> Rgb {
     is_here * smoothstep(0.55, 0.1, abs(fract(column * 4) - 0.5) + (fract(level) - 0.3).powi(2))
   lit = fullness * (0.3 + 0.7 * fullness) * (1 - shot.closeness() * 0.5)
     + pool * shot.closeness() * 0.3
-  room += lamplight(column, level) * (lit * (0.55 + 0.7 * fract(level)))
+
+  // In broad daylight, a window that's in use has its blinds open in place of its lamps on.
+  lamps = lamplight(column, level)
+  daylight = smoothstep(0.2, 0.36, shot.light.sun)
+  room += lamps.mix(rgb(0.2, 0.42, 0.52) * lamps.r, daylight) * (lit * (0.55 + 0.7 * fract(level)))
   if shot.closeness() > 0 {
     in_cubicle = vec2((fract(column * 4) - 0.5) * bay_width / 4, fract(level))
     room = room.mix(furnished(shot, in_cubicle, is_here, room), shot.closeness())
   }
 
-  glass =
-    shot.stripes(at.x + space.half_width - 0.05, bay_width, 0.9) * shot.stripes(-at.y, 1, 0.78)
+  glass = shot.stripes(at.x + space.half_width - 0.05, bay_width, 0.9)
+    * shot.stripes(-at.y, 1, 0.7 + 0.12 * shot.closeness())
   concrete.mix(room, glass)
 }
 

@@ -1,25 +1,29 @@
 // The colors that mean something: each bank has one, and so does each floor.
-import shading { Rgb, cos, rgb }
+import shading { Rgb, cos, rgb, srgb }
 import ../rules/bank { Bank }
+import ../rules/car { Kind }
+import ../rules/tower { Floor }
 
-// Expresses are hot colors, and locals are cool ones.
-const express_colors: [u32; _] = [0xffb01f, 0xff4f7b, 0xff7434, 0xf060e8]
-const local_colors: [u32; _] = [0x8f7bff, 0x2fd8f5, 0x4f93ff, 0x3df0b0, 0xa5ee55]
+// A bank's color tells how high it goes. Expresses run from coral to gold, and locals from rose to
+// mint, so that the weave is in harmony whatever is built.
+const express_ramp = [
+  srgb(0xff5040), srgb(0xff6a45), srgb(0xffa030), srgb(0xffd860), srgb(0xfff0b0),
+]
 
-// The color as CSS writes it.
-pub fn hex_of(bank: Bank) -> u32 {
-  match bank.kind {
-    :express => express_colors[bank.number % express_colors.size]
-    :local => local_colors[bank.number % local_colors.size]
-  }
+const local_ramp = [srgb(0xff4f9a), srgb(0xb765ff), srgb(0x5580ff), srgb(0x22c8f0), srgb(0x62f5b8)]
+
+pub fn bank_color(kind: Kind, top: Floor) -> Rgb {
+  ramp = if kind == :express { express_ramp } else { local_ramp }
+  lower = min(top / 50, 3)
+  ramp[lower].mix(ramp[lower + 1], F32(top - lower * 50) / 50)
 }
 
-pub fn color_of(bank: Bank) -> Rgb { shading.srgb(hex_of(bank)) }
+pub fn color_of(bank: Bank) -> Rgb { bank_color(bank.kind, bank.footprint.top) }
 
-// People wear the color of the floor that they're going to. The colors go round the rainbow every
+// People wear the color of the floor that they work on. The colors go round the rainbow every
 // 24 floors, so a well-sorted local is a car full of one color.
 pub fn floor_color(level: F32) -> Rgb {
   angle = level / 24 * 6.2832
-  wheel = rgb(cos(angle), cos(angle - 2.094), cos(angle + 2.094)) * 0.45 + 0.55
+  wheel = rgb(cos(angle), cos(angle - 2.094), cos(angle + 2.094)) * 0.39 + 0.61
   wheel * wheel
 }
