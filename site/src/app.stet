@@ -1,47 +1,19 @@
-// The page.
-import browser
-import gpu
+// The page: a picture that fills the window, with its controls laid over it.
+import widgets/tooltips { Tooltips }
+import ./page/clock { Clock }
+import ./page/engine
+import ./page/ledger { Ledger }
 import ./page/stage { Stage }
-import ./picture/painter { Painter }
-import ./rules/blueprints { Blueprint }
-import ./world { World }
-
-var has_gpu: Bool? = none
-
-// A browser may take its GPU away, as after a long sleep, and then have none for a while.
-task find_gpu {
-  loop {
-    @has_gpu = await gpu.start()
-    if @has_gpu == true {
-      await gpu.lost()
-      @has_gpu = none
-    }
-
-    await sleep(2s)
-  }
-}
-
-task play {
-  var world = World.new(Blueprint.sky_lobbies.layout())
-  var painter: Painter? = none
-  var last_frame = await Window.next_frame()
-  loop {
-    now = await Window.next_frame()
-
-    // A hidden tab gets no frames, so the gap is limited.
-    world.advance(min(now - last_frame, 250.0) / 1000.0 * 30.0)
-    last_frame = now
-    if @has_gpu != true { painter = none } else if painter is none { painter = Painter() }
-    if edit painter is some(ready) and stage.canvas is some(canvas) {
-      ready.prepare(world, stage.camera.horizon_end(), F32(now / 1000.0))
-      ready.paint(world, canvas, stage.camera.view())
-    }
-  }
-}
 
 view Page() {
-  <main>
+  <main class="dark">
     <Stage/>
-    if @has_gpu == false { <p>"This page needs WebGPU."</p> }
+    <aside class="panel">
+      <h1>"A Tower Full of Elevators"</h1>
+      <Clock/>
+      <Ledger/>
+    </aside>
+    if engine.has_gpu == false { <p class="no-gpu" role="alert">"This page needs WebGPU."</p> }
+    <Tooltips/>
   </main>
 }

@@ -1,5 +1,5 @@
 import shading { Vec2, vec2 }
-import test_tabs { BrowserTab, TestColor, css, open_blank_tab, open_tab, wait }
+import test_tabs { BrowserTab, TestColor, css, open_blank_tab, role, wait }
 import ./page/camera { Camera }
 import ./picture/space
 
@@ -75,8 +75,48 @@ test "the top zone's threads are in the sky on the right, and not on the left" {
   expect not colors_along(tab, vec2(-40, -165), vec2(-50, -165), 12).any(is_mint)
 }
 
+fn open_without_gpu() -> BrowserTab {
+  tab = open_blank_tab()
+  tab.set_frame_rate(10)
+  tab.visit("/")
+  wait(300ms)
+  tab
+}
+
+fn figures(tab: BrowserTab, group: Str) -> List<Text> {
+  tab.texts(css("[aria-label='{group}'] dd"))
+}
+
+fn number_in(text: Str) -> Int {
+  text.replace(",", "").to_int() else panic("{text} isn't a number")
+}
+
+test "the clock runs at the chosen speed, pauses and skips" {
+  set_time_limit(120s)
+  tab = open_without_gpu()
+  expect tab.texts(role(:timer)) == ["8:25"] and tab.has_text(css(".clock"), "Morning rush")
+  tab.click("120×")
+  wait(5s)
+  tab.click("Pause")
+  wait(5s)
+  expect tab.texts(role(:timer)) == ["8:35"]
+
+  tab.click("Skip to lunch")
+  wait(8s)
+  expect tab.texts(role(:timer)) == ["11:50"] and tab.is_visible("Skip to evening rush")
+}
+
+test "the ledger accounts for every desk, and for everyone who came in" {
+  tab = open_without_gpu()
+  expect figures(tab, "Desks") == ["30,820", "0", "9,180"]
+
+  inside = figures(tab, "Whereabouts").sum(text => number_in(text))
+  expect inside > 8000
+  expect tab.texts(css(".turnstiles"))
+    == ["{inside.with_commas()} in − 0 out = {inside.with_commas()} inside"]
+}
+
 test "a browser without WebGPU is told so" {
-  tab = open_tab("/")
-  wait(50ms)
+  tab = open_without_gpu()
   expect tab.is_visible("This page needs WebGPU.")
 }

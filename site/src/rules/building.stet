@@ -4,7 +4,7 @@ import ./routes { Routes }
 import ./tower { Floor, WorkerId, desks_per_bay, street }
 
 // An office is `stranded` if no ride from the street leads to it.
-pub type Office = demolished | stranded | open
+pub type Office = open | stranded | demolished
 
 // `offices` is in the same order as the tower's.
 pub type Building {

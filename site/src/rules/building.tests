@@ -4,7 +4,7 @@ test "each desk is open, stranded or demolished" {
   var layout = Layout()
   _ = layout.build(:local, Footprint { left: 0, right: 1, bottom: street, top: 10 })
   building = Building.new(layout)
-  expect Office.all.map(office => building.desks(office)) == [80, 37_440, 2480]
+  expect Office.all.map(office => building.desks(office)) == [2480, 37_440, 80]
   expect [7, 8, 39_999].map(worker => building.office_of(worker)) == [:demolished, :open, :stranded]
 }
 

@@ -1,0 +1,54 @@
+// The loop that runs the world and draws it. The world is far too big and busy to be one of the
+// page's vars, so it belongs to this task, which reads the controls and publishes the figures.
+import gpu
+import ../picture/painter { Painter }
+import ../rules/blueprints { Blueprint }
+import ../world { World }
+import ./clock
+import ./readings
+import ./stage
+
+const milliseconds_between_readings = 150.0
+
+// It's none until the browser has answered.
+pub var has_gpu: Bool? = none
+
+// A browser may take its GPU away, as after a long sleep, and then have none for a while.
+task find_gpu {
+  loop {
+    @has_gpu = await gpu.start()
+    if @has_gpu == true {
+      await gpu.lost()
+      @has_gpu = none
+    }
+
+    await sleep(2s)
+  }
+}
+
+task play {
+  var world = World.new(Blueprint.sky_lobbies.layout()), painter: Painter? = none
+  readings.take_from(world.traffic)
+
+  var last_frame = await Window.next_frame(), last_reading = last_frame
+  loop {
+    now = await Window.next_frame()
+
+    // A hidden tab gets no frames, so the gap is limited.
+    real_seconds = min(now - last_frame, 100.0) / 1000.0
+    last_frame = now
+    world.advance(clock.tempo.seconds_in(real_seconds, world.traffic.now()))
+    if now - last_reading >= milliseconds_between_readings {
+      readings.take_from(world.traffic)
+      last_reading = now
+    }
+
+    if @has_gpu != true { painter = none } else if painter is none { painter = Painter() }
+    if edit painter is some(ready) { draw(edit ready, world, F32(now / 1000.0)) }
+  }
+}
+
+fn draw(edit painter: Painter, world: World, seconds: F32) {
+  painter.prepare(world, stage.camera.horizon_end(), seconds)
+  if stage.canvas is some(canvas) { painter.paint(world, canvas, stage.camera.view()) }
+}
