@@ -75,3 +75,23 @@ h1 { font: italic 500 21px/1.2 Georgia, "Times New Roman", serif; color: var(--g
 .alarming dd { color: var(--alarm); }
 .turnstiles { margin-bottom: 4px; color: var(--faint); }
 .turnstiles strong { color: #eef0ff; font-weight: 600; }
+
+/* The close-up */
+
+.lens {
+  position: fixed;
+  right: 14px;
+  bottom: 14px;
+  width: clamp(260px, 30vw, 520px);
+  margin: 0;
+  overflow: hidden;
+  border: 1px solid rgb(255 194 102 / 0.45);
+  border-radius: 10px;
+  background: var(--glass);
+  box-shadow: 0 6px 30px rgb(0 0 10 / 0.6);
+}
+.lens canvas { display: block; width: 100%; height: clamp(100px, 20vh, 230px); }
+.lens figcaption { display: flex; align-items: center; gap: 8px; min-height: 48px; margin: 0; padding: 6px 8px 6px 12px; }
+.lens p { flex: 1; color: #eef0ff; line-height: 1.3; }
+.lens p span { display: block; color: var(--faint); }
+.lens button { flex: none; width: 32px; }

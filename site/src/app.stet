@@ -3,7 +3,9 @@ import widgets/tooltips { Tooltips }
 import ./page/clock { Clock }
 import ./page/engine
 import ./page/ledger { Ledger }
+import ./page/lens { Lens }
 import ./page/stage { Stage }
+import ./rules/blueprints { Blueprint }
 
 view Page() {
   <main class="dark">
@@ -13,6 +15,7 @@ view Page() {
       <Clock/>
       <Ledger/>
     </aside>
+    <Lens layout={Blueprint.sky_lobbies.layout()}/>
     if engine.has_gpu == false { <p class="no-gpu" role="alert">"This page needs WebGPU."</p> }
     <Tooltips/>
   </main>

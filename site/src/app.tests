@@ -37,6 +37,11 @@ fn middle_of(column: Int, floor: Int) -> Vec2 {
   vec2(space.column_x(F32(column) + 0.5), -space.elevation(F32(floor) + 0.5))
 }
 
+fn point_at(tab: BrowserTab, point: Vec2) {
+  (x, y) = on_screen(point)
+  tab.point_at(picture, x, y)
+}
+
 fn color_of(tab: BrowserTab, point: Vec2) -> TestColor {
   (x, y) = on_screen(point)
   tab.color_at(picture, x, y)
@@ -77,6 +82,7 @@ test "the top zone's threads are in the sky on the right, and not on the left" {
 
 fn open_without_gpu() -> BrowserTab {
   tab = open_blank_tab()
+  tab.resize(window_width, window_height)
   tab.set_frame_rate(10)
   tab.visit("/")
   wait(300ms)
@@ -114,6 +120,26 @@ test "the ledger accounts for every desk, and for everyone who came in" {
   expect inside > 8000
   expect tab.texts(css(".turnstiles"))
     == ["{inside.with_commas()} in − 0 out = {inside.with_commas()} inside"]
+}
+
+test "the close-up steps through the lobbies, follows someone, and describes what's pointed at" {
+  tab = open_without_gpu()
+  title = css(".lens strong")
+  var seen = List<Text>()
+  for _ in 0..5 {
+    seen.extend(tab.texts(title))
+    tab.click("Next lobby")
+    wait(300ms)
+  }
+
+  expect seen == ["Street lobby", "Sky lobby 50", "Sky lobby 100", "Sky lobby 150", "Street lobby"]
+  tab.click("Follow someone")
+  wait(300ms)
+  expect tab.has_text(title, "Worker ") and tab.has_text(css(".lens span"), ", then ")
+
+  point_at(tab, middle_of(20, 137))
+  wait(300ms)
+  expect tab.texts(title) == ["Floor 137"]
 }
 
 test "a browser without WebGPU is told so" {

@@ -1,10 +1,14 @@
 // The running world: the tower's traffic, with the things that are only kept in order to draw it.
+import shading { Vec2, vec2 }
 import ./picture/crowd { Crowd }
 import ./picture/figures { Figure }
 import ./picture/loom { Loom }
+import ./picture/space
 import ./rules/agenda { hour, minute }
 import ./rules/layout { Layout }
+import ./rules/tower { WorkerId }
 import ./rules/traffic { Traffic }
+import ./rules/worker
 
 const first_light = 5 * hour
 
@@ -36,4 +40,12 @@ pub fn World.advance(edit self, seconds: F64) {
   }
 
   @figures = @crowd.arrange(@traffic, F32(@fraction), F32(seconds))
+}
+
+// The middle of a worker's figure. Anyone who has none is found by their desk.
+pub fn World.position_of(self, id: WorkerId) -> Vec2 {
+  desk = worker.desk_of(id)
+  feet = @figures.first_where(figure => Int(figure.worker) == id)?.at
+    else vec2(space.spot_x(F32(desk.spot)), -space.elevation(F32(desk.floor)))
+  feet - vec2(0, figures.height / 2)
 }

@@ -31,7 +31,7 @@ fn Camera.whole(self) -> Placement {
   }
 
   scale = min(@height / 246.0, (@width - side_panel) / 170.0)
-  Placement { x: side_panel + 66.0 * scale, y: @height - 14.0 * scale, scale }
+  Placement { x: side_panel + 70.0 * scale, y: @height - 14.0 * scale, scale }
 }
 
 fn Camera.placement(self) -> Placement { @zoomed else @whole() }

@@ -11,6 +11,8 @@ pub fn toggle_pause() {
   @tempo = Tempo { pace: @tempo.pace, is_paused: not @tempo.is_paused }
 }
 
+pub fn set_pace(pace: Pace) { @tempo = Tempo { pace } }
+
 pub fn skip_ahead() {
   @tempo.skip_to = next_rush(max(readings.latest.now, @tempo.skip_to))
 }
@@ -36,7 +38,7 @@ pub view Clock() {
       for pace in Pace.all {
         <button
           aria-pressed={@tempo.pace == pace and not @tempo.is_paused}
-          on.click={@tempo = Tempo { pace }}
+          on.click={set_pace(pace)}
         >
           "{pace.rate}×"
         </button>

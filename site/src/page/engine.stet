@@ -5,6 +5,7 @@ import ../picture/painter { Painter }
 import ../rules/blueprints { Blueprint }
 import ../world { World }
 import ./clock
+import ./lens
 import ./readings
 import ./stage
 
@@ -38,8 +39,10 @@ task play {
     real_seconds = min(now - last_frame, 100.0) / 1000.0
     last_frame = now
     world.advance(clock.tempo.seconds_in(real_seconds, world.traffic.now()))
+    lens.aim(world, F32(real_seconds))
     if now - last_reading >= milliseconds_between_readings {
       readings.take_from(world.traffic)
+      lens.write_caption(world)
       last_reading = now
     }
 
@@ -50,5 +53,7 @@ task play {
 
 fn draw(edit painter: Painter, world: World, seconds: F32) {
   painter.prepare(world, stage.camera.horizon_end(), seconds)
-  if stage.canvas is some(canvas) { painter.paint(world, canvas, stage.camera.view()) }
+  overlay = lens.rings(world)
+  if stage.canvas is some(canvas) { painter.paint(world, canvas, stage.camera.view(), overlay) }
+  if lens.canvas is some(canvas) { painter.paint(world, canvas, lens.view_for(canvas), overlay) }
 }

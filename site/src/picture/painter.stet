@@ -11,6 +11,7 @@ import ./figures { Figure }
 import ./film
 import ./halls
 import ./loom { Thread }
+import ./marks { Mark }
 import ./offices
 import ./shafts
 import ./shot { Light, Shot }
@@ -44,7 +45,13 @@ pub fn Painter.prepare(edit self, world: World, sky_end: F32, seconds: F32) {
   @banner = Banner { now: world.loom.now(F32(world.fraction)), reach: sky_end, seconds }
 }
 
-pub fn Painter.paint(self, world: World, canvas: HTMLCanvasElement, camera: Camera2d) {
+pub fn Painter.paint(
+  self,
+  world: World,
+  canvas: HTMLCanvasElement,
+  camera: Camera2d,
+  overlay: [Mark],
+) {
   graphics.resize_to_display(canvas)
   var frame = Frame.new(canvas)
   light = Light.at(F32(world.traffic.now() % day) / F32(hour))
@@ -53,6 +60,7 @@ pub fn Painter.paint(self, world: World, canvas: HTMLCanvasElement, camera: Came
     pass.camera = camera
     @paint_sky(edit pass, shot)
     @paint_tower(edit pass, shot, world)
+    marks.draw(edit pass, shot, overlay)
   })
 
   film.develop(frame, shot, scene)

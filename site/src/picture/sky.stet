@@ -29,7 +29,7 @@ fn quay(shot: Shot, at: Vec2) -> Rgb {
 // The sun keeps to the left, where it doesn't outshine the weave.
 fn sun(shot: Shot, at: Vec2) -> Rgb {
   light = shot.light
-  distance = (at - vec2(-57 + abs(light.hour - 12.9) * -1.5, -22 - light.sun * 330)).length()
+  distance = (at - vec2(-48 - abs(light.hour - 12.9) * 1.6, -22 - light.sun * 330)).length()
   color = rgb(1, 0.42, 0.14).mix(rgb(1, 0.85, 0.6), saturate(light.sun * 2.5))
   color * (shot.coverage(distance - 3.6) * 4 + exp(-distance / 9) * 0.6 + exp(-distance / 45) * 0.1)
 }

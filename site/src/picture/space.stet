@@ -26,6 +26,10 @@ pub fn spot_x(spot: F32) -> F32 { column_x((spot + 0.5) / F32(tower.desks_per_ba
 
 pub fn half_width_of(level: Floor) -> F32 { half_width - F32(tower.setback(level)) * bay_width }
 
+pub fn is_on_tower(at: Vec2) -> Bool {
+  -roof - 1 < at.y < 1 and at.x.abs() < half_width_of(nearest_bay(at).floor) + 0.5
+}
+
 // The bay of the tower that's nearest to a point.
 pub fn nearest_bay(at: Vec2) -> Bay {
   level = floor(level_at(at.y)).to_int_clamped(0, tower.top_floor)

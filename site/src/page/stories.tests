@@ -1,0 +1,32 @@
+import ../rules/agenda { hour }
+import ../rules/blueprints { Blueprint }
+import ../rules/layout { Layout }
+
+test "a worker's story follows them through their transfer" {
+  var traffic = Traffic.new(Blueprint.sky_lobbies.layout(), 5 * hour), story = List<Text>()
+  while story.last() != "At their desk" {
+    detail = of_worker(traffic, 29_200).detail
+    if story.last() != detail { story.push(detail) }
+    traffic.tick()
+  }
+
+  expect of_worker(traffic, 29_200).title == "Worker 29,201, of floor 128"
+  expect story == [
+    "At home",
+    "Walking, then Express B to floor 100, then Local I to floor 128",
+    "Waiting for car 3 of Express B to floor 100, then Local I to floor 128",
+    "Riding Express B to floor 100, then Local I to floor 128",
+    "Walking, then Local I to floor 128",
+    "Waiting for car 1 of Local I to floor 128",
+    "Riding Local I to floor 128",
+    "Walking",
+    "At their desk",
+  ]
+}
+
+test "an empty tower has someone to follow, who says why they're at home" {
+  traffic = Traffic.new(Layout(), 5 * hour)
+  expect someone_on_the_move(traffic, 77) == 77
+  expect of_worker(traffic, 77).detail == "At home, since no car leads to their floor"
+  expect of_floor(traffic, street) == Caption { title: "Street lobby", detail: "0 waiting" }
+}
