@@ -95,3 +95,28 @@ h1 { font: italic 500 21px/1.2 Georgia, "Times New Roman", serif; color: var(--g
 .lens p { flex: 1; color: #eef0ff; line-height: 1.3; }
 .lens p span { display: block; color: var(--faint); }
 .lens button { flex: none; width: 32px; }
+
+/* Drawing */
+
+#stage { cursor: grab; }
+#stage.drawing { cursor: crosshair; }
+
+.toolbox { display: grid; gap: 8px; padding-top: 12px; border-top: 1px solid var(--rule); }
+.tools { display: grid; grid-template-columns: repeat(3, 1fr); }
+.tools button { gap: 5px; height: 36px; }
+.hint { min-height: 2.7em; color: var(--faint); line-height: 1.35; }
+.strip .worded { flex: 2.2; }
+.strip button:disabled { opacity: 0.4; }
+
+.blueprints { width: 280px; }
+.blueprints [role="menuitem"] { height: auto; padding-block: 6px; white-space: normal; text-align: start; }
+.blueprints small { display: block; color: var(--faint); }
+
+.price {
+  position: fixed;
+  translate: 16px -130%;
+  padding: 4px 9px;
+  border-radius: 6px;
+  background: var(--glass);
+  pointer-events: none;
+}

@@ -1,11 +1,12 @@
 // The page: a picture that fills the window, with its controls laid over it.
 import widgets/tooltips { Tooltips }
+import ./page/board
 import ./page/clock { Clock }
 import ./page/engine
 import ./page/ledger { Ledger }
 import ./page/lens { Lens }
 import ./page/stage { Stage }
-import ./rules/blueprints { Blueprint }
+import ./page/toolbox { Toolbox }
 
 view Page() {
   <main class="dark">
@@ -13,9 +14,10 @@ view Page() {
     <aside class="panel">
       <h1>"A Tower Full of Elevators"</h1>
       <Clock/>
+      <Toolbox></Toolbox>
       <Ledger/>
     </aside>
-    <Lens layout={Blueprint.sky_lobbies.layout()}/>
+    <Lens layout={board.layout}/>
     if engine.has_gpu == false { <p class="no-gpu" role="alert">"This page needs WebGPU."</p> }
     <Tooltips/>
   </main>

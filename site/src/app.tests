@@ -142,6 +142,52 @@ test "the close-up steps through the lobbies, follows someone, and describes wha
   expect tab.texts(title) == ["Floor 137"]
 }
 
+fn drag(tab: BrowserTab, from: Vec2, to: Vec2) {
+  point_at(tab, from)
+  tab.pointer_down()
+  point_at(tab, to)
+}
+
+fn let_go(tab: BrowserTab) {
+  tab.pointer_up()
+  wait(300ms)
+}
+
+fn choose_blueprint(tab: BrowserTab, title: Str) {
+  tab.click("Blueprints")
+  tab.click(title)
+  wait(300ms)
+}
+
+test "a dragged shaft shows its price, takes those desks, and can be undone or kept" {
+  set_time_limit(120s)
+  tab = open_without_gpu()
+  choose_blueprint(tab, "Empty shell")
+  expect figures(tab, "Desks") == ["0", "40,000", "0"]
+
+  tab.click("Local")
+  drag(tab, middle_of(30, 1), middle_of(32, 20))
+  expect tab.texts(css(".price")) == ["3 cars from the street to 20: takes 240 desks"]
+  let_go(tab)
+  expect figures(tab, "Desks") == ["4,880", "34,880", "240"]
+
+  tab.click("Undo")
+  wait(300ms)
+  expect figures(tab, "Desks") == ["0", "40,000", "0"]
+
+  tab.click("Redo")
+  tab.reload()
+  wait(300ms)
+  expect figures(tab, "Desks") == ["4,880", "34,880", "240"]
+}
+
+test "the tower can still be changed when the browser won't save it" {
+  tab = open_without_gpu()
+  tab.set_storage_full(true)
+  choose_blueprint(tab, "No transfers")
+  expect figures(tab, "Desks") == ["21,000", "0", "19,000"]
+}
+
 test "a browser without WebGPU is told so" {
   tab = open_without_gpu()
   expect tab.is_visible("This page needs WebGPU.")

@@ -30,6 +30,10 @@ pub fn World.new(layout: Layout) -> World {
   world
 }
 
+pub fn World.follow_plan(edit self, layout: Layout) {
+  if layout != @traffic.building.layout { @traffic.rebuild(layout) }
+}
+
 // Moves the tower's clock on by so many seconds.
 pub fn World.advance(edit self, seconds: F64) {
   @fraction += seconds

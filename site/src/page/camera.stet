@@ -36,6 +36,8 @@ fn Camera.whole(self) -> Placement {
 
 fn Camera.placement(self) -> Placement { @zoomed else @whole() }
 
+pub fn Camera.pixels_per_floor(self) -> F64 { @placement().scale }
+
 pub fn Camera.is_zoomed(self) -> Bool { @zoomed is not none }
 
 pub fn Camera.show_whole(edit self) { @zoomed = none }

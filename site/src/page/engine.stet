@@ -2,10 +2,11 @@
 // page's vars, so it belongs to this task, which reads the controls and publishes the figures.
 import gpu
 import ../picture/painter { Painter }
-import ../rules/blueprints { Blueprint }
 import ../world { World }
+import ./board
 import ./clock
 import ./lens
+import ./overlay
 import ./readings
 import ./stage
 
@@ -28,7 +29,7 @@ task find_gpu {
 }
 
 task play {
-  var world = World.new(Blueprint.sky_lobbies.layout()), painter: Painter? = none
+  var world = World.new(board.layout), painter: Painter? = none
   readings.take_from(world.traffic)
 
   var last_frame = await Window.next_frame(), last_reading = last_frame
@@ -38,6 +39,7 @@ task play {
     // A hidden tab gets no frames, so the gap is limited.
     real_seconds = min(now - last_frame, 100.0) / 1000.0
     last_frame = now
+    world.follow_plan(board.layout)
     world.advance(clock.tempo.seconds_in(real_seconds, world.traffic.now()))
     lens.aim(world, F32(real_seconds))
     if now - last_reading >= milliseconds_between_readings {
@@ -53,7 +55,7 @@ task play {
 
 fn draw(edit painter: Painter, world: World, seconds: F32) {
   painter.prepare(world, stage.camera.horizon_end(), seconds)
-  overlay = lens.rings(world)
-  if stage.canvas is some(canvas) { painter.paint(world, canvas, stage.camera.view(), overlay) }
-  if lens.canvas is some(canvas) { painter.paint(world, canvas, lens.view_for(canvas), overlay) }
+  marks = overlay.outlines() + lens.rings(world)
+  if stage.canvas is some(canvas) { painter.paint(world, canvas, stage.camera.view(), marks) }
+  if lens.canvas is some(canvas) { painter.paint(world, canvas, lens.view_for(canvas), marks) }
 }

@@ -16,14 +16,24 @@ import ./stories { Caption }
 const floors_in_view: F32 = 7
 
 // Only the engine can see who is on the move, so `anyone` asks it to choose.
-pub type Subject = lobby(Floor) | worker(WorkerId) | anyone
+type Subject = lobby(Floor) | worker(WorkerId) | anyone
 
 pub var canvas: HTMLCanvasElement? = none
 var subject = Subject.lobby(street)
 var center = vec2(0, -floors_in_view / 2)
 var caption = Caption {}
 
-pub fn watch(next: Subject) { @subject = next }
+// Watches the lobby that's at this point, or follows the worker whose desk is.
+pub fn watch_at(point: Vec2, layout: Layout) {
+  bay = space.nearest_bay(point)
+  if layout.has_offices_on(bay.floor) and tower.offices.find(bay) is some(office) {
+    desk = (shading.fract(space.column_at(point.x)) * 4).to_int_clamped(0, 3)
+    @subject = :worker(office * tower.desks_per_bay + desk)
+  } else {
+    @subject = :lobby(if layout.is_lobby(bay.floor) { bay.floor } else { bay.floor - 1 })
+    @center = point
+  }
+}
 
 // Things happen too fast to follow at the usual pace.
 pub fn follow_someone() {

@@ -1,16 +1,43 @@
-// The main canvas, and what the pointer does on it.
+// The main canvas, and what the pointer does on it. With a drawing tool, one finger or the main
+// button draws, and a second finger or any other button pans.
 import browser
 import shading { Vec2 }
 import extra/gestures { Pointers }
 import ../picture/space
+import ../rules/tower { Bay }
+import ./board
 import ./camera { Camera }
+import ./lens
+import ./tools { Stroke }
+
+// The ends of a stroke are drawn to a lobby that's within this many pixels.
+const snap_pixels = 7.0
 
 pub var canvas: HTMLCanvasElement? = none
 pub var camera = Camera.new(Window.size().0, Window.size().1)
 var pointers = Pointers.new()
 
-// Where the pointer is in the world, while it's over the tower.
-pub var pointed_at: Vec2? = none
+// Where the pointer is in the window, and the bay in which the stroke that it's drawing began.
+var cursor: (F64, F64)? = none
+var stroke_start: Bay? = none
+
+// Where the pointer is in the world, while it's over the tower or is drawing.
+pub live pointed_at: Vec2? = point_in_play()
+
+// What letting go would do, or before a press, what a click would.
+pub live draft = stroke()?.change(board.layout)
+
+fn point_in_play() -> Vec2? {
+  (x, y) = try @cursor
+  point = @camera.point_under(x, y)
+  if @stroke_start is not none or space.is_on_tower(point) { point } else { none }
+}
+
+fn stroke() -> Stroke? {
+  to = space.nearest_bay(try @pointed_at)
+  snap = (snap_pixels / @camera.pixels_per_floor()).to_int_clamped(0, 3)
+  Stroke { tool: board.tool, from: @stroke_start else to, to, snap }
+}
 
 task follow_window {
   loop {
@@ -24,10 +51,41 @@ pub fn show_whole() { @camera.show_whole() }
 
 pub fn zoom_to(point: Vec2) { @camera.look_at(point, 26.0) }
 
+pub fn cancel_stroke() { @stroke_start = none }
+
+fn press(event: PointerEvent) {
+  @pointers.press(event)
+  (@cursor, @stroke_start) = ((event.x, event.y), none)
+  if board.tool != :look and event.button == 0 and @pointers.count() == 1 {
+    @stroke_start = @pointed_at.map(point => space.nearest_bay(point))
+  }
+}
+
 fn move(event: PointerEvent) {
-  if @pointers.move(event) is some(motion) { @camera.follow(motion) }
-  point = @camera.point_under(event.x, event.y)
-  @pointed_at = if space.is_on_tower(point) { point } else { none }
+  @cursor = (event.x, event.y)
+  if @pointers.move(event) is some(motion) and @stroke_start is none { @camera.follow(motion) }
+}
+
+fn lift(event: PointerEvent) {
+  is_tap = @pointers.lift(event)
+  if @stroke_start is not none and @draft is some(change) { board.make(change) }
+  if is_tap and board.tool == :look and event.button == 0 { inspect() }
+  @stroke_start = none
+
+  // The close-up goes back to its subject until the pointer moves again.
+  @cursor = none
+}
+
+fn abandon(event: PointerEvent) {
+  @pointers.cancel(event)
+  (@cursor, @stroke_start) = (none, none)
+}
+
+fn inspect() {
+  point = @pointed_at else return board.select(none)
+  bank = board.layout.bank_at(space.nearest_bay(point))
+  board.select(bank?.number)
+  if bank is none { lens.watch_at(point, board.layout) }
 }
 
 fn steer(event: KeyEvent) {
@@ -41,13 +99,20 @@ pub view Stage() {
     role="img"
     aria-label="A cutaway tower of two hundred floors. The arrow keys pan, and plus and minus zoom."
     tabindex="0"
+    class.drawing={board.tool != :look}
     on.mount={@canvas = element}
     on.keydown={steer(event)}
-    on.pointerdown={@pointers.press(event)}
+    on.pointerdown={press(event)}
     on.pointermove={move(event)}
-    on.pointerup={@pointers.lift(event)}
-    on.pointercancel={@pointers.cancel(event)}
-    on.pointerleave={@pointed_at = none}
+    on.pointerup={lift(event)}
+    on.pointercancel={abandon(event)}
+    on.pointerleave={@cursor = none}
+    on.contextmenu.prevent={}
     on.wheel.prevent={@camera.follow(gestures.wheel(event, always_zooms: true))}
   ></canvas>
+  if @draft is some(change) and @cursor is some((x, y)) {
+    <p class="price" role="status" style.left="{x}px" style.top="{y}px">
+      {change.describe(board.layout)}
+    </p>
+  }
 }

@@ -1,4 +1,5 @@
 // A bank: a row of shafts side by side, with one car in each, that all serve the same floors.
+import json { Json }
 import ./car { Kind }
 import ./tower { Bay, Column, Floor, Trip }
 
@@ -8,6 +9,8 @@ pub type Doors = List<Bool> where it.size == tower.levels
 // The rectangle of bays that a bank fills. It includes all four of its edges.
 pub data Footprint { left: Column, right: Column, bottom: Floor, top: Floor }
   where left <= right and bottom <= top
+
+pub Footprint is Json
 
 pub fn Footprint.between(one: Bay, other: Bay) -> Footprint {
   Footprint {
@@ -36,6 +39,8 @@ pub fn Footprint.fits_tower(self) -> Bool {
 
 // A bank keeps its `number` for life, and takes its name and its color from it.
 pub data Bank { key number: Size, kind: Kind, footprint: Footprint, doors: Doors }
+
+pub Bank is Json
 
 pub fn Bank.stops_at(self, floor: Floor) -> Bool { @footprint.spans(floor) and @doors[floor] }
 

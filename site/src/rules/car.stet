@@ -1,5 +1,6 @@
 // An elevator car. Other modules can only move it, fill it and empty it through these methods, so
 // its rules hold whatever the dispatcher asks of it.
+import json { Json }
 import ./tower { Floor, WorkerId }
 
 // Heights are in decimeters, and times are in seconds.
@@ -11,6 +12,8 @@ pub table Kind | title: Str | capacity: Int | top_speed: Int | door_seconds: Int
   local   | "Local"   | 20 | 80  | 2 | 2
   express | "Express" | 48 | 180 | 6 | 4
 }
+
+pub Kind is Json
 
 const acceleration = 14
 

@@ -1,4 +1,5 @@
 // What the architect has drawn: banks of shafts and transfer lobbies, and the offices they cost.
+import json { Json }
 import ./bank { Bank, Doors, Footprint }
 import ./car { Kind }
 import ./tower { Bay, Floor, street }
@@ -14,6 +15,8 @@ pub type Layout { pub readonly banks: List<Bank> = [], pub readonly sky_lobbies:
       not @banks[earlier].footprint.overlaps(@banks[later].footprint)
     }
   }
+
+pub Layout is Json
 
 pub fn Layout.new() -> Layout { Layout {} }
 
@@ -31,14 +34,16 @@ pub fn Layout.has_office(self, bay: Bay) -> Bool {
   tower.is_inside(bay.floor, bay.column) and @has_offices_on(bay.floor) and @bank_at(bay) is none
 }
 
-// The desks that would be there if nothing were built on this footprint.
-pub fn Layout.desks_under(self, footprint: Footprint) -> Int {
-  var floors = 0
-  for floor in footprint.bottom..=footprint.top {
-    if @has_offices_on(floor) { floors += 1 }
+pub fn Layout.desk_count(self) -> Int {
+  var bays = 0
+  for floor in 0..tower.levels {
+    if not @has_offices_on(floor) { continue }
+    shafts =
+      @banks.sum(bank => if bank.footprint.spans(floor) { bank.footprint.width() } else { 0 })
+    bays += tower.columns - 2 * tower.setback(floor) - shafts
   }
 
-  floors * footprint.width() * tower.desks_per_bay
+  bays * tower.desks_per_bay
 }
 
 pub fn Layout.set_lobby(edit self, floor: Floor, is_lobby: Bool) {
@@ -57,10 +62,14 @@ pub fn Layout.bank(self, number: Size) -> read Bank? {
   @banks.first_where(bank => bank.number == number)
 }
 
+pub fn Layout.has_room_for(self, footprint: Footprint) -> Bool {
+  @refusal(footprint) is none | some(:too_short)
+}
+
 pub fn Layout.refusal(self, footprint: Footprint) -> Refusal? {
-  if footprint.bottom == footprint.top { return :too_short }
   if not footprint.fits_tower() { return :outside_tower }
   if @banks.any(bank => bank.footprint.overlaps(footprint)) { return :blocked }
+  if footprint.bottom == footprint.top { return :too_short }
   none
 }
 

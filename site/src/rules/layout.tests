@@ -1,6 +1,11 @@
 const low_rise = Footprint { left: 30, right: 32, bottom: 0, top: 20 }
 
-fn desk_count(layout: Layout) -> Int { tower.offices.count(bay => layout.has_office(bay)) * 4 }
+// This counts bay by bay, and checks that the quicker count by floors agrees.
+fn desk_count(layout: Layout) -> Int {
+  desks = tower.offices.count(bay => layout.has_office(bay)) * 4
+  expect layout.desk_count() == desks
+  desks
+}
 
 test "a shaft takes four desks from each floor that it passes, even if it doesn't stop" {
   var layout = Layout()
@@ -8,7 +13,6 @@ test "a shaft takes four desks from each floor that it passes, even if it doesn'
 
   number = layout.build(:local, low_rise)
   layout.set_doors(number, bank.doors_where(floor => floor == 0 or floor == 20))
-  expect layout.desks_under(low_rise) == 240
   expect desk_count(layout) == 40_000 - 240
 
   layout.demolish(number)

@@ -1,0 +1,48 @@
+// The drawing board: the layout that's being worked on, which the browser keeps, and its history.
+import storage
+import extra/undo
+import ../rules/blueprints { Blueprint }
+import ../rules/layout { Layout }
+import ./tools { Change, Tool }
+
+live saved =
+  storage.slot("layout", Blueprint.sky_lobbies.layout(), on.outside_change: { @history.clear() })
+
+pub live layout = @saved.value
+pub var history = undo.History<Layout>.new(max_steps: 100)
+pub var tool = Tool.look
+
+// The number of the bank that's being inspected.
+pub var selected: Size? = none
+
+pub fn pick_up(next: Tool) { @tool = next }
+
+pub fn select(bank: Size?) { @selected = bank }
+
+// Makes this the layout, as one step that can be undone.
+pub fn adopt(next: Layout) {
+  if next == @layout { return }
+  @history.record(@layout)
+  @saved.set(next)
+}
+
+pub fn make(change: Change) {
+  var next = copy @layout
+  @selected = change.apply(edit next)
+  adopt(next)
+}
+
+pub fn start_from(blueprint: Blueprint) {
+  @selected = none
+  adopt(blueprint.layout())
+}
+
+pub fn step_back() {
+  var earlier = copy @layout
+  if @history.undo(edit earlier) { @saved.set(earlier) }
+}
+
+pub fn step_forward() {
+  var later = copy @layout
+  if @history.redo(edit later) { @saved.set(later) }
+}
