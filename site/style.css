@@ -35,7 +35,7 @@ main { color: #eef0ff; font-variant-numeric: tabular-nums; }
 h1 { font: italic 500 21px/1.2 Georgia, "Times New Roman", serif; color: var(--gold); }
 
 .strip { display: flex; gap: 2px; }
-.strip button {
+.strip > button {
   flex: 1;
   min-width: 0;
   padding-inline: 0;
@@ -44,8 +44,8 @@ h1 { font: italic 500 21px/1.2 Georgia, "Times New Roman", serif; color: var(--g
   background: rgb(170 180 255 / 0.1);
   box-shadow: none;
 }
-.strip button:hover { background: rgb(170 180 255 / 0.22); }
-.strip button[aria-pressed="true"] { color: #1c1203; background: var(--gold); }
+.strip > button:hover { background: rgb(170 180 255 / 0.22); }
+.strip > button[aria-pressed="true"] { color: #1c1203; background: var(--gold); }
 
 .clock { display: grid; gap: 8px; }
 .clock .reading { display: flex; align-items: center; gap: 12px; line-height: 1.25; }
@@ -56,8 +56,8 @@ h1 { font: italic 500 21px/1.2 Georgia, "Times New Roman", serif; color: var(--g
 
 .ledger { display: grid; gap: 12px; }
 .ledger > * { padding-top: 12px; border-top: 1px solid var(--rule); }
-.ledger dt { color: var(--faint); font-weight: 400; }
-.ledger dd { margin: 0; }
+:is(.ledger, .inspector) dt { color: var(--faint); font-weight: 400; }
+:is(.ledger, .inspector) :is(dl, dd) { margin: 0; }
 
 .lines { display: grid; gap: 1px 20px; }
 .lines div { display: flex; justify-content: space-between; gap: 8px; }
@@ -94,7 +94,7 @@ h1 { font: italic 500 21px/1.2 Georgia, "Times New Roman", serif; color: var(--g
 .lens figcaption { display: flex; align-items: center; gap: 8px; min-height: 48px; margin: 0; padding: 6px 8px 6px 12px; }
 .lens p { flex: 1; color: #eef0ff; line-height: 1.3; }
 .lens p span { display: block; color: var(--faint); }
-.lens button { flex: none; width: 32px; }
+.lens .strip > button { flex: none; width: 32px; }
 
 /* Drawing */
 
@@ -103,12 +103,12 @@ h1 { font: italic 500 21px/1.2 Georgia, "Times New Roman", serif; color: var(--g
 
 .toolbox { display: grid; gap: 8px; padding-top: 12px; border-top: 1px solid var(--rule); }
 .tools { display: grid; grid-template-columns: repeat(3, 1fr); }
-.tools button { gap: 5px; height: 36px; }
+.tools > button { gap: 5px; height: 36px; }
 .hint { min-height: 2.7em; color: var(--faint); line-height: 1.35; }
-.strip .worded { flex: 2.2; }
-.strip button:disabled { opacity: 0.4; }
+.strip > button.worded { flex: 2.2; }
+.strip > button:disabled { opacity: 0.4; }
 
-.blueprints { width: 280px; }
+.blueprints { max-width: 300px; background: #141733; }
 .blueprints [role="menuitem"] { height: auto; padding-block: 6px; white-space: normal; text-align: start; }
 .blueprints small { display: block; color: var(--faint); }
 
@@ -120,3 +120,24 @@ h1 { font: italic 500 21px/1.2 Georgia, "Times New Roman", serif; color: var(--g
   background: var(--glass);
   pointer-events: none;
 }
+
+/* The selected bank */
+
+.inspector {
+  position: fixed;
+  top: 14px;
+  right: 14px;
+  width: 290px;
+  padding: 10px 14px 14px;
+  display: grid;
+  gap: 8px;
+  border: 1px solid var(--rule);
+  border-radius: 10px;
+  background: rgb(10 12 30 / 0.92);
+}
+.inspector header { display: flex; align-items: center; justify-content: space-between; }
+.inspector h2 { font-size: 16px; }
+.swatch { display: inline-block; width: 0.7em; height: 0.7em; margin-right: 0.5em; border-radius: 2px; }
+.patterns { display: grid; grid-template-columns: repeat(3, 1fr); }
+.cars output { flex: 3; align-self: center; text-align: center; }
+.caution { color: var(--alarm); }

@@ -3,6 +3,7 @@ import widgets/tooltips { Tooltips }
 import ./page/board
 import ./page/clock { Clock }
 import ./page/engine
+import ./page/inspector { Inspector }
 import ./page/ledger { Ledger }
 import ./page/lens { Lens }
 import ./page/stage { Stage }
@@ -17,6 +18,7 @@ view Page() {
       <Toolbox></Toolbox>
       <Ledger/>
     </aside>
+    if board.selected_bank is some(bank) { <Inspector bank={bank}/> }
     <Lens layout={board.layout}/>
     if engine.has_gpu == false { <p class="no-gpu" role="alert">"This page needs WebGPU."</p> }
     <Tooltips/>

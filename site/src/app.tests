@@ -171,6 +171,10 @@ test "a dragged shaft shows its price, takes those desks, and can be undone or k
   let_go(tab)
   expect figures(tab, "Desks") == ["4,880", "34,880", "240"]
 
+  drag(tab, middle_of(31, 5), middle_of(31, 40))
+  expect tab.texts(css(".price")) == ["Start in an office, and drag up or down"]
+  let_go(tab)
+
   tab.click("Undo")
   wait(300ms)
   expect figures(tab, "Desks") == ["0", "40,000", "0"]
@@ -179,6 +183,42 @@ test "a dragged shaft shows its price, takes those desks, and can be undone or k
   tab.reload()
   wait(300ms)
   expect figures(tab, "Desks") == ["4,880", "34,880", "240"]
+}
+
+fn click_at(tab: BrowserTab, point: Vec2) {
+  point_at(tab, point)
+  tab.pointer_down()
+  let_go(tab)
+}
+
+test "a bank that's clicked can be widened, given other stops and demolished" {
+  set_time_limit(120s)
+  tab = open_without_gpu()
+  click_at(tab, middle_of(45, 30))
+  expect tab.texts(css(".inspector h2")) == ["Local E"]
+  expect figures(tab, "Selected bank")[0] == "street, 26–49"
+
+  tab.click("Add a car")
+  wait(300ms)
+  expect tab.is_visible("6 cars of 20 people")
+  expect figures(tab, "Desks") == ["30,624", "0", "9,376"]
+
+  // Floors 26 to 49 are 62 bays wide, of which 15 are now shafts.
+  tab.click("Lower half")
+  wait(300ms)
+  expect figures(tab, "Selected bank")[0] == "street, 1–24"
+  expect number_in(figures(tab, "Desks")[1]) == 24 * 47 * 4
+
+  tab.click("Demolish Local E")
+  expect tab.count(css(".inspector")) == 0
+}
+
+test "clicking a window follows its worker, and clicking a lobby watches it" {
+  tab = open_without_gpu()
+  click_at(tab, middle_of(2, 1) + vec2(0.1, 0))
+  expect tab.texts(css(".lens strong")) == ["Worker 11, of floor 1"]
+  click_at(tab, middle_of(10, 101))
+  expect tab.texts(css(".lens strong")) == ["Sky lobby 100"]
 }
 
 test "the tower can still be changed when the browser won't save it" {

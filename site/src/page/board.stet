@@ -1,6 +1,7 @@
 // The drawing board: the layout that's being worked on, which the browser keeps, and its history.
 import storage
 import extra/undo
+import ../rules/bank { Bank }
 import ../rules/blueprints { Blueprint }
 import ../rules/layout { Layout }
 import ./tools { Change, Tool }
@@ -13,7 +14,8 @@ pub var history = undo.History<Layout>.new(max_steps: 100)
 pub var tool = Tool.look
 
 // The number of the bank that's being inspected.
-pub var selected: Size? = none
+var selected: Size? = none
+pub live selected_bank: Bank? = @layout.banks.first_where(bank => bank.number == @selected)
 
 pub fn pick_up(next: Tool) { @tool = next }
 

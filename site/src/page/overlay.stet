@@ -14,7 +14,7 @@ const removing = rgb(2, 0.12, 0.16)
 
 pub fn outlines() -> List<Mark> {
   var found = List<Mark>()
-  if board.selected is some(number) and board.layout.bank(number) is some(bank) {
+  if board.selected_bank is some(bank) {
     found.push(Mark { area: area_of(bank.footprint), color: rgb(1.6, 1.6, 1.6) })
   }
 

@@ -8,7 +8,7 @@ import ../rules/tower { Bay }
 import ./board
 import ./camera { Camera }
 import ./lens
-import ./tools { Stroke }
+import ./tools { Stroke, advice_for }
 
 // The ends of a stroke are drawn to a lobby that's within this many pixels.
 const snap_pixels = 7.0
@@ -26,6 +26,14 @@ pub live pointed_at: Vec2? = point_in_play()
 
 // What letting go would do, or before a press, what a click would.
 pub live draft = stroke()?.change(board.layout)
+
+live pointer_note: Text? = if @draft is some(change) {
+  change.describe(board.layout)
+} else if @stroke_start is not none {
+  advice_for(board.tool)
+} else {
+  none
+}
 
 fn point_in_play() -> Vec2? {
   (x, y) = try @cursor
@@ -110,9 +118,7 @@ pub view Stage() {
     on.contextmenu.prevent={}
     on.wheel.prevent={@camera.follow(gestures.wheel(event, always_zooms: true))}
   ></canvas>
-  if @draft is some(change) and @cursor is some((x, y)) {
-    <p class="price" role="status" style.left="{x}px" style.top="{y}px">
-      {change.describe(board.layout)}
-    </p>
+  if @pointer_note is some(note) and @cursor is some((x, y)) {
+    <p class="price" role="status" style.left="{x}px" style.top="{y}px">{note}</p>
   }
 }

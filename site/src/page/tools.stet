@@ -14,6 +14,14 @@ pub table Tool | title: Str | hint: Str {
   demolish     | "Demolish" | "Click a shaft or a lobby, and get its offices back."
 }
 
+// What to tell someone whose stroke would do nothing.
+pub table advice_for(tool: Tool) -> Str {
+  :local or :express => "Start in an office, and drag up or down"
+  :stops             => "Start on a shaft"
+  :lobby             => "The street is always a lobby"
+  _                  => "There's no shaft or lobby here"
+}
+
 // A drag from one bay to another. An end that's within `snap` floors of a lobby is drawn to it.
 pub data Stroke { tool: Tool, from: Bay, to: Bay, snap: Int = 0 }
 

@@ -10,6 +10,7 @@ pub type Refusal = too_short | outside_tower | blocked
 pub type Layout { pub readonly banks: List<Bank> = [], pub readonly sky_lobbies: List<Floor> = [] }
   // Every shaft is inside the tower, and no two banks share a bay.
   claim every bank in @banks { bank.footprint.fits_tower() }
+  // allow(slow-guard): it's only read from this browser's storage, and banks are drawn by hand.
   claim every later in 0..@banks.size {
     every earlier in 0..later {
       not @banks[earlier].footprint.overlaps(@banks[later].footprint)

@@ -26,3 +26,5 @@ pub fn Score.add_wait(edit self, bank: Size, seconds: Int) {
   @waits.add(seconds)
   @waits_by_bank.get_or_insert(bank, Mean {}).add(seconds)
 }
+
+pub fn Score.waits_at(self, bank: Size) -> Mean { @waits_by_bank.get(bank) else Mean {} }

@@ -1,0 +1,89 @@
+// The card for the selected bank, which shows how it's doing and lets it be altered.
+import icons { Icon }
+import ../picture/palette
+import ../rules/bank { Bank, Footprint }
+import ./alterations { Pattern, narrowed, widened }
+import ./board
+import ./readings
+import ./words
+
+fn reshape(number: Size, footprint: Footprint?) {
+  var next = copy board.layout
+  next.reshape(number, footprint else return) catch _ { return }
+  board.adopt(next)
+}
+
+fn set_pattern(bank: Bank, pattern: Pattern) {
+  var next = copy board.layout
+  next.set_doors(bank.number, pattern.doors(bank.footprint, board.layout))
+  board.adopt(next)
+}
+
+// A dot in the bank's color.
+pub view Swatch(bank: Bank) {
+  color = palette.color_of(bank).to_srgb()
+
+  <span class="swatch" style.background-color="color(srgb {color.r} {color.g} {color.b})"></span>
+}
+
+pub view Inspector(bank: Bank) {
+  <section class="inspector" aria-label="Selected bank">
+    <header>
+      <h2><Swatch bank={bank}/>{bank.name()}</h2>
+      <button class="ghost icon small" aria-label="Close" on.click={board.select(none)}>
+        <Icon name={icons.x}/>
+      </button>
+    </header>
+    <dl class="lines">
+      <div><dt>"Stops"</dt><dd>{words.floor_list(bank.stops())}</dd></div>
+      <div>
+        <dt>"Rides today"</dt>
+        <dd>{readings.latest.today.waits_at(bank.number).count.with_commas()}</dd>
+      </div>
+      <div>
+        <dt>"Mean wait"</dt>
+        <dd>{words.duration(readings.latest.today.waits_at(bank.number).seconds())}</dd>
+      </div>
+    </dl>
+    if not bank.stops().any(floor => board.layout.is_lobby(floor)) {
+      <p class="caution">"It stops at no lobby, so nobody can change to it."</p>
+    }
+    <Cars bank={bank}/>
+    <div class="strip patterns" role="group" aria-label="Floors to stop at">
+      for pattern in Pattern.all {
+        <button
+          aria-pressed={pattern.is_used_by(bank, board.layout)}
+          on.click={set_pattern(bank, pattern)}
+        >
+          {pattern.title}
+        </button>
+      }
+    </div>
+    <div class="strip">
+      <button on.click={board.make(:demolish(bank.number, bank.footprint))}>
+        "Demolish {bank.name()}"
+      </button>
+    </div>
+  </section>
+}
+
+view Cars(bank: Bank) {
+  live fewer = narrowed(bank.footprint)
+  live more = widened(bank.footprint, board.layout)
+
+  <div class="strip cars">
+    <button
+      aria-label="Remove a car"
+      disabled={@fewer is none}
+      on.click={reshape(bank.number, @fewer)}
+    >
+      <Icon name={icons.minus}/>
+    </button>
+    <output>
+      "{bank.footprint.width().with_noun("car", "cars")} of {bank.kind.capacity} people"
+    </output>
+    <button aria-label="Add a car" disabled={@more is none} on.click={reshape(bank.number, @more)}>
+      <Icon name={icons.plus}/>
+    </button>
+  </div>
+}
