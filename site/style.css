@@ -141,3 +141,18 @@ h1 { font: italic 500 21px/1.2 Georgia, "Times New Roman", serif; color: var(--g
 .patterns { display: grid; grid-template-columns: repeat(3, 1fr); }
 .cars output { flex: 3; align-self: center; text-align: center; }
 .caution { color: var(--alarm); }
+
+/* The chart and the report */
+
+.chart { margin: 6px 0 0; }
+.chart figcaption, .chart .hours { display: flex; justify-content: space-between; margin: 0; color: var(--faint); }
+.chart b { color: #eef0ff; font-weight: 400; }
+.chart svg { display: block; width: 100%; height: 44px; border-bottom: 1px solid var(--rule); }
+.chart .hours { font-size: 10px; }
+.chart .today { fill: var(--gold); opacity: 0.85; }
+.chart .yesterday { fill: #6f74b8; opacity: 0.6; }
+
+.dark { --background: #10132b; --card: #141733; --popover: #141733; --muted: #1b1f42; --border: #2a2e55; }
+.report { width: min(680px, 94vw); max-width: none; }
+.report .hint { min-height: 0; }
+.toasts { --toasts-inset: 14px 14px auto auto; }

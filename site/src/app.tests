@@ -1,5 +1,5 @@
 import shading { Vec2, vec2 }
-import test_tabs { BrowserTab, TestColor, css, open_blank_tab, role, wait }
+import test_tabs { BrowserTab, TestColor, becomes_true, css, open_blank_tab, role, wait }
 import ./page/camera { Camera }
 import ./picture/space
 
@@ -219,6 +219,25 @@ test "clicking a window follows its worker, and clicking a lobby watches it" {
   expect tab.texts(css(".lens strong")) == ["Worker 11, of floor 1"]
   click_at(tab, middle_of(10, 101))
   expect tab.texts(css(".lens strong")) == ["Sky lobby 100"]
+}
+
+test "the report lists each day and each bank, and leads to a bank's card" {
+  set_time_limit(300s)
+  tab = open_without_gpu()
+  for rush in ["lunch", "evening rush", "morning rush"] { tab.click("Skip to {rush}") }
+  expect becomes_true(
+    40s,
+    () => tab.has_text(css(".toasts"), "Day 1 is over. 30,820 got to a desk"),
+  )
+
+  tab.click("Report")
+  days = tab.texts(css(".days tbody td"))
+  expect days[..5] == ["2, so far", "0", "–", "–", "0"]
+  expect (days[5], days[6], days[9]) == ("1", "30,820", "0")
+  expect tab.texts(css(".banks tbody td"))[..5] == ["Express A", "street, 150", "3", "0", "–"]
+
+  tab.click("Local K")
+  expect tab.texts(css(".inspector h2")) == ["Local K"] and tab.count(role(:dialog)) == 0
 }
 
 test "the tower can still be changed when the browser won't save it" {

@@ -2,6 +2,7 @@
 import ../rules/building { Office }
 import ../rules/census { Activity }
 import ../rules/tower { worker_count }
+import ./chart { QueueChart }
 import ./readings
 import ./words
 
@@ -26,7 +27,7 @@ table activity_label(activity: Activity) -> Str {
 pub view Ledger() {
   <div class="ledger">
     <Desks/>
-    <Service/>
+    <section><Service/><QueueChart/></section>
     <Whereabouts/>
   </div>
 }

@@ -1,9 +1,11 @@
 // The figures that the page shows, which are copied from the traffic a few times a second.
+import widgets/toasts
 import ../rules/agenda { Time }
 import ../rules/building { Office }
 import ../rules/census { Activity }
 import ../rules/score { Score }
 import ../rules/traffic { Traffic }
+import ./words
 
 pub data Readings {
   now: Time = 0,
@@ -15,6 +17,7 @@ pub data Readings {
 }
 
 pub var latest = Readings {}
+pub var past_days: List<Score> = []
 
 pub fn take_from(traffic: Traffic) {
   @latest = Readings {
@@ -25,6 +28,19 @@ pub fn take_from(traffic: Traffic) {
     left: traffic.census.left,
     today: traffic.today,
   }
+
+  for score in traffic.past_days[@past_days.size..] {
+    @past_days.push(score)
+    toasts.show(verdict(score), duration: 8s)
+  }
+}
+
+fn verdict(score: Score) -> Text {
+  if score.reached_desk == 0 {
+    return "Day {score.date + 1} is over, and nobody got to a desk."
+  }
+
+  "Day {score.date + 1} is over. {score.reached_desk.with_commas()} got to a desk, and the mean journey took {words.duration(score.journeys.seconds())}."
 }
 
 pub fn Readings.desks(self, office: Office) -> Int { @desks_by_office[Int(office)] }

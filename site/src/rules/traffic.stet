@@ -45,6 +45,8 @@ pub fn Traffic.tick(edit self) {
   if @now() % day == 0 {
     @past_days.push(replace(edit @today, Score { date: @now() / day }))
   }
+
+  @today.note_queues(@now() % day, @census.count(:waiting))
 }
 
 // Changes the tower around the people who are in it.
