@@ -50,6 +50,7 @@ h1 { font: italic 500 21px/1.2 Georgia, "Times New Roman", serif; color: var(--g
 .clock { display: grid; gap: 8px; }
 .clock .reading { display: flex; align-items: center; gap: 12px; line-height: 1.25; }
 .clock strong { font-size: 36px; font-weight: 300; line-height: 1; }
+.clock .reading button { margin-left: auto; }
 .clock small { display: block; color: var(--faint); }
 
 /* The figures */
@@ -156,3 +157,28 @@ h1 { font: italic 500 21px/1.2 Georgia, "Times New Roman", serif; color: var(--g
 .report { width: min(680px, 94vw); max-width: none; }
 .report .hint { min-height: 0; }
 .toasts { --toasts-inset: 14px 14px auto auto; }
+.help { width: min(600px, 94vw); max-width: none; }
+.help .shortcuts { font-size: 12px; }
+
+/* On a phone, the panel splits into a bar above and a bar below, and the figures move to the report.
+   The width and the bars' heights have to agree with camera.stet. */
+
+@media (width < 760px) {
+  .panel { display: contents; }
+  .panel h1, .panel .ledger, .panel .hint, .clock small { display: none; }
+  .clock, .toolbox { position: fixed; inset-inline: 0; padding: 8px; gap: 4px; background: var(--glass); }
+  .clock { top: 0; grid-template-columns: auto 1fr; }
+  .clock .reading { gap: 2px; }
+  .clock .reading span { display: none; }
+  .clock strong { font-size: 22px; }
+  .toolbox { bottom: 0; }
+  .tools { grid-template-columns: repeat(6, 1fr); }
+  .tools > button { flex-direction: column; gap: 0; height: 44px; font-size: 11px; }
+  .lens { top: 68px; right: 6px; bottom: auto; width: 176px; font-size: 11px; }
+  .lens canvas { height: 96px; }
+  .lens figcaption { flex-wrap: wrap; gap: 2px; padding: 4px 6px; font-size: inherit; }
+  .lens p { flex-basis: 100%; }
+  .lens .strip, .lens .strip > button { flex: 1; }
+  .inspector { top: 68px; right: 6px; left: 6px; width: auto; }
+  .price { left: 8px !important; top: auto !important; bottom: 120px; translate: none; }
+}

@@ -240,6 +240,75 @@ test "the report lists each day and each bank, and leads to a bank's card" {
   expect tab.texts(css(".inspector h2")) == ["Local K"] and tab.count(role(:dialog)) == 0
 }
 
+test "a replay runs the first morning again, in the tower as it now is" {
+  set_time_limit(120s)
+  tab = open_without_gpu()
+  at_first = figures(tab, "Whereabouts")
+  choose_blueprint(tab, "Empty shell")
+  expect number_in(figures(tab, "Whereabouts")[4]) > 8000
+
+  tab.click("Replay the first morning")
+  wait(300ms)
+  expect tab.texts(css(".turnstiles")) == ["0 in − 0 out = 0 inside"]
+
+  tab.click("Undo")
+  tab.click("Replay the first morning")
+  wait(300ms)
+  expect figures(tab, "Whereabouts") == at_first
+}
+
+test "keys choose tools, cancel a drag, undo and ask for help" {
+  set_time_limit(120s)
+  tab = open_without_gpu()
+  tab.press("2")
+  drag(tab, middle_of(5, 0), middle_of(5, 20))
+  tab.press("escape")
+  let_go(tab)
+  expect tab.is_disabled("Undo")
+
+  drag(tab, middle_of(5, 0), middle_of(5, 20))
+  let_go(tab)
+  expect figures(tab, "Desks")[0] == "30,740"
+  tab.press("delete")
+  wait(300ms)
+  expect figures(tab, "Desks")[0] == "30,820"
+  tab.press("control+z")
+  wait(300ms)
+  expect figures(tab, "Desks")[0] == "30,740"
+
+  tab.press("?")
+  expect tab.is_visible("How the tower works")
+}
+
+test "on a phone, one finger draws and two fingers zoom, clear of the controls" {
+  set_time_limit(120s)
+  tab = open_blank_tab()
+  tab.add_touch_screen()
+  tab.resize(390, 800)
+  tab.set_frame_rate(10)
+  tab.visit("/")
+  boxes = [".clock", ".lens", ".toolbox"].map(part => tab.bounding_box(css(part)))
+  expect boxes.all(
+    box => box.x >= 0.0 and box.x + box.width <= 390.0 and box.y + box.height <= 800.0
+  )
+  expect not boxes[0].overlaps(boxes[1]) and not boxes[1].overlaps(boxes[2])
+
+  tab.tap("Local")
+  tab.finger_down(picture, 60.0, 680.0)
+  tab.finger_move(picture, 60.0, 640.0)
+  tab.finger_down(picture, 100.0, 640.0, finger: 2)
+  tab.finger_move(picture, 160.0, 640.0, finger: 2)
+  tab.finger_up(finger: 2)
+  tab.finger_up()
+  expect tab.is_disabled("Undo")
+
+  tab.tap("Show the whole tower")
+  tab.finger_down(picture, 60.0, 680.0)
+  tab.finger_move(picture, 60.0, 640.0)
+  tab.finger_up()
+  expect tab.texts(css(".inspector h2")) == ["Local L"]
+}
+
 test "the tower can still be changed when the browser won't save it" {
   tab = open_without_gpu()
   tab.set_storage_full(true)

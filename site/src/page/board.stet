@@ -34,6 +34,10 @@ pub fn make(change: Change) {
   adopt(next)
 }
 
+pub fn demolish_selected() {
+  if @selected_bank is some(bank) { make(:demolish(bank.number, bank.footprint)) }
+}
+
 pub fn start_from(blueprint: Blueprint) {
   @selected = none
   adopt(blueprint.layout())

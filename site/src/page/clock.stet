@@ -7,6 +7,14 @@ import ./words
 
 pub var tempo = Tempo {}
 
+// This counts the requests to go back to the first morning, which the engine carries out.
+pub var replays = 0
+
+fn replay() {
+  @replays += 1
+  @tempo = Tempo { pace: @tempo.pace }
+}
+
 pub fn toggle_pause() {
   @tempo = Tempo { pace: @tempo.pace, is_paused: not @tempo.is_paused }
 }
@@ -25,6 +33,14 @@ pub view Clock() {
     <div class="reading">
       <strong role="timer">{words.time_of_day(@now)}</strong>
       <span>{Period.at(@now).title}<small>"Day {@now / day + 1}"</small></span>
+      <button
+        class="ghost icon"
+        aria-label="Replay the first morning"
+        data-tip="Replay the first morning"
+        on.click={replay()}
+      >
+        <Icon name={icons.rotate_ccw}/>
+      </button>
     </div>
     <div class="strip" role="group" aria-label="Speed">
       <button

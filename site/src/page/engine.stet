@@ -29,6 +29,8 @@ task find_gpu {
 }
 
 task play {
+  restart on clock.replays
+
   var world = World.new(board.layout), painter: Painter? = none
   readings.take_from(world.traffic)
 

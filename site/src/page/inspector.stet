@@ -60,9 +60,7 @@ pub view Inspector(bank: Bank) {
       }
     </div>
     <div class="strip">
-      <button on.click={board.make(:demolish(bank.number, bank.footprint))}>
-        "Demolish {bank.name()}"
-      </button>
+      <button on.click={board.demolish_selected()}>"Demolish {bank.name()}"</button>
     </div>
   </section>
 }

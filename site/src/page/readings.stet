@@ -29,6 +29,8 @@ pub fn take_from(traffic: Traffic) {
     today: traffic.today,
   }
 
+  // A replay starts the days again.
+  @past_days.truncate(traffic.past_days.size)
   for score in traffic.past_days[@past_days.size..] {
     @past_days.push(score)
     toasts.show(verdict(score), duration: 8s)

@@ -1,0 +1,81 @@
+// The keyboard's shortcuts, and the help sheet that lists them.
+import widgets/dialog
+import widgets/shortcuts { Command, Listener }
+import ./board
+import ./clock
+import ./lens
+import ./stage
+import ./tools { Tool }
+
+type Action =
+  | pick_up(Tool)
+  | pause
+  | skip
+  | follow
+  | next_lobby
+  | undo
+  | redo
+  | demolish
+  | cancel
+  | help
+
+const commands: List<Command<Action>> = [
+  Command { id: Action.pick_up(:look), label: "Look", keys: "1" },
+  Command { id: Action.pick_up(:local), label: "Draw a local", keys: "2" },
+  Command { id: Action.pick_up(:express), label: "Draw an express", keys: "3" },
+  Command { id: Action.pick_up(:lobby), label: "Make a lobby", keys: "4" },
+  Command { id: Action.pick_up(:stops), label: "Paint stops", keys: "5" },
+  Command { id: Action.pick_up(:demolish), label: "Demolish", keys: "6" },
+  Command { id: Action.demolish, label: "Demolish the selected bank", keys: "delete" },
+  Command { id: Action.cancel, label: "Cancel a drag", keys: "escape" },
+  Command { id: Action.undo, label: "Undo", keys: "mod+z" },
+  Command { id: Action.redo, label: "Redo", keys: "mod+shift+z" },
+  Command { id: Action.pause, label: "Pause", keys: "p" },
+  Command { id: Action.skip, label: "Skip to the next rush", keys: "s" },
+  Command { id: Action.follow, label: "Follow someone", keys: "f" },
+  Command { id: Action.next_lobby, label: "Watch the next lobby", keys: "l" },
+  Command { id: Action.help, label: "Help", keys: "?" },
+]
+
+var listener = Listener()
+var shows_help = false
+
+pub fn show_help() { @shows_help = true }
+
+pub fn press(event: KeyEvent) {
+  chosen = @listener.press(event, commands) else return
+  match chosen {
+    :pick_up(tool) => board.pick_up(tool)
+    :pause => clock.toggle_pause()
+    :skip => clock.skip_ahead()
+    :follow => lens.follow_someone()
+    :next_lobby => lens.watch_next_lobby(board.layout)
+    :undo => board.step_back()
+    :redo => board.step_forward()
+    :demolish => board.demolish_selected()
+    :cancel => {
+      stage.cancel_stroke()
+      board.select(none)
+    }
+    :help => show_help()
+  }
+}
+
+pub view Help() {
+  if @shows_help {
+    <dialog.Dialog class="help" aria-label="Help" on.close={@shows_help = false}>
+      <h2>"How the tower works"</h2>
+      <p>
+        "It has a desk for each of forty thousand workers, until you start drawing. A shaft takes four desks from every floor that it passes, and a lobby takes two whole floors. Offices that can't be reached turn red."
+      </p>
+      <p>
+        "Riders plan their own transfers, and call a car for the floor that they want. Each is given the car that will delay everyone least. They wear their floor's color, so look closely and you'll see them being sorted. Anyone who would wait over twenty minutes gives up."
+      </p>
+      <p>
+        "The banner traces every car's height. The last few minutes are next to the tower, and this morning is out at the far end. Full cars leave brighter threads."
+      </p>
+      <shortcuts.Sheet commands={commands} class="wide-only"/>
+      <footer><button on.click={@shows_help = false}>"Back to the tower"</button></footer>
+    </dialog.Dialog>
+  }
+}
