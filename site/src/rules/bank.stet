@@ -46,6 +46,11 @@ pub fn Bank.stops_at(self, floor: Floor) -> Bool { @footprint.spans(floor) and @
 
 pub fn Bank.serves(self, trip: Trip) -> Bool { @stops_at(trip.from) and @stops_at(trip.to) }
 
+// Whether both have the same kind of car, and run between the same floors.
+pub fn Bank.runs_like(self, other: Bank) -> Bool {
+  @kind == other.kind and (@footprint.bottom, @footprint.top) == (other.footprint.bottom, other.footprint.top)
+}
+
 pub fn Bank.stops(self) -> List<Floor> {
   var floors = List<Floor>()
   for floor in @footprint.bottom..=@footprint.top {

@@ -101,11 +101,7 @@ fn Lift.set_off(edit self) {
 
 // Whether the bank has this very shaft, though it may have other doors or neighbors.
 pub fn Lift.belongs_in(self, bank: Bank) -> Bool {
-  (mine, theirs) = (@bank.footprint, bank.footprint)
-  not @is_retired
-    and bank.kind == @bank.kind
-    and (theirs.bottom, theirs.top) == (mine.bottom, mine.top)
-    and theirs.left <= @column <= theirs.right
+  not @is_retired and @bank.runs_like(bank) and bank.footprint.left <= @column <= bank.footprint.right
 }
 
 // Moves the lift to its place among these banks, or else retires it, and returns its queue.

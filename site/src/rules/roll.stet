@@ -44,6 +44,7 @@ pub fn Roll.hail(edit self, worker: WorkerId, trip: Trip, patience: Int) -> Offe
 pub fn Roll.tick(edit self) -> List<Report> {
   var reports = List<Report>()
   @now += 1
+  @scrap_finished_lifts()
   for place in 0..@lifts.size { @run_lift(place, edit reports) }
   reports
 }
@@ -63,7 +64,7 @@ fn Roll.run_lift(edit self, place: Size, edit reports: List<Report>) {
 // Makes the lifts match these banks. Those who were queuing at a demolished shaft are due at once.
 pub fn Roll.rebuild(edit self, banks: [Bank]) {
   for place in 0..@lifts.size { @refit(place, banks) }
-  @lifts.retain(lift => not (lift.is_retired and lift.is_empty()))
+  @scrap_finished_lifts()
   for bank in banks {
     for column in bank.footprint.left..=bank.footprint.right {
       if not @lifts.any(lift => lift.column == column and lift.belongs_in(bank)) {
@@ -71,6 +72,10 @@ pub fn Roll.rebuild(edit self, banks: [Bank]) {
       }
     }
   }
+}
+
+fn Roll.scrap_finished_lifts(edit self) {
+  @lifts.retain(lift => not (lift.is_retired and lift.is_empty()))
 }
 
 fn Roll.refit(edit self, place: Size, banks: [Bank]) {

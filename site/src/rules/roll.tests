@@ -48,3 +48,17 @@ test "widening a bank keeps its queues, and demolishing it sets them free" {
   roll.rebuild([])
   expect roll.lifts.is_empty() and roll.next_due() is not none
 }
+
+test "a demolished lift lasts just until it has delivered its passengers" {
+  var roll = quiet_roll()
+  roll.reschedule(0, 0, 50_000)
+  _ = roll.hail(1, going_up, 60)
+  for _ in 0..5 { _ = roll.tick() }
+  roll.rebuild([])
+  expect roll.lifts.size == 1
+
+  while roll.next_due() is none { _ = roll.tick() }
+  expect roll.lifts[0].car.floor == 20
+  _ = roll.tick()
+  expect roll.lifts.is_empty()
+}

@@ -1,5 +1,6 @@
 // The tower's day: it wakes each worker when they're due, and decides what they do next.
 import ./agenda { Time, day, hour, minute }
+import ./bank { Bank }
 import ./building { Building }
 import ./census { Activity, Census }
 import ./diary { Diary, Errand, scramble }
@@ -55,6 +56,11 @@ pub fn Traffic.rebuild(edit self, layout: Layout) {
   @roll.rebuild(layout.banks)
   @wake_those_due()
 
+  // A new bank may have been given an old one's number, but shouldn't get its record.
+  @today.waits_by_bank.retain(
+    (number, _) => is_same_run(before.layout.bank(number), layout.bank(number))
+  )
+
   // Word of a change to their own office takes a while to reach people at home.
   for id in 0..worker_count {
     if @building.office_of(id) == before.office_of(id) { continue }
@@ -64,6 +70,10 @@ pub fn Traffic.rebuild(edit self, layout: Layout) {
       else => {}
     }
   }
+}
+
+fn is_same_run(before: read Bank?, after: read Bank?) -> Bool {
+  before is some(one) and after is some(other) and one.runs_like(other)
 }
 
 fn Traffic.hasten(edit self, id: WorkerId, time: Time) {

@@ -107,6 +107,13 @@ test "a new shaft brings in those it reaches, and sends home those whose desks i
   expect traffic.census.activities[..40].all(activity => activity == :at_home)
 }
 
+test "a bank keeps its record of waits, unless it's replaced" {
+  var traffic = Traffic.new(Blueprint.sky_lobbies.layout(), 5 * hour)
+  run_until(edit traffic, 8 * hour)
+  traffic.rebuild(Blueprint.relay.layout())
+  expect traffic.today.waits_at(0).count == 0 and traffic.today.waits_at(3).count > 100
+}
+
 fn edit_at_random(edit layout: Layout, edit dice: Rng) {
   (number, floor, other_floor) = (dice.below(12), dice.below(201), dice.below(201))
   match dice.below(4) {
