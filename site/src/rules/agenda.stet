@@ -45,6 +45,7 @@ pub fn Agenda.next_due(self, time: Time) -> WorkerId? { @slots[time % day].last(
 
 // Returns false if the worker isn't due at that time.
 pub fn Agenda.remove(edit self, removed: WorkerId, time: Time) -> Bool {
+  claim if old @next_due(time) == removed { result }
   claim every worker: WorkerId {
     @holds(worker) == old @holds(worker) - (if result and worker == removed { 1 } else { 0 })
   }

@@ -86,3 +86,41 @@ test "whenever people call, each is let out once, at the right floor" (parties: 
   for _ in 0..200 + 10 * worker { tick_all(edit lifts, edit still_going) }
   expect still_going.size == 0 and lifts.all(lift => lift.is_empty())
 }
+
+// Runs a lift until it's empty, and adds up the times at which its doors opened for each rider.
+fn play_out(take lift: Lift) -> Int {
+  var total = 0, now = 0, opened_at = 0
+  while not lift.is_empty() {
+    was_open = lift.car.is_standing() and lift.doors == lift.car.kind.door_seconds
+    total += tick(edit lift).size * opened_at
+    now += 1
+    if not was_open { opened_at = now }
+  }
+
+  total
+}
+
+test "each rider gets the car that really adds the least delay, if nobody else calls" (
+  kind: Kind,
+  parties: [Party; 5],
+) {
+  var lifts = bank_of(2, kind), worker = 0
+  for party in parties.filter(party => party.from != party.to) {
+    trip = Trip { from: party.from, to: party.to }
+    for _ in 0..party.size {
+      delays = lifts.map(lift => {
+        var booked = copy lift
+        booked.book(worker, trip, lift.quote(trip))
+        play_out(booked) - play_out(lift)
+      })
+
+      offer = call(edit lifts, worker, trip.from, trip.to)
+      expect offer.quote.delay == delays[offer.lift] and delays.min() == offer.quote.delay
+      worker += 1
+    }
+
+    for _ in 0..party.seconds_to_next {
+      for edit lift in lifts { _ = tick(edit lift) }
+    }
+  }
+}
