@@ -4,7 +4,7 @@
 :root {
   --font-size: 13px;
   --radius: 7px;
-  --glass: rgb(10 12 30 / 0.8);
+  --glass: rgb(10 12 30 / 0.88);
   --rule: rgb(170 180 255 / 0.14);
   --faint: #a3a9cc;
   --gold: #ffc266;
@@ -14,7 +14,7 @@
 html, body { height: 100%; overflow: hidden; background: #0a0c1e; }
 main { color: #eef0ff; font-variant-numeric: tabular-nums; }
 
-#stage { position: fixed; inset: 0; width: 100%; height: 100%; touch-action: none; outline-offset: -2px; }
+#stage { position: fixed; inset: 0; width: 100%; height: 100%; touch-action: none; outline-offset: -1px; outline-color: var(--rule); }
 .no-gpu { position: fixed; top: 40%; left: 50%; font-size: 1.2rem; }
 
 /* The side panel. Its width has to agree with camera.stet. */
@@ -105,7 +105,7 @@ h1 { font: italic 500 21px/1.2 Georgia, "Times New Roman", serif; color: var(--g
 .toolbox { display: grid; gap: 8px; padding-top: 12px; border-top: 1px solid var(--rule); }
 .tools { display: grid; grid-template-columns: repeat(3, 1fr); }
 .tools > button { gap: 5px; height: 36px; }
-.hint { min-height: 2.7em; color: var(--faint); line-height: 1.35; }
+.hint { min-height: 4.05em; color: var(--faint); line-height: 1.35; }
 .strip > button.worded { flex: 2.2; }
 .strip > button:disabled { opacity: 0.4; }
 

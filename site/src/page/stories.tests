@@ -17,7 +17,7 @@ test "a worker's story follows them through their transfer" {
     "Waiting for car 3 of Express B to floor 100, then Local I to floor 128",
     "Riding Express B to floor 100, then Local I to floor 128",
     "Walking, then Local I to floor 128",
-    "Waiting for car 1 of Local I to floor 128",
+    "Waiting for car 2 of Local I to floor 128",
     "Riding Local I to floor 128",
     "Walking",
     "At their desk",

@@ -132,5 +132,5 @@ fn Tableau.add_loner(edit self, id: WorkerId, activity: Activity, traffic: Traff
 // The stairs zigzag down the outside of both walls.
 fn on_fire_escape(level: F32, side: F32) -> Vec2 {
   wall = space.half_width_of(level.to_int_clamped(0, tower.top_floor))
-  vec2(side * (wall + 0.45 + (fract(level) - 0.5).abs() * 1.6), -space.elevation(level))
+  vec2(side * (wall + space.stairs_reach(level)), -space.elevation(level))
 }

@@ -46,7 +46,7 @@ fn Figure.color_at(self, shot: Shot, point: Vec2) -> Rgba {
 
   // From afar, a figure is swollen to a speck of its coat's color, so that crowds still show.
   swelling = (1 - shot.closeness()) * shot.pixel * 0.22
-  cloth = palette.floor_color(@floor) * (1.25 + (1 - shot.closeness()) * 0.6)
+  cloth = palette.floor_color(@floor) * 1.25
   skin = rgb(0.95, 0.6, 0.4).mix(rgb(0.3, 0.13, 0.06), fract(luck * 7))
   color =
     (cloth * 0.3).mix(cloth, shot.coverage(coat - swelling * 3)).mix(skin, shot.coverage(head))

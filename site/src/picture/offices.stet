@@ -68,50 +68,59 @@ pub fn draw(edit pass: RenderPass, shot: Shot, bays: gpu.Buffer<u32>) {
 }
 
 // The outer walls and the parapet are where the cutaway slices through, and catch the sky's light.
+// The stairs zigzag down outside them.
 fn with_walls(shot: Shot, at: Vec2, tier: Tier, inside: Rgb) -> Rgba {
   outside = max(abs(at.x) - tier.half_width, -at.y - tier.top)
-  wall = sky.air(shot, -at.y * 0.4) * 0.9 + rgb(0.07, 0.08, 0.12)
-  inside.mix(wall, shot.coverage(-outside)).with_alpha(shot.coverage(outside - 0.35))
+  wall = sky.air(shot, -at.y * 0.4) * 0.6 + rgb(0.05, 0.055, 0.09)
+  stairs_x = tier.half_width + space.stairs_reach(-at.y)
+  stairs = shot.line(abs(at.x) - stairs_x, 0.12) * step(-at.y, tier.top) * shot.closeness()
+  inside.mix(wall, shot.coverage(-outside)).with_alpha(max(shot.coverage(outside - 0.3), stairs))
 }
 
 fn office(shot: Shot, at: Vec2, bits: u32) -> Rgb {
   (column, level) = (space.column_at(at.x), space.level_at(at.y))
-  desk = floor(fract(column) * 4).to_int_clamped(0, 3)
-  is_here = F32((bits >> desk) & 1)
+  is_here = F32((bits >> floor(fract(column) * 4).to_int_clamped(0, 3)) & 1)
   fullness = F32((bits & 1) + ((bits >> 1) & 1) + ((bits >> 2) & 1) + ((bits >> 3) & 1)) / 4
+  in_cubicle = vec2((fract(column * 4) - 0.5) * bay_width / 4, fract(level))
 
-  // Dark glass mirrors the sky, in broad slanting streaks.
-  sheen = 0.12 + 0.25 * noise(vec2((at.x + at.y * 0.5) / 16, 3))
-  var room = sky.air(shot, -at.y * 0.4 + 55) * sheen + rgb(0.004, 0.006, 0.012)
-  if bits & stranded_bit != 0 {
-    room = room * 0.7 + rgb(0.075, 0.004, 0.012) * (0.5 + shot.stripes(at.x + at.y, 4, 0.5))
+  light = if bits & stranded_bit == 0 {
+    lighting(shot, column, level)
+  } else {
+    rgb(0.4, 0.035, 0.05)
   }
 
-  // Up close, each desk has its own pool of light.
-  pool =
-    is_here * smoothstep(0.55, 0.1, abs(fract(column * 4) - 0.5) + (fract(level) - 0.3).powi(2))
-  lit = fullness * (0.3 + 0.7 * fullness) * (1 - shot.closeness() * 0.5)
-    + pool * shot.closeness() * 0.3
-
-  // In broad daylight, a window that's in use has its blinds open in place of its lamps on.
-  lamps = lamplight(column, level)
-  daylight = smoothstep(0.2, 0.36, shot.light.sun)
-  room += lamps.mix(rgb(0.2, 0.42, 0.52) * lamps.r, daylight) * (lit * (0.55 + 0.7 * fract(level)))
+  var room = dark_glass(shot, at, bits) + light * brightness(shot, in_cubicle, is_here, fullness)
   if shot.closeness() > 0 {
-    in_cubicle = vec2((fract(column * 4) - 0.5) * bay_width / 4, fract(level))
     room = room.mix(furnished(shot, in_cubicle, is_here, room), shot.closeness())
   }
 
-  glass = shot.stripes(at.x + space.half_width - 0.05, bay_width, 0.9)
+  pane = shot.stripes(at.x + space.half_width - 0.05, bay_width, 0.9)
     * shot.stripes(-at.y, 1, 0.7 + 0.12 * shot.closeness())
-  concrete.mix(room, glass)
+  concrete.mix(room, pane)
 }
 
-// Each tenant has a few floors, and its own taste in lamps.
-fn lamplight(column: F32, level: F32) -> Rgb {
+// An empty window mirrors the sky in broad slanting streaks, and a stranded one is hatched in red.
+fn dark_glass(shot: Shot, at: Vec2, bits: u32) -> Rgb {
+  sheen = 0.12 + 0.25 * noise(vec2((at.x + at.y * 0.5) / 16, 3))
+  glass = sky.air(shot, -at.y * 0.4 + 55) * sheen + rgb(0.004, 0.006, 0.012)
+  if bits & stranded_bit == 0 { return glass }
+  glass * 0.7 + rgb(0.075, 0.004, 0.012) * (0.5 + shot.stripes(at.x + at.y, 4, 0.5))
+}
+
+// From afar a window is as bright as it's full. Up close, each desk has its own pool of light.
+fn brightness(shot: Shot, at: Vec2, is_here: F32, fullness: F32) -> F32 {
+  pool = is_here * smoothstep(0.55, 0.1, abs(at.x) * 3.3 + (at.y - 0.3).powi(2))
+  shading.mix(fullness * (0.15 + 0.85 * fullness), fullness * 0.3 + pool * 0.42, shot.closeness())
+    * (0.55 + 0.7 * at.y)
+}
+
+// Each tenant has a few floors, and its own taste in lamps. In broad daylight, a window that's in
+// use has its blinds open in place of its lamps on.
+fn lighting(shot: Shot, column: F32, level: F32) -> Rgb {
   tenant = chance(level / 3, floor(column / 32) + 9)
-  color =
-    rgb(1, 0.4, 0.08).mix(rgb(1, 0.6, 0.22), tenant).mix(rgb(0.6, 0.75, 0.8), step(0.94, tenant))
+  warm = rgb(1, 0.4, 0.08).mix(rgb(1, 0.6, 0.22), tenant)
+  lamps = if tenant > 0.94 { rgb(0.6, 0.75, 0.8) } else { warm }
+  color = lamps.mix(rgb(0.22, 0.42, 0.5), smoothstep(0.2, 0.36, shot.light.sun))
   color * (0.42 + 0.3 * chance(column, level) + 0.35 * fract(tenant * 17))
 }
 

@@ -132,15 +132,17 @@ pub fn draw_cars(edit pass: RenderPass, shot: Shot, lifts: [Lift], fraction: F32
 fn Cabin.middle(self) -> Vec2 { @at - vec2(0, @height / 2) }
 
 fn Cabin.cable_at(self, shot: Shot, at: Vec2) -> Rgba {
-  rgb(0.2, 0.22, 0.3).with_alpha(shot.line(abs(at.x - @at.x) - 0.05, 0.015) * step(@pulley_y, at.y))
+  rgb(0.2, 0.22, 0.3).with_alpha(
+    shot.line(abs(at.x - @at.x) - 0.05, 0.015) * step(@pulley_y, at.y) * step(at.y, @at.y)
+  )
 }
 
 fn Cabin.glow_at(self, shot: Shot, at: Vec2) -> Rgba {
   offset = at - @middle()
   behind = offset.y * @trail / (@trail * @trail + 0.001)
-  streak = step(0.001, behind) * saturate(1 - behind).powi(2) * shot.line(offset.x, 0.7)
-  halo = smoothstep(2.5, 0, offset.length()).powi(3) * 0.5
-  @color.with_alpha((streak + halo) * (0.35 + @load * 0.65) * (1 - shot.closeness() * 0.7))
+  streak = step(0.001, behind) * saturate(1 - behind).powi(2) * shot.line(offset.x, 0.8) * 1.5
+  halo = smoothstep(2.5, 0, offset.length()).powi(3) * (1.6 - shot.closeness() * 1.1)
+  @color.with_alpha((streak + halo) * (0.5 + @load * 0.5) * (1 - shot.closeness() * 0.8))
 }
 
 // From afar a car is a spark that's brighter the fuller it is. Up close, it's a frame with glass
@@ -148,7 +150,7 @@ fn Cabin.glow_at(self, shot: Shot, at: Vec2) -> Rgba {
 fn Cabin.color_at(self, shot: Shot, at: Vec2) -> Rgba {
   offset = at - @middle()
   edge = box_distance(offset, 0.5, @height / 2 - 0.04) - 0.05
-  spark = (@color + @load * 0.22) * (1.1 + @load * 2.2)
+  spark = (@color + 0.12 + @load * 0.3) * (1.6 + @load * 2)
 
   up = fract(@at.y - at.y)
   frame = max(shot.coverage(-edge - 0.05), shot.line(@at.y - at.y - 0.96, 0.08))

@@ -26,6 +26,9 @@ pub fn spot_x(spot: F32) -> F32 { column_x((spot + 0.5) / F32(tower.desks_per_ba
 
 pub fn half_width_of(level: Floor) -> F32 { half_width - F32(tower.setback(level)) * bay_width }
 
+// How far the stairs are from the wall, at this height.
+pub fn stairs_reach(level: F32) -> F32 { 0.45 + (shading.fract(level) - 0.5).abs() * 1.6 }
+
 pub fn is_on_tower(at: Vec2) -> Bool {
   -roof - 1 < at.y < 1 and at.x.abs() < half_width_of(nearest_bay(at).floor) + 0.5
 }

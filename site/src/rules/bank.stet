@@ -48,7 +48,8 @@ pub fn Bank.serves(self, trip: Trip) -> Bool { @stops_at(trip.from) and @stops_a
 
 // Whether both have the same kind of car, and run between the same floors.
 pub fn Bank.runs_like(self, other: Bank) -> Bool {
-  @kind == other.kind and (@footprint.bottom, @footprint.top) == (other.footprint.bottom, other.footprint.top)
+  @kind == other.kind
+    and (@footprint.bottom, @footprint.top) == (other.footprint.bottom, other.footprint.top)
 }
 
 pub fn Bank.stops(self) -> List<Floor> {

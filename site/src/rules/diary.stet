@@ -3,6 +3,8 @@
 import ./agenda { Time, day, hour, minute }
 import ./tower { WorkerId, worker_count }
 
+const team_size = 88
+
 pub type Errand = desk | visit(colleague: WorkerId) | cafe | lunch_out | stairs | home
 
 pub data Appointment { time: Time, errand: Errand }
@@ -15,14 +17,18 @@ pub fn Diary.new(worker: WorkerId, now: Time) -> Diary { Diary { worker, date: n
 type Dice = habit | arrival | lunch_place | lunch_time | departure | overtime | visit | colleague
 
 pub fn Diary.arrival(self) -> Time {
-  keeps_own_hours = @roll(:habit, 100) < 15
-  @around(8 * hour + 40 * minute, if keeps_own_hours { 70 * minute } else { 32 * minute }, :arrival)
+  spread = if @roll(:habit, 100) < 15 { 62 * minute } else { 22 * minute }
+  @around(8 * hour + 40 * minute + @team_shift(), spread, :arrival)
 }
 
 fn Diary.departure(self) -> Time {
   overtime = if @roll(:overtime, 100) < 9 { @roll(:overtime, 4 * hour, throw: 1) } else { 0 }
-  @around(17 * hour + 30 * minute, 36 * minute, :departure) + overtime
+  @around(17 * hour + 30 * minute + @team_shift(), 28 * minute, :departure) + overtime
 }
+
+// Neighbors are in a team, which keeps early or late hours together. So the windows light in
+// streaks, and the cars' loads change through the rush.
+fn Diary.team_shift(self) -> Int { scramble(@worker / team_size) % (80 * minute) - 40 * minute }
 
 // The next reason to leave the desk. Anything that was missed is skipped, except for going home.
 pub fn Diary.next_appointment(self, now: Time) -> Appointment {

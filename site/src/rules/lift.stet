@@ -101,7 +101,9 @@ fn Lift.set_off(edit self) {
 
 // Whether the bank has this very shaft, though it may have other doors or neighbors.
 pub fn Lift.belongs_in(self, bank: Bank) -> Bool {
-  not @is_retired and @bank.runs_like(bank) and bank.footprint.left <= @column <= bank.footprint.right
+  not @is_retired
+    and @bank.runs_like(bank)
+    and bank.footprint.left <= @column <= bank.footprint.right
 }
 
 // Moves the lift to its place among these banks, or else retires it, and returns its queue.

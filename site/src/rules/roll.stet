@@ -36,7 +36,7 @@ pub fn Roll.hail(edit self, worker: WorkerId, trip: Trip, patience: Int) -> Offe
 
   // Nobody who is willing to wait for the best car is turned away.
   claim if old @next_due() == worker and dispatcher.best_offer(old @lifts, trip) is some(best) {
-    (result is some(_)) == (best.quote.wait <= patience)
+    (result is not none) == (best.quote.wait <= patience)
   }
 
   offer = try dispatcher.best_offer(@lifts, trip)
