@@ -1,322 +1,213 @@
+// These look at what the GPU draws. The tower's day is the same every time, so they hold the page
+// at its opening moment, and ask a world of their own where things should be.
 import shading { Vec2, vec2 }
-import test_tabs { BrowserTab, TestColor, becomes_true, css, open_blank_tab, role, wait }
+import test_tabs { BrowserTab, TestColor, css, wait }
 import ./page/camera { Camera }
-import ./picture/space
+import ./page/words
+import ./picture/banner { Banner }
+import ./picture/figures { Figure }
+import ./picture/palette
+import ./picture/shafts
+import ./rules/blueprints { Blueprint }
+import ./rules/tower { Bay }
+import ./visitor {
+  choose_blueprint, drag, middle_of, on_screen, open_page, picture, point_at, whole_view,
+}
+import ./world { World }
 
 with test_tabs
 
-const picture = css("#stage")
-const window_width = 1000
-const window_height = 738
+fn opening_world() -> World { World.new(Blueprint.sky_lobbies.layout()) }
 
-// Drawing is slow without a real GPU, so it's off except in `take_picture`.
-fn open_with_gpu() -> BrowserTab {
-  tab = open_blank_tab()
-  tab.add_gpu()
-  tab.resize(window_width, window_height)
-  tab.set_frame_rate(10)
-  tab.set_gpu_drawing(false)
-  tab.visit("/")
-  wait(300ms)
+fn open_paused(has_gpu: Bool = true) -> BrowserTab {
+  tab = open_page(has_gpu)
+  tab.click("Pause")
   tab
 }
 
-fn take_picture(tab: BrowserTab) {
+// Drawing is slow without a real GPU, so it's off until now.
+fn draw_opening(tab: BrowserTab) {
   tab.set_gpu_drawing(true)
-  wait(200ms)
+  tab.click("Replay the first morning")
+  wait(300ms)
 }
 
-// Where a point of the world is in the window, in the whole view.
-fn on_screen(point: Vec2) -> (F64, F64) {
-  view = Camera.new(window_width, window_height).view()
-  share = (point - view.top_left) / view.size
-  (F64(share.x) * F64(window_width), F64(share.y) * F64(window_height))
-}
-
-fn middle_of(column: Int, floor: Int) -> Vec2 {
-  vec2(space.column_x(F32(column) + 0.5), -space.elevation(F32(floor) + 0.5))
-}
-
-fn point_at(tab: BrowserTab, point: Vec2) {
-  (x, y) = on_screen(point)
-  tab.point_at(picture, x, y)
-}
-
-fn color_of(tab: BrowserTab, point: Vec2) -> TestColor {
-  (x, y) = on_screen(point)
+fn color_in(tab: BrowserTab, camera: Camera, point: Vec2) -> TestColor {
+  (x, y) = on_screen(camera, point)
   tab.color_at(picture, x, y)
 }
 
+fn color_of(tab: BrowserTab, point: Vec2) -> TestColor { color_in(tab, whole_view(), point) }
+
 fn brightness(color: TestColor) -> Int { color.r + color.g + color.b }
 
-test "the tower stands in a dawn sky" {
-  set_time_limit(120s)
-  tab = open_with_gpu()
-  take_picture(tab)
-  (zenith, horizon) = (color_of(tab, vec2(-60, -220)), color_of(tab, vec2(-48, -40)))
+fn is_mint(color: TestColor) -> Bool { color.g > color.r + 40 and color.g > color.b }
+
+// ## The first screen
+
+test "the first screen has the sky, the windows, the shafts, the cars and the weave" {
+  set_time_limit(300s)
+  (tab, world) = (open_paused(), opening_world())
+  draw_opening(tab)
+
+  (zenith, horizon) = (color_of(tab, vec2(-60, -220)), color_of(tab, vec2(-44, -45)))
   expect zenith.b > zenith.r and horizon.r > 2 * zenith.r
+  expect_windows(tab, world)
+  expect_shafts(tab)
+  expect_cars(tab, world)
+  expect_weave(tab, world)
 }
 
-test "a shaft is lit in its bank's color where it stops, and dark where it doesn't" {
-  set_time_limit(120s)
-  tab = open_with_gpu()
-  take_picture(tab)
+// Some bays in the upper left of the tower, in which so many people are at their desks.
+fn bays_with(world: World, seated: Int) -> List<Bay> {
+  var bays = List<Bay>()
+  for office, bay in tower.offices {
+    desks = world.traffic.census.activities[office * 4..office * 4 + 4]
+    is_in_corner = bay.floor > 152 and 17 < bay.column < 23
+    if is_in_corner and desks.count(activity => activity == :at_desk) == seated { bays.push(bay) }
+  }
+
+  bays[..3]
+}
+
+fn expect_windows(tab: BrowserTab, world: World) {
+  for bay in bays_with(world, 4) {
+    expect brightness(color_of(tab, middle_of(bay.column, bay.floor))) > 380
+  }
+
+  for bay in bays_with(world, 0) {
+    expect brightness(color_of(tab, middle_of(bay.column, bay.floor))) < 220
+  }
+}
+
+// Local E is violet, and runs past floor 12 without stopping.
+fn expect_shafts(tab: BrowserTab) {
   (served, passed) = (color_of(tab, middle_of(45, 40)), color_of(tab, middle_of(45, 12)))
   expect served.b > served.r > served.g
   expect brightness(served) > brightness(passed) + 30
 }
 
-fn colors_along(tab: BrowserTab, from: Vec2, to: Vec2, count: Int) -> List<TestColor> {
-  List.filled_by(count, k => color_of(tab, from.mix(to, F32(k) / F32(count - 1))))
+// An empty car has no passengers to hide its color.
+fn expect_cars(tab: BrowserTab, world: World) {
+  lifts = world.traffic.roll.lifts.filter(
+    lift => lift.car.aboard.is_empty() and not lift.car.is_standing()
+  )
+  expect lifts.size >= 4
+  for lift in lifts[..4] {
+    seen = color_of(tab, shafts.car_position(lift, 0) - vec2(0, 0.45))
+    wanted = palette.color_of(lift.bank)
+    expect brightness(seen) > 520 and (seen.r > seen.b) == (wanted.r > wanted.b)
+  }
 }
 
-fn is_mint(color: TestColor) -> Bool { color.g > color.r + 40 and color.g > color.b }
+fn expect_weave(tab: BrowserTab, world: World) {
+  shape = Banner { reach: whole_view().horizon_end() }
+  now = world.loom.now(0)
 
-test "the top zone's threads are in the sky on the right, and not on the left" {
-  set_time_limit(120s)
-  tab = open_with_gpu()
-  take_picture(tab)
-  expect colors_along(tab, vec2(50, -165), vec2(60, -165), 12).count(is_mint) >= 3
-  expect not colors_along(tab, vec2(-40, -165), vec2(-50, -165), 12).any(is_mint)
+  // The thread of a flight to the very top is mint, and there's nothing above it.
+  flight = world.loom.threads.last_where(
+    thread => thread.from_y < -185 and thread.to_y > -160 and now - thread.start > 100
+  ) else panic("no car has come down from the top")
+  halfway = shape.place(now - flight.start - flight.flight / 2, (flight.from_y + flight.to_y) / 2)
+  expect is_mint(color_of(tab, halfway))
+  expect not is_mint(color_of(tab, vec2(halfway.x, -210)))
+  expect not is_mint(color_of(tab, vec2(-halfway.x, halfway.y)))
+
+  // An hour and a quarter back, the threads have given way to cloth.
+  expect is_mint(color_of(tab, shape.place(4500, -160)))
 }
 
-fn open_without_gpu() -> BrowserTab {
-  tab = open_blank_tab()
-  tab.resize(window_width, window_height)
-  tab.set_frame_rate(10)
-  tab.visit("/")
-  wait(300ms)
-  tab
+// ## Up close
+
+// Those who stand clear of everyone else, in the middle of the street's hall.
+fn lone_figures(world: World) -> List<Figure> {
+  nearby = world.figures.filter(figure => figure.at.y > -2 and -9 < figure.at.x < 3)
+  nearby.filter(
+    figure => nearby.count(
+      other => (other.at.x - figure.at.x).abs() < 0.16 and (other.at.y - figure.at.y).abs() < 0.45
+    ) == 1
+  )
 }
 
-fn figures(tab: BrowserTab, group: Str) -> List<Text> {
-  tab.texts(css("[aria-label='{group}'] dd"))
+fn expect_coat(seen: TestColor, figure: Figure) {
+  coat = palette.floor_color(figure.floor)
+  expect max(seen.r, max(seen.g, seen.b)) > 170
+  expect coat.r < coat.g * 2 or seen.r > seen.g
+  expect coat.g < coat.b * 2 or seen.g > seen.b
+  expect coat.b < coat.r * 2 or seen.b > seen.r
 }
 
-fn number_in(text: Str) -> Int {
-  text.replace(",", "").to_int() else panic("{text} isn't a number")
-}
+test "the close-up shows the street's hall, and zooming in shows each person in their floor's color" {
+  set_time_limit(300s)
+  (tab, world) = (open_paused(), opening_world())
+  point_at(tab, middle_of(29, 0))
+  tab.pointer_down()
+  tab.pointer_up()
+  tab.click("Zoom in here")
+  draw_opening(tab)
 
-test "the clock runs at the chosen speed, pauses and skips" {
-  set_time_limit(120s)
-  tab = open_without_gpu()
-  expect tab.texts(role(:timer)) == ["8:25"] and tab.has_text(css(".clock"), "Morning rush")
-  tab.click("120×")
-  wait(5s)
-  tab.click("Pause")
-  wait(5s)
-  expect tab.texts(role(:timer)) == ["8:35"]
-
-  tab.click("Skip to lunch")
-  wait(8s)
-  expect tab.texts(role(:timer)) == ["11:50"] and tab.is_visible("Skip to evening rush")
-}
-
-test "the ledger accounts for every desk, and for everyone who came in" {
-  tab = open_without_gpu()
-  expect figures(tab, "Desks") == ["30,820", "0", "9,180"]
-
-  inside = figures(tab, "Whereabouts").sum(text => number_in(text))
-  expect inside > 8000
-  expect tab.texts(css(".turnstiles"))
-    == ["{inside.with_commas()} in − 0 out = {inside.with_commas()} inside"]
-}
-
-test "the close-up steps through the lobbies, follows someone, and describes what's pointed at" {
-  tab = open_without_gpu()
-  title = css(".lens strong")
-  var seen = List<Text>()
-  for _ in 0..5 {
-    seen.extend(tab.texts(title))
-    tab.click("Next lobby")
-    wait(300ms)
+  var camera = whole_view()
+  camera.look_at(vec2(middle_of(29, 0).x, -9), 26.0)
+  people = lone_figures(world)
+  expect people.size >= 6
+  for figure in people[..6] {
+    expect_coat(color_in(tab, camera, figure.at - vec2(0, 0.29)), figure)
   }
 
-  expect seen == ["Street lobby", "Sky lobby 50", "Sky lobby 100", "Sky lobby 150", "Street lobby"]
-  tab.click("Follow someone")
-  wait(300ms)
-  expect tab.has_text(title, "Worker ") and tab.has_text(css(".lens span"), ", then ")
-
-  point_at(tab, middle_of(20, 137))
-  wait(300ms)
-  expect tab.texts(title) == ["Floor 137"]
+  // The hall's brass ceiling crosses the close-up, a little above its middle.
+  box = tab.bounding_box(css("#lens"))
+  ceiling = tab.color_at(css("#lens"), 20.0, box.height * (0.5 - 0.47 / 7.0))
+  expect ceiling.r > 150 and ceiling.r > ceiling.g > ceiling.b
 }
 
-fn drag(tab: BrowserTab, from: Vec2, to: Vec2) {
-  point_at(tab, from)
-  tab.pointer_down()
-  point_at(tab, to)
-}
+// ## Drawing on the tower
 
-fn let_go(tab: BrowserTab) {
-  tab.pointer_up()
-  wait(300ms)
-}
-
-fn choose_blueprint(tab: BrowserTab, title: Str) {
-  tab.click("Blueprints")
-  tab.click(title)
-  wait(300ms)
-}
-
-test "a dragged shaft shows its price, takes those desks, and can be undone or kept" {
-  set_time_limit(120s)
-  tab = open_without_gpu()
-  choose_blueprint(tab, "Empty shell")
-  expect figures(tab, "Desks") == ["0", "40,000", "0"]
-
-  tab.click("Local")
-  drag(tab, middle_of(30, 1), middle_of(32, 20))
-  expect tab.texts(css(".price")) == ["3 cars from the street to 20: takes 240 desks"]
-  let_go(tab)
-  expect figures(tab, "Desks") == ["4,880", "34,880", "240"]
-
-  drag(tab, middle_of(31, 5), middle_of(31, 40))
-  expect tab.texts(css(".price")) == ["Start in an office, and drag up or down"]
-  let_go(tab)
-
-  tab.click("Undo")
-  wait(300ms)
-  expect figures(tab, "Desks") == ["0", "40,000", "0"]
-
-  tab.click("Redo")
-  tab.reload()
-  wait(300ms)
-  expect figures(tab, "Desks") == ["4,880", "34,880", "240"]
-}
-
-fn click_at(tab: BrowserTab, point: Vec2) {
-  point_at(tab, point)
-  tab.pointer_down()
-  let_go(tab)
-}
-
-test "a bank that's clicked can be widened, given other stops and demolished" {
-  set_time_limit(120s)
-  tab = open_without_gpu()
-  click_at(tab, middle_of(45, 30))
-  expect tab.texts(css(".inspector h2")) == ["Local E"]
-  expect figures(tab, "Selected bank")[0] == "street, 26–49"
-
-  tab.click("Add a car")
-  wait(300ms)
-  expect tab.is_visible("6 cars of 20 people")
-  expect figures(tab, "Desks") == ["30,624", "0", "9,376"]
-
-  // Floors 26 to 49 are 62 bays wide, of which 15 are now shafts.
-  tab.click("Lower half")
-  wait(300ms)
-  expect figures(tab, "Selected bank")[0] == "street, 1–24"
-  expect number_in(figures(tab, "Desks")[1]) == 24 * 47 * 4
-
-  tab.click("Demolish Local E")
-  expect tab.count(css(".inspector")) == 0
-}
-
-test "clicking a window follows its worker, and clicking a lobby watches it" {
-  tab = open_without_gpu()
-  click_at(tab, middle_of(2, 1) + vec2(0.1, 0))
-  expect tab.texts(css(".lens strong")) == ["Worker 11, of floor 1"]
-  click_at(tab, middle_of(10, 101))
-  expect tab.texts(css(".lens strong")) == ["Sky lobby 100"]
-}
-
-test "the report lists each day and each bank, and leads to a bank's card" {
+test "a stranded office is red, a drag is previewed, and letting go leaves a shaft" {
   set_time_limit(300s)
-  tab = open_without_gpu()
-  for rush in ["lunch", "evening rush", "morning rush"] { tab.click("Skip to {rush}") }
-  expect becomes_true(
-    40s,
-    () => tab.has_text(css(".toasts"), "Day 1 is over. 30,820 got to a desk"),
-  )
-
-  tab.click("Report")
-  days = tab.texts(css(".days tbody td"))
-  expect days[..5] == ["2, so far", "0", "–", "–", "0"]
-  expect (days[5], days[6], days[9]) == ("1", "30,820", "0")
-  expect tab.texts(css(".banks tbody td"))[..5] == ["Express A", "street, 150", "3", "0", "–"]
-
-  tab.click("Local K")
-  expect tab.texts(css(".inspector h2")) == ["Local K"] and tab.count(role(:dialog)) == 0
-}
-
-test "a replay runs the first morning again, in the tower as it now is" {
-  set_time_limit(120s)
-  tab = open_without_gpu()
-  at_first = figures(tab, "Whereabouts")
+  tab = open_paused()
   choose_blueprint(tab, "Empty shell")
-  expect number_in(figures(tab, "Whereabouts")[4]) > 8000
+  tab.click("Express")
+  draw_opening(tab)
+  drag(tab, middle_of(30, 0), middle_of(34, 150))
+  wait(200ms)
+  (office, preview) = (color_of(tab, middle_of(20, 80)), color_of(tab, middle_of(32, 80)))
+  expect office.r > 2 * office.g and office.r > office.b
+  expect preview.r > 200 and preview.g > 170
 
+  tab.pointer_up()
+  wait(200ms)
+  expect brightness(color_of(tab, middle_of(32, 80))) < 150
+  expect color_of(tab, middle_of(22, 151)).g > office.g + 30
+}
+
+test "the weave comes back after the GPU is lost" {
+  set_time_limit(300s)
+  (tab, world) = (open_paused(), opening_world())
   tab.click("Replay the first morning")
   wait(300ms)
-  expect tab.texts(css(".turnstiles")) == ["0 in − 0 out = 0 inside"]
+  tab.lose_gpu(missing_for: 1s)
+  tab.set_gpu_drawing(true)
+  wait(2300ms)
+  expect_weave(tab, world)
+}
 
-  tab.click("Undo")
+// ## The figures
+
+test "the ledger accounts for every desk, and for everyone who came in" {
+  (tab, traffic) = (open_paused(has_gpu: false), opening_world().traffic)
   tab.click("Replay the first morning")
   wait(300ms)
-  expect figures(tab, "Whereabouts") == at_first
-}
+  expect visitor.figures(tab, "Desks") == ["30,820", "0", "9,180"]
+  expect visitor.figures(tab, "Service today") == [
+    words.duration(traffic.today.waits.seconds()),
+    words.duration(traffic.today.journeys.seconds()),
+    "0",
+  ]
 
-test "keys choose tools, cancel a drag, undo and ask for help" {
-  set_time_limit(120s)
-  tab = open_without_gpu()
-  tab.press("2")
-  drag(tab, middle_of(5, 0), middle_of(5, 20))
-  tab.press("escape")
-  let_go(tab)
-  expect tab.is_disabled("Undo")
+  counts = visitor.figures(tab, "Whereabouts").map(text => visitor.number_in(text))
+  expect counts[1] == traffic.roll.lifts.sum(lift => lift.waiting.size) > 100
+  expect counts[2] == traffic.roll.lifts.sum(lift => lift.car.aboard.size) > 100
 
-  drag(tab, middle_of(5, 0), middle_of(5, 20))
-  let_go(tab)
-  expect figures(tab, "Desks")[0] == "30,740"
-  tab.press("delete")
-  wait(300ms)
-  expect figures(tab, "Desks")[0] == "30,820"
-  tab.press("control+z")
-  wait(300ms)
-  expect figures(tab, "Desks")[0] == "30,740"
-
-  tab.press("?")
-  expect tab.is_visible("How the tower works")
-}
-
-test "on a phone, one finger draws and two fingers zoom, clear of the controls" {
-  set_time_limit(120s)
-  tab = open_blank_tab()
-  tab.add_touch_screen()
-  tab.resize(390, 800)
-  tab.set_frame_rate(10)
-  tab.visit("/")
-  boxes = [".clock", ".lens", ".toolbox"].map(part => tab.bounding_box(css(part)))
-  expect boxes.all(
-    box => box.x >= 0.0 and box.x + box.width <= 390.0 and box.y + box.height <= 800.0
-  )
-  expect not boxes[0].overlaps(boxes[1]) and not boxes[1].overlaps(boxes[2])
-
-  tab.tap("Local")
-  tab.finger_down(picture, 60.0, 680.0)
-  tab.finger_move(picture, 60.0, 640.0)
-  tab.finger_down(picture, 100.0, 640.0, finger: 2)
-  tab.finger_move(picture, 160.0, 640.0, finger: 2)
-  tab.finger_up(finger: 2)
-  tab.finger_up()
-  expect tab.is_disabled("Undo")
-
-  tab.tap("Show the whole tower")
-  tab.finger_down(picture, 60.0, 680.0)
-  tab.finger_move(picture, 60.0, 640.0)
-  tab.finger_up()
-  expect tab.texts(css(".inspector h2")) == ["Local L"]
-}
-
-test "the tower can still be changed when the browser won't save it" {
-  tab = open_without_gpu()
-  tab.set_storage_full(true)
-  choose_blueprint(tab, "No transfers")
-  expect figures(tab, "Desks") == ["21,000", "0", "19,000"]
-}
-
-test "a browser without WebGPU is told so" {
-  tab = open_without_gpu()
-  expect tab.is_visible("This page needs WebGPU.")
+  inside = counts.sum().with_commas()
+  expect tab.texts(css(".turnstiles")) == ["{inside} in − 0 out = {inside} inside"]
 }

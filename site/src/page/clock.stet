@@ -12,7 +12,7 @@ pub var replays = 0
 
 fn replay() {
   @replays += 1
-  @tempo = Tempo { pace: @tempo.pace }
+  @tempo.skip_to = 0
 }
 
 pub fn toggle_pause() {

@@ -66,7 +66,7 @@ pub fn aim(world: World, real_seconds: F32) {
   } else if @subject is :worker(id) {
     @center = world.position_of(id)
   } else if @subject is :lobby(floor) {
-    @center = drift_toward_queue(world, floor, real_seconds)
+    @center = drift_toward_queue(world, floor, if clock.tempo.is_paused { 0 } else { real_seconds })
   }
 }
 

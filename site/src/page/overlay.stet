@@ -15,7 +15,7 @@ const removing = rgb(2, 0.12, 0.16)
 pub fn outlines() -> List<Mark> {
   var found = List<Mark>()
   if board.selected_bank is some(bank) {
-    found.push(Mark { area: area_of(bank.footprint), color: rgb(1.6, 1.6, 1.6) })
+    found.push(Mark { area: area_of(bank.footprint), color: rgb(0.7, 0.7, 0.7) })
   }
 
   if stage.draft is some(change) { found.push(preview(change)) }

@@ -1,7 +1,7 @@
 // The main canvas, and what the pointer does on it. With a drawing tool, one finger or the main
 // button draws, and a second finger or any other button pans.
 import browser
-import shading { Vec2 }
+import shading { Vec2, vec2 }
 import extra/gestures { Pointers }
 import ../picture/space
 import ../rules/tower { Bay }
@@ -57,7 +57,8 @@ task follow_window {
 
 pub fn show_whole() { @camera.show_whole() }
 
-pub fn zoom_to(point: Vec2) { @camera.look_at(point, 26.0) }
+// It aims a little above the street, or half of the window would be water.
+pub fn zoom_to(point: Vec2) { @camera.look_at(vec2(point.x, min(point.y, -9)), 26.0) }
 
 pub fn cancel_stroke() { @stroke_start = none }
 

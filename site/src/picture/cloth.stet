@@ -117,5 +117,5 @@ fn average(texture: Texture, time: F32, span: F32, y: F32) -> Rgba {
 // Yarns of many colors add up to gray, so this brings out whichever is strongest.
 fn vivid(sum: Rgba) -> shading.Rgb {
   strongest = max(max(sum.r, sum.g), max(sum.b, 0.001))
-  (sum.rgb() / strongest).map(share => share * share) * (1 - exp(-strongest * 0.2)) * 0.85
+  (sum.rgb() / strongest).map(share => share * share) * (1 - exp(-strongest * 0.2)).pow(0.75) * 0.85
 }

@@ -1,0 +1,80 @@
+import test_tabs { becomes_true, css, role, wait }
+import ../visitor { choose_blueprint, figures, middle_of, number_in, open_without_gpu, point_at }
+
+with test_tabs
+
+test "the clock runs at the chosen speed, pauses and skips" {
+  set_time_limit(120s)
+  tab = open_without_gpu()
+  expect tab.texts(role(:timer)) == ["8:25"] and tab.has_text(css(".clock"), "Morning rush")
+  tab.click("120×")
+  wait(5s)
+  tab.click("Pause")
+  wait(5s)
+  expect tab.texts(role(:timer)) == ["8:35"]
+
+  tab.click("Skip to lunch")
+  wait(8s)
+  expect tab.texts(role(:timer)) == ["11:50"] and tab.is_visible("Skip to evening rush")
+}
+
+test "the close-up steps through the lobbies, follows someone, and describes what's pointed at" {
+  tab = open_without_gpu()
+  title = css(".lens strong")
+  var seen = List<Text>()
+  for _ in 0..5 {
+    seen.extend(tab.texts(title))
+    tab.click("Next lobby")
+    wait(300ms)
+  }
+
+  expect seen == ["Street lobby", "Sky lobby 50", "Sky lobby 100", "Sky lobby 150", "Street lobby"]
+  tab.click("Follow someone")
+  wait(300ms)
+  expect tab.has_text(title, "Worker ") and tab.has_text(css(".lens span"), ", then ")
+
+  point_at(tab, middle_of(20, 137))
+  wait(300ms)
+  expect tab.texts(title) == ["Floor 137"]
+}
+
+test "the report lists each day and each bank, and leads to a bank's card" {
+  set_time_limit(300s)
+  tab = open_without_gpu()
+  for rush in ["lunch", "evening rush", "morning rush"] { tab.click("Skip to {rush}") }
+  expect becomes_true(
+    40s,
+    () => tab.has_text(css(".toasts"), "Day 1 is over. 30,820 got to a desk"),
+  )
+
+  tab.click("Report")
+  days = tab.texts(css(".days tbody td"))
+  expect days[..5] == ["2, so far", "0", "–", "–", "0"]
+  expect (days[5], days[6], days[9]) == ("1", "30,820", "0")
+  expect tab.texts(css(".banks tbody td"))[..5] == ["Express A", "street, 150", "3", "0", "–"]
+
+  tab.click("Local K")
+  expect tab.texts(css(".inspector h2")) == ["Local K"] and tab.count(role(:dialog)) == 0
+}
+
+test "a replay runs the first morning again, in the tower as it now is" {
+  set_time_limit(120s)
+  tab = open_without_gpu()
+  at_first = figures(tab, "Whereabouts")
+  choose_blueprint(tab, "Empty shell")
+  expect number_in(figures(tab, "Whereabouts")[4]) > 8000
+
+  tab.click("Replay the first morning")
+  wait(300ms)
+  expect tab.texts(css(".turnstiles")) == ["0 in − 0 out = 0 inside"]
+
+  tab.click("Undo")
+  tab.click("Replay the first morning")
+  wait(300ms)
+  expect figures(tab, "Whereabouts") == at_first
+}
+
+test "a browser without WebGPU is told so" {
+  tab = open_without_gpu()
+  expect tab.is_visible("This page needs WebGPU.")
+}

@@ -1,0 +1,123 @@
+import shading { vec2 }
+import test_tabs { css, open_blank_tab, wait }
+import ../visitor {
+  choose_blueprint, click_at, drag, figures, let_go, middle_of, number_in, open_without_gpu,
+  picture,
+}
+
+with test_tabs
+
+test "a dragged shaft shows its price, takes those desks, and can be undone or kept" {
+  set_time_limit(120s)
+  tab = open_without_gpu()
+  choose_blueprint(tab, "Empty shell")
+  expect figures(tab, "Desks") == ["0", "40,000", "0"]
+
+  tab.click("Local")
+  drag(tab, middle_of(30, 1), middle_of(32, 20))
+  expect tab.texts(css(".price")) == ["3 cars from the street to 20: takes 240 desks"]
+  let_go(tab)
+  expect figures(tab, "Desks") == ["4,880", "34,880", "240"]
+
+  drag(tab, middle_of(31, 5), middle_of(31, 40))
+  expect tab.texts(css(".price")) == ["Start in an office, and drag up or down"]
+  let_go(tab)
+
+  tab.click("Undo")
+  wait(300ms)
+  expect figures(tab, "Desks") == ["0", "40,000", "0"]
+
+  tab.click("Redo")
+  tab.reload()
+  wait(300ms)
+  expect figures(tab, "Desks") == ["4,880", "34,880", "240"]
+}
+
+test "a bank that's clicked can be widened, given other stops and demolished" {
+  set_time_limit(120s)
+  tab = open_without_gpu()
+  click_at(tab, middle_of(45, 30))
+  expect tab.texts(css(".inspector h2")) == ["Local E"]
+  expect figures(tab, "Selected bank")[0] == "street, 26–49"
+
+  tab.click("Add a car")
+  wait(300ms)
+  expect tab.is_visible("6 cars of 20 people")
+  expect figures(tab, "Desks") == ["30,624", "0", "9,376"]
+
+  // Floors 26 to 49 are 62 bays wide, of which 15 are now shafts.
+  tab.click("Lower half")
+  wait(300ms)
+  expect figures(tab, "Selected bank")[0] == "street, 1–24"
+  expect number_in(figures(tab, "Desks")[1]) == 24 * 47 * 4
+
+  tab.click("Demolish Local E")
+  expect tab.count(css(".inspector")) == 0
+}
+
+test "clicking a window follows its worker, and clicking a lobby watches it" {
+  tab = open_without_gpu()
+  click_at(tab, middle_of(2, 1) + vec2(0.1, 0))
+  expect tab.texts(css(".lens strong")) == ["Worker 11, of floor 1"]
+  click_at(tab, middle_of(10, 101))
+  expect tab.texts(css(".lens strong")) == ["Sky lobby 100"]
+}
+
+test "keys choose tools, cancel a drag, undo and ask for help" {
+  set_time_limit(120s)
+  tab = open_without_gpu()
+  tab.press("2")
+  drag(tab, middle_of(5, 0), middle_of(5, 20))
+  tab.press("escape")
+  let_go(tab)
+  expect tab.is_disabled("Undo")
+
+  drag(tab, middle_of(5, 0), middle_of(5, 20))
+  let_go(tab)
+  expect figures(tab, "Desks")[0] == "30,740"
+  tab.press("delete")
+  wait(300ms)
+  expect figures(tab, "Desks")[0] == "30,820"
+  tab.press("control+z")
+  wait(300ms)
+  expect figures(tab, "Desks")[0] == "30,740"
+
+  tab.press("?")
+  expect tab.is_visible("How the tower works")
+}
+
+test "on a phone, one finger draws and two fingers zoom, clear of the controls" {
+  set_time_limit(120s)
+  tab = open_blank_tab()
+  tab.add_touch_screen()
+  tab.resize(390, 800)
+  tab.set_frame_rate(10)
+  tab.visit("/")
+  boxes = [".clock", ".lens", ".toolbox"].map(part => tab.bounding_box(css(part)))
+  expect boxes.all(
+    box => box.x >= 0.0 and box.x + box.width <= 390.0 and box.y + box.height <= 800.0
+  )
+  expect not boxes[0].overlaps(boxes[1]) and not boxes[1].overlaps(boxes[2])
+
+  tab.tap("Local")
+  tab.finger_down(picture, 60.0, 680.0)
+  tab.finger_move(picture, 60.0, 640.0)
+  tab.finger_down(picture, 100.0, 640.0, finger: 2)
+  tab.finger_move(picture, 160.0, 640.0, finger: 2)
+  tab.finger_up(finger: 2)
+  tab.finger_up()
+  expect tab.is_disabled("Undo")
+
+  tab.tap("Show the whole tower")
+  tab.finger_down(picture, 60.0, 680.0)
+  tab.finger_move(picture, 60.0, 640.0)
+  tab.finger_up()
+  expect tab.texts(css(".inspector h2")) == ["Local L"]
+}
+
+test "the tower can still be changed when the browser won't save it" {
+  tab = open_without_gpu()
+  tab.set_storage_full(true)
+  choose_blueprint(tab, "No transfers")
+  expect figures(tab, "Desks") == ["21,000", "0", "19,000"]
+}
