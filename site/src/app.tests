@@ -158,6 +158,15 @@ test "the close-up shows the street's hall, and zooming in shows each person in 
   box = tab.bounding_box(css("#lens"))
   ceiling = tab.color_at(css("#lens"), 20.0, box.height * (0.5 - 0.47 / 7.0))
   expect ceiling.r > 150 and ceiling.r > ceiling.g > ceiling.b
+
+  // A lamp hangs in the hall, between two banks.
+  expect brightness(color_in(tab, camera, vec2(-8.4, -2.58))) > 600
+
+  // Someone who is followed is in the middle of the close-up, with a white ring around them.
+  tab.click("Follow someone")
+  wait(100ms)
+  ring = tab.color_at(css("#lens"), box.width / 2.0, box.height * (0.5 - 0.4 / 7.0))
+  expect min(ring.r, min(ring.g, ring.b)) > 200
 }
 
 // ## Drawing on the tower
@@ -207,6 +216,8 @@ test "the ledger accounts for every desk, and for everyone who came in" {
   counts = visitor.figures(tab, "Whereabouts").map(text => visitor.number_in(text))
   expect counts[1] == traffic.roll.lifts.sum(lift => lift.waiting.size) > 100
   expect counts[2] == traffic.roll.lifts.sum(lift => lift.car.aboard.size) > 100
+
+  expect visitor.number_in(tab.texts(css(".chart b"))[0]) == traffic.today.queues.max()
 
   inside = counts.sum().with_commas()
   expect tab.texts(css(".turnstiles")) == ["{inside} in − 0 out = {inside} inside"]

@@ -61,3 +61,9 @@ pub fn chance(x: F32, y: F32) -> F32 {
   stirred = across * (down + 33.33) * 2 + down * (across + 19.19)
   fract((across + down + 2 * stirred) * (across + stirred))
 }
+
+test "noon is bright, both rushes are in twilight, and midnight is dark" {
+  expect Light.at(12.5).sun > 0.4 and Light.at(12.5).night == 0
+  expect Light.at(F32(each(8.5, 17.5))).sun.abs() < 0.1
+  expect Light.at(0).night == 1 and Light.at(23.9).night == 1
+}

@@ -50,6 +50,8 @@ test "in each furnished tower, everyone who has a desk gets to it and gets home 
   expect_everyone_home(traffic)
   score = traffic.past_days[0]
   expect score.reached_desk == traffic.building.desks(:open) > 20_000
+  expect score.queues.size == 288 and score.queues[9 * 12] > 200 and score.queues[23 * 12] < 5
+  expect score.journeys.count > 2 * score.reached_desk and score.waits.count >= score.journeys.count
   expect score.gave_up == 0 and traffic.today.reached_desk == 0
 }
 
@@ -63,6 +65,21 @@ test "there's a morning rush, a lunch and an evening rush, with lulls between th
   }
 
   expect riding[0] > 3 * riding[1] and riding[2] > 2 * riding[1] and riding[4] > 3 * riding[3]
+}
+
+test "a wait runs from the call to boarding, and a journey to the last floor" {
+  var layout = Layout()
+  _ = layout.build(:local, Footprint { left: 30, right: 30, bottom: street, top: 9 })
+  var traffic = Traffic.new(layout, 5 * hour), waiting = 0, riding = 0
+  while traffic.today.journeys.count < 5
+      or traffic.census.count(:waiting) + traffic.census.count(:riding) > 0 {
+    traffic.tick()
+    waiting += traffic.census.count(:waiting)
+    riding += traffic.census.count(:riding)
+  }
+
+  expect traffic.today.waits.total == waiting > 0
+  expect traffic.today.journeys.total == waiting + riding
 }
 
 test "people come back the next day" {
