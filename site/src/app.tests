@@ -80,9 +80,15 @@ fn expect_windows(tab: BrowserTab, world: World) {
   }
 }
 
-// Local E is violet, and runs past floor 12 without stopping.
+// The darkest of a few floors is one that no car or person happens to be near.
+fn color_of_shaft(tab: BrowserTab, floors: [Int]) -> TestColor {
+  floors.map(floor => color_of(tab, middle_of(45, floor))).min_by(brightness)
+    else panic("no floors")
+}
+
+// Local E is violet, and runs past the first 25 floors without stopping.
 fn expect_shafts(tab: BrowserTab) {
-  (served, passed) = (color_of(tab, middle_of(45, 40)), color_of(tab, middle_of(45, 12)))
+  (served, passed) = (color_of_shaft(tab, [28, 35, 42, 47]), color_of_shaft(tab, [6, 14, 22]))
   expect served.b > served.r > served.g
   expect brightness(served) > brightness(passed) + 30
 }

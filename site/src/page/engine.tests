@@ -78,3 +78,14 @@ test "a browser without WebGPU is told so" {
   tab = open_without_gpu()
   expect tab.is_visible("This page needs WebGPU.")
 }
+
+test "clicking about at random breaks nothing" {
+  set_time_limit(300s)
+  tab = open_without_gpu()
+  for _ in 0..6 {
+    tab.run_random_steps(10)
+    wait(300ms)
+  }
+
+  expect tab.texts(css("h1")) == ["A Tower Full of Elevators"]
+}

@@ -17,6 +17,12 @@ test "everyone who is inside and away from their desk is drawn once" {
   })
 }
 
+test "people wear the color of their own floor" {
+  var crowd = Crowd()
+  figures = crowd.arrange(rush(), 0.5, 1000)
+  expect figures.all(figure => figure.floor == F32(tower.office_of(Int(figure.worker)).floor))
+}
+
 test "passengers are drawn in their car, and those who wait are on their floor" {
   var traffic = rush(), crowd = Crowd()
   places = Map.of(crowd.arrange(traffic, 0.5, 1000), figure => (Int(figure.worker), figure.at))
