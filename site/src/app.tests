@@ -195,14 +195,17 @@ test "a stranded office is red, a drag is previewed, and letting go leaves a sha
   expect color_of(tab, middle_of(22, 151)).g > office.g + 30
 }
 
-test "the weave comes back after the GPU is lost" {
+test "the weave comes back after the GPU is lost, even if that happens while the tab is hidden" {
   set_time_limit(300s)
   (tab, world) = (open_paused(), opening_world())
   tab.click("Replay the first morning")
   wait(300ms)
+  tab.hide()
   tab.lose_gpu(missing_for: 1s)
+  wait(5s)
   tab.set_gpu_drawing(true)
-  wait(2300ms)
+  tab.show()
+  wait(300ms)
   expect_weave(tab, world)
 }
 

@@ -15,13 +15,16 @@ const milliseconds_between_readings = 150.0
 // It's none until the browser has answered.
 pub var has_gpu: Bool? = none
 
+// A hidden tab may lose its GPU and get another between two frames, so the loss has to be noted.
+var was_gpu_lost = false
+
 // A browser may take its GPU away, as after a long sleep, and then have none for a while.
 task find_gpu {
   loop {
     @has_gpu = await gpu.start()
     if @has_gpu == true {
       await gpu.lost()
-      @has_gpu = none
+      (@has_gpu, @was_gpu_lost) = (none, true)
     }
 
     await sleep(2s)
@@ -50,7 +53,8 @@ task play {
       last_reading = now
     }
 
-    if @has_gpu != true { painter = none } else if painter is none { painter = Painter() }
+    if replace(edit @was_gpu_lost, false) { painter = none }
+    if @has_gpu == true and painter is none { painter = Painter() }
     if edit painter is some(ready) { draw(edit ready, world, F32(now / 1000.0)) }
   }
 }
