@@ -79,7 +79,8 @@ fn drift_toward_queue(world: World, floor: Floor, real_seconds: F32) -> Vec2 {
     @center.x
   }
 
-  vec2(x, -space.elevation(F32(floor)) - floors_in_view * 0.36)
+  reach = space.half_width_of(floor) - 4
+  vec2(x.clamp(-reach, reach), -space.elevation(F32(floor)) - floors_in_view * 0.36)
 }
 
 pub fn write_caption(world: World) {

@@ -17,7 +17,7 @@ pub fn Diary.new(worker: WorkerId, now: Time) -> Diary { Diary { worker, date: n
 type Dice = habit | arrival | lunch_place | lunch_time | departure | overtime | visit | colleague
 
 pub fn Diary.arrival(self) -> Time {
-  spread = if @roll(:habit, 100) < 15 { 62 * minute } else { 22 * minute }
+  spread = if @roll(:habit, 100) < 15 { 58 * minute } else { 22 * minute }
   @around(8 * hour + 40 * minute + @team_shift(), spread, :arrival)
 }
 
