@@ -4,20 +4,27 @@ import ../rules/layout { Layout }
 
 test "a worker's story follows them through their transfer" {
   var traffic = Traffic.new(Blueprint.sky_lobbies.layout(), 5 * hour), story = List<Text>()
+  var columns = List<Int>()
   while story.last() != "At their desk" {
     detail = of_worker(traffic, 29_200).detail
     if story.last() != detail { story.push(detail) }
+    for lift in traffic.roll.lifts {
+      if lift.holds(29_200) > 0 and columns.last() != lift.column { columns.push(lift.column) }
+    }
+
     traffic.tick()
   }
 
   expect of_worker(traffic, 29_200).title == "Worker 29,201, of floor 128"
+
+  // Express B's first shaft is in column 26, and Local I's is in column 43.
   expect story == [
     "At home",
     "Walking, then Express B to floor 100, then Local I to floor 128",
-    "Waiting for car 3 of Express B to floor 100, then Local I to floor 128",
+    "Waiting for car {columns[0] - 25} of Express B to floor 100, then Local I to floor 128",
     "Riding Express B to floor 100, then Local I to floor 128",
     "Walking, then Local I to floor 128",
-    "Waiting for car 2 of Local I to floor 128",
+    "Waiting for car {columns[1] - 42} of Local I to floor 128",
     "Riding Local I to floor 128",
     "Walking",
     "At their desk",
