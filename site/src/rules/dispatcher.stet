@@ -28,6 +28,7 @@ pub spec fn is_best(offer: Offer, lifts: [Lift], trip: Trip) -> Bool {
   offer.lift < lifts.size
     and lifts[offer.lift].serves(trip)
     and offer.quote == lifts[offer.lift].quote(trip)
+    and lifts[offer.lift].is_true_quote(trip, offer.quote)
     and every other in lifts {
       not other.serves(trip) or offer.quote.delay <= other.quote(trip).delay
     }

@@ -15,6 +15,14 @@ pub data Stop { mark: Mark, boarding: Size = 0, leaving: Size = 0 }
 
 // `reached` is the mark that the car is at, or is already bound for.
 pub type Itinerary { pub readonly reached: Mark, pub readonly stops: List<Stop> = [] }
+  claim every later in 0..@stops.size {
+    every earlier in 0..later { @stops[earlier].mark < @stops[later].mark }
+  }
+  claim every stop in @stops { stop.mark >= @reached and stop.boarding + stop.leaving > 0 }
+  // The car is empty whenever it turns round.
+  claim every mark: Mark {
+    if mark >= @reached and sweep_of(mark + 1) != sweep_of(mark) { @load_after(mark) == 0 }
+  }
 
 // Where a trip would fit, how long its rider would wait, and the seconds that it would add to
 // everyone's journeys, including the rider's own.
@@ -26,6 +34,54 @@ pub fn floor_at(mark: Mark) -> Floor {
   along = mark % round_trip
   if along < levels { along } else { round_trip - 1 - along }
 }
+
+// ## What the plan means
+
+// The even sweeps go up, and the odd ones go down.
+pub spec fn sweep_of(mark: Int) -> Int { mark / levels }
+
+// Where one sweep passes a floor.
+pub spec fn mark_of(sweep: Int, floor: Floor) -> Int {
+  sweep * levels + (if sweep % 2 == 0 { floor } else { top_floor - floor })
+}
+
+// Whether a car that's at this mark is at the trip's first floor, and is going the trip's way.
+pub spec fn starts(pickup: Int, trip: Trip) -> Bool {
+  pickup == mark_of(sweep_of(pickup), trip.from) and pickup < end_of(pickup, trip)
+}
+
+pub spec fn end_of(pickup: Int, trip: Trip) -> Int { mark_of(sweep_of(pickup), trip.to) }
+
+pub spec fn Itinerary.boarding_at(self, mark: Int) -> Int {
+  @stops.sum(stop => if stop.mark == mark { stop.boarding } else { 0 })
+}
+
+pub spec fn Itinerary.leaving_at(self, mark: Int) -> Int {
+  @stops.sum(stop => if stop.mark == mark { stop.leaving } else { 0 })
+}
+
+// How many will be aboard as the car leaves a mark: those who get out later, less those who get in.
+pub spec fn Itinerary.load_after(self, mark: Int) -> Int {
+  @stops.sum(stop => if stop.mark > mark { stop.leaving - stop.boarding } else { 0 })
+}
+
+pub spec fn Itinerary.load(self) -> Int { @stops.sum(stop => stop.leaving - stop.boarding) }
+
+pub spec fn Itinerary.has_room(self, pickup: Int, trip: Trip, capacity: Int) -> Bool {
+  every mark in pickup..end_of(pickup, trip) { @load_after(mark) < capacity }
+}
+
+// Whether this is the first chance to make the trip in a car that isn't full on the way.
+pub spec fn Itinerary.is_first_chance(self, pickup: Int, trip: Trip, capacity: Int) -> Bool {
+  pickup >= @reached
+    and starts(pickup, trip)
+    and @has_room(pickup, trip, capacity)
+    and every earlier in @reached..pickup {
+      not (starts(earlier, trip) and @has_room(earlier, trip, capacity))
+    }
+}
+
+// ## Quoting
 
 // Follows a car through a list of stops, and adds up the times at which its riders arrive.
 pub type Timer { kind: Kind, floor: Floor, doors_open_at: Int, crowd: Int = 0, total: Int = 0 }
@@ -52,10 +108,15 @@ fn Timer.visit(edit self, stop: Stop) {
 // Someone who shares both stops with others delays them very little, which is why riders with the
 // same destination end up together.
 pub fn Itinerary.quote(self, trip: Trip, load: Size, start: Timer) -> Quote {
+  claim if load == @load() { @is_first_chance(result.pickup, trip, start.kind.capacity) }
+  claim result.pickup >= @reached and starts(result.pickup, trip)
+  claim result.drop_off == end_of(result.pickup, trip)
+  claim floor_at(result.pickup) == trip.from and floor_at(result.drop_off) == trip.to
+
   pickup = @first_pickup_with_room(trip, load, start.kind.capacity)
   drop_off = pickup + (trip.to - trip.from).abs()
-  boards_at = @place_of(pickup)
-  leaves_at = @place_of(drop_off)
+  boards_at = place_of(@stops, pickup)
+  leaves_at = place_of(@stops, drop_off)
 
   var without = start
   for stop in @stops[..boards_at] { without.visit(stop) }
@@ -72,14 +133,42 @@ pub fn Itinerary.quote(self, trip: Trip, load: Size, start: Timer) -> Quote {
 }
 
 fn Itinerary.first_pickup_with_room(self, trip: Trip, load: Size, capacity: Int) -> Mark {
+  proved require capacity > 0
+  claim starts(result, trip) and result >= @reached
+  claim if load == @load() { @is_first_chance(result, trip, capacity) }
+
   along = if trip.from < trip.to { trip.from } else { round_trip - 1 - trip.from }
   length = (trip.to - trip.from).abs()
   var pickup = @reached + (along - @reached).floor_mod(round_trip)
 
   // The load is the same all the way from one stop to the next.
   var since = @reached, aboard: Int = load
-  for stop in @stops {
+  for done, stop in @stops {
+    invariant since == (if done == 0 { @reached } else { @stops[done - 1].mark })
+    invariant pickup >= @reached and pickup % round_trip == along
+    invariant aboard == load - @stops[..done].sum(past => past.leaving - past.boarding)
+    invariant if load == @load() {
+      every mark in pickup..min(since, pickup + length) { @load_after(mark) < capacity }
+    }
+
+    invariant if load == @load() {
+      every earlier in @reached..pickup {
+        not (starts(earlier, trip) and @has_room(earlier, trip, capacity))
+      }
+    }
+
+    prove if load == @load() {
+      every mark in since..stop.mark { @load_after(mark) == aboard }
+    }
+
     if aboard >= capacity and max(since, pickup) < min(stop.mark, pickup + length) {
+      // The car empties before it turns, so one more round trip is enough to get clear of this.
+      spec turn = sweep_of(since) * levels + top_floor
+      prove @load_after(turn) == 0
+      prove if load == @load() { stop.mark <= turn }
+      prove if load == @load() { @load_after(max(since, pickup)) >= capacity }
+      prove if load == @load() { not @has_room(pickup, trip, capacity) }
+      prove every other in pickup + 1..pickup + round_trip { not starts(other, trip) }
       pickup += round_trip
     }
 
@@ -89,19 +178,29 @@ fn Itinerary.first_pickup_with_room(self, trip: Trip, load: Size, capacity: Int)
   pickup
 }
 
-fn Itinerary.place_of(self, mark: Mark) -> Size { @stops.partition_point(stop => stop.mark < mark) }
+fn place_of(stops: [Stop], mark: Mark) -> Size { stops.partition_point(stop => stop.mark < mark) }
+
+// ## Keeping to the plan
 
 pub fn Itinerary.book(edit self, quote: Quote) {
-  boards_at = @ensure_stop(quote.pickup)
-  @stops[boards_at].boarding += 1
-  leaves_at = @ensure_stop(quote.drop_off)
-  @stops[leaves_at].leaving += 1
+  proved require @reached <= quote.pickup < quote.drop_off
+  proved require sweep_of(quote.pickup) == sweep_of(quote.drop_off)
+  claim @reached == old @reached and @load() == old @load()
+  claim every mark: Mark {
+    @boarding_at(mark) == old @boarding_at(mark) + Int(mark == quote.pickup)
+      and @leaving_at(mark) == old @leaving_at(mark) + Int(mark == quote.drop_off)
+      and @load_after(mark) == old @load_after(mark) + Int(quote.pickup <= mark < quote.drop_off)
+  }
+
+  add_stop(edit @stops, Stop { mark: quote.pickup, boarding: 1 })
+  add_stop(edit @stops, Stop { mark: quote.drop_off, leaving: 1 })
 }
 
-fn Itinerary.ensure_stop(edit self, mark: Mark) -> Size {
-  place = @place_of(mark)
-  if @stops.get(place)?.mark != mark { @stops.insert(place, Stop { mark }) }
-  place
+fn add_stop(edit stops: List<Stop>, added: Stop) {
+  place = place_of(stops, added.mark)
+  if stops.get(place)?.mark != added.mark { return stops.insert(place, added) }
+  stops[place].boarding += added.boarding
+  stops[place].leaving += added.leaving
 }
 
 // Commits the car to its next stop, so that nothing can be booked ahead of it.

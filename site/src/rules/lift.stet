@@ -49,11 +49,23 @@ pub fn Lift.is_empty(self) -> Bool { @car.aboard.is_empty() and @waiting.is_empt
 
 pub fn Lift.serves(self, trip: Trip) -> Bool { not @is_retired and @bank.serves(trip) }
 
+pub spec fn Lift.is_true_quote(self, trip: Trip, quote: Quote) -> Bool {
+  quote.pickup >= @itinerary.reached
+    and itinerary.starts(quote.pickup, trip)
+    and quote.drop_off == itinerary.end_of(quote.pickup, trip)
+}
+
 pub fn Lift.quote(self, trip: Trip) -> Quote {
+  claim @is_true_quote(trip, result)
+
   @itinerary.quote(trip, @car.aboard.size, Timer.new(@car.kind, @car.floor, @ready_in))
 }
 
 pub fn Lift.book(edit self, worker: WorkerId, trip: Trip, quote: Quote) {
+  proved require @serves(trip) and @is_true_quote(trip, quote)
+  claim identical(self, Lift { ..old self, waiting: @waiting, itinerary: @itinerary })
+  claim @waiting == old @waiting + [Booking { worker, trip, pickup: quote.pickup }]
+
   @itinerary.book(quote)
   @waiting.push(Booking { worker, trip, pickup: quote.pickup })
 }
