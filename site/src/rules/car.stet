@@ -102,6 +102,7 @@ pub fn Car.move(edit self) {
   // The car doesn't keep that rule by stalling.
   claim is_between(old @height, @height, @floor * floor_height)
   claim old @is_standing() or @height != old @height
+  claim @kind == old @kind and @seconds_to_go() == max(old @seconds_to_go() - 1, 0)
 
   gap = @floor * floor_height - @height
   @speed = next_speed(@kind, @speed, gap.abs())
@@ -111,6 +112,8 @@ pub fn Car.move(edit self) {
 // The fastest that a car can go in the next second, and still brake gently in what's left.
 fn next_speed(kind: Kind, speed: Size, distance: Size) -> Size {
   claim min(distance, 1) <= result <= distance
+  claim never panics
+  claim terminates
 
   var next = min(speed + acceleration, kind.top_speed)
   while next > acceleration and next * (next + acceleration) > 2 * acceleration * distance {
@@ -120,18 +123,55 @@ fn next_speed(kind: Kind, speed: Size, distance: Size) -> Size {
   min(next, distance)
 }
 
-// How long a car takes to travel between two floors, from rest to rest.
-pub fn flight_seconds(kind: Kind, from: Floor, to: Floor) -> Int {
-  flight_times[Int(kind)][(to - from).abs()]
+// How many more moves it will take to reach its next stop.
+pub spec fn Car.seconds_to_go(self) -> Int {
+  seconds_to_cover(@kind, @speed, (@floor * floor_height - @height).abs())
 }
 
-const flight_times: List<List<Int>> =
-  Kind.all.map(kind => List.filled_by(tower.levels, floors => time_flight(kind, floors)))
+pub spec fn seconds_to_cover(kind: Kind, speed: Size, distance: Size) -> Int {
+  decreases distance
+  claim min(distance, 1) <= result <= distance
+
+  if distance == 0 { return 0 }
+  next = next_speed(kind, speed, distance)
+  1 + seconds_to_cover(kind, next, distance - next)
+}
+
+// How long a car takes to travel between two floors, from rest to rest.
+pub fn flight_seconds(kind: Kind, from: Floor, to: Floor) -> Int {
+  claim result == seconds_to_cover(kind, 0, (to - from).abs() * floor_height)
+
+  timetable.seconds[Int(kind)][(to - from).abs()]
+}
+
+// The time of each flight, by the kind of car and the number of floors.
+type Timetable { seconds: List<List<Int>> }
+  claim @seconds.size == Kind.all.size and @seconds.all(row => row.size == tower.levels)
+  claim every kind: Kind {
+    every floors: Floor {
+      @seconds[Int(kind)][floors] == seconds_to_cover(kind, 0, floors * floor_height)
+    }
+  }
+
+fn Timetable.new() -> Timetable {
+  Timetable {
+    seconds: Kind.all.map(
+      kind => List.filled_by(tower.levels, floors => time_flight(kind, floors))
+    ),
+  }
+}
+
+const timetable = Timetable()
 
 fn time_flight(kind: Kind, floors: Floor) -> Int {
+  claim result == seconds_to_cover(kind, 0, floors * floor_height)
+
   var car = Car.new(kind, tower.street), seconds = 0
   car.head_for(floors)
   while not car.is_standing() {
+    invariant car.kind == kind
+    invariant seconds + car.seconds_to_go() == seconds_to_cover(kind, 0, floors * floor_height)
+
     car.move()
     seconds += 1
   }

@@ -6,6 +6,8 @@
 import ./car { Kind }
 import ./tower { Floor, Trip, levels, top_floor }
 
+part proofs/itinerary
+
 pub type Mark = Size
 
 // The length of a sweep up and a sweep back down.
@@ -81,6 +83,58 @@ pub spec fn Itinerary.is_first_chance(self, pickup: Int, trip: Trip, capacity: I
     }
 }
 
+// A car's doors opened at `floor` at `opened_at`, and `crowd` people have to pass through them.
+// `arrivals` is the sum of the times at which its riders have arrived so far.
+pub spec data Progress { floor: Floor, opened_at: Int, crowd: Int = 0, arrivals: Int = 0 }
+
+// The plain meaning of a plan's times, which Timer is proved to follow. Between two floors, the
+// crowd passes, the doors shut, the car flies and the doors open again.
+pub spec fn after(kind: Kind, start: Progress, stops: [Stop]) -> Progress {
+  stop = stops.last() else return start
+  before = after(kind, start, stops[..stops.size - 1])
+  floor = floor_at(stop.mark)
+  passing = (before.crowd + kind.people_per_second - 1).floor_div(kind.people_per_second)
+  flight = car.seconds_to_cover(kind, 0, (floor - before.floor).abs() * car.floor_height)
+  is_same_floor = floor == before.floor
+  opened_at = before.opened_at
+    + (if is_same_floor { 0 } else { passing + kind.door_seconds + flight + kind.door_seconds })
+  Progress {
+    floor,
+    opened_at,
+    crowd: (if is_same_floor { before.crowd } else { 0 }) + stop.boarding + stop.leaving,
+    arrivals: before.arrivals + stop.leaving * opened_at,
+  }
+}
+
+pub spec fn takes_as_long(one: [Stop], other: [Stop]) -> Bool {
+  every kind: Kind {
+    every start: Progress { after(kind, start, one) == after(kind, start, other) }
+  }
+}
+
+// The stops before a quote's pickup, and then the pickup.
+pub spec fn Itinerary.up_to_pickup(self, quote: Quote) -> [Stop] {
+  @stops[..place_of(@stops, quote.pickup)] + [Stop { mark: quote.pickup, boarding: 1 }]
+}
+
+// All of the stops, with a quote's two among them.
+pub spec fn Itinerary.with_trip(self, quote: Quote) -> [Stop] {
+  boards_at = place_of(@stops, quote.pickup)
+  leaves_at = max(boards_at, place_of(@stops, quote.drop_off))
+  @up_to_pickup(quote)
+    + @stops[boards_at..leaves_at]
+    + [Stop { mark: quote.drop_off, leaving: 1 }]
+    + @stops[leaves_at..]
+}
+
+// Whether the wait is the time until the doors open at the pickup, and the delay is the growth in
+// the sum of everyone's times of arrival.
+pub spec fn Itinerary.is_timed_right(self, quote: Quote, kind: Kind, start: Progress) -> Bool {
+  quote.wait == after(kind, start, @up_to_pickup(quote)).opened_at
+    and quote.delay
+      == after(kind, start, @with_trip(quote)).arrivals - after(kind, start, @stops).arrivals
+}
+
 // ## Quoting
 
 // Follows a car through a list of stops, and adds up the times at which its riders arrive.
@@ -91,7 +145,23 @@ pub fn Timer.new(kind: Kind, floor: Floor, seconds: Int) -> Timer {
   Timer { kind, floor, doors_open_at: seconds }
 }
 
+pub spec fn Timer.progress(self) -> Progress {
+  Progress { floor: @floor, opened_at: @doors_open_at, crowd: @crowd, arrivals: @total }
+}
+
+fn Timer.visit_all(edit self, stops: [Stop]) {
+  claim @kind == old @kind and @progress() == after(@kind, old @progress(), stops)
+
+  for done, stop in stops {
+    invariant @kind == old @kind and @progress() == after(@kind, old @progress(), stops[..done])
+
+    @visit(stop)
+  }
+}
+
 fn Timer.visit(edit self, stop: Stop) {
+  claim @kind == old @kind and @progress() == after(@kind, old @progress(), [stop])
+
   floor = floor_at(stop.mark)
   if floor != @floor {
     @doors_open_at += @crowd.ceil_div(@kind.people_per_second)
@@ -112,6 +182,7 @@ pub fn Itinerary.quote(self, trip: Trip, load: Size, start: Timer) -> Quote {
   claim result.pickup >= @reached and starts(result.pickup, trip)
   claim result.drop_off == end_of(result.pickup, trip)
   claim floor_at(result.pickup) == trip.from and floor_at(result.drop_off) == trip.to
+  claim @is_timed_right(result, start.kind, start.progress())
 
   pickup = @first_pickup_with_room(trip, load, start.kind.capacity)
   drop_off = pickup + (trip.to - trip.from).abs()
@@ -119,15 +190,15 @@ pub fn Itinerary.quote(self, trip: Trip, load: Size, start: Timer) -> Quote {
   leaves_at = place_of(@stops, drop_off)
 
   var without = start
-  for stop in @stops[..boards_at] { without.visit(stop) }
+  without.visit_all(@stops[..boards_at])
   var with_trip = copy without
-  for stop in @stops[boards_at..] { without.visit(stop) }
+  without.visit_all(@stops[boards_at..])
 
   with_trip.visit(Stop { mark: pickup, boarding: 1 })
   wait = with_trip.doors_open_at
-  for stop in @stops[boards_at..leaves_at] { with_trip.visit(stop) }
+  with_trip.visit_all(@stops[boards_at..leaves_at])
   with_trip.visit(Stop { mark: drop_off, leaving: 1 })
-  for stop in @stops[leaves_at..] { with_trip.visit(stop) }
+  with_trip.visit_all(@stops[leaves_at..])
 
   Quote { pickup, drop_off, wait, delay: with_trip.total - without.total }
 }
@@ -192,15 +263,32 @@ pub fn Itinerary.book(edit self, quote: Quote) {
       and @load_after(mark) == old @load_after(mark) + Int(quote.pickup <= mark < quote.drop_off)
   }
 
-  add_stop(edit @stops, Stop { mark: quote.pickup, boarding: 1 })
-  add_stop(edit @stops, Stop { mark: quote.drop_off, leaving: 1 })
+  claim takes_as_long(@stops, old @with_trip(quote))
+
+  leaving = Stop { mark: quote.drop_off, leaving: 1 }
+  boarding = Stop { mark: quote.pickup, boarding: 1 }
+  spec first = @stops
+  spec boards_at = place_of(first, quote.pickup)
+  spec leaves_at = place_of(first, quote.drop_off)
+  prove boards_at <= leaves_at
+  add_stop(edit @stops, leaving)
+  spec second = @stops
+  prove place_of(second, quote.pickup) == boards_at
+  add_stop(edit @stops, boarding)
+  proof adding_both(first, second, @stops, boarding, leaving, boards_at, leaves_at)
 }
 
+// Adds to the stop that's at the same mark, if there is one.
 fn add_stop(edit stops: List<Stop>, added: Stop) {
+  claim is_added(old stops, stops, added, place_of(old stops, added.mark))
+
   place = place_of(stops, added.mark)
   if stops.get(place)?.mark != added.mark { return stops.insert(place, added) }
   stops[place].boarding += added.boarding
   stops[place].leaving += added.leaving
+  proof merging(added, (old stops)[place], stops[place], stops[place + 1..])
+  prove stops[place..] == [stops[place]] + stops[place + 1..]
+  prove (old stops)[place..] == [(old stops)[place]] + stops[place + 1..]
 }
 
 // Commits the car to its next stop, so that nothing can be booked ahead of it.

@@ -1,7 +1,7 @@
 // A lift is a car in its shaft, with its doors, its itinerary and the people who wait for it.
 import ./bank { Bank }
 import ./car { Car, Passenger }
-import ./itinerary { Itinerary, Mark, Quote, Timer }
+import ./itinerary { Itinerary, Mark, Progress, Quote, Timer }
 import ./tower { Column, Floor, Trip, WorkerId }
 
 // Someone who has been assigned to this car, and hasn't boarded yet.
@@ -53,6 +53,16 @@ pub spec fn Lift.is_true_quote(self, trip: Trip, quote: Quote) -> Bool {
   quote.pickup >= @itinerary.reached
     and itinerary.starts(quote.pickup, trip)
     and quote.drop_off == itinerary.end_of(quote.pickup, trip)
+    and @itinerary.is_timed_right(quote, @car.kind, @next_opening())
+}
+
+pub spec fn Lift.next_opening(self) -> Progress {
+  Progress { floor: @car.floor, opened_at: @ready_in }
+}
+
+// The seconds until each of its riders arrives, added up, if nobody else calls.
+pub spec fn Lift.planned_seconds(self) -> Int {
+  itinerary.after(@car.kind, @next_opening(), @itinerary.stops).arrivals
 }
 
 pub fn Lift.quote(self, trip: Trip) -> Quote {
@@ -65,6 +75,7 @@ pub fn Lift.book(edit self, worker: WorkerId, trip: Trip, quote: Quote) {
   proved require @serves(trip) and @is_true_quote(trip, quote)
   claim identical(self, Lift { ..old self, waiting: @waiting, itinerary: @itinerary })
   claim @waiting == old @waiting + [Booking { worker, trip, pickup: quote.pickup }]
+  claim @planned_seconds() == old @planned_seconds() + quote.delay
 
   @itinerary.book(quote)
   @waiting.push(Booking { worker, trip, pickup: quote.pickup })

@@ -24,6 +24,8 @@ pub fn Roll.reschedule(edit self, worker: WorkerId, from: Time, to: Time) {
   if @agenda.remove(worker, from) { @agenda.add(worker, to) }
 }
 
+pub spec fn Roll.planned_seconds(self) -> Int { @lifts.sum(lift => lift.planned_seconds()) }
+
 // Assigns a worker who is due now to a car. Returns none if no car makes the trip, or if the wait
 // for the dispatcher's choice would be over `patience` seconds.
 pub fn Roll.hail(edit self, worker: WorkerId, trip: Trip, patience: Int) -> Offer? {
@@ -33,6 +35,9 @@ pub fn Roll.hail(edit self, worker: WorkerId, trip: Trip, patience: Int) -> Offe
         booking => booking.worker == worker and booking.trip == trip
       )
   }
+
+  // The delay that was quoted is just what the booking adds to everyone's planned journeys.
+  claim @planned_seconds() == old @planned_seconds() + (result?.quote.delay else 0)
 
   // Nobody who is willing to wait for the best car is turned away.
   claim if old @next_due() == worker and dispatcher.best_offer(old @lifts, trip) is some(best) {
