@@ -38,7 +38,7 @@ pub type Car {
     every other in @aboard { not (one.to < @floor < other.to) }
   }
 
-spec fn is_between(start: Int, middle: Int, end: Int) -> Bool {
+pub spec fn is_between(start: Int, middle: Int, end: Int) -> Bool {
   start <= middle <= end or start >= middle >= end
 }
 
@@ -78,7 +78,9 @@ pub fn Car.let_off(edit self) -> Passenger? {
 
 // Sets off for a floor, or for as much of the way there as suits everyone aboard.
 pub fn Car.head_for(edit self, wish: Floor) {
-  claim @height == old @height and @aboard == old @aboard
+  claim @kind == old @kind and @height == old @height and @aboard == old @aboard
+  claim is_between(old @floor, @floor, wish)
+  claim if old @is_standing() { @speed == 0 } else { identical(self, old self) }
   claim if old @is_standing() and @aboard.all(rider => is_between(old @floor, wish, rider.to)) {
     @floor == wish
   }

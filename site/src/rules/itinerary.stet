@@ -263,6 +263,12 @@ pub fn Itinerary.book(edit self, quote: Quote) {
       and @load_after(mark) == old @load_after(mark) + Int(quote.pickup <= mark < quote.drop_off)
   }
 
+  claim every stop in @stops {
+    stop.mark == quote.pickup
+      or stop.mark == quote.drop_off
+      or (old @stops).any(other => other.mark == stop.mark)
+  }
+
   claim takes_as_long(@stops, old @with_trip(quote))
 
   leaving = Stop { mark: quote.drop_off, leaving: 1 }

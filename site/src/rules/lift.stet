@@ -1,6 +1,6 @@
 // A lift is a car in its shaft, with its doors, its itinerary and the people who wait for it.
 import ./bank { Bank }
-import ./car { Car, Passenger }
+import ./car { Car, Passenger, floor_height }
 import ./itinerary { Itinerary, Mark, Progress, Quote, Timer }
 import ./tower { Column, Floor, Trip, WorkerId }
 
@@ -24,14 +24,29 @@ pub type Lift {
   itinerary: Itinerary,
   ready_in: Int = 0,
 }
+  // The car is in one of its bank's shafts, and is never sent beyond either end.
+  claim @car.kind == @bank.kind and @bank.footprint.left <= @column <= @bank.footprint.right
+  claim @bank.footprint.bottom * floor_height <= @car.height <= @bank.footprint.top * floor_height
+  claim @bank.footprint.spans(@car.floor)
+  claim every rider in @car.aboard { @bank.footprint.spans(rider.to) }
+  claim every booking in @waiting { @bank.footprint.spans(booking.trip.to) }
+  claim every stop in @itinerary.stops { @bank.footprint.spans(itinerary.floor_at(stop.mark)) }
+  // The doors are only ever open at a floor.
+  claim 0 <= @doors <= @car.kind.door_seconds and (@doors == 0 or @car.height % floor_height == 0)
+  // The countdown that the quotes start from is exact.
+  claim @ready_in
+    == @car.kind.door_seconds
+      + (if @car.is_standing() { -@doors } else { @doors + @car.seconds_to_go() })
 
 pub fn Lift.new(bank: Bank, column: Column) -> Lift {
+  proved require bank.footprint.left <= column <= bank.footprint.right
+
   floor = bank.footprint.bottom
   Lift {
     bank,
     column,
     car: Car.new(bank.kind, floor),
-    last_height: floor * car.floor_height,
+    last_height: floor * floor_height,
     doors: bank.kind.door_seconds,
     itinerary: Itinerary.new(floor),
   }
@@ -83,9 +98,14 @@ pub fn Lift.book(edit self, worker: WorkerId, trip: Trip, quote: Quote) {
 
 // ## Running
 
+pub fn Lift.is_open(self) -> Bool { @car.is_standing() and @doors == @car.kind.door_seconds }
+
 // Lets one person out or in, if the doors are open and anyone is ready.
 pub fn Lift.exchange(edit self) -> Passage? {
-  if not @car.is_standing() or @doors < @car.kind.door_seconds { return none }
+  claim @car.height == old @car.height and @doors == old @doors
+  claim result is none or @is_open()
+
+  if not @is_open() { return none }
   if @car.let_off() is some(rider) {
     @itinerary.cross_off()
     return :released(rider.worker)
@@ -103,6 +123,17 @@ pub fn Lift.exchange(edit self) -> Passage? {
 
 // Spends a second in which nobody passed through the doors.
 pub fn Lift.run(edit self) {
+  claim @car.aboard == old @car.aboard and @waiting == old @waiting
+
+  // The car moves only with its doors shut, and never away from anyone's floor or past it.
+  claim @car.height == old @car.height or (old @doors == 0 and @doors == 0)
+  claim every rider in @car.aboard {
+    car.is_between(old @car.height, @car.height, rider.to * floor_height)
+  }
+
+  // It doesn't keep those rules by stalling.
+  claim old @ready_in == 0 or @ready_in == old @ready_in - 1
+
   @last_height = @car.height
   if @ready_in == 0 { @set_off() }
   if @ready_in == 0 { return }
@@ -112,6 +143,8 @@ pub fn Lift.run(edit self) {
 }
 
 fn Lift.set_off(edit self) {
+  proved require @ready_in == 0
+
   wish = @itinerary.commit() else @car.aboard.first()?.to else return
   from = @car.floor
   @car.head_for(wish)
