@@ -42,6 +42,10 @@ pub spec fn is_between(start: Int, middle: Int, end: Int) -> Bool {
   start <= middle <= end or start >= middle >= end
 }
 
+pub spec fn is_parting(here: Floor, one: Floor, other: Floor) -> Bool {
+  one < here < other or other < here < one
+}
+
 pub fn Car.new(kind: Kind, floor: Floor) -> Car {
   Car { kind, floor, height: floor * floor_height }
 }
@@ -52,7 +56,10 @@ pub fn Car.is_standing(self) -> Bool { @height == @floor * floor_height }
 pub fn Car.admit(edit self, passenger: Passenger) -> Bool {
   claim identical(self, Car { ..old self, aboard: @aboard })
   claim @aboard == (if result { old @aboard + [passenger] } else { old @aboard })
-  claim if old @is_standing() and old @aboard.is_empty() { result }
+  claim result
+    == (@is_standing()
+      and old @aboard.size < @kind.capacity
+      and every other in old @aboard { not is_parting(@floor, other.to, passenger.to) })
 
   (here, to) = (@floor, passenger.to)
   is_against_others = @aboard.any(other => other.to < here < to or to < here < other.to)

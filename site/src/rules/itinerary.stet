@@ -22,7 +22,7 @@ pub type Itinerary { pub readonly reached: Mark, pub readonly stops: List<Stop> 
   }
   claim every stop in @stops { stop.mark >= @reached and stop.boarding + stop.leaving > 0 }
   // The car is empty whenever it turns round.
-  claim every mark: Mark {
+  claim every mark: Int {
     if mark >= @reached and sweep_of(mark + 1) != sweep_of(mark) { @load_after(mark) == 0 }
   }
 
@@ -257,7 +257,7 @@ pub fn Itinerary.book(edit self, quote: Quote) {
   proved require @reached <= quote.pickup < quote.drop_off
   proved require sweep_of(quote.pickup) == sweep_of(quote.drop_off)
   claim @reached == old @reached and @load() == old @load()
-  claim every mark: Mark {
+  claim every mark: Int {
     @boarding_at(mark) == old @boarding_at(mark) + Int(mark == quote.pickup)
       and @leaving_at(mark) == old @leaving_at(mark) + Int(mark == quote.drop_off)
       and @load_after(mark) == old @load_after(mark) + Int(quote.pickup <= mark < quote.drop_off)
@@ -299,12 +299,32 @@ fn add_stop(edit stops: List<Stop>, added: Stop) {
 
 // Commits the car to its next stop, so that nothing can be booked ahead of it.
 pub fn Itinerary.commit(edit self) -> Floor? {
+  claim @stops == old @stops and @reached == (@stops.first()?.mark else old @reached)
+  claim result == @stops.first().map(stop => floor_at(stop.mark))
+
   @reached = try @stops.first()?.mark
   floor_at(@reached)
 }
 
+pub spec fn Itinerary.is_one_fewer(self, before: Itinerary, at: Mark, has_left: Bool) -> Bool {
+  @reached == at
+    and @load() == before.load() + (if has_left { -1 } else { 1 })
+    and every mark: Int {
+      @boarding_at(mark) == before.boarding_at(mark) - Int(mark == at and not has_left)
+        and @leaving_at(mark) == before.leaving_at(mark) - Int(mark == at and has_left)
+        and (mark < at or @load_after(mark) == before.load_after(mark))
+    }
+}
+
 // Crosses off one person at the next stop, where people leave before others board.
 pub fn Itinerary.cross_off(edit self) {
+  claim never panics
+  claim every stop in @stops { (old @stops).any(other => other.mark == stop.mark) }
+  claim match (old @stops).first() {
+    some(next) => @is_one_fewer(old self, next.mark, next.leaving > 0)
+    none => identical(self, old self)
+  }
+
   if @stops.is_empty() { return }
   edit stop = @stops[0]
   @reached = stop.mark

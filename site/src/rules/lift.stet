@@ -4,6 +4,8 @@ import ./car { Car, Passenger, floor_height }
 import ./itinerary { Itinerary, Mark, Progress, Quote, Timer }
 import ./tower { Column, Floor, Trip, WorkerId }
 
+part proofs/lift
+
 // Someone who has been assigned to this car, and hasn't boarded yet.
 pub data Booking { worker: WorkerId, trip: Trip, pickup: Mark }
 
@@ -37,6 +39,26 @@ pub type Lift {
   claim @ready_in
     == @car.kind.door_seconds
       + (if @car.is_standing() { -@doors } else { @doors + @car.seconds_to_go() })
+  claim if @is_retired { @waiting.is_empty() and @itinerary.stops.is_empty() }
+  // The itinerary counts just those who are aboard or booked, each at their own stops.
+  claim every booking in @waiting { itinerary.starts(booking.pickup, booking.trip) }
+  claim @is_retired or itinerary.floor_at(@itinerary.reached) == @car.floor
+  claim @is_retired or @itinerary.load() == @car.aboard.size
+  claim every mark: Int {
+    @itinerary.boarding_at(mark) == @waiting.count(booking => booking.pickup == mark)
+  }
+  claim @is_retired or every mark: Int { @itinerary.leaving_at(mark) == @bound_for(mark) }
+  // It never promises more places than the car has.
+  claim every mark: Int {
+    mark < @itinerary.reached or @itinerary.load_after(mark) <= @car.kind.capacity
+  }
+
+// How many of those who are aboard or booked will get out at this mark.
+spec fn Lift.bound_for(self, mark: Int) -> Int {
+  sweep = itinerary.sweep_of(@itinerary.reached)
+  @car.aboard.count(rider => itinerary.mark_of(sweep, rider.to) == mark)
+    + @waiting.count(booking => itinerary.end_of(booking.pickup, booking.trip) == mark)
+}
 
 pub fn Lift.new(bank: Bank, column: Column) -> Lift {
   proved require bank.footprint.left <= column <= bank.footprint.right
@@ -65,8 +87,7 @@ pub fn Lift.is_empty(self) -> Bool { @car.aboard.is_empty() and @waiting.is_empt
 pub fn Lift.serves(self, trip: Trip) -> Bool { not @is_retired and @bank.serves(trip) }
 
 pub spec fn Lift.is_true_quote(self, trip: Trip, quote: Quote) -> Bool {
-  quote.pickup >= @itinerary.reached
-    and itinerary.starts(quote.pickup, trip)
+  @itinerary.is_first_chance(quote.pickup, trip, @car.kind.capacity)
     and quote.drop_off == itinerary.end_of(quote.pickup, trip)
     and @itinerary.is_timed_right(quote, @car.kind, @next_opening())
 }
@@ -81,7 +102,7 @@ pub spec fn Lift.planned_seconds(self) -> Int {
 }
 
 pub fn Lift.quote(self, trip: Trip) -> Quote {
-  claim @is_true_quote(trip, result)
+  claim @is_retired or @is_true_quote(trip, result)
 
   @itinerary.quote(trip, @car.aboard.size, Timer.new(@car.kind, @car.floor, @ready_in))
 }
@@ -102,23 +123,82 @@ pub fn Lift.is_open(self) -> Bool { @car.is_standing() and @doors == @car.kind.d
 
 // Lets one person out or in, if the doors are open and anyone is ready.
 pub fn Lift.exchange(edit self) -> Passage? {
+  claim never panics
+  claim @bank == old @bank and @column == old @column and @is_retired == old @is_retired
   claim @car.height == old @car.height and @doors == old @doors
   claim result is none or @is_open()
-
-  if not @is_open() { return none }
-  if @car.let_off() is some(rider) {
-    @itinerary.cross_off()
-    return :released(rider.worker)
+  claim match result {
+    some(:boarded(worker)) => @has_taken_on(worker, old self)
+    some(:released(worker)) => @has_let_off(worker, old self)
+    none => identical(self, old self)
   }
 
+  // Nobody is left in the car at their floor, or left on the landing when their turn has come.
+  claim if result is none and @is_open() {
+    @car.aboard.all(rider => rider.to != @car.floor)
+      and @waiting.all(booking => booking.pickup != @itinerary.reached)
+  }
+
+  if not @is_open() { return none }
+  if @let_off() is some(worker) { return :released(worker) }
+  :boarded(try @take_on())
+}
+
+// Whether the worker has left the car, at the floor that they asked for.
+pub spec fn Lift.has_let_off(self, worker: WorkerId, before: Lift) -> Bool {
+  @waiting == before.waiting
+    and is_permutation(before.car.aboard, @car.aboard + [Passenger { worker, to: @car.floor }])
+}
+
+// Whether the worker has gone from the queue into the car, at the floor that they called from.
+pub spec fn Lift.has_taken_on(self, worker: WorkerId, before: Lift) -> Bool {
+  any place in 0..before.waiting.size {
+    booking = before.waiting[place]
+    booking.worker == worker
+      and booking.trip.from == @car.floor
+      and @waiting == before.waiting.without(place)
+      and @car.aboard == before.car.aboard + [Passenger { worker, to: booking.trip.to }]
+  }
+}
+
+fn Lift.let_off(edit self) -> WorkerId? {
+  proved require @is_open()
+  claim never panics
+  claim identical(self, Lift { ..old self, car: @car, itinerary: @itinerary })
+  claim @car.height == old @car.height and @car.floor == old @car.floor
+  claim match result {
+    some(worker) => @has_let_off(worker, old self)
+    none => identical(self, old self) and @car.aboard.all(rider => rider.to != @car.floor)
+  }
+
+  spec before = self
+  rider = try @car.let_off()
+  proof leaver_is_expected(before, rider)
+  @itinerary.cross_off()
+  rider.worker
+}
+
+fn Lift.take_on(edit self) -> WorkerId? {
+  proved require @is_open() and @car.aboard.all(rider => rider.to != @car.floor)
+  claim never panics
+  claim identical(self, Lift { ..old self, car: @car, itinerary: @itinerary, waiting: @waiting })
+  claim @car.height == old @car.height and @car.floor == old @car.floor
+  claim match result {
+    some(worker) => @has_taken_on(worker, old self)
+    none =>
+      identical(self, old self) and @waiting.all(booking => booking.pickup != @itinerary.reached)
+  }
+
+  proof nobody_is_overdue(self)
   mark = try @itinerary.stops.first()?.mark
   if itinerary.floor_at(mark) != @car.floor { return none }
-  booking = @waiting.remove(try @waiting.find_where(booking => booking.pickup == mark))
+  place = try @waiting.find_where(booking => booking.pickup == mark)
+  proof boarder_is_expected(self, @waiting[place])
+  booking = @waiting.remove(place)
   @itinerary.cross_off()
-
-  // The itinerary doesn't overbook, but the car has the last word.
   is_admitted = @car.admit(Passenger { worker: booking.worker, to: booking.trip.to })
-  if is_admitted { :boarded(booking.worker) } else { :released(booking.worker) }
+  if not is_admitted { panic("the itinerary overbooked the car") }
+  booking.worker
 }
 
 // Spends a second in which nobody passed through the doors.
@@ -133,6 +213,9 @@ pub fn Lift.run(edit self) {
 
   // It doesn't keep those rules by stalling.
   claim old @ready_in == 0 or @ready_in == old @ready_in - 1
+  claim if old @is_open() and @itinerary.stops.first() is some(next) {
+    @car.floor == itinerary.floor_at(next.mark)
+  }
 
   @last_height = @car.height
   if @ready_in == 0 { @set_off() }
@@ -145,6 +228,7 @@ pub fn Lift.run(edit self) {
 fn Lift.set_off(edit self) {
   proved require @ready_in == 0
 
+  proof nobody_is_overdue(self)
   wish = @itinerary.commit() else @car.aboard.first()?.to else return
   from = @car.floor
   @car.head_for(wish)

@@ -63,3 +63,19 @@ proof fn adding_both(
   prove before + ([boarding] + second[boards_at..]) == ahead + second[leaves_at..]
   prove ahead + ([leaving] + first[leaves_at..]) == ahead + [leaving] + first[leaves_at..]
 }
+
+// Nobody gets in or out before the next stop, and those who do so there are the ones that it lists.
+pub proof fn next_stop_is_first(plan: Itinerary) {
+  claim every mark: Int { plan.boarding_at(mark) >= 0 and plan.leaving_at(mark) >= 0 }
+  claim every mark: Int {
+    if plan.stops.is_empty() or mark < plan.stops[0].mark {
+      plan.boarding_at(mark) == 0 and plan.leaving_at(mark) == 0
+    }
+  }
+
+  claim if plan.stops.first() is some(next) {
+    plan.boarding_at(next.mark) == next.boarding
+      and plan.leaving_at(next.mark) == next.leaving
+      and plan.load_after(next.mark) == plan.load() - next.leaving + next.boarding
+  }
+}
