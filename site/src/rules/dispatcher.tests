@@ -1,3 +1,4 @@
+import random
 import ./bank { Bank, Footprint }
 import ./car { Kind }
 import ./tower { Floor, WorkerId }
@@ -87,17 +88,55 @@ test "whenever people call, each is let out once, at the right floor" (parties: 
   expect still_going.size == 0 and lifts.all(lift => lift.is_empty())
 }
 
-// Runs a lift until it's empty, and adds up the times at which its doors opened for each rider.
-fn play_out(take lift: Lift) -> Int {
-  var total = 0, now = 0, opened_at = 0
+// How a lift's work goes if nobody else calls. `total` adds up the times at which its doors opened
+// to let each rider out, and `wait` is when they opened to let one worker in.
+data Outcome { total: Int = 0, wait: Int? = none }
+
+fn play_out(take lift: Lift, worker: WorkerId) -> Outcome {
+  var outcome = Outcome {}, now = 0, opened_at = 0
   while not lift.is_empty() {
     was_open = lift.car.is_standing() and lift.doors == lift.car.kind.door_seconds
-    total += tick(edit lift).size * opened_at
+    outcome.total += tick(edit lift).size * opened_at
+    if outcome.wait is none and lift.car.aboard.any(rider => rider.worker == worker) {
+      outcome.wait = opened_at
+    }
+
     now += 1
     if not was_open { opened_at = now }
   }
 
-  total
+  outcome
+}
+
+// Tries the rider in each car that has doors at both floors, and checks every quote against what
+// really follows. Then it books them, and returns the car that they got.
+fn call_and_check(edit lifts: List<Lift>, worker: WorkerId, trip: Trip) -> Size? {
+  var delays = Map<Size, Int>()
+  for place, lift in lifts {
+    stops = lift.bank.stops()
+    if not (stops.has(trip.from) and stops.has(trip.to)) { continue }
+    var booked = copy lift
+    quote = lift.quote(trip)
+    booked.book(worker, trip, quote)
+    outcome = play_out(booked, worker)
+    delays[place] = outcome.total - play_out(lift, worker).total
+    expect quote.delay == delays[place] and quote.wait == outcome.wait
+  }
+
+  if delays.size == 0 {
+    expect best_offer(lifts, trip) is none
+    return none
+  }
+
+  offer = call(edit lifts, worker, trip.from, trip.to)
+  expect delays.get(offer.lift) == delays.values().min()
+  offer.lift
+}
+
+fn let_pass(edit lifts: List<Lift>, seconds: Int) {
+  for _ in 0..seconds {
+    for edit lift in lifts { _ = tick(edit lift) }
+  }
 }
 
 test "each rider gets the car that really adds the least delay, if nobody else calls" (
@@ -106,21 +145,65 @@ test "each rider gets the car that really adds the least delay, if nobody else c
 ) {
   var lifts = bank_of(2, kind), worker = 0
   for party in parties.filter(party => party.from != party.to) {
-    trip = Trip { from: party.from, to: party.to }
     for _ in 0..party.size {
-      delays = lifts.map(lift => {
-        var booked = copy lift
-        booked.book(worker, trip, lift.quote(trip))
-        play_out(booked) - play_out(lift)
-      })
-
-      offer = call(edit lifts, worker, trip.from, trip.to)
-      expect offer.quote.delay == delays[offer.lift] and delays.min() == offer.quote.delay
+      expect call_and_check(edit lifts, worker, Trip { from: party.from, to: party.to }) is not none
       worker += 1
     }
 
-    for _ in 0..party.seconds_to_next {
-      for edit lift in lifts { _ = tick(edit lift) }
+    let_pass(edit lifts, party.seconds_to_next)
+  }
+}
+
+fn one_car(column: Int, kind: Kind, bottom: Floor, top: Floor, every_nth: Int) -> Lift {
+  footprint = Footprint { left: column, right: column, bottom, top }
+  doors = bank.doors_where(floor => floor % every_nth == 0)
+  Lift.new(Bank { number: column, kind, footprint, doors }, column)
+}
+
+// Two locals and two expresses, which share some of their floors.
+fn rival_banks() -> List<Lift> {
+  [
+    one_car(20, :local, 0, 100, every_nth: 1),
+    one_car(21, :express, 0, 200, every_nth: 50),
+    one_car(22, :local, 50, 200, every_nth: 1),
+    one_car(23, :express, 0, 150, every_nth: 25),
+  ]
+}
+
+test "a local wins a short trip, an express a long one, until the express is crowded" {
+  var lifts: List<Lift> = [
+    one_car(20, :local, 0, 200, every_nth: 1),
+    one_car(21, :express, 0, 200, every_nth: 1),
+  ]
+  expect best_offer(lifts, Trip { from: 0, to: 5 })?.lift == 0
+
+  // The local takes 110 s. The express takes 69 s, but every fourth rider holds its doors for
+  // another second. So the 33rd would take 78 s and cost each of the others one, which is a tie.
+  var cars = List<Size?>()
+  for worker in 0..33 {
+    cars.push(call_and_check(edit lifts, worker, Trip { from: 0, to: 200 }))
+  }
+
+  expect cars[..32].all(chosen => chosen == 1) and cars[32] == 0
+}
+
+const landmarks: List<Floor> = [0, 1, 25, 50, 51, 99, 100, 150, 199, 200]
+
+test "the same holds when locals and expresses of several banks compete, up the whole tower" (
+  seed: u32,
+) {
+  set_time_limit(120s)
+  var dice = random.new(seed), lifts = rival_banks(), worker = 0
+  for _ in 0..8 {
+    (from, to) = (landmarks[dice.below(10)], landmarks[dice.below(10)])
+    if from == to { continue }
+
+    // Some parties are large enough to overflow an express.
+    for _ in 0..[1, 3, 22, 50][dice.below(4)] {
+      _ = call_and_check(edit lifts, worker, Trip { from, to })
+      worker += 1
     }
+
+    let_pass(edit lifts, dice.below(60))
   }
 }
