@@ -23,9 +23,9 @@ pub fn take_from(traffic: Traffic) {
   @latest = Readings {
     now: traffic.now(),
     desks_by_office: Office.all.map(office => traffic.building.desks(office)),
-    people_by_activity: Activity.all.map(activity => traffic.census.count(activity)),
-    entered: traffic.census.entered,
-    left: traffic.census.left,
+    people_by_activity: Activity.all.map(activity => traffic.roll.census.count(activity)),
+    entered: traffic.roll.census.entered,
+    left: traffic.roll.census.left,
     today: traffic.today,
   }
 

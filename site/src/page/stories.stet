@@ -34,7 +34,7 @@ pub fn of_worker(traffic: Traffic, id: WorkerId) -> Caption {
 
 fn doing(traffic: Traffic, id: WorkerId) -> Text {
   person = traffic.workers[id]
-  match traffic.census.activities[id] {
+  match traffic.roll.census.activities[id] {
     :at_home => match traffic.building.office_of(id) {
       :open => "At home"
       :stranded => "At home, since no car leads to their floor"
@@ -51,18 +51,19 @@ fn doing(traffic: Traffic, id: WorkerId) -> Text {
 }
 
 fn in_a_lifts_care(traffic: Traffic, id: WorkerId) -> Text {
-  for lift in traffic.roll.lifts {
-    if lift.car.aboard.first_where(rider => rider.worker == id) is some(rider) {
-      return "Riding {lift.bank.name()} to {floor_name(rider.to)}{onward(traffic, id, rider.to)}"
-    }
+  proved require traffic.roll.census.activities[id].is_with_lift
 
-    if lift.waiting.first_where(booking => booking.worker == id) is some(booking) {
+  match traffic.roll.care_of(id) {
+    :aboard(place, rider) => {
+      name = traffic.roll.lifts[place].bank.name()
+      "Riding {name} to {floor_name(rider.to)}{onward(traffic, id, rider.to)}"
+    }
+    :queuing(place, booking) => {
+      lift = traffic.roll.lifts[place]
       (number, to) = (lift.column - lift.bank.footprint.left + 1, booking.trip.to)
-      return "Waiting for car {number} of {lift.bank.name()} to {floor_name(to)}{onward(traffic, id, to)}"
+      "Waiting for car {number} of {lift.bank.name()} to {floor_name(to)}{onward(traffic, id, to)}"
     }
   }
-
-  panic("the census and the roll disagree")
 }
 
 // The rides that they plan to take from this floor.
@@ -81,7 +82,7 @@ pub fn someone_on_the_move(traffic: Traffic, first: WorkerId) -> WorkerId {
   var anyone_inside: WorkerId? = none
   for step in 0..worker_count {
     id = (first + step) % worker_count
-    (activity, person) = (traffic.census.activities[id], traffic.workers[id])
+    (activity, person) = (traffic.roll.census.activities[id], traffic.workers[id])
     if activity == :walking
         and person.at.floor != person.goal.floor
         and person.first_called_at is none {

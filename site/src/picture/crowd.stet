@@ -44,7 +44,7 @@ pub fn Crowd.arrange(edit self, traffic: Traffic, fraction: F32, elapsed: F32) -
     tableau.add_queues(lift, edit @shown_x)
   }
 
-  for id, activity in traffic.census.activities {
+  for id, activity in traffic.roll.census.activities {
     if activity is :walking | :on_stairs | :dining | :visiting {
       @shown_x[id] = tableau.add_loner(id, activity, traffic)
     }

@@ -12,7 +12,7 @@ test "everyone who is inside and away from their desk is drawn once" {
   drawn = crowd.arrange(traffic, 0.5, 1000).map(figure => Int(figure.worker)).sorted()
   expect drawn.size > 2000
   expect drawn == List.filled_by(worker_count, id => id).filter(id => {
-    activity = traffic.census.activities[id]
+    activity = traffic.roll.census.activities[id]
     activity.is_inside and activity != :at_desk
   })
 }

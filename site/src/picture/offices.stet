@@ -21,7 +21,9 @@ pub fn survey(traffic: Traffic) -> List<u32> {
   for office, bay in tower.offices {
     var bits: u32 = if traffic.building.offices[office] == :stranded { stranded_bit } else { 0 }
     for desk in 0..desks_per_bay {
-      if traffic.census.activities[office * desks_per_bay + desk] == :at_desk { bits |= 1 << desk }
+      if traffic.roll.census.activities[office * desks_per_bay + desk] == :at_desk {
+        bits |= 1 << desk
+      }
     }
 
     bays[bay.floor * columns + bay.column] = bits

@@ -30,6 +30,8 @@ pub fn Agenda.new(start: Time) -> Agenda {
 
 // How many times this worker is in the agenda.
 pub spec fn Agenda.holds(self, worker: WorkerId) -> Int {
+  claim result >= 0
+
   @slots.sum(slot => slot.count_of(worker))
 }
 
@@ -41,7 +43,11 @@ pub fn Agenda.add(edit self, added: WorkerId, time: Time) {
   @slots[time % day].push(added)
 }
 
-pub fn Agenda.next_due(self, time: Time) -> WorkerId? { @slots[time % day].last() }
+pub fn Agenda.next_due(self, time: Time) -> WorkerId? {
+  claim if result is some(worker) { @holds(worker) > 0 }
+
+  @slots[time % day].last()
+}
 
 // Returns false if the worker isn't due at that time.
 pub fn Agenda.remove(edit self, removed: WorkerId, time: Time) -> Bool {

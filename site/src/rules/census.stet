@@ -2,16 +2,16 @@
 // doors.
 import ./tower { WorkerId, worker_count }
 
-pub table Activity | is_inside: Bool {
-  at_home          | false
-  out_to_lunch     | false
-  walking          | true
-  waiting          | true
-  riding           | true
-  on_stairs        | true
-  at_desk          | true
-  visiting         | true
-  dining           | true
+pub table Activity | is_inside: Bool | is_with_lift: Bool {
+  at_home          | false           | false
+  out_to_lunch     | false           | false
+  walking          | true            | false
+  waiting          | true            | true
+  riding           | true            | true
+  on_stairs        | true            | false
+  at_desk          | true            | false
+  visiting         | true            | false
+  dining           | true            | false
 }
 
 pub type Census {
@@ -44,6 +44,10 @@ pub fn Census.record(edit self, worker: WorkerId, activity: Activity) {
   }
 
   claim @entered == old @entered + (if activity.is_inside and not was_inside { 1 } else { 0 })
+  claim every other: Activity {
+    @count(other)
+      == old @count(other) + Int(other == activity) - Int(other == (old @activities)[worker])
+  }
 
   before = @activities[worker]
   if activity.is_inside and not before.is_inside { @entered += 1 }

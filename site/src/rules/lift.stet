@@ -74,11 +74,16 @@ pub fn Lift.new(bank: Bank, column: Column) -> Lift {
   }
 }
 
-// How many times this worker is in the car or in its queue.
-pub fn Lift.holds(self, worker: WorkerId) -> Int {
+// How many times this worker is in the car, in its queue, and in either.
+pub fn Lift.carries(self, worker: WorkerId) -> Int {
   @car.aboard.count(rider => rider.worker == worker)
-    + @waiting.count(booking => booking.worker == worker)
 }
+
+pub fn Lift.expects(self, worker: WorkerId) -> Int {
+  @waiting.count(booking => booking.worker == worker)
+}
+
+pub fn Lift.holds(self, worker: WorkerId) -> Int { @carries(worker) + @expects(worker) }
 
 pub fn Lift.is_empty(self) -> Bool { @car.aboard.is_empty() and @waiting.is_empty() }
 

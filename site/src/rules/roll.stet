@@ -1,23 +1,86 @@
 // The roll call. Each worker is either in the care of one lift, or on their own with a time at
 // which they'll next do something. Other modules decide what people do, but can only hand them from
-// one of those places to another, so nobody can be lost or be in two places at once.
+// one of those places to another, so nobody can be lost or be in two places at once. The census is
+// told of each handover here, so it can't tell a different story.
 import ./agenda { Agenda, Time }
 import ./bank { Bank }
+import ./car { Passenger }
+import ./census { Activity, Census }
 import ./dispatcher { Offer }
-import ./lift { Lift, Passage }
+import ./lift { Booking, Lift, Passage }
 import ./tower { Trip, WorkerId }
 
-pub type Roll { pub readonly now: Time, pub readonly lifts: List<Lift> = [], agenda: Agenda }
+pub type Roll {
+  pub readonly now: Time,
+  pub readonly lifts: List<Lift> = [],
+  pub readonly census: Census,
+  agenda: Agenda,
+}
+  // Whoever the census has as riding is in one car, and whoever it has as waiting is in one queue.
+  // Everyone else is in the agenda once, and nobody is anywhere else.
   claim every worker: WorkerId {
-    @agenda.holds(worker) + @lifts.sum(lift => lift.holds(worker)) == 1
+    @lifts.sum(lift => lift.carries(worker)) == Int(@census.activities[worker] == :riding)
   }
+  claim every worker: WorkerId {
+    @lifts.sum(lift => lift.expects(worker)) == Int(@census.activities[worker] == :waiting)
+  }
+  claim every worker: WorkerId {
+    @agenda.holds(worker) == Int(not @census.activities[worker].is_with_lift)
+  }
+  claim @census.count(:riding) == @lifts.sum(lift => lift.car.aboard.size)
+  claim @census.count(:waiting) == @lifts.sum(lift => lift.waiting.size)
 
 // Something that happened at the doors of the lift at this position.
 pub data Report { lift: Size, passage: Passage }
 
-pub fn Roll.new(start: Time) -> Roll { Roll { now: start, agenda: Agenda.new(start) } }
+// Someone's place in the car or the queue of the lift at this position.
+pub type Care = aboard(lift: Size, Passenger) | queuing(lift: Size, Booking)
 
-pub fn Roll.next_due(self) -> WorkerId? { @agenda.next_due(@now) }
+pub fn Roll.new(start: Time) -> Roll {
+  Roll { now: start, census: Census(), agenda: Agenda.new(start) }
+}
+
+pub fn Roll.next_due(self) -> WorkerId? {
+  claim if result is some(worker) { not @census.activities[worker].is_with_lift }
+
+  @agenda.next_due(@now)
+}
+
+// Finds someone whom the census has as waiting or riding.
+pub fn Roll.care_of(self, worker: WorkerId) -> Care {
+  proved require @census.activities[worker].is_with_lift
+  claim never panics
+  claim match result {
+    :aboard(place, rider) =>
+      rider.worker == worker and place < @lifts.size and @lifts[place].car.aboard.has(rider)
+    :queuing(place, booking) =>
+      booking.worker == worker and place < @lifts.size and @lifts[place].waiting.has(booking)
+  }
+
+  for place, lift in @lifts {
+    invariant @lifts[..place].all(past => past.carries(worker) == 0 and past.expects(worker) == 0)
+
+    if lift.car.aboard.first_where(rider => rider.worker == worker) is some(rider) {
+      return :aboard(place, rider)
+    }
+
+    if lift.waiting.first_where(booking => booking.worker == worker) is some(booking) {
+      return :queuing(place, booking)
+    }
+  }
+
+  never
+}
+
+// Has a worker who is due now do something on their own, until they're next due.
+pub fn Roll.occupy(edit self, worker: WorkerId, activity: Activity, until: Time) {
+  proved require not activity.is_with_lift
+  claim @census.activities == (old @census.activities).with_item_at(worker, activity)
+
+  if not @agenda.remove(worker, @now) { panic("only someone who is due can start something") }
+  @census.record(worker, activity)
+  @agenda.add(worker, until)
+}
 
 // Does nothing unless the worker is due at `from`.
 pub fn Roll.reschedule(edit self, worker: WorkerId, from: Time, to: Time) {
@@ -47,11 +110,14 @@ pub fn Roll.hail(edit self, worker: WorkerId, trip: Trip, patience: Int) -> Offe
   offer = try dispatcher.best_offer(@lifts, trip)
   if offer.quote.wait > patience or not @agenda.remove(worker, @now) { return none }
   @lifts[offer.lift].book(worker, trip, offer.quote)
+  @census.record(worker, :waiting)
   offer
 }
 
 // Moves on by a second, and runs every lift. Those who step out are due at once.
 pub fn Roll.tick(edit self) -> List<Report> {
+  proved require @next_due() is none  // Nobody's turn is skipped.
+
   var reports = List<Report>()
   @now += 1
   @scrap_finished_lifts()
@@ -61,14 +127,35 @@ pub fn Roll.tick(edit self) -> List<Report> {
 
 fn Roll.run_lift(edit self, place: Size, edit reports: List<Report>) {
   for passed in 0..@lifts[place].car.kind.people_per_second {
-    passage = @lifts[place].exchange() else {
+    passage = @exchange(place) else {
       if passed == 0 { @lifts[place].run() }
       return
     }
 
-    if passage is :released(worker) { @agenda.add(worker, @now) }
     reports.push(Report { lift: place, passage })
   }
+}
+
+fn Roll.exchange(edit self, place: Size) -> Passage? {
+  require place < @lifts.size
+
+  spec before = @lifts[place]
+  passage = try @lifts[place].exchange()
+  match passage {
+    :boarded(worker) => {
+      prove before.expects(worker) > 0
+      prove @census.activities[worker] == :waiting
+      @census.record(worker, :riding)
+    }
+    :released(worker) => {
+      prove before.carries(worker) > 0
+      prove @census.activities[worker] == :riding
+      @census.record(worker, :walking)
+      @agenda.add(worker, @now)
+    }
+  }
+
+  passage
 }
 
 // Makes the lifts match these banks. Those who were queuing at a demolished shaft are due at once.
@@ -93,9 +180,16 @@ fn Roll.refit(edit self, place: Size, banks: [Bank]) {
   for done, booking in queue {
     invariant every worker: WorkerId {
       spec in_hand = queue[done..].count(other => other.worker == worker)
-      @agenda.holds(worker) + @lifts.sum(lift => lift.holds(worker)) + in_hand == 1
+      spec activity = @census.activities[worker]
+      @lifts.sum(lift => lift.carries(worker)) == Int(activity == :riding)
+        and @lifts.sum(lift => lift.expects(worker)) + in_hand == Int(activity == :waiting)
+        and @agenda.holds(worker) == Int(not activity.is_with_lift)
     }
 
+    invariant @census.count(:riding) == @lifts.sum(lift => lift.car.aboard.size)
+    invariant @census.count(:waiting) == @lifts.sum(lift => lift.waiting.size) + queue.size - done
+
+    @census.record(booking.worker, :walking)
     @agenda.add(booking.worker, @now)
   }
 }

@@ -1,13 +1,13 @@
 import ./bank { Footprint }
 import ./layout { Layout }
-import ./car
+import ./car { Kind }
 
 const pair = Footprint { left: 30, right: 31, bottom: 0, top: 20 }
 const going_up = Trip { from: 0, to: 20 }
 
-fn banks_on(footprint: Footprint) -> List<Bank> {
+fn banks_on(footprint: Footprint, kind: Kind = :local) -> List<Bank> {
   var layout = Layout()
-  _ = layout.build(:local, footprint) catch _ { panic("the footprint doesn't fit") }
+  _ = layout.build(kind, footprint) catch _ { panic("the footprint doesn't fit") }
   layout.banks
 }
 
@@ -28,6 +28,48 @@ test "a rider is off the agenda until the car lets them out" {
   while roll.next_due() is none { passages.extend(roll.tick().map(report => report.passage)) }
   expect passages == [:boarded(1), :released(1)]
   expect roll.next_due() == 1 and roll.now == 2 + 4 + car.flight_seconds(:local, 0, 20)
+}
+
+test "the census follows a rider from the queue, through the car, and out of its doors" {
+  var roll = quiet_roll(), seen = List<Activity>()
+  roll.occupy(0, :at_desk, 50_000)
+  _ = roll.hail(1, Trip { from: 9, to: 2 }, 60)
+  while seen.last() != :walking {
+    activity = roll.census.activities[1]
+    if seen.last() != activity { seen.push(activity) }
+    _ = roll.tick()
+  }
+
+  expect seen == [:waiting, :riding, :walking]
+  expect (roll.census.entered, roll.census.count(:at_desk), roll.census.count(:walking))
+    == (2, 1, 1)
+}
+
+// The dispatcher's tests run their lifts by hand, and this has the roll run them.
+test "a crowd's quotes add up to the times at which the doors really open for them" {
+  var roll = Roll.new(0), quoted = 0
+  for worker in reverse 150..tower.worker_count { roll.reschedule(worker, 0, 50_000) }
+  roll.rebuild(banks_on(pair, each(Kind.local, Kind.express)))
+  while roll.next_due() is some(worker) {
+    trip = if worker % 3 == 0 { Trip { from: 20, to: 0 } } else { going_up }
+    quoted += roll.hail(worker, trip, 1000)?.quote.delay else panic("turned away")
+  }
+
+  var opened_at = [0, 0], real = 0
+  while roll.lifts.any(lift => not lift.is_empty()) {
+    was_open = roll.lifts.map(lift => lift.is_open())
+    for report in roll.tick() {
+      :released(worker) = report.passage else continue
+      real += opened_at[report.lift]
+      roll.occupy(worker, :at_desk, 50_000)
+    }
+
+    for place in 0..2 {
+      if not was_open[place] { opened_at[place] = roll.now }
+    }
+  }
+
+  expect real == quoted and roll.census.count(:at_desk) == 150
 }
 
 test "someone who isn't due, or won't wait so long, gets no car" {

@@ -2,7 +2,7 @@
 import ./agenda { Time, day, hour, minute }
 import ./bank { Bank }
 import ./building { Building }
-import ./census { Activity, Census }
+import ./census { Activity }
 import ./diary { Diary, Errand, scramble }
 import ./layout { Layout }
 import ./roll { Report, Roll }
@@ -18,7 +18,6 @@ const seconds_per_flight_of_stairs = 12
 pub type Traffic {
   pub readonly building: Building,
   pub readonly roll: Roll,
-  pub readonly census: Census,
   pub readonly workers: List<Worker>,
   pub readonly today: Score,
   pub readonly past_days: List<Score> = [],
@@ -30,7 +29,6 @@ pub fn Traffic.new(layout: Layout, start: Time) -> Traffic {
   Traffic {
     building: Building.new(layout),
     roll,
-    census: Census(),
     workers: List.filled(worker_count, Worker { since: start, until: start }),
     today: Score { date: start / day },
   }
@@ -47,7 +45,7 @@ pub fn Traffic.tick(edit self) {
     @past_days.push(replace(edit @today, Score { date: @now() / day }))
   }
 
-  @today.note_queues(@now() % day, @census.count(:waiting))
+  @today.note_queues(@now() % day, @roll.census.count(:waiting))
 }
 
 // Changes the tower around the people who are in it.
@@ -64,7 +62,7 @@ pub fn Traffic.rebuild(edit self, layout: Layout) {
   // Word of a change to their own office takes a while to reach people at home.
   for id in 0..worker_count {
     if @building.office_of(id) == before.office_of(id) { continue }
-    match @census.activities[id] {
+    match @roll.census.activities[id] {
       :at_home => @hasten(id, @now() + 1 + scramble(id) % (30 * minute))
       :at_desk if @building.office_of(id) == :demolished => @hasten(id, @now() + 1)
       else => {}
@@ -84,10 +82,8 @@ fn Traffic.hasten(edit self, id: WorkerId, time: Time) {
 
 fn Traffic.hear(edit self, report: Report) {
   match report.passage {
-    :boarded(id) => {
+    :boarded(id) =>
       @today.add_wait(@roll.lifts[report.lift].bank.number, @now() - @workers[id].since)
-      @census.record(id, :riding)
-    }
     :released(id) => {
       lift = @roll.lifts[report.lift]
       edit rider = @workers[id]
@@ -104,13 +100,14 @@ fn Traffic.hear(edit self, report: Report) {
 // Each of the functions below ends by giving the worker to a lift, or a later time in the agenda.
 fn Traffic.wake_those_due(edit self) {
   while @roll.next_due() is some(id) {
-    match @census.activities[id] {
+    match @roll.census.activities[id] {
       :at_home => @consider_coming_in(id)
       :at_desk if @building.office_of(id) == :demolished => @begin(id, :home)
       :at_desk => @begin(id, copy @workers[id].errand)
       :out_to_lunch | :dining | :visiting => @begin(id, :desk)
       :on_stairs => @leave_stairs(id)
-      :walking | :waiting | :riding => @carry_on(id)
+      :walking => @carry_on(id)
+      :waiting | :riding => never
     }
   }
 }
@@ -166,7 +163,6 @@ fn Traffic.carry_on(edit self, id: WorkerId) {
 
 fn Traffic.call_car(edit self, id: WorkerId, trip: Trip) {
   if @roll.hail(id, trip, patience) is none { return @give_up(id) }
-  @census.record(id, :waiting)
   edit person = @workers[id]
   person.since = @roll.now
   person.first_called_at = person.first_called_at else @roll.now
@@ -215,9 +211,9 @@ fn Traffic.walk(edit self, id: WorkerId, to: Spot) {
 
 fn Traffic.spend(edit self, id: WorkerId, activity: Activity, seconds: Int) {
   require 0 < seconds < day
+  proved require not activity.is_with_lift
 
   now = @now()
-  @census.record(id, activity)
-  @roll.reschedule(id, now, now + seconds)
+  @roll.occupy(id, activity, now + seconds)
   (@workers[id].since, @workers[id].until) = (now, now + seconds)
 }

@@ -7,9 +7,9 @@ fn run_until(edit traffic: Traffic, time: Time) {
   while traffic.now() < time { traffic.tick() }
 }
 
-// The roll and the census are proved apart, and this checks that they tell the same story.
+// That the census agrees with the cars is proved too. That people are where it says is only tested.
 fn audit(traffic: Traffic) {
-  census = traffic.census
+  census = traffic.roll.census
   for lift in traffic.roll.lifts {
     expect lift.car.aboard.all(rider => census.activities[rider.worker] == :riding)
     expect lift.waiting.all(booking => census.activities[booking.worker] == :waiting)
@@ -21,6 +21,13 @@ fn audit(traffic: Traffic) {
 
   expect census.count(:riding) == traffic.roll.lifts.sum(lift => lift.car.aboard.size)
   expect census.count(:waiting) == traffic.roll.lifts.sum(lift => lift.waiting.size)
+
+  for id, activity in census.activities {
+    person = traffic.workers[id]
+    if not activity.is_inside { expect person.at.floor == street }
+    if activity == :at_desk { expect person.at == worker.desk_of(id) }
+    if not activity.is_with_lift { expect person.until >= traffic.now() }
+  }
 }
 
 fn run_audited(edit traffic: Traffic, until: Time) {
@@ -31,8 +38,8 @@ fn run_audited(edit traffic: Traffic, until: Time) {
 }
 
 fn expect_everyone_home(traffic: Traffic) {
-  expect traffic.census.count(:at_home) == worker_count
-  expect traffic.census.entered == traffic.census.left
+  expect traffic.roll.census.count(:at_home) == worker_count
+  expect traffic.roll.census.entered == traffic.roll.census.left
 }
 
 fn one_slow_car() -> Layout {
@@ -60,8 +67,8 @@ test "there's a morning rush, a lunch and an evening rush, with lulls between th
   var traffic = Traffic.new(Blueprint.sky_lobbies.layout(), 5 * hour), riding = List<Int>()
   for minutes in [8 * 60 + 45, 11 * 60, 12 * 60 + 45, 15 * 60, 17 * 60 + 30] {
     run_until(edit traffic, minutes * minute)
-    riding.push(traffic.census.count(:riding))
-    expect (traffic.census.count(:dining) > 1000) == (minutes == 12 * 60 + 45)
+    riding.push(traffic.roll.census.count(:riding))
+    expect (traffic.roll.census.count(:dining) > 1000) == (minutes == 12 * 60 + 45)
   }
 
   expect riding[0] > 3 * riding[1] and riding[2] > 2 * riding[1] and riding[4] > 3 * riding[3]
@@ -72,10 +79,10 @@ test "a wait runs from the call to boarding, and a journey to the last floor" {
   _ = layout.build(:local, Footprint { left: 30, right: 30, bottom: street, top: 9 })
   var traffic = Traffic.new(layout, 5 * hour), waiting = 0, riding = 0
   while traffic.today.journeys.count < 5
-      or traffic.census.count(:waiting) + traffic.census.count(:riding) > 0 {
+      or traffic.roll.census.count(:waiting) + traffic.roll.census.count(:riding) > 0 {
     traffic.tick()
-    waiting += traffic.census.count(:waiting)
-    riding += traffic.census.count(:riding)
+    waiting += traffic.roll.census.count(:waiting)
+    riding += traffic.roll.census.count(:riding)
   }
 
   expect traffic.today.waits.total == waiting > 0
@@ -86,7 +93,7 @@ test "people come back the next day" {
   set_time_limit(120s)
   var traffic = Traffic.new(one_slow_car(), 5 * hour)
   run_until(edit traffic, day + 10 * hour)
-  expect traffic.today.date == 1 and traffic.census.count(:at_desk) > 500
+  expect traffic.today.date == 1 and traffic.roll.census.count(:at_desk) > 500
 }
 
 test "when one car can't cope, people give up, and still all get home" {
@@ -105,7 +112,7 @@ test "if every shaft is demolished in the rush, people leave by the stairs" {
   audit(traffic)
 
   run_audited(edit traffic, 18 * hour)
-  expect traffic.census.count(:on_stairs) > 1000
+  expect traffic.roll.census.count(:on_stairs) > 1000
   run_audited(edit traffic, day + hour)
   expect_everyone_home(traffic)
 }
@@ -120,8 +127,8 @@ test "a new shaft brings in those it reaches, and sends home those whose desks i
   _ = layout.build(:local, Footprint { left: 0, right: 9, bottom: street, top: 2 })
   traffic.rebuild(layout)
   run_until(edit traffic, 15 * hour + 20 * minute)
-  expect traffic.census.entered - traffic.census.left <= 2 * 48 * 4
-  expect traffic.census.activities[..40].all(activity => activity == :at_home)
+  expect traffic.roll.census.entered - traffic.roll.census.left <= 2 * 48 * 4
+  expect traffic.roll.census.activities[..40].all(activity => activity == :at_home)
 }
 
 test "a bank keeps its record of waits, unless it's replaced" {
