@@ -61,7 +61,7 @@ test "the first screen has the sky, the windows, the shafts, the cars and the we
 // Some bays in the upper left of the tower, in which so many people are at their desks.
 fn bays_with(world: World, seated: Int) -> List<Bay> {
   var bays = List<Bay>()
-  for office, bay in tower.offices {
+  for office, bay in tower.offices.bays {
     desks = world.traffic.roll.census.activities[office * 4..office * 4 + 4]
     is_in_corner = bay.floor > 152 and 17 < bay.column < 23
     if is_in_corner and desks.count(activity => activity == :at_desk) == seated { bays.push(bay) }

@@ -26,7 +26,7 @@ var caption = Caption {}
 // Watches the lobby that's at this point, or follows the worker whose desk is.
 pub fn watch_at(point: Vec2, layout: Layout) {
   bay = space.nearest_bay(point)
-  if layout.has_offices_on(bay.floor) and tower.offices.find(bay) is some(office) {
+  if layout.has_offices_on(bay.floor) and tower.offices.bays.find(bay) is some(office) {
     desk = (shading.fract(space.column_at(point.x)) * 4).to_int_clamped(0, 3)
     @subject = :worker(office * tower.desks_per_bay + desk)
   } else {

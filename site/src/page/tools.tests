@@ -1,4 +1,6 @@
+import random
 import ../rules/blueprints { Blueprint }
+import ../rules/building { Building }
 
 fn stroke(tool: Tool, from: (Int, Int), to: (Int, Int), snap: Int = 0) -> Stroke {
   Stroke {
@@ -71,4 +73,31 @@ test "whatever is previewed changes the layout" (
   var layout = copy furnished
   description = draw(edit layout, Stroke { tool, from, to, snap: if is_snapping { 2 } else { 0 } })
   expect (description is none) == (layout == furnished)
+}
+
+fn lost_in_ledger(layout: Layout) -> Int { Building.new(layout).desks(:demolished) }
+
+test "the price that's shown is what the ledger then loses or gains" (seed: u32) {
+  set_time_limit(120s)
+  var dice = random.new(seed), layout = copy furnished
+  for _ in 0..4 {
+    tool = [Tool.local, :express, :lobby, :demolish][dice.below(4)]
+    from = (dice.below(64), dice.below(201))
+    to = (dice.below(64), dice.below(201))
+    before = lost_in_ledger(layout)
+    description = draw(edit layout, stroke(tool, from, to)) else continue
+    lost = lost_in_ledger(layout) - before
+    verb = if lost < 0 { "gives back" } else { "takes" }
+    expect description.ends_with(": {verb} {lost.abs().with_commas()} desks")
+  }
+}
+
+test "a shaft pays nothing for floors that a lobby has already taken" {
+  var layout = copy furnished
+  expect draw(edit layout, stroke(:local, (11, 49), (11, 52)))
+    == "1 car from floor 49 to 52: takes 8 desks"
+
+  layout.set_lobby(52, true)
+  expect draw(edit layout, stroke(:local, (10, 50), (10, 52)))
+    == "1 car from floor 50 to 52: takes 0 desks"
 }

@@ -18,7 +18,7 @@ const concrete = rgb(0.009, 0.01, 0.02)
 // The bays of the whole grid, a floor at a time.
 pub fn survey(traffic: Traffic) -> List<u32> {
   var bays = List.filled(tower.levels * columns, u32(0))
-  for office, bay in tower.offices {
+  for office, bay in tower.offices.bays {
     var bits: u32 = if traffic.building.offices[office] == :stranded { stranded_bit } else { 0 }
     for desk in 0..desks_per_bay {
       if traffic.roll.census.activities[office * desks_per_bay + desk] == :at_desk {

@@ -12,10 +12,16 @@ pub type Building {
   pub readonly routes: Routes,
   pub readonly offices: List<Office>,
 }
+  claim @offices.size == tower.offices.bays.size
+  claim every place, bay in tower.offices.bays {
+    (@offices[place] == :demolished) == not @layout.has_office(bay)
+  }
 
 pub fn Building.new(layout: Layout) -> Building {
+  claim result.layout == layout
+
   routes = Routes.new(layout)
-  offices = tower.offices.map(bay => if not layout.has_office(bay) {
+  offices = tower.offices.bays.map(bay => if not layout.has_office(bay) {
     Office.demolished
   } else if routes.connects(street, bay.floor) {
     Office.open
@@ -29,10 +35,18 @@ pub fn Building.new(layout: Layout) -> Building {
 pub fn Building.office_of(self, worker: WorkerId) -> Office { @offices[worker / desks_per_bay] }
 
 pub fn Building.desks(self, office: Office) -> Int {
+  // The ledger's loss is the one that prices are worked out from.
+  claim if office == :demolished { result == tower.worker_count - @layout.desk_count() }
+
   @offices.count(other => other == office) * desks_per_bay
 }
 
 // Every lobby has a café.
 pub fn Building.cafe_for(self, floor: Floor) -> Floor {
   @layout.sky_lobbies.last_where(lobby => lobby <= floor) else street
+}
+
+// The ledger's three lines account for every desk.
+pub proof fn every_desk_is_listed(building: Building) {
+  claim building.desks(:open) + building.desks(:stranded) + building.desks(:demolished) == 40_000
 }

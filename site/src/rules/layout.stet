@@ -4,6 +4,8 @@ import ./bank { Bank, Doors, Footprint }
 import ./car { Kind }
 import ./tower { Bay, Floor, street }
 
+part proofs/layout
+
 pub type Refusal = too_short | outside_tower | blocked
 
 // The street is always a lobby, and isn't listed in `sky_lobbies`.
@@ -16,6 +18,11 @@ pub type Layout { pub readonly banks: List<Bank> = [], pub readonly sky_lobbies:
       not @banks[earlier].footprint.overlaps(@banks[later].footprint)
     }
   }
+  // allow(slow-guard): as above.
+  claim every later in 0..@banks.size {
+    every earlier in 0..later { @banks[earlier].number != @banks[later].number }
+  }
+  claim not @sky_lobbies.has(street)
 
 pub Layout is Json
 
@@ -32,12 +39,21 @@ pub fn Layout.has_offices_on(self, floor: Floor) -> Bool {
 }
 
 pub fn Layout.has_office(self, bay: Bay) -> Bool {
+  // A shaft takes every office that it passes, whether or not it stops there.
+  claim every bank in @banks { not (result and bank.footprint.covers(bay)) }
+
   tower.is_inside(bay.floor, bay.column) and @has_offices_on(bay.floor) and @bank_at(bay) is none
 }
 
+// This counts a floor at a time, which is quick enough to price each move of the pointer.
 pub fn Layout.desk_count(self) -> Int {
+  claim result == 4 * tower.offices.bays.count(bay => @has_office(bay))
+
   var bays = 0
   for floor in 0..tower.levels {
+    invariant bays == tower.offices_below(floor).count(bay => @has_office(bay))
+
+    proof offices_on_a_floor(self, floor)
     if not @has_offices_on(floor) { continue }
     shafts =
       @banks.sum(bank => if bank.footprint.spans(floor) { bank.footprint.width() } else { 0 })
@@ -48,6 +64,12 @@ pub fn Layout.desk_count(self) -> Int {
 }
 
 pub fn Layout.set_lobby(edit self, floor: Floor, is_lobby: Bool) {
+  claim @banks == old @banks
+  claim every other: Floor {
+    @sky_lobbies.has(other)
+      == (if other == floor { is_lobby and floor != street } else { old @sky_lobbies.has(other) })
+  }
+
   @sky_lobbies.retain(lobby => lobby != floor)
   if is_lobby and floor != street { @sky_lobbies.push(floor) }
   @sky_lobbies.sort()
@@ -80,6 +102,15 @@ pub fn Layout.build(edit self, kind: Kind, footprint: Footprint) -> Size {
   claim fails == (old @refusal(footprint) is not none)
   claim if fails { identical(self, old self) }
 
+  // It takes the offices in its own bays and on its lobbies' floors, and no others.
+  claim if succeeds {
+    every bay: Bay {
+      is_in_lobby = is_in_sky_lobby(bay, footprint.bottom) or is_in_sky_lobby(bay, footprint.top)
+      is_taken = footprint.covers(bay) or (kind == :express and is_in_lobby)
+      @has_office(bay) == (old @has_office(bay) and not is_taken)
+    }
+  }
+
   if @refusal(footprint) is some(refusal) { fail refusal }
   if kind == :express {
     @set_lobby(footprint.bottom, true)
@@ -92,6 +123,10 @@ pub fn Layout.build(edit self, kind: Kind, footprint: Footprint) -> Size {
   number
 }
 
+spec fn is_in_sky_lobby(bay: Bay, lobby: Floor) -> Bool {
+  lobby != street and (bay.floor == lobby or bay.floor == lobby + 1)
+}
+
 fn Layout.unused_number(self) -> Size {
   var number = 0
   while @bank(number) is not none { number += 1 }
@@ -99,11 +134,21 @@ fn Layout.unused_number(self) -> Size {
 }
 
 pub fn Layout.demolish(edit self, number: Size) {
+  // It gives back the offices in its bays, unless a lobby has those floors.
+  claim if old @bank(number) is some(gone) {
+    every bay: Bay {
+      is_freed = gone.footprint.covers(bay) and @has_offices_on(bay.floor)
+      @has_office(bay) == (old @has_office(bay) or is_freed)
+    }
+  }
+
   place = @banks.find_where(bank => bank.number == number) else return
   _ = @banks.remove(place)
 }
 
 pub fn Layout.set_doors(edit self, number: Size, doors: Doors) {
+  claim every bay: Bay { @has_office(bay) == old @has_office(bay) }
+
   place = @banks.find_where(bank => bank.number == number) else return
   @banks[place].doors = doors
 }
@@ -111,6 +156,14 @@ pub fn Layout.set_doors(edit self, number: Size, doors: Doors) {
 // Gives a bank a new footprint, and keeps its doors.
 pub fn Layout.reshape(edit self, number: Size, footprint: Footprint) {
   claim if fails { identical(self, old self) }
+
+  // It gives back the offices in its former bays, and takes those in its new ones.
+  claim if succeeds and old @bank(number) is some(former) {
+    every bay: Bay {
+      is_freed = former.footprint.covers(bay) and @has_offices_on(bay.floor)
+      @has_office(bay) == ((old @has_office(bay) or is_freed) and not footprint.covers(bay))
+    }
+  }
 
   place = @banks.find_where(bank => bank.number == number) else return
   var others = copy self

@@ -2,7 +2,7 @@ const low_rise = Footprint { left: 30, right: 32, bottom: 0, top: 20 }
 
 // This counts bay by bay, and checks that the quicker count by floors agrees.
 fn desk_count(layout: Layout) -> Int {
-  desks = tower.offices.count(bay => layout.has_office(bay)) * 4
+  desks = tower.offices.bays.count(bay => layout.has_office(bay)) * 4
   expect layout.desk_count() == desks
   desks
 }
@@ -54,6 +54,22 @@ test "a bank can grow until it meets another" {
   layout.reshape(number, Footprint { ..low_rise, right: 33 })
   expect layout.reshape(number, Footprint { ..low_rise, right: 34 }) fails Refusal.blocked
   expect layout.banks[0].footprint.width() == 4
+}
+
+test "a saved layout reads back, unless it has been made to break a rule" {
+  var layout = Layout()
+  _ = layout.build(:local, low_rise)
+  _ = layout.build(:express, Footprint { left: 40, right: 40, bottom: 0, top: 90 })
+  text = json.encode(layout)
+  expect json.try_decode<Layout>(text) == layout
+
+  (good, bad) = each(
+    (`"left":40`, `"left":32`),
+    (`"right":40`, `"right":63`),
+    (`"number":1`, `"number":0`),
+    (`"sky_lobbies":[90]`, `"sky_lobbies":[0,90]`),
+  )
+  expect text.contains(good) and json.try_decode<Layout>(text.replace(good, bad)) is none
 }
 
 test "a new bank takes the first free letter" {

@@ -38,22 +38,48 @@ pub fn is_inside(floor: Floor, column: Int) -> Bool {
 }
 
 // Every bay that has desks, from the bottom up. Workers are numbered in the same order.
-pub const offices: List<Bay> = list_offices()
+pub type Offices { pub readonly bays: List<Bay> }
+  claim @bays == offices_below(levels)
 
-fn list_offices() -> List<Bay> {
+pub const offices = list_offices()
+
+claim offices.bays.size * desks_per_bay == worker_count
+
+pub spec fn offices_below(end: Int) -> [Bay] {
+  require end <= levels
+  decreases max(end, 0)
+
+  if end <= 1 { return [] }
+  offices_below(end - 1) + bays_of(end - 1, columns - setback(end - 1))
+}
+
+// A floor's bays, from its left wall up to a column.
+pub spec fn bays_of(floor: Floor, end: Int) -> [Bay] {
+  require end <= columns
+  decreases max(end, 0)
+
+  if end <= setback(floor) { return [] }
+  bays_of(floor, end - 1) + [Bay { floor, column: end - 1 }]
+}
+
+fn list_offices() -> Offices {
   var bays = List<Bay>()
   for floor in 1..levels {
+    invariant bays == offices_below(floor)
+
     for column in 0..columns {
+      invariant bays == offices_below(floor) + bays_of(floor, min(column, columns - setback(floor)))
+
       if is_inside(floor, column) { bays.push(Bay { floor, column }) }
     }
   }
 
-  bays
+  Offices { bays }
 }
 
-pub fn office_of(worker: WorkerId) -> Bay { offices[worker / desks_per_bay] }
+pub fn office_of(worker: WorkerId) -> Bay { offices.bays[worker / desks_per_bay] }
 
-expect offices.size * desks_per_bay == worker_count
+expect offices.bays.size * desks_per_bay == worker_count
 expect office_of(3) == Bay { floor: 1, column: 0 }
 expect office_of(4) == Bay { floor: 1, column: 1 }
 expect office_of(worker_count - 1) == Bay { floor: 200, column: 46 }
