@@ -30,9 +30,11 @@ Press `?` for the keys. Drawing a new shaft needs a pointer or a finger.
   route that's usually quickest, without knowing how busy it is today.
 - A rider's call goes to every car that stops at both floors, in any bank. A car's estimate is for its
   first sweep that has room, and counts the rider's own time and the delay to all who are booked.
-- Whoever has no desk, or no route to it, stays at home. Whoever has no route or would wait over
-  twenty minutes gives up, and goes home by the stairs. If they're on their own floor and only wanted
-  lunch or a visit, they go back to their desk.
+- Whoever has no desk, or no route to it, stays at home. Whoever has no route, or is quoted a wait
+  of over twenty minutes for the car that they're offered, gives up and goes home by the stairs. If
+  they're on their own floor and only wanted lunch or a visit, they go back to their desk.
+- Only the quote is held to twenty minutes. Later calls can add stops ahead of a rider, who stays in
+  the queue, so in an overloaded tower a real wait can be close to half an hour, and has no set limit.
 - You can rebuild at any time. A demolished car first delivers those who are aboard, and its queue
   plans again. Someone whose desk is built over goes home.
 - Unless the clock is paused, the hours from 20:00 to 7:30 go by quickly.

@@ -84,6 +84,7 @@ test "keys choose tools, cancel a drag, undo and ask for help" {
 
   tab.press("?")
   expect tab.is_visible("How the tower works")
+  expect tab.has_text(css(".help"), "Anyone who is quoted a wait of over twenty minutes gives up.")
 }
 
 test "on a phone, one finger draws and two fingers zoom, clear of the controls" {

@@ -90,10 +90,11 @@ pub fn Roll.reschedule(edit self, worker: WorkerId, from: Time, to: Time) {
 pub spec fn Roll.planned_seconds(self) -> Int { @lifts.sum(lift => lift.planned_seconds()) }
 
 // Assigns a worker who is due now to a car. Returns none if no car makes the trip, or if the wait
-// for the dispatcher's choice would be over `patience` seconds.
+// that's quoted for the dispatcher's choice is over `patience` seconds.
 pub fn Roll.hail(edit self, worker: WorkerId, trip: Trip, patience: Int) -> Offer? {
   claim if result is some(offer) {
     dispatcher.is_best(offer, old @lifts, trip)
+      and offer.quote.wait <= patience
       and @lifts[offer.lift].waiting.any(
         booking => booking.worker == worker and booking.trip == trip
       )

@@ -79,6 +79,14 @@ test "someone who isn't due, or won't wait so long, gets no car" {
   expect roll.next_due() == 1 and roll.lifts.all(lift => lift.is_empty())
 }
 
+test "a rider accepts a quote that's just within their patience" {
+  var roll = quiet_roll()
+  going_down = Trip { from: 20, to: 0 }
+  wait = 4 + car.flight_seconds(:local, 0, 20)
+  expect roll.hail(1, going_down, wait - 1) is none
+  expect roll.hail(1, going_down, wait)?.quote.wait == wait
+}
+
 test "widening a bank keeps its queues, and demolishing it sets them free" {
   var roll = quiet_roll()
   _ = roll.hail(0, going_up, 60)

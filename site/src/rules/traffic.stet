@@ -10,7 +10,8 @@ import ./score { Score }
 import ./tower { Trip, WorkerId, desks_per_bay, street, worker_count }
 import ./worker { Place, Spot, Worker }
 
-// Nobody joins a queue that's longer than this.
+// Nobody books a car that's quoted a longer wait than this. Later calls can put stops ahead of
+// theirs, so the real wait may be longer, and nobody leaves a queue because of that.
 pub const patience = 20 * minute
 const too_late_to_come_in = 16 * hour
 const seconds_per_flight_of_stairs = 12
@@ -162,6 +163,8 @@ fn Traffic.carry_on(edit self, id: WorkerId) {
 }
 
 fn Traffic.call_car(edit self, id: WorkerId, trip: Trip) {
+  claim before Roll.hail(_, _, _, limit) { limit == 20 * 60 }
+
   if @roll.hail(id, trip, patience) is none { return @give_up(id) }
   edit person = @workers[id]
   person.since = @roll.now

@@ -104,6 +104,28 @@ test "when one car can't cope, people give up, and still all get home" {
   expect_everyone_home(traffic)
 }
 
+test "later calls can stretch a wait past twenty minutes, and nobody leaves the queue" {
+  set_time_limit(120s)
+  var layout = Layout()
+  _ = layout.build(:local, Footprint { left: 29, right: 34, bottom: street, top: 200 })
+  var traffic = Traffic.new(layout, 5 * hour), overdue = Set<WorkerId>(), stayed = 0
+  while traffic.now() < 10 * hour {
+    traffic.tick()
+    for id in overdue {
+      expect traffic.roll.census.activities[id].is_with_lift
+      if traffic.roll.census.activities[id] == :riding { stayed += 1 }
+    }
+
+    overdue = Set.of(
+      traffic.roll.lifts
+        .flat_map(lift => lift.waiting.map(booking => booking.worker))
+        .filter(id => traffic.now() - traffic.workers[id].since >= 20 * minute)
+    )
+  }
+
+  expect stayed > 100 and traffic.today.gave_up > 5000
+}
+
 test "if every shaft is demolished in the rush, people leave by the stairs" {
   set_time_limit(120s)
   var traffic = Traffic.new(Blueprint.sky_lobbies.layout(), 5 * hour)
