@@ -36,7 +36,11 @@ Press `?` for the keys. Drawing a new shaft needs a pointer or a finger.
 - Only the quote is held to twenty minutes. Later calls can add stops ahead of a rider, who stays in
   the queue, so in an overloaded tower a real wait can be close to half an hour, and has no set limit.
 - You can rebuild at any time. A demolished car first delivers those who are aboard, and its queue
-  plans again. Someone whose desk is built over goes home.
+  plans again. Until it's empty it can share its column with a new car, even after an undo, and the
+  two pass through each other. Someone whose desk is built over goes home.
+- Closing a bank's doors only stops new calls. Those who have booked are still picked up and let out
+  at the closed floors. Likewise, someone who is booked to a lobby that's then removed goes there, and
+  plans again from that floor.
 - Unless the clock is paused, the hours from 20:00 to 7:30 go by quickly.
 
 ## The rules that it keeps

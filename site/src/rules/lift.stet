@@ -89,7 +89,15 @@ pub fn Lift.is_empty(self) -> Bool { @car.aboard.is_empty() and @waiting.is_empt
 
 // ## Booking
 
-pub fn Lift.serves(self, trip: Trip) -> Bool { not @is_retired and @bank.serves(trip) }
+pub fn Lift.serves(self, trip: Trip) -> Bool {
+  claim result
+    == (not @is_retired
+      and [trip.from, trip.to].all(
+        floor => @bank.footprint.bottom <= floor <= @bank.footprint.top and @bank.doors[floor]
+      ))
+
+  not @is_retired and @bank.serves(trip)
+}
 
 pub spec fn Lift.is_true_quote(self, trip: Trip, quote: Quote) -> Bool {
   @itinerary.is_first_chance(quote.pickup, trip, @car.kind.capacity)
@@ -208,6 +216,7 @@ fn Lift.take_on(edit self) -> WorkerId? {
 
 // Spends a second in which nobody passed through the doors.
 pub fn Lift.run(edit self) {
+  claim @bank == old @bank and @column == old @column and @is_retired == old @is_retired
   claim @car.aboard == old @car.aboard and @waiting == old @waiting
 
   // The car moves only with its doors shut, and never away from anyone's floor or past it.
@@ -251,8 +260,26 @@ pub fn Lift.belongs_in(self, bank: Bank) -> Bool {
     and bank.footprint.left <= @column <= bank.footprint.right
 }
 
+// Whether both are in service, and have some of one shaft in common.
+pub spec fn Lift.is_in_the_way_of(self, other: Lift) -> Bool {
+  not @is_retired
+    and not other.is_retired
+    and @column == other.column
+    and @bank.footprint.overlaps(other.bank.footprint)
+}
+
 // Moves the lift to its place among these banks, or else retires it, and returns its queue.
 pub fn Lift.refit(edit self, banks: [Bank]) -> List<Booking> {
+  claim identical(@car, old @car) and @column == old @column and @bank.runs_like(old @bank)
+  claim @is_retired == not banks.any(bank => (old self).belongs_in(bank))
+
+  // Bookings stand as long as the shaft does, even at doors that have since been closed.
+  claim if @is_retired {
+    result == old @waiting
+  } else {
+    result.is_empty() and @waiting == old @waiting and banks.has(@bank)
+  }
+
   if banks.first_where(bank => @belongs_in(bank)) is some(bank) {
     @bank = bank
     return []

@@ -29,6 +29,10 @@ pub type Roll {
   }
   claim @census.count(:riding) == @lifts.sum(lift => lift.car.aboard.size)
   claim @census.count(:waiting) == @lifts.sum(lift => lift.waiting.size)
+  // Two cars only share a shaft if one of them has been demolished, and is still emptying.
+  claim every later in 0..@lifts.size {
+    every earlier in 0..later { not @lifts[earlier].is_in_the_way_of(@lifts[later]) }
+  }
 
 // Something that happened at the doors of the lift at this position.
 pub data Report { lift: Size, passage: Passage }
@@ -161,22 +165,80 @@ fn Roll.exchange(edit self, place: Size) -> Passage? {
 
 // Makes the lifts match these banks. Those who were queuing at a demolished shaft are due at once.
 pub fn Roll.rebuild(edit self, banks: [Bank]) {
-  for place in 0..@lifts.size { @refit(place, banks) }
+  proved require are_apart(banks)
+
+  // Each car in service is in one of these banks, and each of their shafts has a car.
+  claim @is_within(banks)
+  claim every bank in banks { @has_cars(bank, bank.footprint.right + 1) }
+
+  for place in 0..@lifts.size {
+    invariant @lifts.size == old @lifts.size
+    invariant every earlier in 0..place {
+      @lifts[earlier].is_retired or banks.has(@lifts[earlier].bank)
+    }
+
+    @refit(place, banks)
+  }
+
   @scrap_finished_lifts()
-  for bank in banks {
-    for column in bank.footprint.left..=bank.footprint.right {
-      if not @lifts.any(lift => lift.column == column and lift.belongs_in(bank)) {
-        @lifts.push(Lift.new(bank, column))
-      }
+  for done, bank in banks {
+    invariant @is_within(banks)
+    invariant every past in banks[..done] { @has_cars(past, past.footprint.right + 1) }
+
+    @add_cars(bank, banks)
+  }
+}
+
+pub spec fn are_apart(banks: [Bank]) -> Bool {
+  every one in banks {
+    every other in banks { one == other or not one.footprint.overlaps(other.footprint) }
+  }
+}
+
+pub spec fn Roll.is_within(self, banks: [Bank]) -> Bool {
+  every lift in @lifts { lift.is_retired or banks.has(lift.bank) }
+}
+
+// Whether the bank has a car in each of its shafts to the left of a column.
+pub spec fn Roll.has_cars(self, bank: Bank, end: Int) -> Bool {
+  every column in bank.footprint.left..end {
+    @lifts.any(lift => lift.column == column and lift.belongs_in(bank))
+  }
+}
+
+fn Roll.add_cars(edit self, bank: Bank, banks: [Bank]) {
+  proved require are_apart(banks) and banks.has(bank) and @is_within(banks)
+  claim @is_within(banks) and @has_cars(bank, bank.footprint.right + 1)
+  claim @lifts.size >= old @lifts.size and @lifts[..old @lifts.size] == old @lifts
+
+  for column in bank.footprint.left..bank.footprint.right + 1 {
+    invariant @is_within(banks) and @has_cars(bank, column)
+    invariant @lifts.size >= old @lifts.size and @lifts[..old @lifts.size] == old @lifts
+
+    if not @lifts.any(lift => lift.column == column and lift.belongs_in(bank)) {
+      @add_lift(Lift.new(bank, column))
     }
   }
 }
 
+fn Roll.add_lift(edit self, take added: Lift) {
+  proved require added.is_empty() and every lift in @lifts { not lift.is_in_the_way_of(added) }
+  claim @lifts == old @lifts + [added]
+
+  @lifts.push(added)
+}
+
 fn Roll.scrap_finished_lifts(edit self) {
+  claim every lift in @lifts { (old @lifts).has(lift) }
+
   @lifts.retain(lift => not (lift.is_retired and lift.is_empty()))
 }
 
 fn Roll.refit(edit self, place: Size, banks: [Bank]) {
+  require place < @lifts.size
+  claim @lifts == (old @lifts).with_item_at(place, @lifts[place])
+  claim @lifts[place].is_retired or banks.has(@lifts[place].bank)
+
   queue = @lifts[place].refit(banks)
   for done, booking in queue {
     invariant every worker: WorkerId {

@@ -112,3 +112,24 @@ test "a demolished lift lasts just until it has delivered its passengers" {
   _ = roll.tick()
   expect roll.lifts.is_empty()
 }
+
+test "a demolished car shares its column with a new one while it empties, and takes no calls" {
+  var roll = quiet_roll()
+  _ = roll.hail(1, going_up, 60)
+  roll.reschedule(0, 0, 5)
+  for _ in 0..5 { _ = roll.tick() }
+
+  // Drawing the same bank again doesn't bring the old car back.
+  roll.rebuild([])
+  roll.rebuild(banks_on(pair, each(Kind.local, Kind.express)))
+  expect roll.lifts.map(lift => (lift.column, lift.is_retired))
+    == [(30, true), (30, false), (31, false)]
+  expect roll.hail(0, Trip { from: 20, to: 0 }, 60) is not none
+  expect roll.lifts[0].waiting.is_empty() and roll.lifts[0].carries(1) == 1
+
+  while roll.next_due() is none { _ = roll.tick() }
+  expect roll.next_due() == 1 and roll.lifts[0].car.floor == 20
+  roll.occupy(1, :at_desk, 50_000)
+  _ = roll.tick()
+  expect roll.lifts.map(lift => lift.column) == [30, 31]
+}

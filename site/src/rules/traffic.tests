@@ -2,6 +2,7 @@ import random { Rng }
 import ./bank { Footprint }
 import ./blueprints { Blueprint }
 import ./car { Kind }
+import ./lift { Booking }
 
 fn run_until(edit traffic: Traffic, time: Time) {
   while traffic.now() < time { traffic.tick() }
@@ -17,7 +18,11 @@ fn audit(traffic: Traffic) {
       booking => traffic.workers[booking.worker].at.floor == booking.trip.from
     )
     expect lift.bank.footprint.spans(lift.car.floor)
+    expect lift.is_retired or traffic.building.layout.banks.has(lift.bank)
   }
+
+  expect traffic.roll.lifts.count(lift => not lift.is_retired)
+    == traffic.building.layout.banks.sum(bank => bank.footprint.width())
 
   expect census.count(:riding) == traffic.roll.lifts.sum(lift => lift.car.aboard.size)
   expect census.count(:waiting) == traffic.roll.lifts.sum(lift => lift.waiting.size)
@@ -151,6 +156,35 @@ test "a new shaft brings in those it reaches, and sends home those whose desks i
   run_until(edit traffic, 15 * hour + 20 * minute)
   expect traffic.roll.census.entered - traffic.roll.census.left <= 2 * 48 * 4
   expect traffic.roll.census.activities[..40].all(activity => activity == :at_home)
+}
+
+fn bookings_at(traffic: Traffic, number: Size) -> List<Booking> {
+  traffic.roll.lifts.filter(lift => lift.bank.number == number).flat_map(lift => lift.waiting)
+}
+
+test "a bank whose doors are closed honors its bookings, and takes no new ones" {
+  var layout = Blueprint.sky_lobbies.layout(), traffic = Traffic.new(layout, 5 * hour)
+  run_until(edit traffic, 8 * hour + 50 * minute)
+  expect layout.bank(3)?.name() == "Local D"
+  booked = bookings_at(traffic, 3)
+  rides_before = traffic.today.waits_at(3).count
+  layout.set_doors(3, bank.doors_where(floor => floor == street))
+  traffic.rebuild(layout)
+  expect bookings_at(traffic, 3) == booked and booked.size > 100
+
+  var on_the_way = copy booked
+  while traffic.now() < 9 * hour + 10 * minute {
+    traffic.tick()
+    for booking in on_the_way {
+      expect traffic.roll.census.activities[booking.worker].is_with_lift
+        or traffic.workers[booking.worker].at.floor == booking.trip.to
+    }
+
+    on_the_way.retain(booking => traffic.roll.census.activities[booking.worker].is_with_lift)
+  }
+
+  expect on_the_way.is_empty() and bookings_at(traffic, 3).is_empty()
+  expect traffic.today.waits_at(3).count == rides_before + booked.size
 }
 
 test "a bank keeps its record of waits, unless it's replaced" {
