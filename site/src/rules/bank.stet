@@ -53,6 +53,8 @@ pub fn Bank.runs_like(self, other: Bank) -> Bool {
 }
 
 pub fn Bank.stops(self) -> List<Floor> {
+  claim every floor: Floor { result.has(floor) == @stops_at(floor) }
+
   var floors = List<Floor>()
   for floor in @footprint.bottom..=@footprint.top {
     if @doors[floor] { floors.push(floor) }

@@ -12,6 +12,7 @@ pub type Building {
   pub readonly routes: Routes,
   pub readonly offices: List<Office>,
 }
+  claim @routes.are_for(@layout)
   claim @offices.size == tower.offices.bays.size
   claim every place, bay in tower.offices.bays {
     (@offices[place] == :demolished) == not @layout.has_office(bay)

@@ -13,17 +13,37 @@ pub data Leg { bank: Size, trip: Trip }
 data Route { first: Leg, seconds: Int }
 
 pub type Routes { between: List<Route?> }
+  claim @between.size == levels * levels
+
+// Whether each route begins with a ride that exists, from where the rider is, to where they're
+// going or else to a lobby.
+pub spec fn Routes.are_for(self, layout: Layout) -> Bool {
+  every place, entry in @between {
+    if entry is some(route) { is_step(route.first, place / levels, place % levels, layout) }
+  }
+}
+
+pub spec fn is_step(leg: Leg, from: Int, to: Int, layout: Layout) -> Bool {
+  leg.trip.from == from
+    and (leg.trip.to == to or layout.is_lobby(leg.trip.to))
+    and layout.banks.any(bank => bank.number == leg.bank and bank.serves(leg.trip))
+}
 
 // This is the Floyd–Warshall algorithm, with only the lobbies allowed as stepping stones.
 pub fn Routes.new(layout: Layout) -> Routes {
+  claim result.are_for(layout)
+
   var routes = Routes { between: List.filled(levels * levels, none) }
-  for bank in layout.banks { routes.add_rides(bank) }
-  routes.allow_transfers_at(street)
-  for lobby in layout.sky_lobbies { routes.allow_transfers_at(lobby) }
+  for bank in layout.banks { routes.add_rides(bank, proof_only(layout)) }
+  routes.allow_transfers_at(street, proof_only(layout))
+  for lobby in layout.sky_lobbies { routes.allow_transfers_at(lobby, proof_only(layout)) }
   routes
 }
 
-fn Routes.add_rides(edit self, bank: Bank) {
+fn Routes.add_rides(edit self, bank: Bank, layout: ProofOnly<Layout>) {
+  proved require @are_for(layout) and layout.banks.has(bank)
+  claim @are_for(layout)
+
   stops = bank.stops()
   (lowest, highest) = (stops.first() else return, stops.last() else return)
   usual_wait = ride_seconds(bank, lowest, highest, stops.size - 1) / bank.footprint.width()
@@ -41,7 +61,10 @@ fn ride_seconds(bank: Bank, from: Floor, to: Floor, doors: Int) -> Int {
   car.flight_seconds(bank.kind, from, to) + doors * (2 * bank.kind.door_seconds + 8) / 3
 }
 
-fn Routes.allow_transfers_at(edit self, lobby: Floor) {
+fn Routes.allow_transfers_at(edit self, lobby: Floor, layout: ProofOnly<Layout>) {
+  proved require @are_for(layout) and layout.is_lobby(lobby)
+  claim @are_for(layout)
+
   for from in 0..levels {
     inward = @between[from * levels + lobby] else continue
     for to in 0..levels {
@@ -53,13 +76,23 @@ fn Routes.allow_transfers_at(edit self, lobby: Floor) {
 }
 
 fn Routes.offer(edit self, from: Floor, to: Floor, route: Route) {
+  claim every layout: Layout {
+    if old @are_for(layout) and is_step(route.first, from, to, layout) { @are_for(layout) }
+  }
+
   edit best = @between[from * levels + to]
   if best is some(known) and known.seconds <= route.seconds { return }
   best = route
 }
 
 // It's none if there's no way there, or if the floors are the same.
-pub fn Routes.next_leg(self, from: Floor, to: Floor) -> Leg? { @between[from * levels + to]?.first }
+pub fn Routes.next_leg(self, from: Floor, to: Floor) -> Leg? {
+  claim every layout: Layout {
+    if @are_for(layout) and result is some(leg) { is_step(leg, from, to, layout) }
+  }
+
+  @between[from * levels + to]?.first
+}
 
 pub fn Routes.connects(self, from: Floor, to: Floor) -> Bool {
   from == to or @next_leg(from, to) is not none

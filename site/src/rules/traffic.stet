@@ -163,6 +163,9 @@ fn Traffic.carry_on(edit self, id: WorkerId) {
 }
 
 fn Traffic.call_car(edit self, id: WorkerId, trip: Trip) {
+  // People call from the floor that they're on, and ride to their goal's floor or to a lobby.
+  proved require id < @workers.size and trip.from == @workers[id].at.floor
+  proved require trip.to == @workers[id].goal.floor or @building.layout.is_lobby(trip.to)
   claim before Roll.hail(_, _, _, limit) { limit == 20 * 60 }
 
   if @roll.hail(id, trip, patience) is none { return @give_up(id) }
