@@ -223,3 +223,42 @@ test "however the tower is rebuilt under them, everyone gets home" {
   run_audited(edit traffic, day + 2 * hour)
   expect_everyone_home(traffic)
 }
+
+// Undoes the last change, swaps the blueprint, resizes a bank, or makes one of the edits above.
+fn tinker(edit layout: Layout, edit previous: Layout, edit dice: Rng) {
+  undone = replace(edit previous, copy layout)
+  match dice.below(6) {
+    0 => layout = undone
+    1 => layout = Blueprint.all[dice.below(4)].layout()
+    2 => {
+      number = dice.below(12)
+      shafts = copy (layout.bank(number)?.footprint else return)
+      right = min(shafts.left + dice.below(6), tower.columns - 1)
+      layout.reshape(number, Footprint { ..shafts, right }) catch _ { return }
+    }
+    else => edit_at_random(edit layout, edit dice)
+  }
+}
+
+test "bursts of changes at any hour lose nobody, and leave nobody at a desk that's gone" {
+  set_time_limit(300s)
+  var dice = random.new(each(0..8)), layout = Blueprint.sky_lobbies.layout(), previous = Layout()
+  var traffic = Traffic.new(layout, 5 * hour)
+  while traffic.now() < day + hour {
+    // Some changes come while the cars that the last one demolished are still emptying.
+    for _ in 0..=dice.below(4) {
+      tinker(edit layout, edit previous, edit dice)
+      traffic.rebuild(layout)
+      run_audited(edit traffic, traffic.now() + 1 + dice.below(20))
+    }
+
+    for id, activity in traffic.roll.census.activities {
+      if activity == :at_desk { expect layout.has_office(tower.office_of(id)) }
+    }
+
+    run_audited(edit traffic, traffic.now() + dice.below(2 * hour))
+  }
+
+  run_audited(edit traffic, day + 3 * hour)
+  expect_everyone_home(traffic)
+}
