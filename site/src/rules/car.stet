@@ -178,7 +178,6 @@ fn time_flight(kind: Kind, floors: Floor) -> Int {
   var car = Car.new(kind, tower.street), seconds = 0
   car.head_for(floors)
   while not car.is_standing() {
-    invariant car.kind == kind
     invariant seconds + car.seconds_to_go() == seconds_to_cover(kind, 0, floors * floor_height)
 
     car.move()

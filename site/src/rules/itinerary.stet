@@ -152,11 +152,7 @@ pub spec fn Timer.progress(self) -> Progress {
 fn Timer.visit_all(edit self, stops: [Stop]) {
   claim @kind == old @kind and @progress() == after(@kind, old @progress(), stops)
 
-  for done, stop in stops {
-    invariant @kind == old @kind and @progress() == after(@kind, old @progress(), stops[..done])
-
-    @visit(stop)
-  }
+  for stop in stops { @visit(stop) }
 }
 
 fn Timer.visit(edit self, stop: Stop) {

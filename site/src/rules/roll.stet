@@ -172,7 +172,6 @@ pub fn Roll.rebuild(edit self, banks: [Bank]) {
   claim every bank in banks { @has_cars(bank, bank.footprint.right + 1) }
 
   for place in 0..@lifts.size {
-    invariant @lifts.size == old @lifts.size
     invariant every earlier in 0..place {
       @lifts[earlier].is_retired or banks.has(@lifts[earlier].bank)
     }
@@ -181,9 +180,8 @@ pub fn Roll.rebuild(edit self, banks: [Bank]) {
   }
 
   @scrap_finished_lifts()
-  for done, bank in banks {
+  for bank in banks {
     invariant @is_within(banks)
-    invariant every past in banks[..done] { @has_cars(past, past.footprint.right + 1) }
 
     @add_cars(bank, banks)
   }
@@ -212,9 +210,6 @@ fn Roll.add_cars(edit self, bank: Bank, banks: [Bank]) {
   claim @lifts.size >= old @lifts.size and @lifts[..old @lifts.size] == old @lifts
 
   for column in bank.footprint.left..bank.footprint.right + 1 {
-    invariant @is_within(banks) and @has_cars(bank, column)
-    invariant @lifts.size >= old @lifts.size and @lifts[..old @lifts.size] == old @lifts
-
     if not @lifts.any(lift => lift.column == column and lift.belongs_in(bank)) {
       @add_lift(Lift.new(bank, column))
     }
@@ -252,6 +247,9 @@ fn Roll.refit(edit self, place: Size, banks: [Bank]) {
     invariant @census.count(:riding) == @lifts.sum(lift => lift.car.aboard.size)
     invariant @census.count(:waiting) == @lifts.sum(lift => lift.waiting.size) + queue.size - done
 
+    // They're still in hand, so the census has them as waiting.
+    prove queue[done..].count(other => other.worker == booking.worker) > 0
+    prove @census.activities[booking.worker] == :waiting
     @census.record(booking.worker, :walking)
     @agenda.add(booking.worker, @now)
   }

@@ -60,8 +60,6 @@ proof fn adding_both(
   after_same_start(before, third[boards_at..], [boarding] + second[boards_at..])
   after_same_start(ahead, second[leaves_at..], [leaving] + first[leaves_at..])
   prove third == before + third[boards_at..]
-  prove before + ([boarding] + second[boards_at..]) == ahead + second[leaves_at..]
-  prove ahead + ([leaving] + first[leaves_at..]) == ahead + [leaving] + first[leaves_at..]
 }
 
 // Nobody gets in or out before the next stop, and those who do so there are the ones that it lists.

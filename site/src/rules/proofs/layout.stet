@@ -24,11 +24,6 @@ proof fn offices_on_a_floor(layout: Layout, floor: Floor) {
 
   end = tower.columns - tower.setback(floor)
   offices_before(layout, floor, end)
-  sum_same(
-    layout.banks,
-    bank => shafts_before(bank, floor, end),
-    bank => if bank.footprint.spans(floor) { bank.footprint.width() } else { 0 },
-  )
 }
 
 proof fn offices_before(layout: Layout, floor: Floor, end: Int) {
@@ -41,9 +36,7 @@ proof fn offices_before(layout: Layout, floor: Floor, end: Int) {
       0
     })
 
-  if end == tower.setback(floor) {
-    prove every bank in layout.banks { shafts_before(bank, floor, end) == 0 }
-  } else {
+  if end > tower.setback(floor) {
     offices_before(layout, floor, end - 1)
     one_column_more(layout.banks, Bay { floor, column: end - 1 })
   }

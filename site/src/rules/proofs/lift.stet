@@ -15,8 +15,8 @@ proof fn nobody_is_overdue(lift: Lift) {
       and car.is_between(lift.car.floor, itinerary.floor_at(next.mark), rider.to)
   }
 
-  itinerary.next_stop_is_first(lift.itinerary)
   prove every booking in lift.waiting { lift.itinerary.boarding_at(booking.pickup) > 0 }
+
   sweep = itinerary.sweep_of(lift.itinerary.reached)
   prove lift.is_retired or every rider in lift.car.aboard {
     lift.itinerary.leaving_at(itinerary.mark_of(sweep, rider.to)) > 0
