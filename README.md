@@ -2,7 +2,7 @@
 
 A cutaway skyscraper with two hundred floors above the street and a desk for each of forty thousand
 workers, who are simulated one by one. You draw its elevators. Every shaft takes four desks from each
-floor that it passes, so the more you build, the fewer people are left to carry.
+floor of offices that it passes, so the more you build, the fewer people are left to carry.
 
 Watch the morning rush, lunch and the evening go through it. Lobbies fill, windows light as people
 sit down, and every car's height is woven into a banner in the sky, which holds about a day.
@@ -46,32 +46,51 @@ Press `?` for the keys. Drawing a new shaft needs a pointer or a finger.
 ## The rules that it keeps
 
 These are proved, for any layout and any calls. The proofs say nothing of a call that panics or never
-ends, and none of them covers the picture or the page.
+ends, except where the table says so, and none of them covers the picture or the page.
 
 | Proved | Where, in site/src/rules |
 |-|-|
-| No car holds more than its capacity. | car.stet |
+| No car holds more than its capacity, or is booked for more. | car.stet, lift.stet |
 | No car moves away from a passenger's floor, or past it, so it never reverses with someone who needs to go onward. Each move brings it nearer to its next stop. | car.stet |
-| Each rider is booked on the car whose estimate of added delay is least, among those that serve the trip. A rider who is due, and will wait for that car, is never turned away. | dispatcher.stet, roll.stet |
-| Each worker is in exactly one place: in one car, in one car's queue, or on their own with one time at which they'll next act. | roll.stet |
+| A car stays in its shaft, and moves only with its doors shut. People pass only while it's standing at a floor with its doors fully open. | lift.stet |
+| A rider is taken on at the floor that they called from, and let out at the one that they asked for. A car never refuses someone who is booked, and letting people in or out never panics. | lift.stet |
+| Each rider is booked on the car whose estimate of added delay is least, among all that have doors at both floors. A rider who is due is turned away just when there's no such car, or its quoted wait is over twenty minutes. | dispatcher.stet, roll.stet, traffic.stet |
+| An estimate is for the car's first sweep with room. Its delay is exactly what the booking adds to the sum of the planned times of arrival, and its wait is the planned time until the doors open for the rider. A plan's flights take as long as the car's real ones. | itinerary.stet, lift.stet, car.stet |
+| Each worker is in exactly one place, and the census agrees. Those whom it has as riding are in one car, and those waiting are in one queue, where the close-up's search always finds them. The rest are on their own, with one time at which they'll next act. | roll.stet |
 | The number who have come in, less the number who have gone out, is the number that the census has inside. Its count for each activity is right too. | census.stet |
+| A rider's next ride is in a bank that has doors at both floors. It's called from the floor that they're on, and goes to their goal's floor or to a lobby. | routes.stet, traffic.stet |
+| A new bank takes just the offices in its bays and on its new lobbies' floors, wherever it stops. Narrowing or demolishing it gives back its bays, unless a lobby has them. | layout.stet |
+| The count of desks that prices come from is four for each office that's left, and the ledger's lost desks are exactly the rest of the 40,000. | layout.stet, building.stet |
 | Banks never overlap, or stick out of the tower. | layout.stet |
+| After a rebuild, each shaft has one car in service, and no car in service is anywhere else. Only a demolished car can share a shaft, and it takes no calls. A car whose shaft remains keeps its bookings, whichever doors are closed. | roll.stet, lift.stet |
 
 These are only tested:
 
-- That an estimate is right. It's compared with the delay that really follows when nobody else calls.
-- That everyone who boards is let out at their floor, and that like destinations share a car.
-- That the census agrees with the cars and their queues, and that everyone gets home. Whole days are
-  run for this, including ones where the tower is overloaded or rebuilt at random.
-- The routes, the count of desks, and the means of waits and journeys.
+- That a plan comes true. Every car's quoted wait and delay are compared with what really follows when
+  nobody else calls, with locals and expresses of several banks competing over the whole height.
+- That every ride ends, that like destinations share a car, and that everyone gets home. Whole days
+  are run for this, including ones where the tower is overloaded or rebuilt at random.
+- That people stay on their floor while they wait, pass the turnstiles only at the street, and leave
+  a desk that's built over, and that the cars are rebuilt whenever the layout changes.
+- That a route is the quickest, and is found if there is one, which decides whose desk is in reach.
+  Routes are compared with a slow search, on small towers.
+- That the price on the screen is the change in the ledger, and the means of waits and journeys.
 - What's drawn: app.tests looks in the picture for the sky, windows, lobbies, shafts, cars, people and
   the weave. That's on Chromium's software GPU, and the page hasn't been tried on a real one.
+
+These are checked as it runs:
+
+- A saved layout isn't read if its banks overlap, stick out or share a number, or if it has the street
+  as a sky lobby.
+- Only someone who is due can start something new, and it has to take less than a day. Anything else
+  is a panic.
 
 ## The code
 
 It's all in site/src.
 
 - **rules/** is the simulation, in whole numbers. Start with traffic.stet, and then itinerary.stet.
+  Its lemmas are in rules/proofs/.
 - **picture/** draws it. painter.stet has the order, and each kind of thing has a file of its own.
 - **page/** has the controls. engine.stet is the loop that runs everything.
 
