@@ -74,6 +74,20 @@ test "a replay runs the first morning again, in the tower as it now is" {
   expect figures(tab, "Whereabouts") == at_first
 }
 
+test "a blueprint that's tried and undone while paused sends nobody to lunch, or home" {
+  set_time_limit(120s)
+  tab = open_without_gpu()
+  tab.click("Pause")
+  choose_blueprint(tab, "No transfers")
+  tab.click("Undo")
+  wait(300ms)
+  tab.click("120×")
+  wait(5s)
+  expect tab.texts(role(:timer)) == ["8:34"]
+  expect figures(tab, "Whereabouts")[5..] == ["0", "0"]
+  expect figures(tab, "Service today")[2] == "0" and tab.has_text(css(".turnstiles"), " 0 out")
+}
+
 test "a browser without WebGPU is told so" {
   tab = open_without_gpu()
   expect tab.is_visible("This page needs WebGPU.")

@@ -158,6 +158,19 @@ test "a new shaft brings in those it reaches, and sends home those whose desks i
   expect traffic.roll.census.activities[..40].all(activity => activity == :at_home)
 }
 
+test "a desk that's taken and given back in one second doesn't bring lunch forward" {
+  layout = Blueprint.sky_lobbies.layout()
+  var traffic = Traffic.new(layout, 5 * hour), with_lobby = copy layout
+  run_until(edit traffic, 9 * hour)
+  with_lobby.set_lobby(10, true)
+  traffic.rebuild(with_lobby)
+  traffic.rebuild(layout)
+
+  run_until(edit traffic, 9 * hour + 15 * minute)
+  expect [Activity.dining, :out_to_lunch, :visiting].map(away => traffic.roll.census.count(away))
+    == [0, 0, 0]
+}
+
 fn bookings_at(traffic: Traffic, number: Size) -> List<Booking> {
   traffic.roll.lifts.filter(lift => lift.bank.number == number).flat_map(lift => lift.waiting)
 }
