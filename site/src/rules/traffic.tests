@@ -1,8 +1,8 @@
-import random { Rng }
+import random
 import ./bank { Footprint }
 import ./blueprints { Blueprint }
-import ./car { Kind }
 import ./lift { Booking }
+import ./tinkering { edit_at_random, tinker }
 
 fn run_until(edit traffic: Traffic, time: Time) {
   while traffic.now() < time { traffic.tick() }
@@ -207,20 +207,6 @@ test "a bank keeps its record of waits, unless it's replaced" {
   expect traffic.today.waits_at(0).count == 0 and traffic.today.waits_at(3).count > 100
 }
 
-fn edit_at_random(edit layout: Layout, edit dice: Rng) {
-  (number, floor, other_floor) = (dice.below(12), dice.below(201), dice.below(201))
-  match dice.below(4) {
-    0 => {
-      (left, bottom, top) = (17 + dice.below(29), min(floor, other_floor), max(floor, other_floor))
-      footprint = Footprint { left, right: left + 1, bottom, top }
-      if layout.refusal(footprint) is none { _ = layout.build(Kind.all[number % 2], footprint) }
-    }
-    1 => layout.demolish(number)
-    2 => layout.set_doors(number, bank.doors_where(level => level % (1 + floor % 5) == 0))
-    else => layout.set_lobby(floor / 10 * 10, not layout.is_lobby(floor / 10 * 10))
-  }
-}
-
 // A run is a whole day, so this tries a few seeds in place of hundreds of generated inputs.
 test "however the tower is rebuilt under them, everyone gets home" {
   set_time_limit(300s)
@@ -235,22 +221,6 @@ test "however the tower is rebuilt under them, everyone gets home" {
 
   run_audited(edit traffic, day + 2 * hour)
   expect_everyone_home(traffic)
-}
-
-// Undoes the last change, swaps the blueprint, resizes a bank, or makes one of the edits above.
-fn tinker(edit layout: Layout, edit previous: Layout, edit dice: Rng) {
-  undone = replace(edit previous, copy layout)
-  match dice.below(6) {
-    0 => layout = undone
-    1 => layout = Blueprint.all[dice.below(4)].layout()
-    2 => {
-      number = dice.below(12)
-      shafts = copy (layout.bank(number)?.footprint else return)
-      right = min(shafts.left + dice.below(6), tower.columns - 1)
-      layout.reshape(number, Footprint { ..shafts, right }) catch _ { return }
-    }
-    else => edit_at_random(edit layout, edit dice)
-  }
 }
 
 test "bursts of changes at any hour lose nobody, and leave nobody at a desk that's gone" {
