@@ -38,6 +38,8 @@ Press `?` for the keys. Drawing a new shaft needs a pointer or a finger.
 - You can rebuild at any time. A demolished car first delivers those who are aboard, and its queue
   plans again. Until it's empty it can share its column with a new car, even after an undo, and the
   two pass through each other. Someone whose desk is built over goes home.
+- While the clock is paused, only the last layout counts. Undoing a change then takes back all that
+  it did, but once the clock has moved, whoever it has sent home stays there until tomorrow.
 - Closing a bank's doors only stops new calls. Those who have booked are still picked up and let out
   at the closed floors. Likewise, someone who is booked to a lobby that's then removed goes there, and
   plans again from that floor.
@@ -71,7 +73,8 @@ These are only tested:
 - That every ride ends, that like destinations share a car, and that everyone gets home. Whole days
   are run for this, including ones where the tower is overloaded or rebuilt at random.
 - That people stay on their floor while they wait, pass the turnstiles only at the street, and leave
-  a desk that's built over, and that the cars are rebuilt whenever the layout changes.
+  a desk that's built over. That the cars are rebuilt whenever the layout changes, and that only a
+  pause's last layout counts.
 - That a route is the quickest, and is found if there is one, which decides whose desk is in reach.
   Routes are compared with a slow search, on small towers.
 - That the price on the screen is the change in the ledger, and the means of waits and journeys.

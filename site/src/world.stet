@@ -16,12 +16,14 @@ const first_light = 5 * hour
 const opening_time = 8 * hour + 25 * minute
 
 // The rules move in whole seconds, and `fraction` is how far the picture is into the latest one.
+// `unaltered` is the traffic as that second left it, if the layout has been changed since.
 pub type World {
   pub readonly traffic: Traffic,
   pub readonly fraction: F64 = 0.0,
   pub readonly loom: Loom = Loom(),
   pub readonly figures: List<Figure> = [],
   crowd: Crowd = Crowd(),
+  unaltered: Traffic? = none,
 }
 
 pub fn World.new(layout: Layout) -> World {
@@ -30,7 +32,11 @@ pub fn World.new(layout: Layout) -> World {
   world
 }
 
+// A change takes the place of any other since the clock last moved. So while it's paused, a bank
+// can be redrawn or a change undone, and nobody gives up or goes home over what stood in between.
 pub fn World.follow_plan(edit self, layout: Layout) {
+  if layout == @traffic.building.layout { return }
+  if @unaltered is some(traffic) { @traffic = traffic } else { @unaltered = @traffic }
   if layout != @traffic.building.layout { @traffic.rebuild(layout) }
 }
 
@@ -38,6 +44,7 @@ pub fn World.follow_plan(edit self, layout: Layout) {
 pub fn World.advance(edit self, seconds: F64) {
   @fraction += seconds
   while @fraction >= 1.0 {
+    @unaltered = none
     @traffic.tick()
     @loom.watch(@traffic.roll.lifts)
     @fraction -= 1.0

@@ -53,7 +53,6 @@ pub fn Traffic.tick(edit self) {
 pub fn Traffic.rebuild(edit self, layout: Layout) {
   before = replace(edit @building, Building.new(layout))
   @roll.rebuild(layout.banks)
-  @wake_those_due()
 
   // A new bank may have been given an old one's number, but shouldn't get its record.
   @today.waits_by_bank.retain(
@@ -65,10 +64,13 @@ pub fn Traffic.rebuild(edit self, layout: Layout) {
     if @building.office_of(id) == before.office_of(id) { continue }
     match @roll.census.activities[id] {
       :at_home => @hasten(id, @now() + 1 + scramble(id) % (30 * minute))
-      :at_desk if @building.office_of(id) == :demolished => @hasten(id, @now() + 1)
+      :at_desk if @building.office_of(id) == :demolished => @hasten(id, @now())
       else => {}
     }
   }
+
+  // Whoever has lost their desk or their queue acts now, before another change can restore it.
+  @wake_those_due()
 }
 
 fn is_same_run(before: read Bank?, after: read Bank?) -> Bool {
