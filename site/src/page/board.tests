@@ -1,5 +1,6 @@
-import test_tabs { wait }
-import ../visitor { choose_blueprint, drag, figures, let_go, middle_of, open_without_gpu }
+import random
+import test_tabs { BrowserTab, css, wait }
+import ../visitor { choose_blueprint, click_at, drag, figures, let_go, middle_of, open_without_gpu }
 
 with test_tabs
 
@@ -16,4 +17,43 @@ test "a design that's swapped for a blueprint can be had back after a reload" {
 
   choose_blueprint(tab, "Your design 1")
   expect figures(tab, "Desks") == ["30,740", "0", "9,260"]
+}
+
+fn saved_layout(tab: BrowserTab) -> Text? { tab.stored(:local, "layout") }
+
+fn menu_titles(tab: BrowserTab) -> List<Text> {
+  tab.click("Blueprints")
+  (items, summaries) = (tab.texts(css(".blueprints span")), tab.texts(css(".blueprints small")))
+  tab.press("escape")
+  List.filled_by(items.size, k => items[k].replace(summaries[k], "").trim())
+}
+
+// Each step takes a real browser a while, so this tries a few seeds.
+test "whatever the menu replaces can be chosen from it again, and is listed once" {
+  set_time_limit(300s)
+  var dice = random.new(each(0..2)), replaced = List<Text?>()
+  tab = open_without_gpu()
+  choose_blueprint(tab, "Relay")
+  for _ in 0..6 {
+    if dice.below(4) > 0 {
+      tab.click("Lobby")
+      click_at(tab, middle_of(22, 10 + dice.below(180)))
+    }
+
+    replaced.push(saved_layout(tab))
+    titles = menu_titles(tab)
+    choose_blueprint(tab, titles[dice.below(titles.size)])
+    if dice.below(3) == 0 { tab.press("control+z") }
+    if dice.below(3) == 0 { tab.reload() }
+  }
+
+  tab.reload()
+  var offered = List<Text?>()
+  for title in menu_titles(tab) {
+    choose_blueprint(tab, title)
+    offered.push(saved_layout(tab))
+  }
+
+  expect replaced.count(layout => not offered.has(layout)) == 0
+  expect Set.of(offered).size == offered.size > 5
 }
