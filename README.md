@@ -19,7 +19,8 @@ sit down, and every car's height is woven into a banner in the sky, which holds 
 - **Look closely.** Zoom in anywhere, or use the close-up to watch a lobby or follow one worker.
   People wear their floor's color, so you can see the dispatcher sorting them into cars.
 - **Compare designs.** Start from one of four blueprints, skip to the next rush or replay the first
-  morning, and read the report. The browser keeps your layout, but not the day's progress.
+  morning, and read the report. A layout of your own that you leave for another joins the blueprints'
+  menu, and stays there. The browser keeps your layouts, but not the undo history or the day's progress.
 
 Press `?` for the keys. Drawing a new shaft needs a pointer or a finger.
 

@@ -9,7 +9,11 @@ import ./tools { Change, Tool }
 live saved =
   storage.slot("layout", Blueprint.sky_lobbies.layout(), on.outside_change: { @history.clear() })
 
+// The history ends with the tab, so a design that gives way to another is saved here.
+live set_aside = storage.slot("designs", List<Layout>())
+
 pub live layout = @saved.value
+pub live own_designs = @set_aside.value
 pub var history = undo.History<Layout>.new(max_steps: 100)
 pub var tool = Tool.look
 
@@ -38,9 +42,15 @@ pub fn demolish_selected() {
   if @selected_bank is some(bank) { make(:demolish(bank.number, bank.footprint)) }
 }
 
-pub fn start_from(blueprint: Blueprint) {
+// Replaces the whole layout, and keeps the present one unless it's a blueprint.
+pub fn start_from(next: Layout) {
+  present = copy @layout
+  if not Blueprint.all.any(blueprint => blueprint.layout() == present) {
+    @set_aside.change(designs => if not designs.has(present) { designs.push(present) })
+  }
+
   @selected = none
-  adopt(blueprint.layout())
+  adopt(next)
 }
 
 pub fn step_back() {

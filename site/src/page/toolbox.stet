@@ -1,4 +1,4 @@
-// The buttons that choose a tool, undo a change or start again from a blueprint.
+// The buttons that choose a tool, undo a change or start again from another design.
 import icons { Drawing, Icon }
 import widgets/menus
 import ../rules/blueprints { Blueprint }
@@ -52,9 +52,24 @@ view Blueprints() {
   <menus.Menu class="worded" popup_class="blueprints">
     view label() { "Blueprints" }
     for blueprint in Blueprint.all {
-      <menus.MenuItem aria-label={blueprint.title} on.click={board.start_from(blueprint)}>
-        <span>{blueprint.title}<small>{blueprint.summary}</small></span>
-      </menus.MenuItem>
+      <Choice
+        title={blueprint.title}
+        summary={blueprint.summary}
+        on.pick={board.start_from(blueprint.layout())}
+      />
+    }
+    for place, design in board.own_designs key place {
+      <Choice
+        title="Your design {place + 1}"
+        summary="{design.banks.size.with_noun("bank", "banks")}, and {design.desk_count().with_commas()} desks left."
+        on.pick={board.start_from(design)}
+      />
     }
   </menus.Menu>
+}
+
+view Choice(title: Str, summary: Str, on.pick) {
+  <menus.MenuItem aria-label={title} on.click={on.pick()}>
+    <span>{title}<small>{summary}</small></span>
+  </menus.MenuItem>
 }
