@@ -57,3 +57,19 @@ test "whatever the menu replaces can be chosen from it again, and is listed once
   expect replaced.count(layout => not offered.has(layout)) == 0
   expect Set.of(offered).size == offered.size > 5
 }
+
+test "an undo doesn't hand the card, and the Delete key, to a bank that wasn't picked" {
+  set_time_limit(120s)
+  tab = open_without_gpu()
+  choose_blueprint(tab, "No transfers")
+  click_at(tab, middle_of(9, 10))
+  tab.click("Add a car")
+  tab.click("Undo")
+  expect tab.texts(css(".inspector h2")) == ["Local A"]
+
+  tab.click("Undo")
+  expect tab.texts(css(".inspector h2")) == []
+  tab.press("delete")
+  wait(300ms)
+  expect figures(tab, "Desks") == ["30,820", "0", "9,180"]
+}

@@ -207,6 +207,17 @@ test "a bank keeps its record of waits, unless it's replaced" {
   expect traffic.today.waits_at(0).count == 0 and traffic.today.waits_at(3).count > 100
 }
 
+test "a bank elsewhere with the same letter and floors doesn't get an old one's record" {
+  var layout = Layout()
+  _ = layout.build(:local, Footprint { left: 40, right: 40, bottom: street, top: 25 })
+  var traffic = Traffic.new(layout, 5 * hour)
+  run_until(edit traffic, 8 * hour)
+  expect traffic.today.waits_at(0).count > 100
+
+  traffic.rebuild(Blueprint.direct.layout())
+  expect traffic.today.waits_at(0).count == 0
+}
+
 // A run is a whole day, so this tries a few seeds in place of hundreds of generated inputs.
 test "however the tower is rebuilt under them, everyone gets home" {
   set_time_limit(300s)
