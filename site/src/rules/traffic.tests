@@ -1,7 +1,8 @@
-import random
+import random { Rng }
 import ./bank { Footprint }
 import ./blueprints { Blueprint }
 import ./lift { Booking }
+import ./score { Mean }
 import ./tinkering { edit_at_random, tinker }
 
 fn run_until(edit traffic: Traffic, time: Time) {
@@ -216,6 +217,39 @@ test "a bank elsewhere with the same letter and floors doesn't get an old one's 
 
   traffic.rebuild(Blueprint.direct.layout())
   expect traffic.today.waits_at(0).count == 0
+}
+
+// Two banks, drawn from so few choices that they often resemble another layout's.
+fn lookalikes(edit dice: Rng) -> Layout {
+  var layout = Layout()
+  while layout.banks.size < 2 {
+    left = 28 + dice.below(6)
+    shafts = Footprint { left, right: left + dice.below(2), bottom: street, top: 3 + dice.below(2) }
+    if layout.refusal(shafts) is none { _ = layout.build(:local, shafts) }
+  }
+
+  layout
+}
+
+// The column and the top floor of each car that a bank has in service.
+fn shafts_of(traffic: Traffic, number: Size) -> List<(Int, Int)> {
+  traffic.roll.lifts
+    .filter(lift => lift.bank.number == number and not lift.is_retired)
+    .map(lift => (lift.column, lift.bank.footprint.top))
+}
+
+test "a bank keeps its record just when it still has one of its shafts" {
+  set_time_limit(120s)
+  var dice = random.new(each(0..16)), traffic = Traffic.new(lookalikes(edit dice), 9 * hour)
+  run_until(edit traffic, 9 * hour + 5 * minute)
+  before = copy traffic
+  traffic.rebuild(lookalikes(edit dice))
+  for number in 0..2 {
+    record = before.today.waits_at(number)
+    is_kept = shafts_of(traffic, number).any(shaft => shafts_of(before, number).has(shaft))
+    expect record.count > 0
+    expect traffic.today.waits_at(number) == (if is_kept { record } else { Mean {} })
+  }
 }
 
 // A run is a whole day, so this tries a few seeds in place of hundreds of generated inputs.
