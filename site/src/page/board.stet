@@ -17,25 +17,34 @@ pub live own_designs = @set_aside.value
 pub var history = undo.History<Layout>.new(max_steps: 100)
 pub var tool = Tool.look
 
-// The number of the bank that's being inspected.
-var selected: Size? = none
-pub live selected_bank: Bank? = @layout.banks.first_where(bank => bank.number == @selected)
+// The bank that's being inspected, as it was before the latest change, and as it is now.
+var selected: Bank? = none
+
+pub live selected_bank: Bank? = if @selected is some(bank) {
+  @layout.version_of(bank)
+} else {
+  none
+}
 
 pub fn pick_up(next: Tool) { @tool = next }
 
-pub fn select(bank: Size?) { @selected = bank }
+pub fn select(number: Size?) {
+  @selected = @layout.banks.first_where(bank => bank.number == number)
+}
 
 // Makes this the layout, as one step that can be undone.
 pub fn adopt(next: Layout) {
   if next == @layout { return }
+  @selected = @selected_bank
   @history.record(@layout)
   @saved.set(next)
 }
 
 pub fn make(change: Change) {
   var next = copy @layout
-  @selected = change.apply(edit next)
+  altered = change.apply(edit next)
   adopt(next)
+  select(altered)
 }
 
 pub fn demolish_selected() {

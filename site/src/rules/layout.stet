@@ -85,6 +85,16 @@ pub fn Layout.bank(self, number: Size) -> read Bank? {
   @banks.first_where(bank => bank.number == number)
 }
 
+// What has become of a bank from another layout. Numbers are reused, so it's only the same bank if
+// it still has one of its shafts.
+pub fn Layout.version_of(self, former: Bank) -> read Bank? {
+  @banks.first_where(
+    bank => bank.number == former.number
+      and bank.runs_like(former)
+      and bank.footprint.overlaps(former.footprint)
+  )
+}
+
 pub fn Layout.has_room_for(self, footprint: Footprint) -> Bool {
   @refusal(footprint) is none | some(:too_short)
 }

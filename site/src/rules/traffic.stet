@@ -1,6 +1,5 @@
 // The tower's day: it wakes each worker when they're due, and decides what they do next.
 import ./agenda { Time, day, hour, minute }
-import ./bank { Bank }
 import ./building { Building }
 import ./census { Activity }
 import ./diary { Diary, Errand, scramble }
@@ -56,7 +55,8 @@ pub fn Traffic.rebuild(edit self, layout: Layout) {
 
   // A new bank may have been given an old one's number, but shouldn't get its record.
   @today.waits_by_bank.retain(
-    (number, _) => is_same_run(before.layout.bank(number), layout.bank(number))
+    (number, _) => before.layout.bank(number) is some(former)
+      and layout.version_of(former) is not none
   )
 
   // Word of a change to their own office takes a while to reach people at home.
@@ -71,10 +71,6 @@ pub fn Traffic.rebuild(edit self, layout: Layout) {
 
   // Whoever has lost their desk or their queue acts now, before another change can restore it.
   @wake_those_due()
-}
-
-fn is_same_run(before: read Bank?, after: read Bank?) -> Bool {
-  before is some(one) and after is some(other) and one.runs_like(other)
 }
 
 fn Traffic.hasten(edit self, id: WorkerId, time: Time) {
