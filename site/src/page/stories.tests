@@ -37,3 +37,11 @@ test "an empty tower has someone to follow, who says why they're at home" {
   expect of_worker(traffic, 77).detail == "At home, since no car leads to their floor"
   expect of_floor(traffic, street) == Caption { title: "Street lobby", detail: "0 waiting" }
 }
+
+test "pointing at the upper half of a sky lobby counts the crowd that's in it" {
+  var traffic = Traffic.new(Blueprint.sky_lobbies.layout(), 5 * hour)
+  while traffic.now() < 9 * hour { traffic.tick() }
+  waiting = traffic.roll.lifts.sum(lift => queue_length(lift, 50))
+  expect waiting > 100
+  expect of_floor(traffic, 51) == Caption { title: "Sky lobby 50", detail: "{waiting} waiting" }
+}
