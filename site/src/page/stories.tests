@@ -1,3 +1,4 @@
+import random
 import ../rules/agenda { hour }
 import ../rules/blueprints { Blueprint }
 import ../rules/layout { Layout }
@@ -44,4 +45,16 @@ test "pointing at the upper half of a sky lobby counts the crowd that's in it" {
   waiting = traffic.roll.lifts.sum(lift => queue_length(lift, 50))
   expect waiting > 100
   expect of_floor(traffic, 51) == Caption { title: "Sky lobby 50", detail: "{waiting} waiting" }
+}
+
+test "only a floor of offices is called a floor, and the rest are named for their lobby" {
+  var dice = random.new(each(0..6)), layout = Layout()
+  for _ in 0..60 { layout.set_lobby(dice.below(tower.levels), true) }
+  traffic = Traffic.new(layout, 5 * hour)
+  for floor in 1..tower.levels {
+    title = of_floor(traffic, floor).title
+    expect (title == "Floor {floor}") == layout.has_offices_on(floor)
+    expect (title == "Sky lobby {floor}") == layout.is_lobby(floor)
+    expect title == "Sky lobby {floor - 1}" or title.ends_with(" {floor}")
+  }
 }
