@@ -26,12 +26,13 @@ var caption = Caption {}
 // Watches the lobby that's at this point, or follows the worker whose desk is.
 pub fn watch_at(point: Vec2, layout: Layout) {
   bay = space.nearest_bay(point)
-  if layout.has_offices_on(bay.floor) and tower.offices.bays.find(bay) is some(office) {
+  if layout.lobby_at(bay.floor) is some(lobby) {
+    @subject = :lobby(lobby)
+    @center = point
+  } else {
+    office = tower.offices.bays.find(bay) else panic("the nearest bay is inside the tower")
     desk = (shading.fract(space.column_at(point.x)) * 4).to_int_clamped(0, 3)
     @subject = :worker(office * tower.desks_per_bay + desk)
-  } else {
-    @subject = :lobby(if layout.is_lobby(bay.floor) { bay.floor } else { bay.floor - 1 })
-    @center = point
   }
 }
 

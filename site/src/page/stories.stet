@@ -10,13 +10,14 @@ pub fn queue_length(lift: Lift, floor: Floor) -> Int {
   lift.waiting.count(booking => booking.trip.from == floor)
 }
 
-pub fn of_floor(traffic: Traffic, floor: Floor) -> Caption {
-  is_lobby = traffic.building.layout.is_lobby(floor)
+pub fn of_floor(traffic: Traffic, level: Floor) -> Caption {
+  lobby = traffic.building.layout.lobby_at(level)
+  floor = lobby else level
   waiting = traffic.roll.lifts.sum(lift => queue_length(lift, floor))
   Caption {
     title: if floor == street {
       "Street lobby"
-    } else if is_lobby {
+    } else if lobby is not none {
       "Sky lobby {floor}"
     } else {
       "Floor {floor}"

@@ -38,6 +38,14 @@ pub fn Layout.has_offices_on(self, floor: Floor) -> Bool {
   floor != street and not @sky_lobbies.any(lobby => lobby <= floor <= lobby + 1)
 }
 
+// The lobby that this floor is a part of.
+pub fn Layout.lobby_at(self, floor: Floor) -> Floor? {
+  claim (result is none) == @has_offices_on(floor)
+  claim if result is some(lobby) { @is_lobby(lobby) and lobby <= floor <= lobby + 1 }
+
+  if @is_lobby(floor) { floor } else if @sky_lobbies.has(floor - 1) { floor - 1 } else { none }
+}
+
 pub fn Layout.has_office(self, bay: Bay) -> Bool {
   // A shaft takes every office that it passes, whether or not it stops there.
   claim every bank in @banks { not (result and bank.footprint.covers(bay)) }
