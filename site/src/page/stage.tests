@@ -1,5 +1,5 @@
 import shading { vec2 }
-import test_tabs { css, open_blank_tab, wait }
+import test_tabs { BrowserTab, css, open_blank_tab, wait }
 import ../visitor {
   choose_blueprint, click_at, drag, figures, let_go, middle_of, number_in, open_without_gpu,
   picture,
@@ -121,4 +121,33 @@ test "the tower can still be changed when the browser won't save it" {
   tab.set_storage_full(true)
   choose_blueprint(tab, "No transfers")
   expect figures(tab, "Desks") == ["21,000", "0", "19,000"]
+}
+
+fn press_all(tab: BrowserTab, keys: [Str]) {
+  for key in keys { tab.press(key) }
+  wait(300ms)
+}
+
+test "with only a keyboard, a shaft can be drawn, a lobby made and a worker followed" {
+  set_time_limit(120s)
+  tab = open_without_gpu()
+  choose_blueprint(tab, "Empty shell")
+  press_all(tab, ["2", "enter", "enter", "shift+up", "shift+up", "right", "right"])
+  expect tab.texts(css(".price")) == ["3 cars from the street to 20: takes 240 desks"]
+  press_all(tab, ["enter"])
+  expect figures(tab, "Desks") == ["4,880", "34,880", "240"]
+
+  press_all(tab, ["4", "enter"])
+  expect figures(tab, "Desks") == ["4,636", "34,624", "740"]
+  expect tab.texts(css(".lens strong")) == ["Sky lobby 20"]
+
+  // Escape drops a stroke, and then puts the marker away.
+  press_all(tab, ["2", "shift+left", "enter", "shift+down", "escape", "down"])
+  expect tab.texts(css(".lens strong")) == ["Floor 9"] and tab.count(css(".price")) == 0
+  press_all(tab, ["escape"])
+  expect tab.texts(css(".lens strong")) == ["Street lobby"]
+  expect figures(tab, "Desks") == ["4,636", "34,624", "740"]
+
+  press_all(tab, ["1", "enter", "up", "left", "enter"])
+  expect tab.texts(css(".lens strong")) == ["Worker 127, of floor 1"]
 }
