@@ -1,9 +1,13 @@
+import json
+import random { Rng }
 import shading { vec2 }
 import test_tabs { BrowserTab, css, open_blank_tab, wait }
+import ../rules/blueprints { Blueprint }
 import ../visitor {
   choose_blueprint, click_at, drag, figures, let_go, middle_of, number_in, open_without_gpu,
   picture,
 }
+import ./tools { Tool }
 
 with test_tabs
 
@@ -150,4 +154,48 @@ test "with only a keyboard, a shaft can be drawn, a lobby made and a worker foll
 
   press_all(tab, ["1", "enter", "up", "left", "enter"])
   expect tab.texts(css(".lens strong")) == ["Worker 127, of floor 1"]
+}
+
+fn steer_marker(tab: BrowserTab, from: Bay, to: Bay) {
+  press_arrows(tab, to.column - from.column, "right", "left")
+  press_arrows(tab, to.floor - from.floor, "up", "down")
+}
+
+fn press_arrows(tab: BrowserTab, distance: Int, forward: Str, back: Str) {
+  arrow = if distance > 0 { forward } else { back }
+  for _ in 0..distance.abs() / 10 { tab.press("shift+{arrow}") }
+  for _ in 0..distance.abs() % 10 { tab.press(arrow) }
+}
+
+// These columns are inside the tower all the way up.
+fn any_bay(edit dice: Rng) -> Bay { Bay { floor: dice.below(201), column: 17 + dice.below(30) } }
+
+test "the keys can make any stroke of any tool, whether or not the view is zoomed" {
+  set_time_limit(300s)
+  var dice = random.new(7), layout = Blueprint.sky_lobbies.layout()
+  var marker = Bay { floor: 0, column: 32 }
+  tab = open_without_gpu()
+  tab.click("Pause")
+  press_all(tab, ["1", "enter"])
+  for round in 0..2 {
+    for tool in Tool.all[1..] {
+      var stroke = Stroke { tool, from: marker, to: marker }
+      while stroke.from == stroke.to or stroke.change(layout) is none {
+        stroke = Stroke { tool, from: any_bay(edit dice), to: any_bay(edit dice) }
+      }
+
+      tab.press("{Int(tool) + 1}")
+      steer_marker(tab, marker, stroke.from)
+      if tool is :local | :express | :stops { tab.press("enter") }
+      if round == 1 { tab.press("+") }
+      steer_marker(tab, stroke.from, stroke.to)
+      tab.press("enter")
+
+      marker = stroke.to
+      _ = stroke.change(layout)?.apply(edit layout)
+      expect tab.stored(:local, "layout") == json.encode(layout)
+    }
+  }
+
+  expect tab.is_visible("Show the whole tower")
 }
