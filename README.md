@@ -22,7 +22,7 @@ sit down, and every car's height is woven into a banner in the sky, which holds 
   morning, and read the report. A layout of your own that you leave for another joins the blueprints'
   menu, and stays there. The browser keeps your layouts, but not the undo history or the day's progress.
 
-Press `?` for the keys. Drawing a new shaft needs a pointer or a finger.
+Press `?` for the keys. To draw with them, pick a tool by its number, and press Enter for a marker.
 
 ## Rules that the brief left open
 

@@ -66,6 +66,11 @@ pub fn Camera.point_under(self, x: F64, y: F64) -> Vec2 {
   vec2(F32(across), F32(down))
 }
 
+pub fn Camera.pixel_of(self, point: Vec2) -> (F64, F64) {
+  place = @placement()
+  (place.x + F64(point.x) * place.scale, place.y + F64(point.y) * place.scale)
+}
+
 pub fn Camera.view(self) -> Camera2d {
   top_left = @point_under(0.0, 0.0)
   Camera2d { top_left, size: @point_under(@width, @height) - top_left }

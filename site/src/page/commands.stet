@@ -45,7 +45,10 @@ pub fn show_help() { @shows_help = true }
 pub fn press(event: KeyEvent) {
   chosen = @listener.press(event, commands) else return
   match chosen {
-    :pick_up(tool) => board.pick_up(tool)
+    :pick_up(tool) => {
+      board.pick_up(tool)
+      stage.focus()
+    }
     :pause => clock.toggle_pause()
     :skip => clock.skip_ahead()
     :follow => lens.follow_someone()
@@ -54,7 +57,7 @@ pub fn press(event: KeyEvent) {
     :redo => board.step_forward()
     :demolish => board.demolish_selected()
     :cancel => {
-      stage.cancel_stroke()
+      stage.cancel()
       board.select(none)
     }
     :help => show_help()
@@ -73,6 +76,9 @@ pub view Help() {
       </p>
       <p>
         "The banner traces every car's height. The last few minutes are next to the tower, and this morning is out at the far end. Full cars leave brighter threads."
+      </p>
+      <p class="wide-only">
+        "To draw with the keyboard, pick a tool by its number, and press Enter for a marker. The arrows move it, ten at a time with Shift. Enter then clicks, or sets each end of a drag, and Escape puts it away."
       </p>
       <shortcuts.Sheet commands={commands} class="wide-only"/>
       <footer><button on.click={@shows_help = false}>"Back to the tower"</button></footer>

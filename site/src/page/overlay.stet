@@ -19,6 +19,14 @@ pub fn outlines() -> List<Mark> {
   }
 
   if stage.draft is some(change) { found.push(preview(change)) }
+  if stage.marked is some(bay) {
+    found.push(Mark {
+      area: area_of(Footprint.between(bay, bay)),
+      color: rgb(3, 3, 3),
+      is_ring: true,
+    })
+  }
+
   found
 }
 

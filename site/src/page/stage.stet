@@ -1,5 +1,5 @@
-// The main canvas, and what the pointer does on it. With a drawing tool, one finger or the main
-// button draws, and a second finger or any other button pans.
+// The main canvas, and what the pointer and the keys do on it. With a drawing tool, one finger or
+// the main button draws, and a second finger or any other button pans.
 import browser
 import shading { Vec2, vec2 }
 import extra/gestures { Pointers }
@@ -8,6 +8,7 @@ import ../rules/tower { Bay }
 import ./board
 import ./camera { Camera }
 import ./lens
+import ./marker
 import ./tools { Stroke, advice_for }
 
 // The ends of a stroke are drawn to a lobby that's within this many pixels.
@@ -20,6 +21,9 @@ var pointers = Pointers.new()
 // Where the pointer is in the window, and the bay in which the stroke that it's drawing began.
 var cursor: (F64, F64)? = none
 var stroke_start: Bay? = none
+
+// While the keyboard's marker is out, it takes the pointer's place.
+pub var marked: Bay? = none
 
 // Where the pointer is in the world, while it's over the tower or is drawing.
 pub live pointed_at: Vec2? = point_in_play()
@@ -35,7 +39,10 @@ live pointer_note: Text? = if @draft is some(change) {
   none
 }
 
+live note_position = @marked.map(bay => @camera.pixel_of(space.middle_of(bay))) else @cursor
+
 fn point_in_play() -> Vec2? {
+  if @marked is some(bay) { return space.middle_of(bay) }
   (x, y) = try @cursor
   point = @camera.point_under(x, y)
   if @stroke_start is not none or space.is_on_tower(point) { point } else { none }
@@ -44,7 +51,12 @@ fn point_in_play() -> Vec2? {
 fn stroke() -> Stroke? {
   to = space.nearest_bay(try @pointed_at)
   snap = (snap_pixels / @camera.pixels_per_floor()).to_int_clamped(0, 3)
-  Stroke { tool: board.tool, from: @stroke_start else to, to, snap }
+  Stroke {
+    tool: board.tool,
+    from: @stroke_start else to,
+    to,
+    snap: if @marked is none { snap } else { 0 },
+  }
 }
 
 task follow_window {
@@ -60,9 +72,20 @@ pub fn show_whole() { @camera.show_whole() }
 // It aims a little above the street, or half of the window would be water.
 pub fn zoom_to(point: Vec2) { @camera.look_at(vec2(point.x, min(point.y, -9)), 26.0) }
 
-pub fn cancel_stroke() { @stroke_start = none }
+pub fn focus() { Window.focus("stage") }
+
+// Drops the stroke that's being drawn, or if there's none, puts the marker away.
+pub fn cancel() {
+  if @stroke_start is none { @marked = none }
+  @stroke_start = none
+}
+
+fn put_marker_away() {
+  if @marked is not none { (@marked, @stroke_start) = (none, none) }
+}
 
 fn press(event: PointerEvent) {
+  put_marker_away()
   @pointers.press(event)
   (@cursor, @stroke_start) = ((event.x, event.y), none)
   if board.tool != :look and event.button == 0 and @pointers.count() == 1 {
@@ -71,6 +94,7 @@ fn press(event: PointerEvent) {
 }
 
 fn move(event: PointerEvent) {
+  put_marker_away()
   @cursor = (event.x, event.y)
   if @pointers.move(event) is some(motion) and @stroke_start is none { @camera.follow(motion) }
 }
@@ -99,18 +123,44 @@ fn inspect() {
 
 fn steer(event: KeyEvent) {
   (width, height) = Window.size()
-  if gestures.key(event, F64(width), F64(height)) is some(motion) { @camera.follow(motion) }
+  if event.key == "Enter" {
+    if not event.repeat { press_enter() }
+  } else if @marked is some(bay) and marker.moved(bay, event) is some(next) {
+    @marked = next
+  } else if gestures.key(event, F64(width), F64(height)) is some(motion) {
+    @camera.follow(motion)
+  }
+
+  if @marked is some(bay) {
+    @camera.look_at(space.middle_of(bay), @camera.pixels_per_floor())
+  }
+}
+
+// Enter brings the marker out. After that it clicks, or sets one end of a stroke.
+fn press_enter() {
+  if @marked is none {
+    (@marked, @cursor, @stroke_start) = (marker.first_place(@camera), none, none)
+  } else if board.tool == :look {
+    inspect()
+    put_marker_away()
+  } else if board.tool.is_dragged() and @stroke_start is none {
+    @stroke_start = @marked
+  } else {
+    if @draft is some(change) { board.make(change) }
+    @stroke_start = none
+  }
 }
 
 pub view Stage() {
   <canvas
     id="stage"
     role="img"
-    aria-label="A cutaway tower of two hundred floors. The arrow keys pan, and plus and minus zoom."
+    aria-label="A cutaway tower of two hundred floors. The arrow keys pan, plus and minus zoom, and Enter brings out a marker to draw with."
     tabindex="0"
     class.drawing={board.tool != :look}
     on.mount={@canvas = element}
     on.keydown={steer(event)}
+    on.blur={put_marker_away()}
     on.pointerdown={press(event)}
     on.pointermove={move(event)}
     on.pointerup={lift(event)}
@@ -119,7 +169,7 @@ pub view Stage() {
     on.contextmenu.prevent={}
     on.wheel.prevent={@camera.follow(gestures.wheel(event, always_zooms: true))}
   ></canvas>
-  if @pointer_note is some(note) and @cursor is some((x, y)) {
+  if @pointer_note is some(note) and @note_position is some((x, y)) {
     <p class="price" role="status" style.left="{x}px" style.top="{y}px">{note}</p>
   }
 }

@@ -14,6 +14,9 @@ pub table Tool | title: Str | hint: Str {
   demolish     | "Demolish" | "Click a shaft or a lobby, and get its offices back."
 }
 
+// Whether a stroke has two ends, where a click would do for the other tools.
+pub fn Tool.is_dragged(self) -> Bool { self is :local | :express | :stops }
+
 // What to tell someone whose stroke would do nothing.
 pub table advice_for(tool: Tool) -> Str {
   :local or :express => "Start in an office, and drag up or down"

@@ -33,6 +33,10 @@ pub fn is_on_tower(at: Vec2) -> Bool {
   -roof - 1 < at.y < 1 and at.x.abs() < half_width_of(nearest_bay(at).floor) + 0.5
 }
 
+pub fn middle_of(bay: Bay) -> Vec2 {
+  shading.vec2(column_x(F32(bay.column) + 0.5), -elevation(F32(bay.floor) + 0.5))
+}
+
 // The bay of the tower that's nearest to a point.
 pub fn nearest_bay(at: Vec2) -> Bay {
   level = floor(level_at(at.y)).to_int_clamped(0, tower.top_floor)
@@ -42,6 +46,5 @@ pub fn nearest_bay(at: Vec2) -> Bay {
 }
 
 test "a point in the middle of a bay picks that bay" (bay: Bay) {
-  at = shading.vec2(column_x(F32(bay.column) + 0.5), -elevation(F32(bay.floor) + 0.5))
-  expect (nearest_bay(at) == bay) == tower.is_inside(bay.floor, bay.column)
+  expect (nearest_bay(middle_of(bay)) == bay) == tower.is_inside(bay.floor, bay.column)
 }
