@@ -199,3 +199,12 @@ test "the keys can make any stroke of any tool, whether or not the view is zoome
 
   expect tab.is_visible("Show the whole tower")
 }
+
+test "the price of a low shaft isn't hidden behind the close-up" {
+  set_time_limit(120s)
+  tab = open_without_gpu()
+  tab.click("Local")
+  drag(tab, middle_of(55, 0), middle_of(56, 20))
+  expect tab.texts(css(".price")) == ["2 cars from the street to 20: takes 160 desks"]
+  expect not tab.bounding_box(css(".price")).overlaps(tab.bounding_box(css(".lens")))
+}
