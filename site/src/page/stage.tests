@@ -208,3 +208,25 @@ test "the price of a low shaft isn't hidden behind the close-up" {
   expect tab.texts(css(".price")) == ["2 cars from the street to 20: takes 160 desks"]
   expect not tab.bounding_box(css(".price")).overlaps(tab.bounding_box(css(".lens")))
 }
+
+test "wherever a drag goes, its price is in the window and clear of the controls" {
+  set_time_limit(300s)
+  tab = open_without_gpu()
+  click_at(tab, middle_of(45, 30))
+  tab.click("Local")
+  drag(tab, middle_of(22, 0), middle_of(22, 20))
+  for (width, height) in [(760, 700), (1000, 738), (1800, 900)] {
+    tab.resize(width, height)
+    controls = [".panel", ".lens", ".inspector"].map(part => tab.bounding_box(css(part)))
+    for spot in 0..20 {
+      tab.point_at(
+        picture,
+        F64((width - 2) * (spot % 5) / 4 + 1),
+        F64((height - 2) * (spot / 5) / 3 + 1),
+      )
+      note = tab.bounding_box(css(".price"))
+      expect controls.count(box => box.overlaps(note)) == 0
+      expect 0.0 <= note.x <= F64(width) - note.width and 0.0 <= note.y <= F64(height) - note.height
+    }
+  }
+}
