@@ -9,6 +9,8 @@
   --faint: #a3a9cc;
   --gold: #ffc266;
   --alarm: #ff7587;
+  --lens-width: clamp(260px, 30vw, 520px);
+  --inspector-width: 290px;
 }
 
 html, body { height: 100%; overflow: hidden; background: #0a0c1e; }
@@ -83,7 +85,7 @@ h1 { font: italic 500 21px/1.2 Georgia, "Times New Roman", serif; color: var(--g
   position: fixed;
   right: 14px;
   bottom: 14px;
-  width: clamp(260px, 30vw, 520px);
+  width: var(--lens-width);
   margin: 0;
   overflow: hidden;
   border: 1px solid rgb(255 194 102 / 0.45);
@@ -113,9 +115,16 @@ h1 { font: italic 500 21px/1.2 Georgia, "Times New Roman", serif; color: var(--g
 .blueprints [role="menuitem"] { height: auto; padding-block: 6px; white-space: normal; text-align: start; }
 .blueprints small { display: block; color: var(--faint); }
 
+/* It follows the pointer, but stays in the strip between the panel and the cards on the right. */
 .price {
+  --strip-left: 308px;
+  --strip-right: calc(100vw - max(var(--lens-width), var(--inspector-width)) - 22px);
   position: fixed;
-  translate: 16px -130%;
+  inset: 0 auto auto 0;
+  max-width: calc(var(--strip-right) - var(--strip-left));
+  translate:
+    clamp(var(--strip-left), var(--x) + 16px, var(--strip-right) - 100%)
+    clamp(4px, var(--y) - 130%, 100vh - 100% - 4px);
   padding: 4px 9px;
   border-radius: 6px;
   background: var(--glass);
@@ -128,7 +137,7 @@ h1 { font: italic 500 21px/1.2 Georgia, "Times New Roman", serif; color: var(--g
   position: fixed;
   top: 14px;
   right: 14px;
-  width: 290px;
+  width: var(--inspector-width);
   padding: 10px 14px 14px;
   display: grid;
   gap: 8px;
@@ -180,5 +189,5 @@ h1 { font: italic 500 21px/1.2 Georgia, "Times New Roman", serif; color: var(--g
   .lens p { flex-basis: 100%; }
   .lens .strip, .lens .strip > button { flex: 1; }
   .inspector { top: 68px; right: 6px; left: 6px; width: auto; }
-  .price { left: 8px !important; top: auto !important; bottom: 120px; translate: none; }
+  .price { inset: auto auto 120px 8px; max-width: none; translate: none; }
 }

@@ -170,6 +170,6 @@ pub view Stage() {
     on.wheel.prevent={@camera.follow(gestures.wheel(event, always_zooms: true))}
   ></canvas>
   if @pointer_note is some(note) and @note_position is some((x, y)) {
-    <p class="price" role="status" style.left="{x}px" style.top="{y}px">{note}</p>
+    <p class="price" role="status" style.--x="{x}px" style.--y="{y}px">{note}</p>
   }
 }

@@ -207,6 +207,11 @@ test "the price of a low shaft isn't hidden behind the close-up" {
   drag(tab, middle_of(55, 0), middle_of(56, 20))
   expect tab.texts(css(".price")) == ["2 cars from the street to 20: takes 160 desks"]
   expect not tab.bounding_box(css(".price")).overlaps(tab.bounding_box(css(".lens")))
+
+  // Where there's room, it's beside the pointer.
+  tab.point_at(picture, 320.0, 400.0)
+  note = tab.bounding_box(css(".price"))
+  expect note.x == 336.0 and 380.0 < note.y + note.height < 400.0
 }
 
 test "wherever a drag goes, its price is in the window and clear of the controls" {
