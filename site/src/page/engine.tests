@@ -103,3 +103,16 @@ test "clicking about at random breaks nothing" {
 
   expect tab.texts(css("h1")) == ["A Tower Full of Elevators"]
 }
+
+test "the help and the report open at their beginnings, in a window that's too short for them" {
+  set_time_limit(120s)
+  tab = open_without_gpu()
+  tab.resize(each(1000, 390), 420)
+  for (button, sheet) in [("Help", ".help"), ("Report", ".report")] {
+    tab.click(button)
+    wait(300ms)
+    expect tab.bounding_box(css("{sheet} > :first-child")).y >= 0.0
+    expect tab.bounding_boxes(css("{sheet} h2"))[0].y >= tab.bounding_box(css(sheet)).y
+    tab.press("escape")
+  }
+}
