@@ -169,6 +169,9 @@ h1 { font: italic 500 21px/1.2 Georgia, "Times New Roman", serif; color: var(--g
 .help { width: min(600px, 94vw); max-width: none; }
 .help .shortcuts { font-size: 12px; }
 
+/* A sheet's title takes the focus, so that it opens at the top. */
+:is(.help, .report) h2 { outline: none; }
+
 /* On a phone, the panel splits into a bar above and a bar below, and the figures move to the report.
    The width and the bars' heights have to agree with camera.stet. */
 

@@ -67,7 +67,7 @@ pub fn press(event: KeyEvent) {
 pub view Help() {
   if @shows_help {
     <dialog.Dialog class="help" aria-label="Help" on.close={@shows_help = false}>
-      <h2>"How the tower works"</h2>
+      <h2 tabindex="-1" autofocus>"How the tower works"</h2>
       <p>
         "It has a desk for each of forty thousand workers, until you start drawing. A shaft takes four desks from every floor of offices that it passes, and a lobby takes two whole floors. Offices that can't be reached turn red."
       </p>

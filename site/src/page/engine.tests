@@ -111,8 +111,9 @@ test "the help and the report open at their beginnings, in a window that's too s
   for (button, sheet) in [("Help", ".help"), ("Report", ".report")] {
     tab.click(button)
     wait(300ms)
-    expect tab.bounding_box(css("{sheet} > :first-child")).y >= 0.0
-    expect tab.bounding_boxes(css("{sheet} h2"))[0].y >= tab.bounding_box(css(sheet)).y
+    expect tab.bounding_box(css("{sheet} > :first-child")).y
+      >= tab.bounding_box(css(sheet)).y
+      >= 0.0
     tab.press("escape")
   }
 }

@@ -41,13 +41,14 @@ fn bank_row(bank: Bank, today: Score) -> BankRow {
 
 pub view Report(on.close) {
   <dialog.Dialog class="report" aria-label="Report" on.close={on.close()}>
+    <h2 tabindex="-1" autofocus>"How the tower is doing"</h2>
     <div class="narrow-only"><Ledger/></div>
-    <h2>"Day by day"</h2>
+    <h3>"Day by day"</h3>
     <p class="hint">
       "A good tower gets many people to their desks, quickly. More shafts make for quicker journeys, and fewer desks."
     </p>
     <Days/>
-    <h2>"The banks today"</h2>
+    <h3>"The banks today"</h3>
     <Banks
       on.pick={
         board.select(value)
