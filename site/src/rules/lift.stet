@@ -268,6 +268,10 @@ pub spec fn Lift.is_in_the_way_of(self, other: Lift) -> Bool {
     and @bank.footprint.overlaps(other.bank.footprint)
 }
 
+pub spec fn Lift.continues(self, former: Lift) -> Bool {
+  not @is_retired and @column == former.column and @car == former.car and @waiting == former.waiting
+}
+
 // Moves the lift to its place among these banks, or else retires it, and returns its queue.
 pub fn Lift.refit(edit self, banks: [Bank]) -> List<Booking> {
   claim identical(@car, old @car) and @column == old @column and @bank.runs_like(old @bank)

@@ -171,7 +171,18 @@ pub fn Roll.rebuild(edit self, banks: [Bank]) {
   claim @is_within(banks)
   claim every bank in banks { @has_cars(bank, bank.footprint.right + 1) }
 
+  // A car whose shaft remains is still in service, with its passengers and its bookings.
+  claim every former in old @lifts {
+    if banks.any(bank => former.belongs_in(bank)) { @lifts.any(lift => lift.continues(former)) }
+  }
+
   for place in 0..@lifts.size {
+    invariant @lifts.size == old @lifts.size and @lifts[place..] == (old @lifts)[place..]
+    invariant every earlier in 0..place {
+      spec former = (old @lifts)[earlier]
+      if banks.any(bank => former.belongs_in(bank)) { @lifts[earlier].continues(former) }
+    }
+
     invariant every earlier in 0..place {
       @lifts[earlier].is_retired or banks.has(@lifts[earlier].bank)
     }
@@ -180,7 +191,9 @@ pub fn Roll.rebuild(edit self, banks: [Bank]) {
   }
 
   @scrap_finished_lifts()
+  spec kept = @lifts
   for bank in banks {
+    invariant @lifts.size >= kept.size and @lifts[..kept.size] == kept
     invariant @is_within(banks)
 
     @add_cars(bank, banks)
@@ -225,6 +238,7 @@ fn Roll.add_lift(edit self, take added: Lift) {
 
 fn Roll.scrap_finished_lifts(edit self) {
   claim every lift in @lifts { (old @lifts).has(lift) }
+  claim every lift in old @lifts { lift.is_retired or @lifts.has(lift) }
 
   @lifts.retain(lift => not (lift.is_retired and lift.is_empty()))
 }
@@ -233,6 +247,9 @@ fn Roll.refit(edit self, place: Size, banks: [Bank]) {
   require place < @lifts.size
   claim @lifts == (old @lifts).with_item_at(place, @lifts[place])
   claim @lifts[place].is_retired or banks.has(@lifts[place].bank)
+  claim if banks.any(bank => (old @lifts)[place].belongs_in(bank)) {
+    @lifts[place].continues((old @lifts)[place])
+  }
 
   queue = @lifts[place].refit(banks)
   for done, booking in queue {

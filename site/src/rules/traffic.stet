@@ -165,6 +165,7 @@ fn Traffic.call_car(edit self, id: WorkerId, trip: Trip) {
   proved require id < @workers.size and trip.from == @workers[id].at.floor
   proved require trip.to == @workers[id].goal.floor or @building.layout.is_lobby(trip.to)
   claim before Roll.hail(_, _, _, limit) { limit == 20 * 60 }
+  claim before Traffic.give_up(_, _) { Roll.hail(worker: id, trip: trip) returned none }
 
   if @roll.hail(id, trip, patience) is none { return @give_up(id) }
   edit person = @workers[id]
