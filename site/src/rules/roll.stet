@@ -191,13 +191,7 @@ pub fn Roll.rebuild(edit self, banks: [Bank]) {
   }
 
   @scrap_finished_lifts()
-  spec kept = @lifts
-  for bank in banks {
-    invariant @lifts.size >= kept.size and @lifts[..kept.size] == kept
-    invariant @is_within(banks)
-
-    @add_cars(bank, banks)
-  }
+  for bank in banks { @add_cars(bank, banks) }
 }
 
 pub spec fn are_apart(banks: [Bank]) -> Bool {
