@@ -11,6 +11,21 @@ sit down, and every car's height is woven into a banner in the sky, which holds 
     stet test    # needs Chromium for the tests of the page
     stet prove
 
+## Questions for the owner
+
+The brief doesn't settle these. Each gives what happens today, and then the alternative.
+
+1. **Should a real wait have a limit?** Only the quote has. With one car for the whole tower, people
+   have waited 45 minutes, and in other poor layouts over an hour. They could leave the queue instead.
+2. **Should someone give up while another car could come in time?** They're offered only the car that
+   adds the least delay. With six cars for the whole tower, about two in three of the morning's
+   refusals had another car within twenty minutes. They could take it, at a greater cost to the rest.
+3. **Should the walk between two banks take time?** Someone who calls at one bank can be given a car in
+   another, and boards as soon as it comes, even from across the tower. That flatters a layout whose
+   banks share floors and stand far apart. A call could go to just the bank that they're standing at.
+4. **Should a new car wait for a demolished one to empty?** They pass through each other, for as long
+   as the old one's last trip takes. Waiting would leave the new shaft idle for that time.
+
 ## What you can do
 
 - **Draw** locals and expresses by dragging up the tower, and drag wider for more cars. The price in
@@ -20,7 +35,7 @@ sit down, and every car's height is woven into a banner in the sky, which holds 
   People wear their floor's color, so you can see the dispatcher sorting them into cars.
 - **Compare designs.** Start from one of four blueprints, skip to the next rush or replay the first
   morning, and read the report. A layout of your own that you leave for another joins the blueprints'
-  menu, and stays there. The browser keeps your layouts, but not the undo history or the day's progress.
+  menu, and stays there. The browser keeps your layouts, but not the undo history or the days' scores.
 
 Press `?` for the keys. To draw with them, pick a tool by its number, and press Enter for a marker.
 
@@ -35,7 +50,7 @@ Press `?` for the keys. To draw with them, pick a tool by its number, and press 
   of over twenty minutes for the car that they're offered, gives up and goes home by the stairs. If
   they're on their own floor and only wanted lunch or a visit, they go back to their desk.
 - Only the quote is held to twenty minutes. Later calls can add stops ahead of a rider, who stays in
-  the queue, so in an overloaded tower a real wait can be close to half an hour, and has no set limit.
+  the queue, so a real wait has no limit.
 - You can rebuild at any time. A demolished car first delivers those who are aboard, and its queue
   plans again. Until it's empty it can share its column with a new car, even after an undo, and the
   two pass through each other. Someone whose desk is built over goes home.
@@ -79,13 +94,15 @@ These are only tested:
 - That a route is the quickest, and is found if there is one, which decides whose desk is in reach.
   Routes are compared with a slow search, on small towers.
 - That the price on the screen is the change in the ledger, and the means of waits and journeys.
+- That a layout which the menu replaces can be had back, that a bank's card and record stay with that
+  bank, and that the keys can make any stroke.
 - What's drawn: app.tests looks in the picture for the sky, windows, lobbies, shafts, cars, people and
   the weave. That's on Chromium's software GPU, and the page hasn't been tried on a real one.
 
 These are checked as it runs:
 
 - A saved layout isn't read if its banks overlap, stick out or share a number, or if it has the street
-  as a sky lobby.
+  as a sky lobby. The page then starts from the first blueprint, without saying so.
 - Only someone who is due can start something new, and it has to take less than a day. Anything else
   is a panic.
 
