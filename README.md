@@ -18,8 +18,8 @@ The brief doesn't settle these. Each gives what happens today, and then the alte
 1. **Should a real wait have a limit?** Only the quote has. With one car for the whole tower, people
    have waited 45 minutes, and in other poor layouts over an hour. They could leave the queue instead.
 2. **Should someone give up while another car could come in time?** They're offered only the car that
-   adds the least delay. With six cars for the whole tower, about two in three of the morning's
-   refusals had another car within twenty minutes. They could take it, at a greater cost to the rest.
+   adds the least delay. With six cars for the whole tower, two in three sample calls that would be
+   refused had another car within twenty minutes. They could take it, at a greater cost to the rest.
 3. **Should the walk between two banks take time?** Someone who calls at one bank can be given a car in
    another, and boards as soon as it comes, even from across the tower. That flatters a layout whose
    banks share floors and stand far apart. A call could go to just the bank that they're standing at.
