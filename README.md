@@ -11,21 +11,6 @@ sit down, and every car's height is woven into a banner in the sky, which holds 
     stet test    # needs Chromium for the tests of the page
     stet prove
 
-## Questions for the owner
-
-The brief doesn't settle these. Each gives what happens today, and then the alternative.
-
-1. **Should a real wait have a limit?** Only the quote has. With one car for the whole tower, people
-   have waited 45 minutes, and in other poor layouts over an hour. They could leave the queue instead.
-2. **Should someone give up while another car could come in time?** They're offered only the car that
-   adds the least delay. With six cars for the whole tower, two in three sample calls that would be
-   refused had another car within twenty minutes. They could take it, at a greater cost to the rest.
-3. **Should the walk between two banks take time?** Someone who calls at one bank can be given a car in
-   another, and boards as soon as it comes, even from across the tower. That flatters a layout whose
-   banks share floors and stand far apart. A call could go to just the bank that they're standing at.
-4. **Should a new car wait for a demolished one to empty?** They pass through each other, for as long
-   as the old one's last trip takes. Waiting would leave the new shaft idle for that time.
-
 ## What you can do
 
 - **Draw** locals and expresses by dragging up the tower, and drag wider for more cars. The price in
@@ -46,14 +31,15 @@ Press `?` for the keys. To draw with them, pick a tool by its number, and press 
   route that's usually quickest, without knowing how busy it is today.
 - A rider's call goes to every car that stops at both floors, in any bank. A car's estimate is for its
   first sweep that has room, and counts the rider's own time and the delay to all who are booked.
+- A rider is offered only the car that adds the least delay, even if another could come sooner.
 - Whoever has no desk, or no route to it, stays at home. Whoever has no route, or is quoted a wait
   of over twenty minutes for the car that they're offered, gives up and goes home by the stairs. If
   they're on their own floor and only wanted lunch or a visit, they go back to their desk.
 - Only the quote is held to twenty minutes. Later calls can add stops ahead of a rider, who stays in
-  the queue, so a real wait has no limit.
+  the queue, so a real wait has no limit. A long queue is how a poor design should look.
 - You can rebuild at any time. A demolished car first delivers those who are aboard, and its queue
-  plans again. Until it's empty it can share its column with a new car, even after an undo, and the
-  two pass through each other. Someone whose desk is built over goes home.
+  plans again. A new car doesn't wait for it to empty, even after an undo, so the two can share a
+  column and pass through each other. Someone whose desk is built over goes home.
 - While the clock is paused, only the last layout counts. Undoing a change then takes back all that
   it did, but once the clock has moved, whoever it has sent home stays there until tomorrow.
 - Closing a bank's doors only stops new calls. Those who have booked are still picked up and let out
