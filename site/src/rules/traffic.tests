@@ -68,6 +68,22 @@ test "in each furnished tower, everyone who has a desk gets to it and gets home 
   expect score.gave_up == 0 and traffic.today.reached_desk == 0
 }
 
+// No two banks of a blueprint share two floors, so nobody has a choice of banks.
+test "each blueprint's first day has its known waits and journeys, to the second" {
+  set_time_limit(120s)
+  (blueprint, means, totals) = each(
+    (Blueprint.sky_lobbies, (70, 199), (10_235_417, 18_318_045)),
+    (Blueprint.relay, (67, 249), (13_025_820, 23_712_007)),
+    (Blueprint.direct, (89, 172), (5_601_089, 10_524_782)),
+  )
+  var traffic = Traffic.new(blueprint.layout(), 5 * hour)
+  run_until(edit traffic, day)
+
+  score = traffic.past_days[0]
+  expect score.waits.seconds() == means.0 and score.journeys.seconds() == means.1
+  expect (score.waits.total, score.journeys.total) == totals
+}
+
 test "there's a morning rush, a lunch and an evening rush, with lulls between them" {
   set_time_limit(120s)
   var traffic = Traffic.new(Blueprint.sky_lobbies.layout(), 5 * hour), riding = List<Int>()
