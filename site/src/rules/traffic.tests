@@ -306,3 +306,54 @@ test "bursts of changes at any hour lose nobody, and leave nobody at a desk that
   run_audited(edit traffic, day + 3 * hour)
   expect_everyone_home(traffic)
 }
+
+// ## Walking between banks
+
+// Times each rider from their call. `earliest` is when they could be at their car's bank, and
+// `crossings` counts those who were given a car in another bank.
+data Stopwatch { earliest: Map<WorkerId, Time> = Map(), crossings: Int = 0, too_soon: Int = 0 }
+
+fn Stopwatch.watch(edit self, traffic: Traffic) {
+  now = traffic.now()
+  for lift in traffic.roll.lifts {
+    for rider in lift.car.aboard {
+      if @earliest.swap_remove(rider.worker) is some(time) and now < time { @too_soon += 1 }
+    }
+
+    for booking in lift.waiting {
+      (id, person) = (booking.worker, traffic.workers[booking.worker])
+      if person.since != now { continue }
+      walk = worker.walking_seconds(id, person.at.spot, worker.call_point(id, lift.bank.footprint))
+      @earliest[id] = now + walk
+      if walk > 0 { @crossings += 1 }
+    }
+  }
+}
+
+fn run_timed(edit traffic: Traffic, edit stopwatch: Stopwatch, until: Time) {
+  while traffic.now() < until {
+    stopwatch.watch(traffic)
+    traffic.tick()
+  }
+
+  stopwatch.watch(traffic)
+}
+
+const left_wall = Footprint { left: 0, right: 2, bottom: street, top: 20 }
+const right_wall = Footprint { left: 61, right: 63, bottom: street, top: 20 }
+
+fn locals_on(footprints: [Footprint]) -> Layout {
+  var layout = Layout()
+  for footprint in footprints { _ = layout.build(:local, footprint) }
+  layout
+}
+
+test "with a local at each wall, nobody boards sooner than they could have crossed the floor" {
+  set_time_limit(120s)
+  var traffic = Traffic.new(locals_on([left_wall, right_wall]), 5 * hour), stopwatch = Stopwatch {}
+  run_timed(edit traffic, edit stopwatch, day)
+  expect stopwatch.too_soon == 0
+
+  score = traffic.past_days[0]
+  expect (score.reached_desk, score.gave_up) == (4640, 0)
+}
