@@ -1,6 +1,7 @@
 import random { Rng }
 import ./bank { Footprint }
 import ./blueprints { Blueprint }
+import ./car { Kind }
 import ./lift { Booking }
 import ./score { Mean }
 import ./tinkering { edit_at_random, tinker }
@@ -356,4 +357,34 @@ test "with a local at each wall, nobody boards sooner than they could have cross
 
   score = traffic.past_days[0]
   expect (score.reached_desk, score.gave_up) == (4640, 0)
+}
+
+// Four banks of any kind and width, anywhere across the low floors, so that they share many doors.
+fn rivals(edit dice: Rng) -> Layout {
+  var layout = Layout()
+  while layout.banks.size < 4 {
+    (left, bottom) = (dice.below(61), [street, street, 6][dice.below(3)])
+    shafts = Footprint { left, right: left + dice.below(3), bottom, top: 12 + 6 * dice.below(3) }
+    if layout.refusal(shafts) is none { _ = layout.build(Kind.all[dice.below(4) / 3], shafts) }
+  }
+
+  layout
+}
+
+// A run is a whole day, so this tries a few seeds in place of hundreds of generated inputs.
+test "wherever banks stand, and however they're rebuilt, nobody boards before they could walk there" {
+  set_time_limit(300s)
+  var dice = random.new(each(0..12)), layout = rivals(edit dice), previous = rivals(edit dice)
+  var traffic = Traffic.new(layout, 5 * hour), stopwatch = Stopwatch {}
+  while traffic.now() < 19 * hour {
+    run_timed(edit traffic, edit stopwatch, traffic.now() + 1 + dice.below(hour))
+    if dice.below(2) == 0 { layout = rivals(edit dice) }
+    tinker(edit layout, edit previous, edit dice)
+    traffic.rebuild(layout)
+    audit(traffic)
+  }
+
+  run_timed(edit traffic, edit stopwatch, day + 2 * hour)
+  expect stopwatch.too_soon == 0 and stopwatch.crossings > 100
+  expect_everyone_home(traffic)
 }
