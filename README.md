@@ -29,9 +29,19 @@ Press `?` for the keys. To draw with them, pick a tool by its number, and press 
 - A local holds 20 people. An express holds 48 and is faster, but its doors are slow.
 - Riders change cars only at lobbies, and a sky lobby takes the offices of two floors. They plan the
   route that's usually quickest, without knowing how busy it is today.
-- A rider's call goes to every car that stops at both floors, in any bank. A car's estimate is for its
-  first sweep that has room, and counts the rider's own time and the delay to all who are booked.
-- A rider is offered only the car that adds the least delay, even if another could come sooner.
+- Where several banks have doors at both floors of the next ride, the rider sets out for the one with
+  the least sum of their walk to it and its best car's estimated delay at that moment. A tie goes to
+  the earlier letter.
+- They call when they get there, however the queues have changed, and even if a quicker route has been
+  built. They choose again only if they find that a rebuild has ruled out that call: the bank is gone,
+  it has no doors at one of the floors, or the ride no longer leads to their goal.
+- A rider's call goes to every car that they can catch. That's each car of the bank that they're at,
+  and any other with doors at both floors whose quoted wait is at least the walk to its bank.
+- A walk to a bank is at the rider's own pace, to the place where they'd stand to call there. Moving
+  between the cars of one bank takes no time. Waits and journeys count from the call.
+- A rider is offered only the car that adds the least delay, of those that they can catch, even if
+  another could come sooner. A car's estimate is for its first sweep that has room, and counts the
+  rider's own time and the delay to all who are booked.
 - Whoever has no desk, or no route to it, stays at home. Whoever has no route, or is quoted a wait
   of over twenty minutes for the car that they're offered, gives up and goes home by the stairs. If
   they're on their own floor and only wanted lunch or a visit, they go back to their desk.
@@ -58,7 +68,7 @@ ends, except where the table says so, and none of them covers the picture or the
 | No car moves away from a passenger's floor, or past it, so it never reverses with someone who needs to go onward. Each move brings it nearer to its next stop. | car.stet |
 | A car stays in its shaft, and moves only with its doors shut. People pass only while it's standing at a floor with its doors fully open. | lift.stet |
 | A rider is taken on at the floor that they called from, and let out at the one that they asked for. A car never refuses someone who is booked, and letting people in or out never panics. | lift.stet |
-| Each rider is booked on the car whose estimate of added delay is least, among all that have doors at both floors. A rider who is due is turned away just when there's no such car, or its quoted wait is over twenty minutes. | dispatcher.stet, roll.stet, traffic.stet |
+| Each rider is booked on the car whose estimate of added delay is least, among all that they can catch. A rider who is due is turned away just when there's no such car, or its quoted wait is over twenty minutes. | dispatcher.stet, roll.stet, traffic.stet |
 | An estimate is for the car's first sweep with room. Its delay is exactly what the booking adds to the sum of the planned times of arrival, and its wait is the planned time until the doors open for the rider. A plan's flights take as long as the car's real ones. | itinerary.stet, lift.stet, car.stet |
 | Each worker is in exactly one place, and the census agrees. Those whom it has as riding are in one car, and those waiting are in one queue, where the close-up's search always finds them. The rest are on their own, with one time at which they'll next act. | roll.stet |
 | The number who have come in, less the number who have gone out, is the number that the census has inside. Its count for each activity is right too. | census.stet |

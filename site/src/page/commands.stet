@@ -72,7 +72,7 @@ pub view Help() {
         "It has a desk for each of forty thousand workers, until you start drawing. A shaft takes four desks from every floor of offices that it passes, and a lobby takes two whole floors. Offices that can't be reached turn red."
       </p>
       <p>
-        "Riders plan their own transfers, and call a car for the floor that they want. Each is given the car that will delay everyone least. They wear their floor's color, so look closely and you'll see them being sorted. Anyone who is quoted a wait of over twenty minutes gives up. Those who book stay in the queue, though later calls may make their wait longer."
+        "Riders plan their own transfers, and call a car for the floor that they want. Each is given the car that will delay everyone least, of those that they can walk to in time. They wear their floor's color, so look closely and you'll see them being sorted. Anyone who is quoted a wait of over twenty minutes gives up. Those who book stay in the queue, though later calls may make their wait longer."
       </p>
       <p>
         "The banner traces every car's height. The last few minutes are next to the tower, and this morning is out at the far end. Full cars leave brighter threads."

@@ -1,7 +1,8 @@
 import random
-import ./bank { Bank, Footprint }
+import ./bank { Footprint }
 import ./car { Kind }
-import ./tower { Floor, WorkerId }
+import ./tower { Floor }
+import ./worker { call_point }
 
 fn bank_of(cars: Int, kind: Kind = :local) -> List<Lift> {
   footprint = Footprint { left: 0, right: cars - 1, bottom: 0, top: 24 }
@@ -9,11 +10,19 @@ fn bank_of(cars: Int, kind: Kind = :local) -> List<Lift> {
   List.filled_by(cars, column => Lift.new(shafts, column))
 }
 
-fn call(edit lifts: List<Lift>, worker: WorkerId, from: Floor, to: Floor) -> Offer {
-  trip = Trip { from, to }
-  offer = best_offer(lifts, trip) else panic("no car serves the trip")
-  lifts[offer.lift].book(worker, trip, offer.quote)
+// Someone who is standing where they'd call at this lift's bank.
+fn rider_at(lift: Lift, worker: WorkerId, from: Floor, to: Floor) -> Rider {
+  Rider { worker, spot: call_point(worker, lift.bank.footprint), trip: Trip { from, to } }
+}
+
+fn book(edit lifts: List<Lift>, rider: Rider) -> Offer {
+  offer = best_offer(lifts, rider) else panic("no car serves the trip")
+  lifts[offer.lift].book(rider.worker, rider.trip, offer.quote)
   offer
+}
+
+fn call(edit lifts: List<Lift>, worker: WorkerId, from: Floor, to: Floor) -> Offer {
+  book(edit lifts, rider_at(lifts[0], worker, from, to))
 }
 
 // Runs a lift for a second, and returns those whom it let out.
@@ -29,8 +38,9 @@ fn tick(edit lift: Lift) -> List<WorkerId> {
 }
 
 test "there's no offer for a floor that no car stops at" {
-  expect best_offer(bank_of(2), Trip { from: 0, to: each(13, 25) }) is none
-  expect best_offer([], Trip { from: 0, to: 1 }) is none
+  lifts = bank_of(2)
+  expect best_offer(lifts, rider_at(lifts[0], 0, 0, each(13, 25))) is none
+  expect best_offer([], rider_at(lifts[0], 0, 0, 1)) is none
 }
 
 test "riders with the same destination are grouped in the same car" {
@@ -55,7 +65,7 @@ test "a retired lift gives back its queue, and delivers its passengers" {
   _ = call(edit lifts, 3, 9, 20)
   for _ in 0..5 { _ = tick(edit lifts[0]) }
   expect lifts[0].refit([]).map(booking => booking.worker) == [3]
-  expect best_offer(lifts, Trip { from: 0, to: 1 }) is none
+  expect best_offer(lifts, rider_at(lifts[0], 4, 0, 1)) is none
 
   var released = List<WorkerId>()
   for _ in 0..60 { released.append(tick(edit lifts[0])) }
@@ -110,7 +120,8 @@ fn play_out(take lift: Lift, worker: WorkerId) -> Outcome {
 
 // Tries the rider in each car that has doors at both floors, and checks every quote against what
 // really follows. Then it books them, and returns the car that they got.
-fn call_and_check(edit lifts: List<Lift>, worker: WorkerId, trip: Trip) -> Size? {
+fn call_and_check(edit lifts: List<Lift>, rider: Rider) -> Size? {
+  (worker, trip) = (rider.worker, rider.trip)
   var delays = Map<Size, Int>()
   for place, lift in lifts {
     stops = lift.bank.stops()
@@ -119,16 +130,20 @@ fn call_and_check(edit lifts: List<Lift>, worker: WorkerId, trip: Trip) -> Size?
     quote = lift.quote(trip)
     booked.book(worker, trip, quote)
     outcome = play_out(booked, worker)
-    delays[place] = outcome.total - play_out(lift, worker).total
-    expect quote.delay == delays[place] and quote.wait == outcome.wait
+    delay = outcome.total - play_out(lift, worker).total
+    expect quote.delay == delay and quote.wait == outcome.wait
+
+    // It only counts if they can cover the desks to its bank before its doors open.
+    desks = (call_point(worker, lift.bank.footprint) - rider.spot).abs()
+    if quote.wait * (12 + worker % 8) >= desks * 10 { delays[place] = delay }
   }
 
   if delays.size == 0 {
-    expect best_offer(lifts, trip) is none
+    expect best_offer(lifts, rider) is none
     return none
   }
 
-  offer = call(edit lifts, worker, trip.from, trip.to)
+  offer = book(edit lifts, rider)
   expect delays.get(offer.lift) == delays.values().min()
   offer.lift
 }
@@ -146,7 +161,8 @@ test "each rider gets the car that really adds the least delay, if nobody else c
   var lifts = bank_of(2, kind), worker = 0
   for party in parties.filter(party => party.from != party.to) {
     for _ in 0..party.size {
-      expect call_and_check(edit lifts, worker, Trip { from: party.from, to: party.to }) is not none
+      expect call_and_check(edit lifts, rider_at(lifts[0], worker, party.from, party.to))
+        is not none
       worker += 1
     }
 
@@ -160,28 +176,29 @@ fn one_car(column: Int, kind: Kind, bottom: Floor, top: Floor, every_nth: Int) -
   Lift.new(Bank { number: column, kind, footprint, doors }, column)
 }
 
-// Two locals and two expresses, which share some of their floors.
+// Two locals and two expresses, which share some of their floors, and stand near and far apart.
 fn rival_banks() -> List<Lift> {
   [
     one_car(20, :local, 0, 100, every_nth: 1),
     one_car(21, :express, 0, 200, every_nth: 50),
-    one_car(22, :local, 50, 200, every_nth: 1),
-    one_car(23, :express, 0, 150, every_nth: 25),
+    one_car(30, :local, 50, 200, every_nth: 1),
+    one_car(46, :express, 0, 150, every_nth: 25),
   ]
 }
 
 test "a local wins a short trip, an express a long one, until the express is crowded" {
+  // They're in one column, so that there's no walk between them.
   var lifts: List<Lift> = [
     one_car(20, :local, 0, 200, every_nth: 1),
-    one_car(21, :express, 0, 200, every_nth: 1),
+    one_car(20, :express, 0, 200, every_nth: 1),
   ]
-  expect best_offer(lifts, Trip { from: 0, to: 5 })?.lift == 0
+  expect best_offer(lifts, rider_at(lifts[0], 0, 0, 5))?.lift == 0
 
   // The local takes 110 s. The express takes 69 s, but every fourth rider holds its doors for
   // another second. So the 33rd would take 78 s and cost each of the others one, which is a tie.
   var cars = List<Size?>()
   for worker in 0..33 {
-    cars.push(call_and_check(edit lifts, worker, Trip { from: 0, to: 200 }))
+    cars.push(call_and_check(edit lifts, rider_at(lifts[0], worker, 0, 200)))
   }
 
   expect cars[..32].all(chosen => chosen == 1) and cars[32] == 0
@@ -197,13 +214,62 @@ test "the same holds when locals and expresses of several banks compete, up the 
   for _ in 0..8 {
     (from, to) = (landmarks[dice.below(10)], landmarks[dice.below(10)])
     if from == to { continue }
+    candidates = lifts.filter(lift => lift.serves(Trip { from, to }))
+    nearest = copy if candidates.is_empty() {
+      lifts[0]
+    } else {
+      candidates[dice.below(candidates.size)]
+    }
 
     // Some parties are large enough to overflow an express.
     for _ in 0..[1, 3, 22, 50][dice.below(4)] {
-      _ = call_and_check(edit lifts, worker, Trip { from, to })
+      _ = call_and_check(edit lifts, rider_at(nearest, worker, from, to))
       worker += 1
     }
 
     let_pass(edit lifts, dice.below(60))
   }
+}
+
+// An idle car that would take so many seconds to open its doors at the street.
+fn car_from_afar(column: Int, seconds: Int, number: Size) -> Lift {
+  floor = List
+      .filled_by(200, k => k + 1)
+      .first_where(floor => car.flight_seconds(:local, floor, 0) + 4 == seconds)
+    else panic("no flight takes that long")
+  var lifts: List<Lift> = [
+    Lift.new(Bank { ..one_car(column, :local, 0, 200, every_nth: 1).bank, number }, column),
+  ]
+  _ = call(edit lifts, 1, 0, floor)
+  while not lifts[0].is_empty() { _ = tick(edit lifts[0]) }
+  lifts[0]
+}
+
+test "a rider gets another bank's car only if its wait is at least their walk to it" {
+  (wait, winner) = each((40, 2), (39, 1))
+  lifts: List<Lift> = [
+    car_from_afar(20, 70, number: 0),
+    car_from_afar(20, 60, number: 0),
+    car_from_afar(32, wait, number: 1),
+  ]
+
+  // Worker 0 walks 1.2 desks a second, and twelve columns are 48 desks.
+  rider = rider_at(lifts[0], 0, 0, 5)
+  expect lifts.map(lift => rider.walk_to(lift.bank)) == [0, 0, 40]
+  expect lifts.map(lift => lift.quote(rider.trip).wait) == [70, 60, wait]
+  expect lifts.min_by(lift => lift.quote(rider.trip).delay)?.column == 32
+  expect best_offer(lifts, rider)?.lift == winner
+}
+
+test "a rider sets out for the bank with the least walk and delay, or in a tie the earlier letter" {
+  (delay_at_b, winner) = each((49, "Local B"), (50, "Local A"))
+
+  // The ride itself takes 14 s. Local A has a worse car too, which doesn't count against it.
+  (a, b) = (car_from_afar(0, 100 - 14, number: 0), car_from_afar(21, delay_at_b - 14, number: 1))
+  lifts = each([car_from_afar(0, 95, number: 0), a, b], [b, a, car_from_afar(0, 95, number: 0)])
+  rider = Rider { worker: 0, spot: 12, trip: Trip { from: 0, to: 8 } }
+  expect (rider.walk_to(a.bank), a.quote(rider.trip).delay) == (10, 100)
+  expect (rider.walk_to(b.bank), b.quote(rider.trip).delay) == (60, delay_at_b)
+  expect best_bank(lifts, rider)
+    == lifts.first_where(lift => lift.bank.name() == winner)?.bank.number
 }

@@ -6,9 +6,9 @@ import ./agenda { Agenda, Time }
 import ./bank { Bank }
 import ./car { Passenger }
 import ./census { Activity, Census }
-import ./dispatcher { Offer }
+import ./dispatcher { Offer, Rider }
 import ./lift { Booking, Lift, Passage }
-import ./tower { Trip, WorkerId }
+import ./tower { WorkerId }
 
 pub type Roll {
   pub readonly now: Time,
@@ -93,14 +93,14 @@ pub fn Roll.reschedule(edit self, worker: WorkerId, from: Time, to: Time) {
 
 pub spec fn Roll.planned_seconds(self) -> Int { @lifts.sum(lift => lift.planned_seconds()) }
 
-// Assigns a worker who is due now to a car. Returns none if no car makes the trip, or if the wait
+// Assigns a rider who is due now to a car. Returns none if they can catch no car, or if the wait
 // that's quoted for the dispatcher's choice is over `patience` seconds.
-pub fn Roll.hail(edit self, worker: WorkerId, trip: Trip, patience: Int) -> Offer? {
+pub fn Roll.hail(edit self, rider: Rider, patience: Int) -> Offer? {
   claim if result is some(offer) {
-    dispatcher.is_best(offer, old @lifts, trip)
+    dispatcher.is_best(offer, old @lifts, rider)
       and offer.quote.wait <= patience
       and @lifts[offer.lift].waiting.any(
-        booking => booking.worker == worker and booking.trip == trip
+        booking => booking.worker == rider.worker and booking.trip == rider.trip
       )
   }
 
@@ -108,14 +108,15 @@ pub fn Roll.hail(edit self, worker: WorkerId, trip: Trip, patience: Int) -> Offe
   claim @planned_seconds() == old @planned_seconds() + (result?.quote.delay else 0)
 
   // Nobody who is willing to wait for the best car is turned away.
-  claim if old @next_due() == worker and dispatcher.best_offer(old @lifts, trip) is some(best) {
+  claim if old @next_due() == rider.worker
+      and dispatcher.best_offer(old @lifts, rider) is some(best) {
     (result is not none) == (best.quote.wait <= patience)
   }
 
-  offer = try dispatcher.best_offer(@lifts, trip)
-  if offer.quote.wait > patience or not @agenda.remove(worker, @now) { return none }
-  @lifts[offer.lift].book(worker, trip, offer.quote)
-  @census.record(worker, :waiting)
+  offer = try dispatcher.best_offer(@lifts, rider)
+  if offer.quote.wait > patience or not @agenda.remove(rider.worker, @now) { return none }
+  @lifts[offer.lift].book(rider.worker, rider.trip, offer.quote)
+  @census.record(rider.worker, :waiting)
   offer
 }
 

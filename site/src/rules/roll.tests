@@ -1,9 +1,15 @@
 import ./bank { Footprint }
 import ./layout { Layout }
 import ./car { Kind }
+import ./tower { Trip }
+import ./worker { call_point }
 
 const pair = Footprint { left: 30, right: 31, bottom: 0, top: 20 }
 const going_up = Trip { from: 0, to: 20 }
+
+fn at_pair(id: WorkerId, trip: Trip) -> Rider {
+  Rider { worker: id, spot: call_point(id, pair), trip }
+}
 
 fn banks_on(footprint: Footprint, kind: Kind = :local) -> List<Bank> {
   var layout = Layout()
@@ -22,7 +28,7 @@ fn quiet_roll() -> Roll {
 test "a rider is off the agenda until the car lets them out" {
   var roll = quiet_roll()
   roll.reschedule(0, 0, 50_000)
-  expect roll.hail(1, going_up, 60) is not none
+  expect roll.hail(at_pair(1, going_up), 60) is not none
 
   var passages = List<Passage>()
   while roll.next_due() is none { passages.extend(roll.tick().map(report => report.passage)) }
@@ -33,7 +39,7 @@ test "a rider is off the agenda until the car lets them out" {
 test "the census follows a rider from the queue, through the car, and out of its doors" {
   var roll = quiet_roll(), seen = List<Activity>()
   roll.occupy(0, :at_desk, 50_000)
-  _ = roll.hail(1, Trip { from: 9, to: 2 }, 60)
+  _ = roll.hail(at_pair(1, Trip { from: 9, to: 2 }), 60)
   while seen.last() != :walking {
     activity = roll.census.activities[1]
     if seen.last() != activity { seen.push(activity) }
@@ -52,7 +58,7 @@ test "a crowd's quotes add up to the times at which the doors really open for th
   roll.rebuild(banks_on(pair, each(Kind.local, Kind.express)))
   while roll.next_due() is some(worker) {
     trip = if worker % 3 == 0 { Trip { from: 20, to: 0 } } else { going_up }
-    quoted += roll.hail(worker, trip, 1000)?.quote.delay else panic("turned away")
+    quoted += roll.hail(at_pair(worker, trip), 1000)?.quote.delay else panic("turned away")
   }
 
   var opened_at = [0, 0], real = 0
@@ -74,8 +80,8 @@ test "a crowd's quotes add up to the times at which the doors really open for th
 
 test "someone who isn't due, or won't wait so long, gets no car" {
   var roll = quiet_roll()
-  expect roll.hail(2, going_up, 60) is none
-  expect roll.hail(1, Trip { from: 20, to: 0 }, 5) is none
+  expect roll.hail(at_pair(2, going_up), 60) is none
+  expect roll.hail(at_pair(1, Trip { from: 20, to: 0 }), 5) is none
   expect roll.next_due() == 1 and roll.lifts.all(lift => lift.is_empty())
 }
 
@@ -83,14 +89,14 @@ test "a rider accepts a quote that's just within their patience" {
   var roll = quiet_roll()
   going_down = Trip { from: 20, to: 0 }
   wait = 4 + car.flight_seconds(:local, 0, 20)
-  expect roll.hail(1, going_down, wait - 1) is none
-  expect roll.hail(1, going_down, wait)?.quote.wait == wait
+  expect roll.hail(at_pair(1, going_down), wait - 1) is none
+  expect roll.hail(at_pair(1, going_down), wait)?.quote.wait == wait
 }
 
 test "widening a bank keeps its queues, and demolishing it sets them free" {
   var roll = quiet_roll()
-  _ = roll.hail(0, going_up, 60)
-  _ = roll.hail(1, going_up, 60)
+  _ = roll.hail(at_pair(0, going_up), 60)
+  _ = roll.hail(at_pair(1, going_up), 60)
   roll.rebuild(banks_on(Footprint { ..pair, right: 32 }))
   expect roll.lifts.map(lift => lift.column) == [30, 31, 32]
   expect roll.next_due() is none
@@ -102,7 +108,7 @@ test "widening a bank keeps its queues, and demolishing it sets them free" {
 test "a demolished lift lasts just until it has delivered its passengers" {
   var roll = quiet_roll()
   roll.reschedule(0, 0, 50_000)
-  _ = roll.hail(1, going_up, 60)
+  _ = roll.hail(at_pair(1, going_up), 60)
   for _ in 0..5 { _ = roll.tick() }
   roll.rebuild([])
   expect roll.lifts.size == 1
@@ -115,7 +121,7 @@ test "a demolished lift lasts just until it has delivered its passengers" {
 
 test "a demolished car shares its column with a new one while it empties, and takes no calls" {
   var roll = quiet_roll()
-  _ = roll.hail(1, going_up, 60)
+  _ = roll.hail(at_pair(1, going_up), 60)
   roll.reschedule(0, 0, 5)
   for _ in 0..5 { _ = roll.tick() }
 
@@ -124,7 +130,7 @@ test "a demolished car shares its column with a new one while it empties, and ta
   roll.rebuild(banks_on(pair, each(Kind.local, Kind.express)))
   expect roll.lifts.map(lift => (lift.column, lift.is_retired))
     == [(30, true), (30, false), (31, false)]
-  expect roll.hail(0, Trip { from: 20, to: 0 }, 60) is not none
+  expect roll.hail(at_pair(0, Trip { from: 20, to: 0 }), 60) is not none
   expect roll.lifts[0].waiting.is_empty() and roll.lifts[0].carries(1) == 1
 
   while roll.next_due() is none { _ = roll.tick() }

@@ -3,11 +3,13 @@ import ./agenda { Time, day, hour, minute }
 import ./building { Building }
 import ./census { Activity }
 import ./diary { Diary, Errand, scramble }
+import ./dispatcher { Rider }
 import ./layout { Layout }
 import ./roll { Report, Roll }
+import ./routes { Leg }
 import ./score { Score }
 import ./tower { Trip, WorkerId, desks_per_bay, street, worker_count }
-import ./worker { Place, Spot, Worker }
+import ./worker { Place, Plan, Spot, Worker }
 
 // Nobody books a car that's quoted a longer wait than this. Later calls can put stops ahead of
 // theirs, so the real wait may be longer, and nobody leaves a queue because of that.
@@ -147,27 +149,54 @@ fn Traffic.goal_of(self, id: WorkerId, errand: Errand) -> Place? {
   }
 }
 
-// Takes the next step toward the goal. The route is looked up afresh each time, since the tower may
-// have changed.
+// Takes the next step toward the goal.
 fn Traffic.carry_on(edit self, id: WorkerId) {
   (at, goal) = (@workers[id].at, @workers[id].goal)
   if at == goal { return @arrive(id) }
   if at.floor == goal.floor { return @walk(id, goal.spot) }
 
-  leg = @building.routes.next_leg(at.floor, goal.floor) else return @give_up(id)
-  bank = @building.layout.bank(leg.bank) else panic("routes only use the layout's banks")
+  next = @planned_leg(id) else @choose_leg(id)
+  @workers[id].plan = none
+  leg = next else return @give_up(id)
+  bank = @building.layout.bank(leg.bank) else panic("riders only choose the layout's banks")
   spot = worker.call_point(id, bank.footprint)
-  if at.spot == spot { @call_car(id, leg.trip) } else { @walk(id, spot) }
+  if at.spot == spot { return @call_car(id, leg.trip) }
+  @workers[id].plan = Plan { bank: bank.number, footprint: bank.footprint, to: leg.trip.to }
+  @walk(id, spot)
+}
+
+// The ride that they've set out for, unless a rebuild has taken its bank, its doors or its use.
+fn Traffic.planned_leg(self, id: WorkerId) -> Leg? {
+  (person, layout) = (@workers[id], @building.layout)
+  plan = try person.plan
+  bank = try layout.bank(plan.bank)
+  trip = Trip { from: person.at.floor, to: plan.to }
+  leads_to_goal = trip.to == person.goal.floor
+    or (layout.is_lobby(trip.to) and @building.routes.connects(trip.to, person.goal.floor))
+  is_possible = bank.footprint.overlaps(plan.footprint) and bank.serves(trip) and leads_to_goal
+  if is_possible { Leg { bank: bank.number, trip } } else { none }
+}
+
+// The route is looked up afresh for each ride, since the tower may have changed.
+fn Traffic.choose_leg(self, id: WorkerId) -> Leg? {
+  trip = try @building.routes.next_leg(@workers[id].at.floor, @workers[id].goal.floor)?.trip
+  bank = dispatcher.best_bank(@roll.lifts, @rider(id, trip)) else panic("every bank has cars")
+  Leg { bank, trip }
+}
+
+fn Traffic.rider(self, id: WorkerId, trip: Trip) -> Rider {
+  Rider { worker: id, spot: @workers[id].at.spot, trip }
 }
 
 fn Traffic.call_car(edit self, id: WorkerId, trip: Trip) {
   // People call from the floor that they're on, and ride to their goal's floor or to a lobby.
   proved require id < @workers.size and trip.from == @workers[id].at.floor
   proved require trip.to == @workers[id].goal.floor or @building.layout.is_lobby(trip.to)
-  claim before Roll.hail(_, _, _, limit) { limit == 20 * 60 }
-  claim before Traffic.give_up(_, _) { Roll.hail(worker: id, trip: trip) returned none }
+  spec caller = Rider { worker: id, spot: (old @workers)[id].at.spot, trip }
+  claim before Roll.hail(_, rider, limit) { rider == caller and limit == 20 * 60 }
+  claim before Traffic.give_up(_, _) { Roll.hail(rider: caller) returned none }
 
-  if @roll.hail(id, trip, patience) is none { return @give_up(id) }
+  if @roll.hail(@rider(id, trip), patience) is none { return @give_up(id) }
   edit person = @workers[id]
   person.since = @roll.now
   person.first_called_at = person.first_called_at else @roll.now

@@ -1,9 +1,10 @@
 import random { Rng }
-import ./bank { Footprint }
+import ./bank { Bank, Footprint }
 import ./blueprints { Blueprint }
 import ./car { Kind }
 import ./lift { Booking }
 import ./score { Mean }
+import ./tower { Bay }
 import ./tinkering { edit_at_random, tinker }
 
 fn run_until(edit traffic: Traffic, time: Time) {
@@ -357,6 +358,13 @@ test "with a local at each wall, nobody boards sooner than they could have cross
 
   score = traffic.past_days[0]
   expect (score.reached_desk, score.gave_up) == (4640, 0)
+  for number in 0..2 {
+    expect score.waits_at(number).count * 100 >= score.waits.count * 40
+  }
+
+  var central = Traffic.new(locals_on([Footprint { ..left_wall, left: 29, right: 34 }]), 5 * hour)
+  run_until(edit central, day)
+  expect central.past_days[0].journeys.seconds() == 41 and (score.journeys.seconds() else 0) > 41
 }
 
 // Four banks of any kind and width, anywhere across the low floors, so that they share many doors.
@@ -387,4 +395,116 @@ test "wherever banks stand, and however they're rebuilt, nobody boards before th
   run_timed(edit traffic, edit stopwatch, day + 2 * hour)
   expect stopwatch.too_soon == 0 and stopwatch.crossings > 100
   expect_everyone_home(traffic)
+}
+
+// The workers of the first twenty floors who are walking to a bank.
+fn bound_for_a_bank(traffic: Traffic) -> List<WorkerId> {
+  List.filled_by(20 * 64 * 4, id => WorkerId(id)).filter(id => {
+    person = traffic.workers[id]
+    traffic.roll.census.activities[id] == :walking and person.at.floor != person.goal.floor
+  })
+}
+
+test "riders call at the bank that they set out for, though another has become the better one" {
+  set_time_limit(120s)
+  layout = locals_on([
+    Footprint { ..left_wall, left: 26, right: 28 },
+    Footprint { ..left_wall, left: 31, right: 33 },
+  ])
+  var traffic = Traffic.new(layout, 5 * hour), regrets = 0
+  run_until(edit traffic, 8 * hour + 30 * minute)
+  while traffic.now() < 8 * hour + 45 * minute {
+    arriving = bound_for_a_bank(traffic)
+      .filter(id => traffic.workers[id].until == traffic.now() + 1)
+      .map(id => traffic.rider(id, Trip { from: street, to: traffic.workers[id].goal.floor }))
+    regrets += arriving.count(rider => {
+      dispatcher.best_bank(traffic.roll.lifts, rider) != bank_before(traffic, rider.worker)?.number
+    })
+
+    traffic.tick()
+    for rider in arriving {
+      expect traffic.roll.census.activities[rider.worker] == :waiting
+      expect traffic.workers[rider.worker].at.spot == rider.spot
+    }
+  }
+
+  expect regrets > 20
+}
+
+// The bank that someone is standing at, or is walking to.
+fn bank_before(traffic: Traffic, id: WorkerId) -> read Bank? {
+  at = traffic.workers[id].at
+  traffic.building.layout.bank_at(Bay { floor: at.floor, column: at.spot / desks_per_bay })
+}
+
+// Rebuilds in the rush, and follows those who were on their way to Local B to their desks. Returns
+// the banks at which they made their first calls.
+fn calls_after_rebuild(before: Layout, after: Layout) -> List<Text> {
+  var traffic = Traffic.new(before, 5 * hour), names = Set<Text>()
+  run_until(edit traffic, 8 * hour + 30 * minute)
+  walkers = bound_for_a_bank(traffic)
+    .filter(id => bank_before(traffic, id)?.number == 1 and after.has_office(tower.office_of(id)))
+  expect walkers.size >= 5
+
+  traffic.rebuild(after)
+  while traffic.now() < 9 * hour + 30 * minute {
+    traffic.tick()
+    for id in walkers {
+      if traffic.workers[id].first_called_at != traffic.now() { continue }
+      shafts = bank_before(traffic, id) else panic("they called where there's no bank")
+      expect traffic.workers[id].at.spot == worker.call_point(id, shafts.footprint)
+      names.add(shafts.name())
+    }
+  }
+
+  expect walkers.all(id => traffic.roll.census.activities[id] == :at_desk)
+  ["Local A", "Local B", "Local C"].filter(name => names.has(name)).map(name => Text(name))
+}
+
+test "riders whose bank is demolished go on to call at another, and reach their desks" {
+  expect calls_after_rebuild(locals_on([left_wall, right_wall]), locals_on([left_wall]))
+    == ["Local A"]
+}
+
+type Mishap = nothing | widened | narrowed | doors_closed | letter_moved
+
+test "riders choose again only if a rebuild rules out their call" {
+  set_time_limit(120s)
+  before = locals_on([left_wall, Footprint { ..right_wall, left: 59, right: 61 }])
+
+  // Whoever chooses again prefers Local C, an empty new bank that's next to where they are.
+  var after = copy before
+  _ = after.build(:local, Footprint { ..right_wall, left: 50, right: 58 })
+  mishap = each(Mishap.all)
+  match mishap {
+    :nothing => {}
+    :widened => after.reshape(1, Footprint { ..right_wall, left: 59 })
+    :narrowed => after.reshape(1, Footprint { ..right_wall, left: 59, right: 59 })
+    :doors_closed => after.set_doors(1, bank.doors_where(floor => floor != street))
+    :letter_moved => {
+      after.demolish(1)
+      expect after.build(:local, Footprint { ..left_wall, left: 4, right: 6 }) == 1
+    }
+  }
+
+  expect calls_after_rebuild(before, after)
+    == [if mishap is :doors_closed | :letter_moved { "Local C" } else { "Local B" }]
+}
+
+test "nobody calls for a lobby that has gone, or that no longer leads to their floor" {
+  var layout = locals_on([Footprint { ..left_wall, top: 2 }, Footprint { ..right_wall, bottom: 2 }])
+  layout.set_lobby(2, true)
+  var traffic = Traffic.new(layout, 5 * hour)
+  run_until(edit traffic, 8 * hour + 30 * minute)
+  walkers = bound_for_a_bank(traffic)
+    .filter(id => traffic.workers[id].at.floor == street and traffic.workers[id].goal.floor > 2)
+  if each(false, true) { layout.set_lobby(2, false) } else { layout.demolish(1) }
+  traffic.rebuild(layout)
+
+  while traffic.now() < 9 * hour {
+    traffic.tick()
+    expect walkers.all(id => not traffic.roll.census.activities[id].is_with_lift)
+  }
+
+  expect walkers.size >= 5 and walkers.all(id => traffic.roll.census.activities[id] == :at_home)
 }

@@ -12,8 +12,13 @@ pub data Place { floor: Floor, spot: Spot }
 // The entrance hall sticks out by this many columns on each side.
 pub const wing_columns = 10
 
+// The call that someone has set out to make. Numbers are reused, so a bank is known by where it
+// stands as well.
+pub data Plan { bank: Size, footprint: Footprint, to: Floor }
+
 // What they're doing now began at `since`, and `until` is their time in the agenda. A walk goes
-// from `came_from` to `at.spot`. At a desk, `errand` is the next one.
+// from `came_from` to `at.spot`. At a desk, `errand` is the next one. They have a `plan` only while
+// they're walking to a bank.
 pub data Worker {
   at: Place = Place { floor: street, spot: 0 },
   came_from: Spot = 0,
@@ -21,6 +26,7 @@ pub data Worker {
   until: Time,
   errand: Errand = :home,
   goal: Place = Place { floor: street, spot: 0 },
+  plan: Plan? = none,
   first_called_at: Time? = none,
   last_came_in: Time? = none,
   has_sat_down: Bool = false,
@@ -52,5 +58,8 @@ pub fn call_point(worker: WorkerId, footprint: Footprint) -> Spot {
 
 // People walk at their own pace, from 1.2 to 1.9 desks a second.
 pub fn walking_seconds(worker: WorkerId, from: Spot, to: Spot) -> Int {
+  spec tenths_a_second = 12 + worker % 8
+  claim (result - 1) * tenths_a_second < (to - from).abs() * 10 <= result * tenths_a_second
+
   ((to - from).abs() * 10).ceil_div(12 + worker % 8)
 }
