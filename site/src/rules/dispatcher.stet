@@ -69,14 +69,28 @@ pub fn best_bank(lifts: [Lift], rider: Rider) -> Size? {
   if lifts.all(lift => lift.bank.number == first or not lift.serves(rider.trip)) { return first }
 
   var best: (Int, Size)? = none
-  for lift in lifts {
+  for place, lift in lifts {
+    invariant match best {
+      some((least, winner)) => winner < place
+        and lifts[winner].serves(rider.trip)
+        and least == rider.cost_of(lifts[winner])
+        and lifts[..place].all(
+          past => not past.serves(rider.trip) or not beats(past, lifts[winner], rider)
+        )
+      none => lifts[..place].all(past => not past.serves(rider.trip))
+    }
+
     if not lift.serves(rider.trip) { continue }
-    bid = (rider.walk_to(lift.bank) + lift.quote(rider.trip).delay, lift.bank.number)
-    if best is some(rival) and rival <= bid { continue }
-    best = bid
+    cost = rider.walk_to(lift.bank) + lift.quote(rider.trip).delay
+    if best is some((least, winner))
+        and (least, lifts[winner].bank.number) <= (cost, lift.bank.number) {
+      continue
+    }
+
+    best = (cost, place)
   }
 
-  best?.1
+  lifts[try best?.1].bank.number
 }
 
 // Whether the bank makes the trip, and has a car to beat each one of every other bank that does.
@@ -88,9 +102,10 @@ pub spec fn is_best_bank(number: Size, lifts: [Lift], rider: Rider) -> Bool {
   }
 }
 
+pub spec fn Rider.cost_of(self, lift: Lift) -> Int { @walk_to(lift.bank) + lift.quote(@trip).delay }
+
 pub spec fn beats(one: Lift, other: Lift, rider: Rider) -> Bool {
-  cost = rider.walk_to(one.bank) + one.quote(rider.trip).delay
-  other_cost = rider.walk_to(other.bank) + other.quote(rider.trip).delay
+  (cost, other_cost) = (rider.cost_of(one), rider.cost_of(other))
   one.serves(rider.trip)
     and (cost < other_cost or (cost == other_cost and one.bank.number < other.bank.number))
 }

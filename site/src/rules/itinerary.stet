@@ -90,6 +90,8 @@ pub spec data Progress { floor: Floor, opened_at: Int, crowd: Int = 0, arrivals:
 // The plain meaning of a plan's times, which Timer is proved to follow. Between two floors, the
 // crowd passes, the doors shut, the car flies and the doors open again.
 pub spec fn after(kind: Kind, start: Progress, stops: [Stop]) -> Progress {
+  claim if start.crowd >= 0 { result.crowd >= 0 and result.opened_at >= start.opened_at }
+
   stop = stops.last() else return start
   before = after(kind, start, stops[..stops.size - 1])
   floor = floor_at(stop.mark)

@@ -116,6 +116,7 @@ pub spec fn Lift.planned_seconds(self) -> Int {
 
 pub fn Lift.quote(self, trip: Trip) -> Quote {
   claim @is_retired or @is_true_quote(trip, result)
+  claim result.wait >= 0
 
   @itinerary.quote(trip, @car.aboard.size, Timer.new(@car.kind, @car.floor, @ready_in))
 }

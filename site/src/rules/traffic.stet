@@ -158,7 +158,9 @@ fn Traffic.carry_on(edit self, id: WorkerId) {
   next = @planned_leg(id) else @choose_leg(id)
   @workers[id].plan = none
   leg = next else return @give_up(id)
-  bank = @building.layout.bank(leg.bank) else panic("riders only choose the layout's banks")
+  bank = @building.layout.banks.first_where(
+    bank => bank.number == leg.bank and bank.serves(leg.trip)
+  ) else panic("the cars in service are the layout's")
   spot = worker.call_point(id, bank.footprint)
   if at.spot == spot { return @call_car(id, leg.trip) }
   @workers[id].plan = Plan { bank: bank.number, footprint: bank.footprint, to: leg.trip.to }
@@ -179,6 +181,16 @@ fn Traffic.planned_leg(self, id: WorkerId) -> Leg? {
 
 // The route is looked up afresh for each ride, since the tower may have changed.
 fn Traffic.choose_leg(self, id: WorkerId) -> Leg? {
+  spec at = @workers[id].at
+  claim result?.trip == @building.routes.next_leg(at.floor, @workers[id].goal.floor)?.trip
+  claim if result is some(leg) {
+    dispatcher.is_best_bank(leg.bank, @roll.lifts, Rider {
+      worker: id,
+      spot: at.spot,
+      trip: leg.trip,
+    })
+  }
+
   trip = try @building.routes.next_leg(@workers[id].at.floor, @workers[id].goal.floor)?.trip
   bank = dispatcher.best_bank(@roll.lifts, @rider(id, trip)) else panic("every bank has cars")
   Leg { bank, trip }
@@ -189,11 +201,16 @@ fn Traffic.rider(self, id: WorkerId, trip: Trip) -> Rider {
 }
 
 fn Traffic.call_car(edit self, id: WorkerId, trip: Trip) {
-  // People call from the floor that they're on, and ride to their goal's floor or to a lobby.
+  // People call from the floor that they're on, and ride to their goal's floor or to a lobby. They
+  // have walked to a bank that has doors at both floors.
   proved require id < @workers.size and trip.from == @workers[id].at.floor
   proved require trip.to == @workers[id].goal.floor or @building.layout.is_lobby(trip.to)
+  proved require @building.layout.banks.any(
+    bank => bank.serves(trip) and @workers[id].at.spot == worker.call_point(id, bank.footprint)
+  )
   spec caller = Rider { worker: id, spot: (old @workers)[id].at.spot, trip }
-  claim before Roll.hail(_, rider, limit) { rider == caller and limit == 20 * 60 }
+  claim Roll.hail(rider: caller) called
+  claim before Roll.hail(_, _, limit) { limit == 20 * 60 }
   claim before Traffic.give_up(_, _) { Roll.hail(rider: caller) returned none }
 
   if @roll.hail(@rider(id, trip), patience) is none { return @give_up(id) }
