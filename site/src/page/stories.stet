@@ -67,10 +67,17 @@ fn in_a_lifts_care(traffic: Traffic, id: WorkerId) -> Text {
   }
 }
 
-// The rides that they plan to take from this floor.
+// The rides that they plan to take from this floor. Until they've set out for a bank, it's the one
+// that's usually quickest.
 fn onward(traffic: Traffic, id: WorkerId, from: Floor) -> Text {
   building = traffic.building
-  building.routes.journey(from, traffic.workers[id].goal.floor)
+  goal = traffic.workers[id].goal.floor
+  legs = match traffic.planned_leg(id) {
+    some(first) => [first] + building.routes.journey(first.trip.to, goal)
+    none => building.routes.journey(from, goal)
+  }
+
+  legs
     .map(leg => {
       bank = building.layout.bank(leg.bank) else panic("routes only use the layout's banks")
       ", then {bank.name()} to {floor_name(leg.trip.to)}"

@@ -1,5 +1,6 @@
 import random
 import ../rules/agenda { hour }
+import ../rules/bank { Footprint }
 import ../rules/blueprints { Blueprint }
 import ../rules/layout { Layout }
 
@@ -30,6 +31,20 @@ test "a worker's story follows them through their transfer" {
     "Walking",
     "At their desk",
   ]
+}
+
+test "a worker's story names the bank that they're walking to" {
+  var layout = Layout()
+  for left in [0, 61] {
+    _ = layout.build(:local, Footprint { left, right: left + 2, bottom: street, top: 20 })
+  }
+
+  // These two come in by opposite doors.
+  (id, name) = each((WorkerId(2000), "Local A"), (WorkerId(2002), "Local B"))
+  var traffic = Traffic.new(layout, 5 * hour)
+  while traffic.roll.census.activities[id] == :at_home { traffic.tick() }
+  expect (traffic.workers[id].at.spot < 128) == (name == "Local A")
+  expect of_worker(traffic, id).detail == "Walking, then {name} to floor 8"
 }
 
 test "an empty tower has someone to follow, who says why they're at home" {

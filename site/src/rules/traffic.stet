@@ -168,7 +168,7 @@ fn Traffic.carry_on(edit self, id: WorkerId) {
 }
 
 // The ride that they've set out for, unless a rebuild has taken its bank, its doors or its use.
-fn Traffic.planned_leg(self, id: WorkerId) -> Leg? {
+pub fn Traffic.planned_leg(self, id: WorkerId) -> Leg? {
   (person, layout) = (@workers[id], @building.layout)
   plan = try person.plan
   bank = try layout.bank(plan.bank)
