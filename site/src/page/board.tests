@@ -73,3 +73,23 @@ test "an undo doesn't hand the card, and the Delete key, to a bank that wasn't p
   wait(300ms)
   expect figures(tab, "Desks") == ["30,820", "0", "9,180"]
 }
+
+fn open_with_saved(key: Str, text: Str) -> BrowserTab {
+  tab = open_without_gpu()
+  tab.store(:local, key, text)
+  tab.reload()
+  wait(300ms)
+  tab
+}
+
+const unreadable_tower =
+  "The saved tower couldn't be read, so the page has started from Sky lobbies."
+
+test "a saved tower that can't be read gives way to the first blueprint, and the page says so" {
+  set_time_limit(120s)
+  expect not open_without_gpu().is_visible(unreadable_tower)
+
+  tab = open_with_saved("layout", "\{")
+  expect figures(tab, "Desks") == ["30,820", "0", "9,180"]
+  expect tab.is_visible(unreadable_tower)
+}
