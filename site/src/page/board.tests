@@ -1,3 +1,4 @@
+import json
 import random
 import test_tabs { BrowserTab, css, wait }
 import ../visitor { choose_blueprint, click_at, drag, figures, let_go, middle_of, open_without_gpu }
@@ -92,4 +93,29 @@ test "a saved tower that can't be read gives way to the first blueprint, and the
   tab = open_with_saved("layout", "\{")
   expect figures(tab, "Desks") == ["30,820", "0", "9,180"]
   expect tab.is_visible(unreadable_tower)
+}
+
+test "the page says that something it saved couldn't be read, just when that's so" {
+  set_time_limit(300s)
+  tower = json.encode(Blueprint.relay.layout())
+  (key, whole, subject) = each(
+    ("layout", tower, "The saved tower"),
+    ("designs", "[{tower}]", "The designs that you set aside"),
+  )
+
+  // It's cut short, of another shape, or breaks one of a layout's rules.
+  damaged: List<Text> = [
+    whole.first_bytes(whole.size / 2),
+    "7",
+    whole.replace(`"number":1,`, `"number":0,`),
+    whole.replace(`"sky_lobbies":[`, `"sky_lobbies":[0,`),
+  ]
+  for text in damaged {
+    tab = open_with_saved(key, text)
+    wait(20s)
+    expect tab.has_text(css(".toasts"), "{subject} couldn't be read")
+    tab.close()
+  }
+
+  expect not open_with_saved(key, whole).has_text(css("body"), "couldn't be read")
 }
