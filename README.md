@@ -98,7 +98,8 @@ These are only tested:
 These are checked as it runs:
 
 - A saved layout isn't read if its banks overlap, stick out or share a number, or if it has the street
-  as a sky lobby. The page then starts from the first blueprint, without saying so.
+  as a sky lobby. The page then starts from the first blueprint, and says that the saved tower couldn't
+  be read. It says the same of the designs that were set aside.
 - Only someone who is due can start something new, and it has to take less than a day. Anything else
   is a panic.
 

@@ -1,6 +1,7 @@
 // The drawing board: the layout that's being worked on, which the browser keeps, and its history.
 import storage
 import extra/undo
+import widgets/toasts
 import ../rules/bank { Bank }
 import ../rules/blueprints { Blueprint }
 import ../rules/layout { Layout }
@@ -11,6 +12,21 @@ live saved =
 
 // The history ends with the tab, so a design that gives way to another is saved here.
 live set_aside = storage.slot("designs", List<Layout>())
+
+task report_unreadable_layout {
+  run while @saved.is_unreadable
+
+  warn("The saved tower couldn't be read, so the page has started from Sky lobbies.")
+}
+
+task report_unreadable_designs {
+  run while @set_aside.is_unreadable
+
+  warn("The designs that you set aside couldn't be read, so they aren't in the Blueprints menu.")
+}
+
+// It stays until it's dismissed, since it may come while nobody is looking.
+fn warn(text: Str) { toasts.show(text, kind: :warning, duration: 0s) }
 
 pub live layout = @saved.value
 pub live own_designs = @set_aside.value
