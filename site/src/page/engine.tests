@@ -117,3 +117,12 @@ test "the help and the report open at their beginnings, in a window that's too s
     tab.press("escape")
   }
 }
+
+test "the ledger's last line is inside a window of 1280 by 720" {
+  set_time_limit(120s)
+  tab = open_without_gpu()
+  tab.resize(1280, 720)
+  line = tab.bounding_box(css(".panel .paired > :last-child"))
+  expect tab.texts(css(".panel .paired > :last-child dt")) == ["In cafés"]
+  expect line.y + line.height <= 720.0
+}
