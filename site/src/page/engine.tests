@@ -1,5 +1,6 @@
 import test_tabs { becomes_true, css, role, wait }
 import ../visitor { choose_blueprint, figures, middle_of, number_in, open_without_gpu, point_at }
+import ./tools { Tool }
 
 with test_tabs
 
@@ -125,4 +126,27 @@ test "the ledger's last line is inside a window of 1280 by 720" {
   line = tab.bounding_box(css(".panel .paired > :last-child"))
   expect tab.texts(css(".panel .paired > :last-child dt")) == ["In cafés"]
   expect line.y + line.height <= 720.0
+}
+
+test "with any tool, a window that's 720 high or more shows all of the panel without scrolling" {
+  set_time_limit(300s)
+  tab = open_without_gpu()
+
+  // In the evening, the figures are at their longest.
+  for rush in ["lunch", "evening rush"] { tab.click("Skip to {rush}") }
+  expect becomes_true(40s, () => tab.has_text(css(".clock"), "Evening rush"))
+  tab.click("Pause")
+  for height in 720..=840 by 10 {
+    tab.resize([1280, 760, 1920][height % 3], height)
+    for tool in Tool.all {
+      tab.click(tool.title)
+      (first, last) = (
+        tab.bounding_box(css(".panel > :first-child")),
+        tab.bounding_box(css(".panel > :last-child")),
+      )
+
+      // The panel has the same margin at both ends, and would scroll to show it.
+      expect first.y > 0.0 and last.y + last.height + first.y <= F64(height)
+    }
+  }
 }
