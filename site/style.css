@@ -172,6 +172,15 @@ h1 { font: italic 500 21px/1.2 Georgia, "Times New Roman", serif; color: var(--g
 /* A sheet's title takes the focus, so that it opens at the top. */
 :is(.help, .report) h2 { outline: none; }
 
+/* In a short window, the panel closes up, so that the whole ledger shows down to 720 pixels. */
+
+@media (height < 780px) {
+  .panel { gap: 10px; }
+  .panel :is(h1, .hint) { margin-bottom: 0; }
+  .panel .ledger { gap: 8px; }
+  .panel .ledger > * { padding-top: 8px; }
+}
+
 /* On a phone, the panel splits into a bar above and a bar below, and the figures move to the report.
    The width and the bars' heights have to agree with camera.stet. */
 
