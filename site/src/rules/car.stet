@@ -172,6 +172,27 @@ fn Timetable.new() -> Timetable {
 
 const timetable = Timetable()
 
+// A longer flight is never quicker, and nor is one that's made in two parts.
+fn Timetable.has_no_shortcuts(self) -> Bool {
+  floors = List.filled_by(tower.levels, count => count)
+  @seconds.all(
+    row => floors.all(
+      whole => floors[..whole + 1].all(
+        part => row[part] <= row[whole] <= row[part] + row[whole - part]
+      )
+    )
+  )
+}
+
+const is_without_shortcuts = timetable.has_no_shortcuts()
+
+pub proof fn no_shortcut(kind: Kind, from: Floor, via: Floor, to: Floor) {
+  claim flight_seconds(kind, from, to)
+    <= flight_seconds(kind, from, via) + flight_seconds(kind, via, to)
+
+  prove is_without_shortcuts
+}
+
 fn time_flight(kind: Kind, floors: Floor) -> Int {
   claim result == seconds_to_cover(kind, 0, floors * floor_height)
 

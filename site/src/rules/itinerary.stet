@@ -7,6 +7,7 @@ import ./car { Kind }
 import ./tower { Floor, Trip, levels, top_floor }
 
 part proofs/itinerary
+part proofs/waits
 
 pub type Mark = Size
 
@@ -135,6 +136,37 @@ pub spec fn Itinerary.is_timed_right(self, quote: Quote, kind: Kind, start: Prog
   quote.wait == after(kind, start, @up_to_pickup(quote)).opened_at
     and quote.delay
       == after(kind, start, @with_trip(quote)).arrivals - after(kind, start, @stops).arrivals
+}
+
+// The seconds from when a car's doors open at a floor, with a crowd to pass through them, until
+// they open at a mark. It follows the same plan as `after`, but from the front, as the car does.
+pub spec fn wait_for(kind: Kind, floor: Floor, crowd: Int, stops: [Stop], mark: Mark) -> Int {
+  claim if crowd >= 0 { result >= 0 }
+
+  if stops.is_empty() or stops[0].mark >= mark { return hop(kind, floor, crowd, floor_at(mark)) }
+  next = floor_at(stops[0].mark)
+  still_to_pass = (if next == floor { crowd } else { 0 }) + stops[0].boarding + stops[0].leaving
+  hop(kind, floor, crowd, next) + wait_for(kind, next, still_to_pass, stops[1..], mark)
+}
+
+pub spec fn hop(kind: Kind, from: Floor, crowd: Int, to: Floor) -> Int {
+  passing = (crowd + kind.people_per_second - 1).floor_div(kind.people_per_second)
+  if from == to {
+    0
+  } else {
+    passing + 2 * kind.door_seconds + car.flight_seconds(kind, from, to)
+  }
+}
+
+// Whether the car would get nowhere sooner by the new stops than by the former ones.
+pub spec fn is_no_quicker(stops: [Stop], former: [Stop]) -> Bool {
+  every kind: Kind {
+    every floor: Floor {
+      every mark: Mark {
+        wait_for(kind, floor, 0, stops, mark) >= wait_for(kind, floor, 0, former, mark)
+      }
+    }
+  }
 }
 
 // ## Quoting
@@ -270,6 +302,9 @@ pub fn Itinerary.book(edit self, quote: Quote) {
 
   claim takes_as_long(@stops, old @with_trip(quote))
 
+  // A later call never brings anyone's car sooner.
+  claim is_no_quicker(@stops, old @stops)
+
   leaving = Stop { mark: quote.drop_off, leaving: 1 }
   boarding = Stop { mark: quote.pickup, boarding: 1 }
   spec first = @stops
@@ -285,12 +320,23 @@ pub fn Itinerary.book(edit self, quote: Quote) {
 
 // Adds to the stop that's at the same mark, if there is one.
 fn add_stop(edit stops: List<Stop>, added: Stop) {
+  proved require every later in 0..stops.size {
+    every earlier in 0..later { stops[earlier].mark < stops[later].mark }
+  }
+
   claim is_added(old stops, stops, added, place_of(old stops, added.mark))
+  claim is_no_quicker(stops, old stops)
 
   place = place_of(stops, added.mark)
-  if stops.get(place)?.mark != added.mark { return stops.insert(place, added) }
+  if stops.get(place)?.mark != added.mark {
+    stops.insert(place, added)
+    proof stopping_more(old stops, stops, place)
+    return
+  }
+
   stops[place].boarding += added.boarding
   stops[place].leaving += added.leaving
+  proof stopping_more(old stops, stops, place)
   proof merging(added, (old stops)[place], stops[place], stops[place + 1..])
   prove stops[place..] == [stops[place]] + stops[place + 1..]
   prove (old stops)[place..] == [(old stops)[place]] + stops[place + 1..]
