@@ -370,6 +370,20 @@ pub fn Itinerary.cross_off(edit self) {
     none => identical(self, old self)
   }
 
+  // The one who has passed is still counted in the crowd, so the later stops come no sooner.
+  claim if (old @stops).first() is some(next) {
+    every kind: Kind {
+      every passed: Size {
+        every mark: Mark {
+          spec here = floor_at(next.mark)
+          mark < next.mark
+            or wait_for(kind, here, passed + 1, @stops, mark)
+              >= wait_for(kind, here, passed, old @stops, mark)
+        }
+      }
+    }
+  }
+
   if @stops.is_empty() { return }
   edit stop = @stops[0]
   @reached = stop.mark

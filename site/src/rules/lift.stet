@@ -114,6 +114,12 @@ pub spec fn Lift.planned_seconds(self) -> Int {
   itinerary.after(@car.kind, @next_opening(), @itinerary.stops).arrivals
 }
 
+// The planned seconds until its doors open at a mark, counted from the start of a second in which
+// so many people have passed through them.
+pub spec fn Lift.wait_for(self, pickup: Mark, passed: Int) -> Int {
+  @ready_in + itinerary.wait_for(@car.kind, @car.floor, passed, @itinerary.stops, pickup)
+}
+
 pub fn Lift.quote(self, trip: Trip) -> Quote {
   claim @is_retired or @is_true_quote(trip, result)
   claim result.wait >= 0
@@ -126,7 +132,10 @@ pub fn Lift.book(edit self, worker: WorkerId, trip: Trip, quote: Quote) {
   claim identical(self, Lift { ..old self, waiting: @waiting, itinerary: @itinerary })
   claim @waiting == old @waiting + [Booking { worker, trip, pickup: quote.pickup }]
   claim @planned_seconds() == old @planned_seconds() + quote.delay
+  claim @wait_for(quote.pickup, 0) >= quote.wait
+  claim every mark: Mark { @wait_for(mark, 0) >= old @wait_for(mark, 0) }
 
+  proof itinerary.wait_is_as_quoted(@itinerary, quote, @car.kind, @next_opening())
   @itinerary.book(quote)
   @waiting.push(Booking { worker, trip, pickup: quote.pickup })
 }
@@ -140,7 +149,7 @@ pub fn Lift.exchange(edit self) -> Passage? {
   claim never panics
   claim @bank == old @bank and @column == old @column and @is_retired == old @is_retired
   claim @car.height == old @car.height and @doors == old @doors
-  claim result is none or @is_open()
+  claim result is none or (@is_open() and @has_passed_one(old self))
   claim match result {
     some(:boarded(worker)) => @has_taken_on(worker, old self)
     some(:released(worker)) => @has_let_off(worker, old self)
@@ -158,6 +167,15 @@ pub fn Lift.exchange(edit self) -> Passage? {
   :boarded(try @take_on())
 }
 
+// Whether the waits have shortened by no more than one person's share of a second.
+pub spec fn Lift.has_passed_one(self, before: Lift) -> Bool {
+  every booking in before.waiting {
+    every passed: Size {
+      @wait_for(booking.pickup, passed + 1) >= before.wait_for(booking.pickup, passed)
+    }
+  }
+}
+
 // Whether the worker has left the car, at the floor that they asked for.
 pub spec fn Lift.has_let_off(self, worker: WorkerId, before: Lift) -> Bool {
   @waiting == before.waiting
@@ -170,6 +188,7 @@ pub spec fn Lift.has_taken_on(self, worker: WorkerId, before: Lift) -> Bool {
     booking = before.waiting[place]
     booking.worker == worker
       and booking.trip.from == @car.floor
+      and (every passed: Size { before.wait_for(booking.pickup, passed) == 0 })
       and @waiting == before.waiting.without(place)
       and @car.aboard == before.car.aboard + [Passenger { worker, to: booking.trip.to }]
   }
@@ -181,13 +200,14 @@ fn Lift.let_off(edit self) -> WorkerId? {
   claim identical(self, Lift { ..old self, car: @car, itinerary: @itinerary })
   claim @car.height == old @car.height and @car.floor == old @car.floor
   claim match result {
-    some(worker) => @has_let_off(worker, old self)
+    some(worker) => @has_let_off(worker, old self) and @has_passed_one(old self)
     none => identical(self, old self) and @car.aboard.all(rider => rider.to != @car.floor)
   }
 
   spec before = self
   rider = try @car.let_off()
   proof leaver_is_expected(before, rider)
+  proof nobody_is_overdue(before)
   @itinerary.cross_off()
   rider.worker
 }
@@ -198,7 +218,7 @@ fn Lift.take_on(edit self) -> WorkerId? {
   claim identical(self, Lift { ..old self, car: @car, itinerary: @itinerary, waiting: @waiting })
   claim @car.height == old @car.height and @car.floor == old @car.floor
   claim match result {
-    some(worker) => @has_taken_on(worker, old self)
+    some(worker) => @has_taken_on(worker, old self) and @has_passed_one(old self)
     none =>
       identical(self, old self) and @waiting.all(booking => booking.pickup != @itinerary.reached)
   }
@@ -232,6 +252,11 @@ pub fn Lift.run(edit self) {
     @car.floor == itinerary.floor_at(next.mark)
   }
 
+  // Nor does it gain on its plan.
+  claim every booking in @waiting {
+    @wait_for(booking.pickup, 0) >= old @wait_for(booking.pickup, 0) - 1
+  }
+
   @last_height = @car.height
   if @ready_in == 0 { @set_off() }
   if @ready_in == 0 { return }
@@ -242,6 +267,9 @@ pub fn Lift.run(edit self) {
 
 fn Lift.set_off(edit self) {
   proved require @ready_in == 0
+  claim every booking in @waiting {
+    @wait_for(booking.pickup, 0) == old @wait_for(booking.pickup, 0)
+  }
 
   proof nobody_is_overdue(self)
   wish = @itinerary.commit() else @car.aboard.first()?.to else return
@@ -277,6 +305,8 @@ pub spec fn Lift.continues(self, former: Lift) -> Bool {
 pub fn Lift.refit(edit self, banks: [Bank]) -> List<Booking> {
   claim identical(@car, old @car) and @column == old @column and @bank.runs_like(old @bank)
   claim @is_retired == not banks.any(bank => (old self).belongs_in(bank))
+
+  claim @is_retired or identical(self, Lift { ..old self, bank: @bank })
 
   // Bookings stand as long as the shaft does, even at doors that have since been closed.
   claim if @is_retired {

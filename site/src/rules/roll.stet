@@ -10,10 +10,15 @@ import ./dispatcher { Offer, Rider }
 import ./lift { Booking, Lift, Passage }
 import ./tower { WorkerId }
 
+// When someone called, and how many seconds it takes them to walk to the bank of the car they got.
+pub data Call { time: Time = 0, walk: Int = 0 }
+
+// `calls` has each worker's latest, and is only kept for the proofs.
 pub type Roll {
   pub readonly now: Time,
   pub readonly lifts: List<Lift> = [],
   pub readonly census: Census,
+  pub readonly calls: ProofOnly<List<Call>> = proof_only(List.filled(tower.worker_count, Call {})),
   agenda: Agenda,
 }
   // Whoever the census has as riding is in one car, and whoever it has as waiting is in one queue.
@@ -33,6 +38,22 @@ pub type Roll {
   claim every later in 0..@lifts.size {
     every earlier in 0..later { not @lifts[earlier].is_in_the_way_of(@lifts[later]) }
   }
+  // No car is due to open its doors for someone before they could have walked to it.
+  claim @calls.size == tower.worker_count
+  claim every lift in @lifts { leaves_time_to_walk(lift, @calls, @now, 0) }
+
+// So many people have passed through its doors since `time`.
+spec fn leaves_time_to_walk(lift: Lift, calls: [Call], time: Int, passed: Int) -> Bool {
+  every booking in lift.waiting {
+    time + lift.wait_for(booking.pickup, passed)
+      >= calls[booking.worker].time + calls[booking.worker].walk
+  }
+}
+
+// Whether someone who has boarded has had time, since their call, to walk to that car's bank.
+pub spec fn Roll.is_fair(self, passage: Passage) -> Bool {
+  if passage is :boarded(worker) { @now - @calls[worker].time >= @calls[worker].walk }
+}
 
 // Something that happened at the doors of the lift at this position.
 pub data Report { lift: Size, passage: Passage }
@@ -104,6 +125,14 @@ pub fn Roll.hail(edit self, rider: Rider, patience: Int) -> Offer? {
       )
   }
 
+  claim @calls == match result {
+    some(offer) => (old @calls).with_item_at(rider.worker, Call {
+      time: @now,
+      walk: rider.walk_to(@lifts[offer.lift].bank),
+    })
+    none => old @calls
+  }
+
   // The delay that was quoted is just what the booking adds to everyone's planned journeys.
   claim @planned_seconds() == old @planned_seconds() + (result?.quote.delay else 0)
 
@@ -115,7 +144,14 @@ pub fn Roll.hail(edit self, rider: Rider, patience: Int) -> Offer? {
 
   offer = try dispatcher.best_offer(@lifts, rider)
   if offer.quote.wait > patience or not @agenda.remove(rider.worker, @now) { return none }
+
+  // They were on the agenda, so this is their only booking.
+  prove old @agenda.holds(rider.worker) > 0
+  prove @lifts.sum(lift => lift.expects(rider.worker)) == 0
+  prove every lift in @lifts { lift.expects(rider.worker) == 0 }
   @lifts[offer.lift].book(rider.worker, rider.trip, offer.quote)
+  call = Call { time: @now, walk: rider.walk_to(@lifts[offer.lift].bank) }
+  @calls = proof_only(@calls.with_item_at(rider.worker, call))
   @census.record(rider.worker, :waiting)
   offer
 }
@@ -124,16 +160,40 @@ pub fn Roll.hail(edit self, rider: Rider, patience: Int) -> Offer? {
 pub fn Roll.tick(edit self) -> List<Report> {
   proved require @next_due() is none  // Nobody's turn is skipped.
 
+  // Nobody boards sooner after their call than they could have walked to the car.
+  claim @now == old @now + 1 and @calls == old @calls
+  claim every report in result { @is_fair(report.passage) }
+
   var reports = List<Report>()
   @now += 1
   @scrap_finished_lifts()
-  for place in 0..@lifts.size { @run_lift(place, edit reports) }
+  for place in 0..@lifts.size {
+    invariant every later in place..@lifts.size {
+      leaves_time_to_walk(@lifts[later], @calls, @now - 1, 0)
+    }
+
+    invariant every report in reports { @is_fair(report.passage) }
+
+    @run_lift(place, edit reports)
+  }
+
   reports
 }
 
 fn Roll.run_lift(edit self, place: Size, edit reports: List<Report>) {
+  proved require place < @lifts.size and leaves_time_to_walk(@lifts[place], @calls, @now - 1, 0)
+  proved require every report in reports { @is_fair(report.passage) }
+  claim @now == old @now and @calls == old @calls
+  claim @lifts == (old @lifts).with_item_at(place, @lifts[place])
+  claim every report in reports { @is_fair(report.passage) }
+
   for passed in 0..@lifts[place].car.kind.people_per_second {
-    passage = @exchange(place) else {
+    invariant @lifts == (old @lifts).with_item_at(place, @lifts[place])
+    invariant @lifts[place].car.kind == (old @lifts)[place].car.kind
+    invariant leaves_time_to_walk(@lifts[place], @calls, @now - 1, passed)
+    invariant every report in reports { @is_fair(report.passage) }
+
+    passage = @exchange(place, proof_only(passed)) else {
       if passed == 0 { @lifts[place].run() }
       return
     }
@@ -142,11 +202,24 @@ fn Roll.run_lift(edit self, place: Size, edit reports: List<Report>) {
   }
 }
 
-fn Roll.exchange(edit self, place: Size) -> Passage? {
+// So many people have already passed through this lift's doors in this second.
+fn Roll.exchange(edit self, place: Size, passed: ProofOnly<Size>) -> Passage? {
   require place < @lifts.size
+  proved require passed < @lifts[place].car.kind.people_per_second
+  proved require leaves_time_to_walk(@lifts[place], @calls, @now - 1, passed)
+  claim @now == old @now and @calls == old @calls
+  claim @lifts == (old @lifts).with_item_at(place, @lifts[place])
+  claim @lifts[place].car.kind == (old @lifts)[place].car.kind
+  claim match result {
+    some(passage) =>
+      @is_fair(passage) and leaves_time_to_walk(@lifts[place], @calls, @now - 1, passed + 1)
+    none => @lifts == old @lifts
+  }
 
   spec before = @lifts[place]
   passage = try @lifts[place].exchange()
+  prove leaves_time_to_walk(@lifts[place], @calls, @now - 1, passed + 1)
+  proof lift.passing_takes_a_second(@lifts[place], passed + 1)
   match passage {
     :boarded(worker) => {
       prove before.expects(worker) > 0

@@ -51,3 +51,13 @@ proof fn boarder_is_expected(lift: Lift, booking: Booking) {
   prove lift.bound_for(booking.pickup) == 0
   prove lift.itinerary.load_after(booking.pickup) <= lift.car.kind.capacity
 }
+
+// As many people as the doors let through in a second shorten any wait by at most that second.
+pub proof fn passing_takes_a_second(lift: Lift, passed: Size) {
+  require passed <= lift.car.kind.people_per_second
+  claim every mark: Mark { lift.wait_for(mark, passed) <= lift.wait_for(mark, 0) + 1 }
+
+  prove every mark: Mark { lift.wait_for(mark, passed) <= lift.wait_for(mark, 0) + 1 } by {
+    itinerary.crowd_passes(lift.car.kind, lift.car.floor, passed, 0, 1, lift.itinerary.stops, mark)
+  }
+}

@@ -1,13 +1,16 @@
 // Lemmas to show that a car never comes sooner than it was quoted to.
 part of itinerary
 
-pub proof fn wait_is_as_planned(
-  kind: Kind,
-  start: Progress,
-  stops: [Stop],
-  place: Size,
-  pickup: Stop,
-) {
+pub proof fn wait_is_as_quoted(plan: Itinerary, quote: Quote, kind: Kind, start: Progress) {
+  require plan.is_timed_right(quote, kind, start)
+  claim quote.wait
+    == start.opened_at + wait_for(kind, start.floor, start.crowd, plan.stops, quote.pickup)
+
+  pickup = Stop { mark: quote.pickup, boarding: 1 }
+  wait_is_as_planned(kind, start, plan.stops, place_of(plan.stops, quote.pickup), pickup)
+}
+
+proof fn wait_is_as_planned(kind: Kind, start: Progress, stops: [Stop], place: Size, pickup: Stop) {
   require place <= stops.size and stops[..place].all(stop => stop.mark < pickup.mark)
   require place == stops.size or stops[place].mark >= pickup.mark
   decreases place
