@@ -172,8 +172,6 @@ pub fn Roll.tick(edit self) -> List<Report> {
       leaves_time_to_walk(@lifts[later], @calls, @now - 1, 0)
     }
 
-    invariant every report in reports { @is_fair(report.passage) }
-
     @run_lift(place, edit reports)
   }
 

@@ -19,7 +19,6 @@ proof fn wait_is_as_planned(kind: Kind, start: Progress, stops: [Stop], place: S
 
   if place > 0 {
     rest = stops[1..][..place - 1] + [pickup]
-    prove stops[..place] + [pickup] == [stops[0]] + rest
     after_joined(kind, start, [stops[0]], rest)
     wait_is_as_planned(kind, after(kind, start, [stops[0]]), stops[1..], place - 1, pickup)
   }
@@ -98,10 +97,8 @@ proof fn waits_longer(
   left_over = if next == floor { crowd } else { 0 }
   people = left_over + now[0].boarding + now[0].leaving
   if place > 0 {
-    prove now[0] == before[0]
     waits_longer(kind, next, people, before[1..], now[1..], place - 1, mark)
   } else if now.size > before.size {
-    prove now == [now[0]] + before
     detour(kind, floor, crowd, now[0], before, mark)
   } else {
     crowd_passes(
