@@ -64,10 +64,6 @@ pub fn best_bank(lifts: [Lift], rider: Rider) -> Size? {
     none => lifts.all(lift => not lift.serves(rider.trip))
   }
 
-  // Quotes are most of a day's work, so none is asked for unless there's a choice.
-  first = try lifts.first_where(lift => lift.serves(rider.trip))?.bank.number
-  if lifts.all(lift => lift.bank.number == first or not lift.serves(rider.trip)) { return first }
-
   var best: (Int, Size)? = none
   for place, lift in lifts {
     invariant match best {

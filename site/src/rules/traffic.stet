@@ -169,8 +169,9 @@ fn Traffic.carry_on(edit self, id: WorkerId) {
 
 // The ride that they've set out for, unless a rebuild has taken its bank, its doors or its use.
 pub fn Traffic.planned_leg(self, id: WorkerId) -> Leg? {
-  (person, layout) = (@workers[id], @building.layout)
+  person = @workers[id]
   plan = try person.plan
+  layout = @building.layout
   bank = try layout.bank(plan.bank)
   trip = Trip { from: person.at.floor, to: plan.to }
   leads_to_goal = trip.to == person.goal.floor
@@ -183,7 +184,7 @@ pub fn Traffic.planned_leg(self, id: WorkerId) -> Leg? {
 fn Traffic.choose_leg(self, id: WorkerId) -> Leg? {
   spec at = @workers[id].at
   claim result?.trip == @building.routes.next_leg(at.floor, @workers[id].goal.floor)?.trip
-  claim if result is some(leg) {
+  claim if result is some(leg) and @building.layout.banks.count(bank => bank.serves(leg.trip)) > 1 {
     dispatcher.is_best_bank(leg.bank, @roll.lifts, Rider {
       worker: id,
       spot: at.spot,
@@ -191,9 +192,12 @@ fn Traffic.choose_leg(self, id: WorkerId) -> Leg? {
     })
   }
 
-  trip = try @building.routes.next_leg(@workers[id].at.floor, @workers[id].goal.floor)?.trip
-  bank = dispatcher.best_bank(@roll.lifts, @rider(id, trip)) else panic("every bank has cars")
-  Leg { bank, trip }
+  leg = try @building.routes.next_leg(@workers[id].at.floor, @workers[id].goal.floor)
+
+  // Quotes are most of a day's work, so none is asked for unless there's a choice.
+  if @building.layout.banks.count(bank => bank.serves(leg.trip)) <= 1 { return leg }
+  best = dispatcher.best_bank(@roll.lifts, @rider(id, leg.trip)) else panic("every bank has cars")
+  Leg { ..leg, bank: best }
 }
 
 fn Traffic.rider(self, id: WorkerId, trip: Trip) -> Rider {
