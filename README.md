@@ -70,8 +70,8 @@ ends, except where the table says so, and none of them covers the picture or the
 | A car stays in its shaft, and moves only with its doors shut. People pass only while it's standing at a floor with its doors fully open. | lift.stet |
 | A rider is taken on at the floor that they called from, and let out at the one that they asked for. A car never refuses someone who is booked, and letting people in or out never panics. | lift.stet |
 | Each rider is booked on the car whose estimate of added delay is least, among all that they can catch. A rider who is due is turned away just when there's no such car, or its quoted wait is over twenty minutes. | dispatcher.stet, roll.stet, traffic.stet |
-| Nobody boards a car sooner after their call than they could have walked to its bank, as it stood when they called. A walk takes its desks at the rider's own pace, rounded up to a second. Later calls never bring a car sooner. | roll.stet, lift.stet, itinerary.stet, worker.stet |
-| When a rider chooses a bank, it's the one with the least walk plus delay, or in a tie the earlier letter. They call from their place at a bank that has doors at both floors, and are always offered a car if it has one in service. | dispatcher.stet, traffic.stet |
+| Nobody boards a car sooner after their call than they could have walked to its bank, as it stood when they called. A walk takes its desks at the rider's own pace, rounded up to a second. A later call never brings a planned pickup forward. | roll.stet, lift.stet, itinerary.stet, worker.stet |
+| When a rider chooses among banks, it's the one with the least walk plus delay, or in a tie the earlier letter. They call from their place at a bank that has doors at both floors, and are always offered a car if it has one in service. | dispatcher.stet, traffic.stet |
 | An estimate is for the car's first sweep with room. Its delay is exactly what the booking adds to the sum of the planned times of arrival, and its wait is the planned time until the doors open for the rider. A plan's flights take as long as the car's real ones. | itinerary.stet, lift.stet, car.stet |
 | Each worker is in exactly one place, and the census agrees. Those whom it has as riding are in one car, and those waiting are in one queue, where the close-up's search always finds them. The rest are on their own, with one time at which they'll next act. | roll.stet |
 | The number who have come in, less the number who have gone out, is the number that the census has inside. Its count for each activity is right too. | census.stet |
@@ -87,8 +87,8 @@ These are only tested:
   nobody else calls, with locals and expresses of several banks competing over the whole height.
 - That every ride ends, that like destinations share a car, and that everyone gets home. Whole days
   are run for this, including ones where the tower is overloaded or rebuilt at random.
-- That riders call at the bank that they set out for, and choose again just when a rebuild rules that
-  out. That each blueprint's first day has the same waits and journeys as it always has.
+- That riders walk to the bank that they chose and call there, and choose again just when a rebuild
+  rules that out. Each blueprint's first day is also held to its known waits and journeys.
 - That people stay on their floor while they wait, pass the turnstiles only at the street, and leave
   a desk that's built over. That the cars are rebuilt whenever the layout changes, and that only a
   pause's last layout counts.

@@ -51,7 +51,7 @@ spec fn leaves_time_to_walk(lift: Lift, calls: [Call], time: Int, passed: Int) -
 }
 
 // Whether someone who has boarded has had time, since their call, to walk to that car's bank.
-pub spec fn Roll.is_fair(self, passage: Passage) -> Bool {
+pub spec fn Roll.had_time_to_walk(self, passage: Passage) -> Bool {
   if passage is :boarded(worker) { @now - @calls[worker].time >= @calls[worker].walk }
 }
 
@@ -162,7 +162,7 @@ pub fn Roll.tick(edit self) -> List<Report> {
 
   // Nobody boards sooner after their call than they could have walked to the car.
   claim @now == old @now + 1 and @calls == old @calls
-  claim every report in result { @is_fair(report.passage) }
+  claim every report in result { @had_time_to_walk(report.passage) }
 
   var reports = List<Report>()
   @now += 1
@@ -180,16 +180,16 @@ pub fn Roll.tick(edit self) -> List<Report> {
 
 fn Roll.run_lift(edit self, place: Size, edit reports: List<Report>) {
   proved require place < @lifts.size and leaves_time_to_walk(@lifts[place], @calls, @now - 1, 0)
-  proved require every report in reports { @is_fair(report.passage) }
+  proved require every report in reports { @had_time_to_walk(report.passage) }
   claim @now == old @now and @calls == old @calls
   claim @lifts == (old @lifts).with_item_at(place, @lifts[place])
-  claim every report in reports { @is_fair(report.passage) }
+  claim every report in reports { @had_time_to_walk(report.passage) }
 
   for passed in 0..@lifts[place].car.kind.people_per_second {
     invariant @lifts == (old @lifts).with_item_at(place, @lifts[place])
     invariant @lifts[place].car.kind == (old @lifts)[place].car.kind
     invariant leaves_time_to_walk(@lifts[place], @calls, @now - 1, passed)
-    invariant every report in reports { @is_fair(report.passage) }
+    invariant every report in reports { @had_time_to_walk(report.passage) }
 
     passage = @exchange(place, proof_only(passed)) else {
       if passed == 0 { @lifts[place].run() }
@@ -209,8 +209,8 @@ fn Roll.exchange(edit self, place: Size, passed: ProofOnly<Size>) -> Passage? {
   claim @lifts == (old @lifts).with_item_at(place, @lifts[place])
   claim @lifts[place].car.kind == (old @lifts)[place].car.kind
   claim match result {
-    some(passage) =>
-      @is_fair(passage) and leaves_time_to_walk(@lifts[place], @calls, @now - 1, passed + 1)
+    some(passage) => @had_time_to_walk(passage)
+      and leaves_time_to_walk(@lifts[place], @calls, @now - 1, passed + 1)
     none => @lifts == old @lifts
   }
 
