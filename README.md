@@ -58,6 +58,32 @@ Press `?` for the keys. To draw with them, pick a tool by its number, and press 
   plans again from that floor.
 - Unless the clock is paused, the hours from 20:00 to 7:30 go by quickly.
 
+## Trials and kept designs
+
+- A trial runs a layout's day 1 unseen, until midnight, and counts as the report does. Its 95% wait
+  is the fewest seconds that at least 95% of waits don't exceed. A time with nothing to measure is a
+  dash.
+- Trials run one at a time, the present tower's first. Those that Compare has started go on after
+  it's closed. One is dropped when its layout is no longer the tower's, a blueprint's or a design's.
+- A result belongs to one exact layout, down to its letters. Results are saved apart from the designs,
+  and take none of their room. One that can't be read is worked out again. A reload forgets those that
+  only the undo history could have led back to.
+- A design is beaten if another is at least as good in getting people to desks, giving up and mean
+  journey, and better in one. Times compare in whole seconds, and a dash is worst. The one that's
+  named is the first in the Blueprints menu that beats it, or failing that, the present tower.
+- Each journey and each giving up counts to the floor of that worker's desk. The worst floors are
+  those where most gave up, then those with the longest mean journey, then the lower. A dash is worst
+  here too. Floors from which nobody came in are left out, and aren't colored.
+- The floors' colors are on one fixed scale, and white stripes mark those where anyone gave up. The
+  switch is off when the page opens.
+- A name has 1 to 40 characters once trimmed, and differs from every other design's and blueprint's,
+  ignoring case. Characters are counted as they're seen, so an accented letter or an emoji is one.
+- A layout that you leave is set aside as "Your design N", with the lowest free number, unless a
+  blueprint or a kept design already holds it. Designs that were saved without names are numbered in
+  their order.
+- Floor numbers and bank letters never overlap. A letter that has no room on its bank is left out
+  until you zoom in.
+
 ## The rules that it keeps
 
 These are proved, for any layout and any calls. The proofs say nothing of a call that panics or never
