@@ -13,7 +13,7 @@ pub data Readings {
   people_by_activity: List<Int> = List.filled(Activity.all.size, 0),
   entered: Int = 0,
   left: Int = 0,
-  today: Score = Score { date: 0 },
+  today: Score = Score.new(0),
 }
 
 pub var latest = Readings {}

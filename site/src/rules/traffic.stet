@@ -32,7 +32,7 @@ pub fn Traffic.new(layout: Layout, start: Time) -> Traffic {
     building: Building.new(layout),
     roll,
     workers: List.filled(worker_count, Worker { since: start, until: start }),
-    today: Score { date: start / day },
+    today: Score.new(start / day),
   }
 }
 
@@ -44,7 +44,7 @@ pub fn Traffic.tick(edit self) {
   for report in @roll.tick() { @hear(report) }
   @wake_those_due()
   if @now() % day == 0 {
-    @past_days.push(replace(edit @today, Score { date: @now() / day }))
+    @past_days.push(replace(edit @today, Score.new(@now() / day)))
   }
 
   @today.note_queues(@now() % day, @roll.census.count(:waiting))
@@ -90,7 +90,7 @@ fn Traffic.hear(edit self, report: Report) {
       edit rider = @workers[id]
       rider.at = Place { floor: lift.car.floor, spot: lift.column * desks_per_bay + 2 }
       if rider.at.floor == rider.goal.floor and rider.first_called_at is some(start) {
-        @today.journeys.add(@roll.now - start)
+        @today.add_journey(id, @roll.now - start)
       }
     }
   }
@@ -124,6 +124,7 @@ fn Traffic.consider_coming_in(edit self, id: WorkerId) {
     return @spend(id, :at_home, midnight + day + scramble(id) % hour - now)
   }
 
+  @today.add_arrival(id)
   @workers[id].last_came_in = now
   @workers[id].has_sat_down = false
   @workers[id].at = worker.street_door(id)
@@ -227,7 +228,7 @@ fn Traffic.call_car(edit self, id: WorkerId, trip: Trip) {
 fn Traffic.give_up(edit self, id: WorkerId) {
   floor = @workers[id].at.floor
   if floor == worker.desk_of(id).floor and @workers[id].errand != :home { return @begin(id, :desk) }
-  @today.gave_up += 1
+  @today.add_giving_up(id)
   @begin(id, if floor == street { :home } else { :stairs })
 }
 

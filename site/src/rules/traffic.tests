@@ -3,7 +3,7 @@ import ./bank { Bank, Footprint }
 import ./blueprints { Blueprint }
 import ./car { Kind }
 import ./lift { Booking }
-import ./score { Mean }
+import ./score { FloorScore, Mean }
 import ./tower { Bay }
 import ./tinkering { edit_at_random, tinker }
 
@@ -111,6 +111,44 @@ test "a wait runs from the call to boarding, and a journey to the last floor" {
 
   expect traffic.today.waits.total == waiting > 0
   expect traffic.today.journeys.total == waiting + riding
+}
+
+test "each journey and each giving up counts to the floor of the worker's desk, wherever it ends" {
+  set_time_limit(120s)
+  var layout = Layout()
+  _ = layout.build(:local, Footprint { left: 30, right: 30, bottom: street, top: 14 })
+  var traffic = Traffic.new(layout, 5 * hour), floors = List.filled(tower.levels, FloorScore {})
+
+  // This watches the census, and not the score. With one car, each journey is a single ride.
+  var called_at = Map<WorkerId, Time>(), quitters = Set<WorkerId>()
+  while traffic.now() < day {
+    traffic.tick()
+    for booking in traffic.roll.lifts[0].waiting {
+      _ = called_at.get_or_insert(booking.worker, traffic.now())
+    }
+
+    for id, start in copy called_at {
+      if traffic.roll.census.activities[id].is_with_lift { continue }
+      floors[tower.office_of(id).floor].journeys.add(traffic.now() - start)
+      _ = called_at.swap_remove(id)
+    }
+
+    // The shortest walk down the stairs takes twelve seconds.
+    if traffic.now() % 10 > 0 or traffic.roll.census.count(:on_stairs) == 0 { continue }
+    for id in 0..14 * 256 {
+      if traffic.roll.census.activities[id] == :on_stairs { quitters.add(id) }
+    }
+  }
+
+  for id, person in traffic.workers {
+    if person.last_came_in is none { continue }
+    edit floor = floors[tower.office_of(id).floor]
+    floor.came_in += 1
+    if quitters.has(id) or not person.has_sat_down { floor.gave_up += 1 }
+  }
+
+  expect traffic.past_days[0].floors == floors
+  expect traffic.past_days[0].gave_up > 100
 }
 
 test "people come back the next day" {
