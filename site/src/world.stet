@@ -7,10 +7,8 @@ import ./picture/space
 import ./rules/agenda { hour, minute }
 import ./rules/layout { Layout }
 import ./rules/tower { WorkerId }
-import ./rules/traffic { Traffic }
+import ./rules/traffic { Traffic, first_light }
 import ./rules/worker
-
-const first_light = 5 * hour
 
 // The page opens with the rush under way.
 const opening_time = 8 * hour + 25 * minute

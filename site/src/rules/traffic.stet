@@ -17,6 +17,9 @@ pub const patience = 20 * minute
 const too_late_to_come_in = 16 * hour
 const seconds_per_flight_of_stairs = 12
 
+// The first day begins at this time, whether it's watched or on trial.
+pub const first_light = 5 * hour
+
 pub type Traffic {
   pub readonly building: Building,
   pub readonly roll: Roll,

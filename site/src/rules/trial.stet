@@ -1,0 +1,22 @@
+// A trial runs a layout's first day unseen, in traffic of its own.
+import ./agenda { day }
+import ./layout { Layout }
+import ./outcome { Outcome }
+import ./traffic { Traffic, first_light }
+
+pub type Trial { traffic: Traffic }
+
+pub type Progress = under_way(percent: Int) | over(Outcome)
+
+pub fn Trial.new(layout: Layout) -> Trial { Trial { traffic: Traffic.new(layout, first_light) } }
+
+// Runs on by so many of the tower's seconds, but not past midnight.
+pub fn Trial.advance(edit self, seconds: Size) -> Progress {
+  until = min(@traffic.now() + seconds, day)
+  while @traffic.now() < until { @traffic.tick() }
+  if until < day {
+    return :under_way((until - first_light) * 100 / (day - first_light))
+  }
+
+  :over(Outcome.of(@traffic.building.layout, @traffic.past_days[0]))
+}
