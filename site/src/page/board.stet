@@ -5,13 +5,11 @@ import widgets/toasts
 import ../rules/bank { Bank }
 import ../rules/blueprints { Blueprint }
 import ../rules/layout { Layout }
+import ./shelf
 import ./tools { Change, Tool }
 
 live saved =
   storage.slot("layout", Blueprint.sky_lobbies.layout(), on.outside_change: { @history.clear() })
-
-// The history ends with the tab, so a design that gives way to another is saved here.
-live set_aside = storage.slot("designs", List<Layout>())
 
 task report_unreadable_layout {
   run while @saved.is_unreadable
@@ -20,7 +18,7 @@ task report_unreadable_layout {
 }
 
 task report_unreadable_designs {
-  run while @set_aside.is_unreadable
+  run while shelf.is_unreadable
 
   warn("The designs that you set aside couldn't be read, so they aren't in the Blueprints menu.")
 }
@@ -29,7 +27,6 @@ task report_unreadable_designs {
 fn warn(text: Str) { toasts.show(text, kind: :warning, duration: 0s) }
 
 pub live layout = @saved.value
-pub live own_designs = @set_aside.value
 pub var history = undo.History<Layout>.new(max_steps: 100)
 pub var tool = Tool.look
 
@@ -67,13 +64,9 @@ pub fn demolish_selected() {
   if @selected_bank is some(bank) { make(:demolish(bank.number, bank.footprint)) }
 }
 
-// Replaces the whole layout, and keeps the present one unless it's a blueprint.
+// Replaces the whole layout. The history ends with the tab, so the present one is set aside.
 pub fn start_from(next: Layout) {
-  present = copy @layout
-  if not Blueprint.all.any(blueprint => blueprint.layout() == present) {
-    @set_aside.change(designs => if not designs.has(present) { designs.push(present) })
-  }
-
+  shelf.set_aside(@layout)
   @selected = none
   adopt(next)
 }

@@ -1,6 +1,7 @@
 import json
 import random
 import test_tabs { BrowserTab, css, wait }
+import ../rules/designs { with_lobby }
 import ../visitor { choose_blueprint, click_at, drag, figures, let_go, middle_of, open_without_gpu }
 
 with test_tabs
@@ -118,4 +119,23 @@ test "the page says that something it saved couldn't be read, just when that's s
   }
 
   expect not open_with_saved(key, whole).has_text(css("body"), "couldn't be read")
+}
+
+test "designs that were saved without names keep their numbers, and get them at the next save" {
+  set_time_limit(120s)
+  layouts = [10, 20, 30].map(with_lobby)
+  tab = open_with_saved("designs", json.encode(layouts))
+  expect menu_titles(tab)[4..] == ["Your design 1", "Your design 2", "Your design 3"]
+
+  tab.click("Lobby")
+  click_at(tab, middle_of(22, 70))
+  for place, layout in layouts {
+    choose_blueprint(tab, "Your design {place + 1}")
+    expect saved_layout(tab) == json.encode(layout)
+  }
+
+  // A tab that still has the old page can read them too.
+  text = tab.stored(:local, "designs") else panic("nothing is saved")
+  expect text.contains(`"name":"Your design 4"`)
+  expect json.decode<List<Layout>>(text)[..3] == layouts
 }

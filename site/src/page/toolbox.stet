@@ -3,6 +3,7 @@ import icons { Drawing, Icon }
 import widgets/menus
 import ../rules/blueprints { Blueprint }
 import ./board
+import ./shelf
 import ./tools { Tool }
 
 table icon_for(tool: Tool) -> Drawing {
@@ -58,11 +59,11 @@ view Blueprints() {
         on.pick={board.start_from(blueprint.layout())}
       />
     }
-    for place, design in board.own_designs key place {
+    for design in shelf.kept.all {
       <Choice
-        title="Your design {place + 1}"
-        summary="{design.banks.size.with_noun("bank", "banks")}, and {design.desk_count().with_commas()} desks left."
-        on.pick={board.start_from(design)}
+        title={design.name}
+        summary="{design.layout.banks.size.with_noun("bank", "banks")}, and {design.layout.desk_count().with_commas()} desks left."
+        on.pick={board.start_from(design.layout)}
       />
     }
   </menus.Menu>
