@@ -110,6 +110,9 @@ h1 { font: italic 500 21px/1.2 Georgia, "Times New Roman", serif; color: var(--g
 .hint { min-height: 4.05em; color: var(--faint); line-height: 1.35; }
 .strip > button.worded { flex: 2.2; }
 .strip > button:disabled { opacity: 0.4; }
+.commands { flex-wrap: wrap; }
+.commands > button { flex-basis: 11%; }
+.commands > button.worded { flex-basis: 27%; }
 
 .blueprints { max-width: 300px; background: #141733; }
 .blueprints [role="menuitem"] { height: auto; padding-block: 6px; white-space: normal; text-align: start; }
@@ -164,18 +167,31 @@ h1 { font: italic 500 21px/1.2 Georgia, "Times New Roman", serif; color: var(--g
 
 .dark { --background: #10132b; --card: #141733; --popover: #141733; --muted: #1b1f42; --border: #2a2e55; }
 .report { width: min(680px, 94vw); max-width: none; }
-.report .hint { min-height: 0; }
+:is(.report, .comparison) .hint { min-height: 0; }
 .toasts { --toasts-inset: 14px 14px auto auto; }
 .help { width: min(600px, 94vw); max-width: none; }
 .help .shortcuts { font-size: 12px; }
 
+/* Trials */
+
+.comparison { width: min(1120px, 96vw); max-width: none; }
+.status-line { min-height: 2.6em; }
+.progress { display: grid; gap: 4px; font-weight: 400; overflow-wrap: anywhere; }
+.progress progress { width: 100%; }
+.standings b { font-weight: 500; overflow-wrap: anywhere; }
+.standings .present { color: var(--gold); font-style: italic; }
+.standings .row { --gap: 4px; flex-wrap: nowrap; }
+.beaten { display: block; color: var(--alarm); overflow-wrap: anywhere; }
+.trial-card { display: grid; gap: 6px; padding: 8px 12px; }
+.trial-card:not(:has(*)) { display: none; }
+
 /* A sheet's title takes the focus, so that it opens at the top. */
-:is(.help, .report) h2 { outline: none; }
+:is(.help, .report, .comparison) h2 { outline: none; }
 
 /* In a short window, the panel closes up, so that the whole ledger shows down to 720 pixels. */
 
-@media (height < 780px) {
-  .panel { gap: 10px; }
+@media (height < 820px) {
+  .panel { gap: 10px; padding-block: 10px; }
   .panel :is(h1, .hint) { margin-bottom: 0; }
   .panel .ledger { gap: 8px; }
   .panel .ledger > * { padding-top: 8px; }
@@ -193,6 +209,7 @@ h1 { font: italic 500 21px/1.2 Georgia, "Times New Roman", serif; color: var(--g
   .clock .reading span { display: none; }
   .clock strong { font-size: 22px; }
   .toolbox { bottom: 0; }
+  .commands > button, .commands > button.worded { flex-basis: 0; }
   .tools { grid-template-columns: repeat(6, 1fr); }
   .tools > button { flex-direction: column; gap: 0; height: 44px; font-size: 11px; }
   .lens { top: 68px; right: 6px; bottom: auto; width: 176px; font-size: 11px; }

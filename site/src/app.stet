@@ -5,6 +5,7 @@ import widgets/tooltips { Tooltips }
 import ./page/board
 import ./page/clock { Clock }
 import ./page/commands { Help }
+import ./page/comparison { Comparison }
 import ./page/engine
 import ./page/inspector { Inspector }
 import ./page/ledger { Ledger }
@@ -12,9 +13,11 @@ import ./page/lens { Lens }
 import ./page/report { Report }
 import ./page/stage { Stage }
 import ./page/toolbox { Toolbox }
+import ./page/trials { TrialProgress }
 
 view Page() {
   var shows_report = false
+  var shows_comparison = false
 
   <main class="dark" on.keydown={commands.press(event)}>
     <Stage/>
@@ -26,13 +29,19 @@ view Page() {
         <button aria-label="Help" data-tip="Help" on.click={commands.show_help()}>
           <Icon name={icons.circle_question_mark}/>
         </button>
+        <button class="worded compare" on.click={@shows_comparison = true}>"Compare"</button>
       </Toolbox>
       <Ledger/>
     </aside>
     if board.selected_bank is some(bank) { <Inspector bank={bank}/> }
-    <Lens layout={board.layout}/>
+    <Lens layout={board.layout}>
+      <div class="trial-card">
+        if not @shows_comparison { <TrialProgress/> }
+      </div>
+    </Lens>
     if engine.has_gpu == false { <p class="no-gpu" role="alert">"This page needs WebGPU."</p> }
     if @shows_report { <Report on.close={@shows_report = false}/> }
+    if @shows_comparison { <Comparison on.close={@shows_comparison = false}/> }
     <Help/>
     <ToastList/>
     <Tooltips/>

@@ -111,8 +111,10 @@ pub fn rings(world: World) -> List<Mark> {
   ]
 }
 
-pub view Lens(layout: Layout) {
+// `children` go on top of the card.
+pub view Lens(layout: Layout, children: view()) {
   <figure class="lens">
+    children()
     <canvas id="lens" role="img" aria-label="A close-up" on.mount={@canvas = element}></canvas>
     <figcaption>
       <p><strong>{@caption.title}</strong><span>{@caption.detail}</span></p>

@@ -26,7 +26,7 @@ pub view Toolbox(children: view()) {
       }
     </div>
     <p class="hint">{board.tool.hint}</p>
-    <div class="strip">
+    <div class="strip commands">
       <button
         aria-label="Undo"
         data-tip="Undo"

@@ -1,0 +1,120 @@
+// The table that compares every design's trial.
+import fields { Fields }
+import extra/data_table
+import widgets/dialog
+import ./board
+import ./lineup { Entrant }
+import ./results
+import ./trials { TrialProgress }
+import ./words
+
+// `place` is in the lineup. The figures are all none until the trial is over.
+data Row {
+  place: Size,
+  id: Text,
+  name: Text,
+  beaten_by: Text?,
+  reached_desk: Int?,
+  gave_up: Int?,
+  mean_wait: Int?,
+  wait_95: Int?,
+  longest_wait: Int?,
+  mean_journey: Int?,
+}
+
+Row is Fields
+
+fn rows_for(entrants: [Entrant]) -> List<Row> {
+  everyones = entrants.map(entrant => results.of(entrant.layout)?.figures)
+  List.filled_by(entrants.size, place => {
+    (entrant, figures) = (entrants[place], everyones[place])
+    victor = if figures is some(own) { lineup.victor_over(own, everyones) } else { none }
+    Row {
+      place,
+      id: "{entrant.origin.name} {entrant.name}",
+      name: entrant.name,
+      beaten_by: victor.map(other => entrants[other].mention()),
+      reached_desk: figures?.reached_desk,
+      gave_up: figures?.gave_up,
+      mean_wait: figures?.mean_wait,
+      wait_95: figures?.wait_95,
+      longest_wait: figures?.longest_wait,
+      mean_journey: figures?.mean_journey,
+    }
+  })
+}
+
+pub view Comparison(on.close) {
+  task ask_for_trials {
+    restart on trials.entrants
+
+    trials.ask_for_all()
+  }
+
+  <dialog.Dialog class="comparison" aria-label="Compare designs" on.close={on.close()}>
+    <h2 tabindex="-1" autofocus>"Designs on trial"</h2>
+    <p class="hint">
+      "A trial runs a design's first day, unseen. A design is beaten if another does at least as well on getting people to desks, giving up and mean journey, and better on one."
+    </p>
+    <div class="status-line"><TrialProgress/></div>
+    <Standings on.open={on.close()}/>
+    <footer><button on.click={on.close()}>"Back to the tower"</button></footer>
+  </dialog.Dialog>
+}
+
+view Standings(on.open) {
+  live columns = [
+    data_table.column("name", "Design", cell_class: "wrap"),
+    data_table.column("reached_desk", "Got to a desk", numeric: true),
+    data_table.column("gave_up", "Gave up", numeric: true),
+    data_table.column("mean_wait", "Mean wait", numeric: true),
+    data_table.column("wait_95", "95% wait", numeric: true),
+    data_table.column("longest_wait", "Longest wait", numeric: true),
+    data_table.column("mean_journey", "Mean journey", numeric: true),
+    data_table.column("buttons", "Actions", cell_class: "buttons", has_data: false),
+  ]
+  live rows = rows_for(trials.entrants)
+  live table = data_table.table(@rows, row => row.id, @columns, is_paged: false)
+
+  <data_table.Table
+    table={@table}
+    label="Designs"
+    class="standings in-pane"
+    style.max-height="60vh"
+  >
+    view cell(row, field) {
+      entrant = trials.entrants.get(row.place) else return
+      match field {
+        "name" => <div>
+          <b class={entrant.origin.name}>{row.name}</b>
+          if row.beaten_by is some(victor) { <small class="beaten">"Beaten by {victor}"</small> }
+        </div>
+        "buttons" => <Buttons entrant={entrant} on.open={on.open()}/>
+        _ if row.reached_desk is none => "…"
+        "reached_desk" => "{row.reached_desk?.with_commas() else ""}"
+        "gave_up" => "{row.gave_up?.with_commas() else ""}"
+        "mean_wait" => "{words.duration(row.mean_wait)}"
+        "wait_95" => "{words.duration(row.wait_95)}"
+        "longest_wait" => "{words.duration(row.longest_wait)}"
+        else => "{words.duration(row.mean_journey)}"
+      }
+    }
+  </data_table.Table>
+}
+
+view Buttons(entrant: Entrant, on.open) {
+  <div class="row">
+    if entrant.origin != :present {
+      <button
+        class="small"
+        aria-label="Open {entrant.name}"
+        on.click={
+          board.start_from(entrant.layout)
+          on.open()
+        }
+      >
+        "Open"
+      </button>
+    }
+  </div>
+}

@@ -1,0 +1,86 @@
+import test_tabs { BrowserTab, becomes_true, css, role, wait }
+import ../visitor { click_at, figures, middle_of, open_without_gpu }
+
+with test_tabs
+
+pub fn finish_trials(tab: BrowserTab) {
+  wait(100ms)
+  expect becomes_true(60s, () => tab.count(css("progress")) == 0)
+}
+
+pub fn compare(tab: BrowserTab) {
+  tab.click("Compare")
+  finish_trials(tab)
+}
+
+pub fn names(tab: BrowserTab) -> List<Text> { tab.texts(css(".standings b")) }
+
+// A row's six figures, with bars between them.
+pub fn figures_of(tab: BrowserTab, name: Str) -> Text {
+  place = names(tab).find(name) else panic("{name} isn't listed")
+  tab.texts(css(".standings td:not(:first-child, .buttons)"))[place * 6..place * 6 + 6].join(" | ")
+}
+
+pub const sky_lobbies = "30,820 | 0 | 1m 10s | 5m 06s | 16m 23s | 3m 19s"
+pub const untried = "… | … | … | … | … | …"
+
+test "on a first visit, Compare tries the present tower first, and comes to show every blueprint" {
+  set_time_limit(300s)
+  tab = open_without_gpu()
+  tab.click("Compare")
+  wait(300ms)
+  expect tab.is_visible("On trial: the present tower")
+    and figures_of(tab, "Present tower") == untried
+  expect becomes_true(10s, () => tab.is_visible("On trial: Relay"))
+  expect figures_of(tab, "Present tower") == sky_lobbies and figures_of(tab, "Relay") == untried
+
+  finish_trials(tab)
+  expect names(tab) == ["Present tower", "Sky lobbies", "Relay", "No transfers", "Empty shell"]
+  expect names(tab)[1..].map(name => figures_of(tab, name)) == [
+    sky_lobbies,
+    "31,788 | 0 | 1m 07s | 3m 52s | 14m 44s | 4m 09s",
+    "21,000 | 0 | 1m 29s | 5m 38s | 18m 03s | 2m 52s",
+    "0 | 0 | – | – | – | –",
+  ]
+  expect tab.texts(css("tr:has(.beaten) b")) == ["Empty shell"]
+  expect tab.texts(css(".beaten")) == ["Beaten by Sky lobbies"]
+
+  tab.click(css(".standings th button", text: "Mean journey"))
+  expect names(tab) == ["No transfers", "Present tower", "Sky lobbies", "Relay", "Empty shell"]
+}
+
+test "trials leave the tower that's being watched as it was" {
+  set_time_limit(300s)
+  tab = open_without_gpu()
+  tab.click("120×")
+  expect becomes_true(30s, () => tab.texts(role(:timer)) == ["9:00"])
+  tab.click("Pause")
+  wait(300ms)
+  before = tab.texts(css(".clock, .ledger"))
+  compare(tab)
+  tab.click("Back to the tower")
+  expect tab.texts(css(".clock, .ledger")) == before and tab.is_disabled("Undo")
+
+  for rush in ["lunch", "evening rush", "morning rush"] { tab.click("Skip to {rush}") }
+  expect becomes_true(40s, () => tab.has_text(css(".toasts"), "Day 1 is over."))
+  tab.click("Report")
+  expect tab.texts(css(".days tbody td"))[5..] == ["1", "30,820", "1m 10s", "3m 19s", "0"]
+}
+
+test "opening a row sets the present layout aside, and can be undone" {
+  set_time_limit(120s)
+  tab = open_without_gpu()
+  tab.click("Lobby")
+  click_at(tab, middle_of(22, 10))
+  edited = figures(tab, "Desks")
+  tab.click("Compare")
+  tab.click("Open Relay")
+  wait(300ms)
+  expect figures(tab, "Desks")[0] == "31,788" and tab.count(role(:dialog)) == 0
+
+  tab.click("Undo")
+  wait(300ms)
+  expect figures(tab, "Desks") == edited
+  tab.click("Compare")
+  expect names(tab)[5..] == ["Your design 1"]
+}

@@ -1,0 +1,56 @@
+// Runs the trials that are wanted, one at a time, on another of the device's cores.
+import worker
+import ../rules/layout { Layout }
+import ../rules/trial { Trial }
+import ./board
+import ./lineup { Entrant }
+import ./results
+import ./shelf
+
+pub live entrants = lineup.of(board.layout, shelf.kept.all)
+
+var asked_for: List<Layout> = []
+
+live waiting =
+  @entrants.filter(entrant => @asked_for.has(entrant.layout) and results.of(entrant.layout) is none)
+
+pub live on_trial: Layout? = @waiting.first()?.layout
+
+// How far that trial has got. It's none while the browser can't start it.
+var percent: Int? = 0
+
+pub fn ask_for_all() { @asked_for = @entrants.map(entrant => entrant.layout) }
+
+task try_next {
+  restart on @on_trial
+
+  layout = copy (@on_trial else return)
+  @percent = 0
+  loop {
+    var kept = await worker.keep(() => Trial.new(layout)) else {
+      @percent = none
+      await sleep(5s)
+      continue
+    }
+
+    loop {
+      match await kept.run((edit trial) => trial.advance(15 * 60)) {
+        :under_way(done) => @percent = done
+        :over(outcome) => return results.add(outcome)
+      }
+    }
+  }
+}
+
+pub view TrialProgress() {
+  entrant = @waiting.first() else return
+
+  if @percent is some(percent) {
+    <label class="progress">
+      <span>"On trial: {entrant.mention()}"</span>
+      <progress max="100" value={percent}></progress>
+    </label>
+  } else {
+    <p class="caution" role="alert">"The trial couldn't be loaded. Trying again…"</p>
+  }
+}
