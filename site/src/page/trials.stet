@@ -11,8 +11,11 @@ pub live entrants = lineup.of(board.layout, shelf.kept.all)
 
 var asked_for: List<Layout> = []
 
-live waiting =
-  @entrants.filter(entrant => @asked_for.has(entrant.layout) and results.of(entrant.layout) is none)
+live waiting = @entrants.filter(
+  entrant => results.is_loaded
+    and @asked_for.has(entrant.layout)
+    and results.of(entrant.layout) is none
+)
 
 pub live on_trial: Layout? = @waiting.first()?.layout
 

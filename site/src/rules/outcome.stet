@@ -1,4 +1,5 @@
 // What a trial found out about a layout.
+import json { Json }
 import ./layout { Layout }
 import ./score { Score }
 import ./tower { Floor }
@@ -17,6 +18,8 @@ pub data FloorFigures { key floor: Floor, gave_up: Int, journeys: Int, mean_jour
 
 // `floors` leaves out those from which nobody came in.
 pub data Outcome { layout: Layout, figures: Figures, floors: List<FloorFigures> }
+
+pub Outcome is Json
 
 pub fn Outcome.of(layout: Layout, score: Score) -> Outcome {
   figures = Figures {

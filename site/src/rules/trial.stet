@@ -4,6 +4,9 @@ import ./layout { Layout }
 import ./outcome { Outcome }
 import ./traffic { Traffic, first_light }
 
+// Raise this when a change to the rules alters any first day, and saved results will be redone.
+pub const edition = 1
+
 pub type Trial { traffic: Traffic }
 
 pub type Progress = under_way(percent: Int) | over(Outcome)

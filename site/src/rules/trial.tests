@@ -25,6 +25,7 @@ fn times(figures: Figures) -> List<Int?> {
   [figures.mean_wait, figures.wait_95, figures.longest_wait, figures.mean_journey]
 }
 
+// If these ever have to change, so does `edition`.
 test "each furnished blueprint's trial has its known figures" {
   set_time_limit(120s)
   (blueprint, reached_desk, expected) = each(
