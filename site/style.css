@@ -115,7 +115,7 @@ h1 { font: italic 500 21px/1.2 Georgia, "Times New Roman", serif; color: var(--g
 .commands > button.worded { flex-basis: 27%; }
 
 .blueprints { max-width: 300px; background: #141733; }
-.blueprints [role="menuitem"] { height: auto; padding-block: 6px; white-space: normal; text-align: start; }
+.blueprints [role="menuitem"] { height: auto; padding-block: 6px; white-space: normal; overflow-wrap: anywhere; text-align: start; }
 .blueprints small { display: block; color: var(--faint); }
 
 /* It follows the pointer, but stays in the strip between the panel and the cards on the right. */
@@ -181,6 +181,8 @@ h1 { font: italic 500 21px/1.2 Georgia, "Times New Roman", serif; color: var(--g
 .standings b { font-weight: 500; overflow-wrap: anywhere; }
 .standings .present { color: var(--gold); font-style: italic; }
 .standings .row { --gap: 4px; flex-wrap: nowrap; }
+.standings .buttons::before { display: none; }
+:is(.naming, .confirm) :is(h2, p) { overflow-wrap: anywhere; }
 .beaten { display: block; color: var(--alarm); overflow-wrap: anywhere; }
 .trial-card { display: grid; gap: 6px; padding: 8px 12px; }
 .trial-card:not(:has(*)) { display: none; }

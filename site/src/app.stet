@@ -1,5 +1,6 @@
 // The page: a picture that fills the window, with its controls laid over it.
 import icons { Icon }
+import widgets/dialog { ConfirmDialog }
 import widgets/toasts { ToastList }
 import widgets/tooltips { Tooltips }
 import ./page/board
@@ -11,9 +12,13 @@ import ./page/inspector { Inspector }
 import ./page/ledger { Ledger }
 import ./page/lens { Lens }
 import ./page/report { Report }
+import ./page/shelf
 import ./page/stage { Stage }
 import ./page/toolbox { Toolbox }
 import ./page/trials { TrialProgress }
+
+// No design is deleted without a confirmation.
+claim before shelf.delete(_) { dialog.confirm returned true }
 
 view Page() {
   var shows_report = false
@@ -43,6 +48,7 @@ view Page() {
     if @shows_report { <Report on.close={@shows_report = false}/> }
     if @shows_comparison { <Comparison on.close={@shows_comparison = false}/> }
     <Help/>
+    <ConfirmDialog/>
     <ToastList/>
     <Tooltips/>
   </main>

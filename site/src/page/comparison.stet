@@ -1,10 +1,14 @@
 // The table that compares every design's trial.
 import fields { Fields }
+import icons { Icon }
 import extra/data_table
 import widgets/dialog
+import ../rules/designs { Design }
 import ./board
 import ./lineup { Entrant }
+import ./naming { NameDialog, Naming }
 import ./results
+import ./shelf
 import ./trials { TrialProgress }
 import ./words
 
@@ -63,15 +67,16 @@ pub view Comparison(on.close) {
 }
 
 view Standings(on.open) {
+  var naming: Naming? = none
   live columns = [
     data_table.column("name", "Design", cell_class: "wrap"),
-    data_table.column("reached_desk", "Got to a desk", numeric: true),
-    data_table.column("gave_up", "Gave up", numeric: true),
-    data_table.column("mean_wait", "Mean wait", numeric: true),
-    data_table.column("wait_95", "95% wait", numeric: true),
-    data_table.column("longest_wait", "Longest wait", numeric: true),
-    data_table.column("mean_journey", "Mean journey", numeric: true),
-    data_table.column("buttons", "Actions", cell_class: "buttons", has_data: false),
+    data_table.column("reached_desk", "Got to a desk", width: 112, numeric: true),
+    data_table.column("gave_up", "Gave up", width: 84, numeric: true),
+    data_table.column("mean_wait", "Mean wait", width: 96, numeric: true),
+    data_table.column("wait_95", "95% wait", width: 92, numeric: true),
+    data_table.column("longest_wait", "Longest wait", width: 110, numeric: true),
+    data_table.column("mean_journey", "Mean journey", width: 116, numeric: true),
+    data_table.column("buttons", "Actions", width: 236, cell_class: "buttons", has_data: false),
   ]
   live rows = rows_for(trials.entrants)
   live table = data_table.table(@rows, row => row.id, @columns, is_paged: false)
@@ -89,7 +94,7 @@ view Standings(on.open) {
           <b class={entrant.origin.name}>{row.name}</b>
           if row.beaten_by is some(victor) { <small class="beaten">"Beaten by {victor}"</small> }
         </div>
-        "buttons" => <Buttons entrant={entrant} on.open={on.open()}/>
+        "buttons" => <Buttons entrant={entrant} on.open={on.open()} on.name={@naming = value}/>
         _ if row.reached_desk is none => "…"
         "reached_desk" => "{row.reached_desk?.with_commas() else ""}"
         "gave_up" => "{row.gave_up?.with_commas() else ""}"
@@ -100,11 +105,35 @@ view Standings(on.open) {
       }
     }
   </data_table.Table>
+  if @naming is some(naming) { <NameDialog naming={naming} on.close={@naming = none}/> }
 }
 
-view Buttons(entrant: Entrant, on.open) {
+action ask_to_delete(design: Design) {
+  skip if running
+
+  if await dialog.confirm(
+    "Delete {design.name}?",
+    detail: "This can't be undone. The tower stays as it is.",
+    accept: "Delete",
+    is_destructive: true,
+  ) {
+    shelf.delete(design)
+  }
+}
+
+view Buttons(entrant: Entrant, on.open, on.name: Naming) {
+  live design = Design { name: entrant.name, layout: entrant.layout }
+
   <div class="row">
-    if entrant.origin != :present {
+    if entrant.origin == :present {
+      <button
+        class="small primary"
+        aria-label="Keep the present tower"
+        on.click={on.name(:keep_present)}
+      >
+        "Keep"
+      </button>
+    } else {
       <button
         class="small"
         aria-label="Open {entrant.name}"
@@ -114,6 +143,24 @@ view Buttons(entrant: Entrant, on.open) {
         }
       >
         "Open"
+      </button>
+    }
+    if entrant.origin == :kept {
+      <button
+        class="small icon"
+        data-tip="Rename"
+        aria-label="Rename {entrant.name}"
+        on.click={on.name(:rename(@design))}
+      >
+        <Icon name={icons.pencil}/>
+      </button>
+      <button
+        class="small icon"
+        data-tip="Delete"
+        aria-label="Delete {entrant.name}"
+        on.click={ask_to_delete(@design)}
+      >
+        <Icon name={icons.trash_2}/>
       </button>
     }
   </div>

@@ -38,3 +38,9 @@ fn change<E>(make_change: pure fn(edit Designs) fails E) fails E {
 pub fn set_aside(layout: Layout) {
   if not @kept.offers(layout) { change((edit designs) => designs.set_aside(layout)) }
 }
+
+pub fn keep(name: Str, layout: Layout) { change((edit designs) => designs.keep(name, layout)) }
+
+pub fn rename(design: Design, name: Str) { change((edit designs) => designs.rename(design, name)) }
+
+pub fn delete(design: Design) { change((edit designs) => designs.delete(design)) }
