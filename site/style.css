@@ -180,9 +180,11 @@ h1 { font: italic 500 21px/1.2 Georgia, "Times New Roman", serif; color: var(--g
 .progress progress { width: 100%; }
 .standings b { font-weight: 500; overflow-wrap: anywhere; }
 .standings .present { color: var(--gold); font-style: italic; }
-.standings .row { --gap: 4px; flex-wrap: nowrap; }
+.standings th :is(button, span) { height: auto; white-space: normal; text-align: end; }
+.standings .row { --gap: 4px; flex-wrap: nowrap; grid-column: 1 / -1; }
+@media (width >= 760px) { .standings tr > :last-child { padding-left: 16px; } }
 .standings .buttons::before { display: none; }
-:is(.naming, .confirm) :is(h2, p) { overflow-wrap: anywhere; }
+:is(.naming, .confirm, .worst-floors) :is(h2, p) { overflow-wrap: anywhere; }
 .beaten { display: block; color: var(--alarm); overflow-wrap: anywhere; }
 .trial-card { display: grid; gap: 6px; padding: 8px 12px; }
 .trial-card:not(:has(*)) { display: none; }

@@ -11,6 +11,7 @@ import ./results
 import ./shelf
 import ./trials { TrialProgress }
 import ./words
+import ../rules/layout { Layout }
 
 // `place` is in the lineup. The figures are all none until the trial is over.
 data Row {
@@ -60,7 +61,14 @@ pub view Comparison(on.close) {
     <p class="hint">
       "A trial runs a design's first day, unseen. A design is beaten if another does at least as well on getting people to desks, giving up and mean journey, and better on one."
     </p>
-    <div class="status-line"><TrialProgress/></div>
+    <div class="status-line">
+      <TrialProgress/>
+      <span role="status">
+        if trials.entrants.all(entrant => results.of(entrant.layout) is not none) {
+          "Every trial is over."
+        }
+      </span>
+    </div>
     <Standings on.open={on.close()}/>
     <footer><button on.click={on.close()}>"Back to the tower"</button></footer>
   </dialog.Dialog>
@@ -68,15 +76,16 @@ pub view Comparison(on.close) {
 
 view Standings(on.open) {
   var naming: Naming? = none
+  var detailed: Entrant? = none
   live columns = [
     data_table.column("name", "Design", cell_class: "wrap"),
-    data_table.column("reached_desk", "Got to a desk", width: 112, numeric: true),
-    data_table.column("gave_up", "Gave up", width: 84, numeric: true),
-    data_table.column("mean_wait", "Mean wait", width: 96, numeric: true),
-    data_table.column("wait_95", "95% wait", width: 92, numeric: true),
-    data_table.column("longest_wait", "Longest wait", width: 110, numeric: true),
-    data_table.column("mean_journey", "Mean journey", width: 116, numeric: true),
-    data_table.column("buttons", "Actions", width: 236, cell_class: "buttons", has_data: false),
+    data_table.column("reached_desk", "Got to a desk", width: 92, numeric: true),
+    data_table.column("gave_up", "Gave up", width: 80, numeric: true),
+    data_table.column("mean_wait", "Mean wait", width: 80, numeric: true),
+    data_table.column("wait_95", "95% wait", width: 80, numeric: true),
+    data_table.column("longest_wait", "Longest wait", width: 92, numeric: true),
+    data_table.column("mean_journey", "Mean journey", width: 92, numeric: true),
+    data_table.column("buttons", "Actions", width: 230, cell_class: "buttons", has_data: false),
   ]
   live rows = rows_for(trials.entrants)
   live table = data_table.table(@rows, row => row.id, @columns, is_paged: false)
@@ -84,7 +93,7 @@ view Standings(on.open) {
   <data_table.Table
     table={@table}
     label="Designs"
-    class="standings in-pane"
+    class="standings in-pane pin-first"
     style.max-height="60vh"
   >
     view cell(row, field) {
@@ -94,7 +103,12 @@ view Standings(on.open) {
           <b class={entrant.origin.name}>{row.name}</b>
           if row.beaten_by is some(victor) { <small class="beaten">"Beaten by {victor}"</small> }
         </div>
-        "buttons" => <Buttons entrant={entrant} on.open={on.open()} on.name={@naming = value}/>
+        "buttons" => <Buttons
+          entrant={entrant}
+          on.floors={@detailed = entrant}
+          on.open={on.open()}
+          on.name={@naming = value}
+        />
         _ if row.reached_desk is none => "…"
         "reached_desk" => "{row.reached_desk?.with_commas() else ""}"
         "gave_up" => "{row.gave_up?.with_commas() else ""}"
@@ -105,6 +119,13 @@ view Standings(on.open) {
       }
     }
   </data_table.Table>
+  if @detailed is some(entrant) {
+    <dialog.Dialog class="worst-floors" aria-label="Worst floors" on.close={@detailed = none}>
+      <h2>"The worst floors of {entrant.mention()}"</h2>
+      <WorstFloors layout={entrant.layout}/>
+      <footer><button autofocus on.click={@detailed = none}>"Back to the designs"</button></footer>
+    </dialog.Dialog>
+  }
   if @naming is some(naming) { <NameDialog naming={naming} on.close={@naming = none}/> }
 }
 
@@ -121,10 +142,18 @@ action ask_to_delete(design: Design) {
   }
 }
 
-view Buttons(entrant: Entrant, on.open, on.name: Naming) {
+view Buttons(entrant: Entrant, on.floors, on.open, on.name: Naming) {
   live design = Design { name: entrant.name, layout: entrant.layout }
 
   <div class="row">
+    <button
+      class="small"
+      aria-label="Worst floors of {entrant.mention()}"
+      disabled={results.of(entrant.layout) is none}
+      on.click={on.floors()}
+    >
+      "Worst floors"
+    </button>
     if entrant.origin == :present {
       <button
         class="small primary"
@@ -164,4 +193,28 @@ view Buttons(entrant: Entrant, on.open, on.name: Naming) {
       </button>
     }
   </div>
+}
+
+view WorstFloors(layout: Layout) {
+  live columns = [
+    data_table.column("floor", "Floor", sortable: false),
+    data_table.column("gave_up", "Gave up", sortable: false),
+    data_table.column("mean_journey", "Mean journey", sortable: false),
+  ]
+  live rows = results.of(layout)?.worst_floors()
+  live table = data_table.table(@rows, row => "{row.floor}", @columns)
+
+  <data_table.Table
+    table={@table}
+    label="Worst floors"
+    empty="Nobody came in from any floor."
+    cards={false}
+  >
+    view cell(row, field) {
+      match field {
+        "mean_journey" => "{words.duration(row.mean_journey)}"
+        else => "{@table.cell_text(row, field)}"
+      }
+    }
+  </data_table.Table>
 }

@@ -84,3 +84,24 @@ test "opening a row sets the present layout aside, and can be undone" {
   tab.click("Compare")
   expect names(tab)[5..] == ["Your design 1"]
 }
+
+test "a row shows its five worst floors, by keyboard or on a phone, once its trial is over" {
+  set_time_limit(300s)
+  tab = open_without_gpu()
+  tab.click("Compare")
+  expect tab.is_disabled("Worst floors of Empty shell")
+  finish_trials(tab)
+  for width in [1280, 390] {
+    tab.resize(width, 844)
+    tab.press_in("Worst floors of Sky lobbies", "enter")
+    expect tab.texts(css(".worst-floors td")).join(" ")
+      == "113 0 6m 28s 124 0 6m 06s 125 0 5m 54s 121 0 5m 53s 105 0 5m 44s"
+    expect not tab.overflows_horizontally(css(".worst-floors"))
+    tab.press("escape")
+    expect tab.is_focused("Worst floors of Sky lobbies")
+    expect not tab.overflows_horizontally(css(".comparison"))
+  }
+
+  tab.click("Worst floors of Empty shell")
+  expect tab.is_visible("Nobody came in from any floor.")
+}

@@ -1,4 +1,5 @@
 // What a trial found out about a layout.
+import fields { Fields }
 import json { Json }
 import ./layout { Layout }
 import ./score { Score }
@@ -15,6 +16,8 @@ pub data Figures {
 }
 
 pub data FloorFigures { key floor: Floor, gave_up: Int, journeys: Int, mean_journey: Int? }
+
+pub FloorFigures is Fields
 
 // `floors` leaves out those from which nobody came in.
 pub data Outcome { layout: Layout, figures: Figures, floors: List<FloorFigures> }
