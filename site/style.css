@@ -76,6 +76,7 @@ h1 { font: italic 500 21px/1.2 Georgia, "Times New Roman", serif; color: var(--g
 .tiles { display: flex; justify-content: space-between; }
 .tiles dd { font-size: 18px; }
 .alarming dd { color: var(--alarm); }
+.reach { display: none; }
 .turnstiles { margin-bottom: 4px; color: var(--faint); }
 .turnstiles strong { color: #eef0ff; font-weight: 600; }
 
@@ -208,19 +209,21 @@ h1 { font: italic 500 21px/1.2 Georgia, "Times New Roman", serif; color: var(--g
   .panel { display: contents; }
   .panel h1, .panel .ledger, .panel .hint, .clock small { display: none; }
   .clock, .toolbox { position: fixed; inset-inline: 0; padding: 8px; gap: 4px; background: var(--glass); }
-  .clock { top: 0; grid-template-columns: auto 1fr; }
+  .clock { top: 0; height: 48px; align-content: center; grid-template-columns: auto 1fr; }
   .clock .reading { gap: 2px; }
   .clock .reading span { display: none; }
   .clock strong { font-size: 22px; }
+  .reach { display: block; position: fixed; inset: 48px 0 auto; margin: 0; padding: 0 8px; line-height: 30px; background: var(--glass); }
+  .reach b { color: var(--gold); }
   .toolbox { bottom: 0; }
   .commands > button, .commands > button.worded { flex-basis: 0; }
   .tools { grid-template-columns: repeat(6, 1fr); }
   .tools > button { flex-direction: column; gap: 0; height: 44px; font-size: 11px; }
-  .lens { top: 68px; right: 6px; bottom: auto; width: 176px; font-size: 11px; }
+  .lens { top: 84px; right: 6px; bottom: auto; width: 176px; font-size: 11px; }
   .lens canvas { height: 96px; }
   .lens figcaption { flex-wrap: wrap; gap: 2px; padding: 4px 6px; font-size: inherit; }
   .lens p { flex-basis: 100%; }
   .lens .strip, .lens .strip > button { flex: 1; }
-  .inspector { top: 68px; right: 6px; left: 6px; width: auto; }
+  .inspector { top: 84px; right: 6px; left: 6px; width: auto; }
   .price { inset: auto auto 120px 8px; max-width: none; translate: none; }
 }

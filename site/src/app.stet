@@ -9,7 +9,7 @@ import ./page/commands { Help }
 import ./page/comparison { Comparison }
 import ./page/engine
 import ./page/inspector { Inspector }
-import ./page/ledger { Ledger }
+import ./page/ledger { Ledger, Reach }
 import ./page/lens { Lens }
 import ./page/report { Report }
 import ./page/shelf
@@ -29,6 +29,7 @@ view Page() {
     <aside class="panel">
       <h1>"A Tower Full of Elevators"</h1>
       <Clock/>
+      <Reach/>
       <Toolbox>
         <button class="worded" on.click={@shows_report = true}>"Report"</button>
         <button aria-label="Help" data-tip="Help" on.click={commands.show_help()}>

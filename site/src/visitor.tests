@@ -27,6 +27,16 @@ pub fn open_without_gpu() -> BrowserTab {
   tab
 }
 
+pub fn open_on_phone() -> BrowserTab {
+  tab = open_blank_tab()
+  tab.add_touch_screen()
+  tab.resize(390, 844)
+  tab.set_frame_rate(10)
+  tab.visit("/")
+  wait(300ms)
+  tab
+}
+
 pub fn whole_view() -> Camera { Camera.new(window_width, window_height) }
 
 // Where a point of the world is in the window.

@@ -6,7 +6,7 @@ import extra/gestures { Motion, Placement }
 // These are in CSS pixels, and have to agree with style.css.
 const narrow_window = 760.0
 const side_panel = 300.0
-const top_bar = 64.0
+const top_bar = 80.0
 const bottom_bar = 110.0
 
 const most_pixels_per_floor = 90.0

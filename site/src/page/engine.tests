@@ -150,3 +150,16 @@ test "with any tool, a window that's 720 high or more shows all of the panel wit
     }
   }
 }
+
+test "a phone shows the desks in reach on the opening page, clear of the controls" {
+  set_time_limit(120s)
+  tab = visitor.open_on_phone()
+  expect tab.texts(css(".reach")) == ["30,820 desks in reach"]
+  line = tab.bounding_box(css(".reach"))
+  for part in [".clock", ".lens", ".toolbox"] {
+    expect not line.overlaps(tab.bounding_box(css(part)))
+  }
+
+  choose_blueprint(tab, "Empty shell")
+  expect tab.texts(css(".reach")) == ["0 desks in reach"]
+}

@@ -86,3 +86,8 @@ view Whereabouts() {
     </dl>
   </section>
 }
+
+// A phone has no room for the ledger, and shows this one line of it.
+pub view Reach() {
+  <p class="reach"><b>{readings.latest.desks(:open).with_commas()}</b>" desks in reach"</p>
+}
