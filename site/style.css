@@ -134,6 +134,7 @@ h1 { font: italic 500 21px/1.2 Georgia, "Times New Roman", serif; color: var(--g
   background: var(--glass);
   pointer-events: none;
 }
+.price span { display: block; }
 
 /* The selected bank */
 
@@ -189,6 +190,19 @@ h1 { font: italic 500 21px/1.2 Georgia, "Times New Roman", serif; color: var(--g
 .beaten { display: block; color: var(--alarm); overflow-wrap: anywhere; }
 .trial-card { display: grid; gap: 6px; padding: 8px 12px; }
 .trial-card:not(:has(*)) { display: none; }
+.color-switch { display: flex; align-items: center; gap: 8px; margin: 0; padding-inline: 12px 8px; font-weight: 400; }
+.color-key { display: grid; gap: 3px; color: var(--faint); }
+.color-key ol { display: flex; margin: 0; padding: 0; list-style: none; }
+.color-key li { flex: 1; margin: 0; border-top: 10px solid; color: #eef0ff; }
+.color-key li:last-child::after { content: "+"; }
+.gave-up::before {
+  content: "";
+  display: inline-block;
+  width: 2.2em;
+  height: 0.8em;
+  margin-right: 6px;
+  background: repeating-linear-gradient(-45deg, #fff 0 2px, #6f74b8 2px 6px);
+}
 
 /* A sheet's title takes the focus, so that it opens at the top. */
 :is(.help, .report, .comparison) h2 { outline: none; }
@@ -217,6 +231,7 @@ h1 { font: italic 500 21px/1.2 Georgia, "Times New Roman", serif; color: var(--g
   .reach b { color: var(--gold); }
   .toolbox { bottom: 0; }
   .commands > button, .commands > button.worded { flex-basis: 0; }
+  .color-switch { position: fixed; top: 48px; right: 0; height: 30px; min-height: 0; }
   .tools { grid-template-columns: repeat(6, 1fr); }
   .tools > button { flex-direction: column; gap: 0; height: 44px; font-size: 11px; }
   .lens { top: 84px; right: 6px; bottom: auto; width: 176px; font-size: 11px; }
@@ -224,6 +239,8 @@ h1 { font: italic 500 21px/1.2 Georgia, "Times New Roman", serif; color: var(--g
   .lens figcaption { flex-wrap: wrap; gap: 2px; padding: 4px 6px; font-size: inherit; }
   .lens p { flex-basis: 100%; }
   .lens .strip, .lens .strip > button { flex: 1; }
+  .trial-card { position: fixed; right: 4px; bottom: 176px; width: 140px; padding: 6px; border-radius: 7px; background: var(--glass); pointer-events: none; }
+  .color-key li { padding-right: 3px; }
   .inspector { top: 84px; right: 6px; left: 6px; width: auto; }
   .price { inset: auto auto 120px 8px; max-width: none; translate: none; }
 }

@@ -8,6 +8,7 @@ import ./page/clock { Clock }
 import ./page/commands { Help }
 import ./page/comparison { Comparison }
 import ./page/engine
+import ./page/floor_colors { ColorKey, ColorSwitch }
 import ./page/inspector { Inspector }
 import ./page/ledger { Ledger, Reach }
 import ./page/lens { Lens }
@@ -36,6 +37,7 @@ view Page() {
           <Icon name={icons.circle_question_mark}/>
         </button>
         <button class="worded compare" on.click={@shows_comparison = true}>"Compare"</button>
+        <ColorSwitch/>
       </Toolbox>
       <Ledger/>
     </aside>
@@ -43,6 +45,7 @@ view Page() {
     <Lens layout={board.layout}>
       <div class="trial-card">
         if not @shows_comparison { <TrialProgress/> }
+        <ColorKey/>
       </div>
     </Lens>
     if engine.has_gpu == false { <p class="no-gpu" role="alert">"This page needs WebGPU."</p> }

@@ -1,6 +1,7 @@
 // These look at what the GPU draws. The tower's day is the same every time, so they hold the page
 // at its opening moment, and ask a world of their own where things should be.
-import shading { Vec2, vec2 }
+import json
+import shading { Rgb, Vec2, vec2 }
 import test_tabs { BrowserTab, TestColor, css, wait }
 import ./page/camera { Camera }
 import ./page/words
@@ -8,8 +9,10 @@ import ./picture/banner { Banner }
 import ./picture/figures { Figure }
 import ./picture/palette
 import ./picture/shafts
+import ./picture/tints
 import ./rules/blueprints { Blueprint }
 import ./rules/tower { Bay }
+import ./rules/trial { with_two_car_local }
 import ./visitor {
   choose_blueprint, drag, middle_of, on_screen, open_page, picture, point_at, whole_view,
 }
@@ -193,6 +196,46 @@ test "a stranded office is red, a drag is previewed, and letting go leaves a sha
   wait(200ms)
   expect brightness(color_of(tab, middle_of(32, 80))) < 150
   expect color_of(tab, middle_of(22, 151)).g > office.g + 30
+}
+
+fn is_near(seen: TestColor, wanted: Rgb) -> Bool {
+  shown = wanted.to_srgb()
+  [(seen.r, shown.r), (seen.g, shown.g), (seen.b, shown.b)].all(
+    ((got, share)) => (F32(got) - share * 255).abs() < 10
+  )
+}
+
+// Drawing is slow, so it's off while the trial runs.
+fn draw_after_trial(tab: BrowserTab) {
+  tab.set_gpu_drawing(false)
+  comparison.finish_trials(tab)
+  tab.set_gpu_drawing(true)
+  wait(200ms)
+}
+
+fn has_white_stripes(tab: BrowserTab, floor: Int) -> Bool {
+  y = middle_of(0, floor).y
+  seen = color_of(tab, vec2(-24 + shading.modulo(0.45 - y, 3), y))
+  min(seen.r, min(seen.g, seen.b)) > 215
+}
+
+test "the floors take the key's colors, lose them at a change, and are striped where people gave up" {
+  set_time_limit(600s)
+  tab = open_paused()
+  tab.click("Color floors")
+  draw_after_trial(tab)
+  expect is_near(color_of(tab, middle_of(12, 113)), tints.color_for(6 * 60 + 28))
+  expect is_near(color_of(tab, middle_of(12, 121)), tints.color_for(5 * 60 + 53))
+  expect not has_white_stripes(tab, 113)
+
+  tab.store(:local, "layout", json.encode(with_two_car_local(:empty, 30, 0, 40)))
+  wait(200ms)
+  expect not is_near(color_of(tab, middle_of(12, 121)), tints.color_for(5 * 60 + 53))
+  expect not has_white_stripes(tab, 24)
+  out_of_reach = color_of(tab, middle_of(12, 121))
+
+  draw_after_trial(tab)
+  expect has_white_stripes(tab, 24) and color_of(tab, middle_of(12, 121)) == out_of_reach
 }
 
 test "the weave comes back after the GPU is lost, even if that happens while the tab is hidden" {

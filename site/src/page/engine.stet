@@ -5,6 +5,7 @@ import ../picture/painter { Painter }
 import ../world { World }
 import ./board
 import ./clock
+import ./floor_colors
 import ./lens
 import ./overlay
 import ./readings
@@ -60,7 +61,7 @@ task play {
 }
 
 fn draw(edit painter: Painter, world: World, seconds: F32) {
-  painter.prepare(world, stage.camera.horizon_end(), seconds)
+  painter.prepare(world, floor_colors.shown, stage.camera.horizon_end(), seconds)
   marks = overlay.outlines() + lens.rings(world)
   if stage.canvas is some(canvas) { painter.paint(world, canvas, stage.camera.view(), marks) }
   if lens.canvas is some(canvas) { painter.paint(world, canvas, lens.view_for(canvas), marks) }

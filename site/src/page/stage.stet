@@ -7,6 +7,7 @@ import ../picture/space
 import ../rules/tower { Bay }
 import ./board
 import ./camera { Camera }
+import ./floor_colors
 import ./lens
 import ./marker
 import ./tools { Stroke, advice_for }
@@ -21,6 +22,9 @@ var pointers = Pointers.new()
 // Where the pointer is in the window, and the bay in which the stroke that it's drawing began.
 var cursor: (F64, F64)? = none
 var stroke_start: Bay? = none
+
+// A finger can't hover, so the floor that it tapped keeps its figures until the pointer next moves.
+var tapped: Bay? = none
 
 // While the keyboard's marker is out, it takes the pointer's place.
 pub var marked: Bay? = none
@@ -39,7 +43,15 @@ live pointer_note: Text? = if @draft is some(change) {
   none
 }
 
-live note_position = @marked.map(bay => @camera.pixel_of(space.middle_of(bay))) else @cursor
+live floor_note: Text? = if @stroke_start is none
+    and (@pointed_at.map(space.nearest_bay) else @tapped) is some(bay) {
+  floor_colors.note_for(bay.floor)
+} else {
+  none
+}
+
+live note_position =
+  (@marked else @tapped).map(bay => @camera.pixel_of(space.middle_of(bay))) else @cursor
 
 fn point_in_play() -> Vec2? {
   if @marked is some(bay) { return space.middle_of(bay) }
@@ -77,7 +89,7 @@ pub fn focus() { Window.focus("stage") }
 // Drops the stroke that's being drawn, or if there's none, puts the marker away.
 pub fn cancel() {
   if @stroke_start is none { @marked = none }
-  @stroke_start = none
+  (@stroke_start, @tapped) = (none, none)
 }
 
 fn put_marker_away() {
@@ -87,7 +99,7 @@ fn put_marker_away() {
 fn press(event: PointerEvent) {
   put_marker_away()
   @pointers.press(event)
-  (@cursor, @stroke_start) = ((event.x, event.y), none)
+  (@cursor, @stroke_start, @tapped) = ((event.x, event.y), none, none)
   if board.tool != :look and event.button == 0 and @pointers.count() == 1 {
     @stroke_start = @pointed_at.map(point => space.nearest_bay(point))
   }
@@ -95,7 +107,7 @@ fn press(event: PointerEvent) {
 
 fn move(event: PointerEvent) {
   put_marker_away()
-  @cursor = (event.x, event.y)
+  (@cursor, @tapped) = ((event.x, event.y), none)
   if @pointers.move(event) is some(motion) and @stroke_start is none { @camera.follow(motion) }
 }
 
@@ -103,6 +115,7 @@ fn lift(event: PointerEvent) {
   is_tap = @pointers.lift(event)
   if @stroke_start is not none and @draft is some(change) { board.make(change) }
   if is_tap and board.tool == :look and event.button == 0 { inspect() }
+  if is_tap and floor_colors.is_on { @tapped = @pointed_at.map(space.nearest_bay) }
   @stroke_start = none
 
   // The close-up goes back to its subject until the pointer moves again.
@@ -169,7 +182,10 @@ pub view Stage() {
     on.contextmenu.prevent={}
     on.wheel.prevent={@camera.follow(gestures.wheel(event, always_zooms: true))}
   ></canvas>
-  if @pointer_note is some(note) and @note_position is some((x, y)) {
-    <p class="price" role="status" style.--x="{x}px" style.--y="{y}px">{note}</p>
+  if (@pointer_note else @floor_note) is not none and @note_position is some((x, y)) {
+    <p class="price" role="status" style.--x="{x}px" style.--y="{y}px">
+      if @pointer_note is some(note) { <span>{note}</span> }
+      if @floor_note is some(note) { <span>{note}</span> }
+    </p>
   }
 }

@@ -3,6 +3,7 @@ import worker
 import ../rules/layout { Layout }
 import ../rules/trial { Trial }
 import ./board
+import ./floor_colors
 import ./lineup { Entrant }
 import ./results
 import ./shelf
@@ -11,13 +12,13 @@ pub live entrants = lineup.of(board.layout, shelf.kept.all)
 
 var asked_for: List<Layout> = []
 
-live waiting = @entrants.filter(
-  entrant => results.is_loaded
-    and @asked_for.has(entrant.layout)
-    and results.of(entrant.layout) is none
+live wanted = @entrants.filter(
+  entrant => @asked_for.has(entrant.layout) or (entrant.origin == :present and floor_colors.is_on)
 )
 
-pub live on_trial: Layout? = @waiting.first()?.layout
+live waiting = @wanted.filter(entrant => results.is_loaded and results.of(entrant.layout) is none)
+
+live on_trial: Layout? = @waiting.first()?.layout
 
 // How far that trial has got. It's none while the browser can't start it.
 var percent: Int? = 0

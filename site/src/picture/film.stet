@@ -1,10 +1,13 @@
 // The last pass, which adds the glow around lights and the harbor's reflection.
 import graphics { Frame, Texture }
-import shading { Rgb, Vec2, black, exp, noise, rgb, transparent, vec2 }
+import shading { Rgb, Vec2, black, exp, ln, noise, rgb, transparent, vec2 }
 import ./shot { Shot }
 
 // The quay is this far below the street, and the water begins there.
 const waterline: F32 = 1.2
+
+const exposure: F32 = 1.6
+const contrast: F32 = 1.14
 
 pub fn develop(take frame: Frame, shot: Shot, scene: Texture) {
   (width, height) = (max(frame.width / 4, 1), max(frame.height / 4, 1))
@@ -38,16 +41,23 @@ pub fn develop(take frame: Frame, shot: Shot, scene: Texture) {
         scene.sample(pixel.uv).rgb() + glow.sample(pixel.uv).rgb() * 0.45
       }
 
-      color.map(amount => (1 - exp(max(amount, 0) * -1.6)).pow(1.14))
+      color.map(amount => (1 - exp(max(amount, 0) * -exposure)).pow(contrast))
     })
   })
 }
 
+// The light that the scene needs, to come out in this color.
+pub fn light_for(shown: Rgb) -> Rgb {
+  shown.map(share => -ln(1 - share.pow(1 / contrast)) / exposure)
+}
+
 // Four smooth samples cover all sixteen of the scene's pixels, so small lights don't flicker.
+// A pixel whose alpha is 0 gives no glow.
 fn highlights(scene: Texture, uv: Vec2, texel: Vec2) -> Rgb {
   var sum = black
   for corner in [vec2(-1, -1), vec2(1, -1), vec2(-1, 1), vec2(1, 1)] {
-    sum += (scene.sample(uv + corner * texel / 4).rgb() - 0.22).max(black)
+    light = scene.sample(uv + corner * texel / 4)
+    sum += (light.rgb() - 0.22).max(black) * min(light.a, 1)
   }
 
   sum / 4

@@ -17,6 +17,7 @@ import ./shafts
 import ./shot { Light, Shot }
 import ./sky
 import ./threads
+import ./tints { Tint }
 
 // All that's kept on the GPU. If that's lost, a new Painter makes it again from the world.
 pub type Painter {
@@ -24,6 +25,7 @@ pub type Painter {
   bays: gpu.Buffer<u32>,
   figures: gpu.Buffer<Figure>,
   threads: gpu.Buffer<Thread>,
+  tints: gpu.Buffer<Tint>,
   banner: Banner = Banner {},
 }
 
@@ -33,15 +35,17 @@ pub fn Painter.new() -> Painter {
     bays: gpu.Buffer.of([]),
     figures: gpu.Buffer.of([]),
     threads: gpu.Buffer.of([]),
+    tints: gpu.Buffer.of([]),
   }
 }
 
 // Sends this moment to the GPU. The weave reaches to `sky_end`, and `seconds` is real time.
-pub fn Painter.prepare(edit self, world: World, sky_end: F32, seconds: F32) {
+pub fn Painter.prepare(edit self, world: World, floor_tints: [Tint], sky_end: F32, seconds: F32) {
   @cloth.catch_up(world.loom)
   @bays = gpu.Buffer.of(offices.survey(world.traffic))
   @figures = gpu.Buffer.of(world.figures)
   @threads = gpu.Buffer.of(world.loom.recent(threads_end, world.traffic.roll.lifts))
+  @tints = gpu.Buffer.of(floor_tints)
   @banner = Banner { now: world.loom.now(F32(world.fraction)), reach: sky_end, seconds }
 }
 
@@ -75,6 +79,7 @@ fn Painter.paint_sky(self, edit pass: RenderPass, shot: Shot) {
 fn Painter.paint_tower(self, edit pass: RenderPass, shot: Shot, world: World) {
   layout = world.traffic.building.layout
   offices.draw(edit pass, shot, @bays)
+  tints.draw(edit pass, shot, @tints)
   halls.draw_walls(edit pass, shot, layout)
   shafts.draw_shafts(edit pass, shot, layout.banks)
   halls.draw_floors(edit pass, shot, layout)
