@@ -2,6 +2,7 @@
 // leave it, so the tower can't be lost.
 import shading { Camera2d, Vec2, vec2 }
 import extra/gestures { Motion, Placement }
+import ../picture/space
 
 // These are in CSS pixels, and have to agree with style.css.
 const narrow_window = 760.0
@@ -10,6 +11,22 @@ const top_bar = 80.0
 const bottom_bar = 110.0
 
 const most_pixels_per_floor = 90.0
+
+// A rectangle of the window, in CSS pixels.
+pub data Patch { left: F64, top: F64, right: F64, bottom: F64 }
+
+pub fn Patch.around(x: F64, y: F64, width: F64, height: F64) -> Patch {
+  Patch {
+    left: x - width / 2.0,
+    top: y - height / 2.0,
+    right: x + width / 2.0,
+    bottom: y + height / 2.0,
+  }
+}
+
+pub fn Patch.holds(self, other: Patch) -> Bool {
+  @left <= other.left and other.right <= @right and @top <= other.top and other.bottom <= @bottom
+}
 
 // `zoomed` is none while the whole view is shown, which then follows the window's size.
 pub type Camera { width: F64, height: F64, zoomed: Placement? = none }
@@ -34,6 +51,15 @@ fn Camera.whole(self) -> Placement {
   Placement { x: side_panel + 70.0 * scale, y: @height - 14.0 * scale, scale }
 }
 
+// The part of the window that the panel and the bars leave clear.
+pub fn Camera.clearing(self) -> Patch {
+  if @width < narrow_window {
+    Patch { left: 0.0, top: top_bar, right: @width, bottom: @height - bottom_bar }
+  } else {
+    Patch { left: side_panel, top: 0.0, right: @width, bottom: @height }
+  }
+}
+
 fn Camera.placement(self) -> Placement { @zoomed else @whole() }
 
 pub fn Camera.pixels_per_floor(self) -> F64 { @placement().scale }
@@ -52,6 +78,23 @@ pub fn Camera.follow(edit self, motion: Motion) {
   moved.x = moved.x.clamp(@width - (@width - whole.x) * zoom, whole.x * zoom)
   moved.y = moved.y.clamp(@height - (@height - whole.y) * zoom, whole.y * zoom)
   @zoomed = moved
+}
+
+// A key zooms about the window's middle. If that's sky, zooming in would push the tower out of
+// view, so it's about the tower's own middle, or failing that its nearest wall.
+pub fn Camera.zoom_by_key(edit self, motion: Motion) {
+  middle = @point_under(motion.x, motion.y)
+  if motion.scale > 1.0 and not space.is_on_tower(middle) {
+    nearest = space.middle_of(space.nearest_bay(middle))
+    for pivot in [vec2(0, nearest.y), nearest] {
+      (x, y) = @pixel_of(pivot)
+      if @clearing().holds(Patch.around(x, y, 0.0, 0.0)) {
+        return @follow(Motion { ..motion, x, y })
+      }
+    }
+  }
+
+  @follow(motion)
 }
 
 // Brings a point of the world to the middle of the window, at so many pixels to a floor.

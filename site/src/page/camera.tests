@@ -25,3 +25,37 @@ test "dragging can't leave the whole view" {
   camera.follow(Motion { x: 500.0, y: 300.0, dx: 9000.0, dy: 9000.0 })
   expect (camera.view().top_left - whole.top_left).length() < 0.01
 }
+
+// How many of a hundred points, spread over the clear part of the window, are on the tower.
+fn percent_of_tower(camera: Camera) -> Int {
+  clear = camera.clearing()
+  List
+    .filled_by(
+      100,
+      k => camera.point_under(
+        clear.left + (clear.right - clear.left) * (F64(k % 10) + 0.5) / 10.0,
+        clear.top + (clear.bottom - clear.top) * (F64(k / 10) + 0.5) / 10.0,
+      ),
+    )
+    .count(space.is_on_tower)
+}
+
+test "from the whole view, the plus key keeps the tower in view, in a window of any shape" {
+  for width in 320..=3440 by 40 {
+    for height in [390, 720, 844, 1440] {
+      var camera = Camera.new(width, height)
+      for presses in 1..=14 {
+        camera.zoom_by_key(Motion { x: F64(width) / 2.0, y: F64(height) / 2.0, scale: 1.5 })
+        if presses >= 6 { expect percent_of_tower(camera) >= 10 }
+      }
+    }
+  }
+}
+
+test "the keys still zoom about the window's middle when that's on the tower, or the tower's been left" {
+  var camera = Camera.new(1280, 720)
+  subject = each(vec2(12, -60), vec2(150, -100))
+  camera.look_at(subject, 20.0)
+  camera.zoom_by_key(Motion { x: 640.0, y: 360.0, scale: 1.5 })
+  expect (camera.point_under(640.0, 360.0) - subject).length() < 0.01
+}

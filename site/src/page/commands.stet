@@ -43,7 +43,7 @@ var shows_help = false
 pub fn show_help() { @shows_help = true }
 
 pub fn press(event: KeyEvent) {
-  chosen = @listener.press(event, commands) else return
+  chosen = @listener.press(event, commands) else return stage.zoom_by_key(event)
   match chosen {
     :pick_up(tool) => {
       board.pick_up(tool)

@@ -140,10 +140,24 @@ fn steer(event: KeyEvent) {
     if not event.repeat { press_enter() }
   } else if @marked is some(bay) and marker.moved(bay, event) is some(next) {
     @marked = next
-  } else if gestures.key(event, F64(width), F64(height)) is some(motion) {
+  } else if gestures.key(event, F64(width), F64(height)) is some(motion) and motion.scale == 1.0 {
     @camera.follow(motion)
   }
 
+  follow_marker()
+}
+
+// The keys that zoom work wherever the focus is, since nothing has it when the page opens.
+pub fn zoom_by_key(event: KeyEvent) {
+  (width, height) = Window.size()
+  motion =
+    gestures.key(KeyEvent { ..event, target_is_self: true }, F64(width), F64(height)) else return
+  if motion.scale == 1.0 { return }
+  @camera.zoom_by_key(motion)
+  follow_marker()
+}
+
+fn follow_marker() {
   if @marked is some(bay) {
     @camera.look_at(space.middle_of(bay), @camera.pixels_per_floor())
   }

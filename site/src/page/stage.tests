@@ -235,3 +235,17 @@ test "wherever a drag goes, its price is in the window and clear of the controls
     }
   }
 }
+
+test "six presses of plus from the opening view end on the tower, wherever the focus is" {
+  set_time_limit(120s)
+  tab = open_without_gpu()
+  tab.resize(1280, 720)
+  if each(false, true) { tab.focus(picture) }
+  press_all(tab, ["+"; 6])
+  tab.point_at(picture, 640.0, 360.0)
+  wait(300ms)
+  expect tab.is_visible("Show the whole tower") and tab.texts(css(".lens strong")) == ["Floor 107"]
+
+  press_all(tab, ["-"; 6])
+  expect not tab.is_visible("Show the whole tower")
+}
