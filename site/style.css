@@ -19,6 +19,24 @@ main { color: #eef0ff; font-variant-numeric: tabular-nums; }
 #stage { position: fixed; inset: 0; width: 100%; height: 100%; touch-action: none; outline-offset: -1px; outline-color: var(--rule); }
 .no-gpu { position: fixed; top: 40%; left: 50%; font-size: 1.2rem; }
 
+/* Floor numbers and bank letters. Their size has to agree with signs.stet. */
+
+.signs span {
+  position: fixed;
+  inset: 0 auto auto 0;
+  height: 15px;
+  border: 1px solid;
+  border-radius: 3px;
+  font: 11px/13px ui-monospace, Menlo, Consolas, monospace;
+  text-align: center;
+  white-space: nowrap;
+  background: var(--glass);
+  pointer-events: none;
+  user-select: none;
+}
+.signs .letter { font-weight: 700; }
+.signs .floor { border-width: 0; line-height: 15px; background: rgb(10 12 30 / 0.65); }
+
 /* The side panel. Its width has to agree with camera.stet. */
 
 .panel {

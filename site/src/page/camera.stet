@@ -28,6 +28,12 @@ pub fn Patch.holds(self, other: Patch) -> Bool {
   @left <= other.left and other.right <= @right and @top <= other.top and other.bottom <= @bottom
 }
 
+pub fn Patch.overlap(self, other: Patch) -> Patch? {
+  (left, right) = (max(@left, other.left), min(@right, other.right))
+  (top, bottom) = (max(@top, other.top), min(@bottom, other.bottom))
+  if left < right and top < bottom { Patch { left, top, right, bottom } } else { none }
+}
+
 // `zoomed` is none while the whole view is shown, which then follows the window's size.
 pub type Camera { width: F64, height: F64, zoomed: Placement? = none }
 

@@ -10,6 +10,7 @@ import ./camera { Camera }
 import ./floor_colors
 import ./lens
 import ./marker
+import ./signs { Signs }
 import ./tools { Stroke, advice_for }
 
 // The ends of a stroke are drawn to a lobby that's within this many pixels.
@@ -196,6 +197,7 @@ pub view Stage() {
     on.contextmenu.prevent={}
     on.wheel.prevent={@camera.follow(gestures.wheel(event, always_zooms: true))}
   ></canvas>
+  <Signs camera={@camera} layout={board.layout}/>
   if (@pointer_note else @floor_note) is not none and @note_position is some((x, y)) {
     <p class="price" role="status" style.--x="{x}px" style.--y="{y}px">
       if @pointer_note is some(note) { <span>{note}</span> }

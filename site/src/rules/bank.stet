@@ -64,10 +64,12 @@ pub fn Bank.stops(self) -> List<Floor> {
 }
 
 // Banks are lettered from A to Z, and then from A2 to Z2.
-pub fn Bank.name(self) -> Text {
+pub fn Bank.letter(self) -> Text {
   (round, letter) = (@number / 26, Char(u8('A' + @number % 26)))
-  if round == 0 { "{@kind.title} {letter}" } else { "{@kind.title} {letter}{round + 1}" }
+  if round == 0 { "{letter}" } else { "{letter}{round + 1}" }
 }
+
+pub fn Bank.name(self) -> Text { "{@kind.title} {@letter()}" }
 
 pub fn doors_where(has_door: fn(Floor) -> Bool) -> Doors {
   List.filled_by(tower.levels, floor => has_door(floor))
