@@ -86,11 +86,12 @@ pub fn Camera.follow(edit self, motion: Motion) {
   @zoomed = moved
 }
 
-// A key zooms about the window's middle. If that's sky, zooming in would push the tower out of
-// view, so it's about the tower's own middle, or failing that its nearest wall.
+// A key zooms in on the tower's core, unless the view has been moved to put some other part of it
+// in the window's middle. If the core is out of sight, it zooms in on the nearest wall that shows.
 pub fn Camera.zoom_by_key(edit self, motion: Motion) {
   middle = @point_under(motion.x, motion.y)
-  if motion.scale > 1.0 and not space.is_on_tower(middle) {
+  is_aimed = (@placement().x - @whole().x).abs() > 0.5 and space.is_on_tower(middle)
+  if motion.scale > 1.0 and not is_aimed {
     nearest = space.middle_of(space.nearest_bay(middle))
     for pivot in [vec2(0, nearest.y), nearest] {
       (x, y) = @pixel_of(pivot)

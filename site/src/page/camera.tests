@@ -45,8 +45,9 @@ test "from the whole view, the plus key keeps the tower in view, in a window of 
     for height in [390, 720, 844, 1440] {
       var camera = Camera.new(width, height)
       for presses in 1..=14 {
-        camera.zoom_by_key(Motion { x: F64(width) / 2.0, y: F64(height) / 2.0, scale: 1.5 })
+        camera.zoom_by_key(Motion { x: F64(width) / 2.0, y: F64(height) / 2.0, scale: 2.0 })
         if presses >= 6 { expect percent_of_tower(camera) >= 10 }
+        expect camera.clearing().left < camera.pixel_of(vec2(0, 0)).0 < camera.clearing().right
       }
     }
   }
@@ -56,6 +57,6 @@ test "the keys still zoom about the window's middle when that's on the tower, or
   var camera = Camera.new(1280, 720)
   subject = each(vec2(12, -60), vec2(150, -100))
   camera.look_at(subject, 20.0)
-  camera.zoom_by_key(Motion { x: 640.0, y: 360.0, scale: 1.5 })
+  camera.zoom_by_key(Motion { x: 640.0, y: 360.0, scale: 2.0 })
   expect (camera.point_under(640.0, 360.0) - subject).length() < 0.01
 }
