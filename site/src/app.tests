@@ -3,12 +3,14 @@
 import json
 import shading { Rgb, Vec2, vec2 }
 import test_tabs { BrowserTab, TestColor, css, wait }
+import extra/gestures { Motion }
 import ./page/camera { Camera }
 import ./page/words
 import ./picture/banner { Banner }
 import ./picture/figures { Figure }
 import ./picture/palette
 import ./picture/shafts
+import ./picture/space
 import ./picture/tints
 import ./rules/blueprints { Blueprint }
 import ./rules/tower { Bay }
@@ -176,6 +178,28 @@ test "the close-up shows the street's hall, and zooming in shows each person in 
   wait(100ms)
   ring = tab.color_at(css("#lens"), box.width / 2.0, box.height * (0.5 - 0.4 / 7.0))
   expect min(ring.r, min(ring.g, ring.b)) > 200
+}
+
+test "zoomed in, there's a floor under the feet of those who are crossing a shaft" {
+  set_time_limit(300s)
+  (tab, world) = (open_paused(), opening_world())
+  for _ in 0..4 { tab.press("+") }
+  draw_opening(tab)
+
+  var camera = whole_view()
+  for _ in 0..4 {
+    camera.zoom_by_key(Motion { x: 500.0, y: 369.0, scale: 2.0 })
+  }
+
+  // These are how far above the carpet people's feet are drawn, on the floors of offices.
+  rises = world.figures
+    .filter(figure => figure.gait > 0 and 2 < space.level_at(figure.at.y) < 50)
+    .map(figure => shading.fract(-figure.at.y))
+  (carpet, air) = (middle_of(32, 107) + vec2(0.3, 0.5), middle_of(32, 107) + vec2(0.3, 0))
+  for rise in [rises.min(), rises.max()] {
+    feet = carpet - vec2(0, rise else panic("nobody is walking"))
+    expect brightness(color_in(tab, camera, feet)) > brightness(color_in(tab, camera, air)) + 120
+  }
 }
 
 // ## Drawing on the tower

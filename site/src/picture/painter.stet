@@ -81,7 +81,7 @@ fn Painter.paint_tower(self, edit pass: RenderPass, shot: Shot, world: World) {
   offices.draw(edit pass, shot, @bays)
   tints.draw(edit pass, shot, @tints)
   halls.draw_walls(edit pass, shot, layout)
-  shafts.draw_shafts(edit pass, shot, layout.banks)
+  shafts.draw_shafts(edit pass, shot, layout)
   halls.draw_floors(edit pass, shot, layout)
   shafts.draw_cars(edit pass, shot, world.traffic.roll.lifts, F32(world.fraction))
   figures.draw(edit pass, shot, @figures)

@@ -6,6 +6,7 @@ import shading {
 }
 import ../rules/bank { Bank, Footprint }
 import ../rules/car { Kind, floor_height }
+import ../rules/layout { Layout }
 import ../rules/lift { Lift }
 import ../rules/tower { levels }
 import ./palette
@@ -27,7 +28,8 @@ pub fn area_of(footprint: Footprint) -> Area {
 // `first_door` is where its floors begin, in the list of every bank's doors.
 data Well { area: Area, color: Rgb, first_door: u32 }
 
-pub fn draw_shafts(edit pass: RenderPass, shot: Shot, banks: [Bank]) {
+pub fn draw_shafts(edit pass: RenderPass, shot: Shot, layout: Layout) {
+  banks = layout.banks
   if banks.is_empty() { return }
   doors = gpu.Buffer.of(banks.flat_map(bank => bank.doors.map(is_door => if is_door {
     F32(1)
@@ -35,6 +37,8 @@ pub fn draw_shafts(edit pass: RenderPass, shot: Shot, banks: [Bank]) {
     F32(0)
   })))
 
+  // A lobby has a floor of its own.
+  gangways = gpu.Buffer.of(List.filled_by(levels, level => F32(Int(layout.has_offices_on(level)))))
   wells = List.filled_by(banks.size, k => Well {
     area: area_of(banks[k].footprint),
     color: palette.color_of(banks[k]),
@@ -48,20 +52,24 @@ pub fn draw_shafts(edit pass: RenderPass, shot: Shot, banks: [Bank]) {
     (pixel, well) => {
       at = pixel.position_2d()
       level = floor(space.level_at(at.y)).to_int_clamped(0, tower.top_floor)
-      well.color_at(shot, at, doors.items().get(Int(well.first_door) + level) else 0)
+      well.color_at(shot, at, doors.items().get(Int(well.first_door) + level) else 0, gangways.items().get(level) else 0)
     },
   )
 }
 
-fn Well.color_at(self, shot: Shot, at: Vec2, has_door: F32) -> Rgba {
+fn Well.color_at(self, shot: Shot, at: Vec2, has_door: F32, has_gangway: F32) -> Rgba {
   across = (fract(space.column_at(at.x)) - 0.5) * bay_width
   up = -at.y - space.elevation(floor(space.level_at(at.y)))
   rails = 1 - shot.stripes(at.x + space.half_width - 0.03, bay_width, 0.95)
   landing = shot.coverage(box_distance(vec2(across, up - 0.4), 0.42, 0.38)) * 0.03
     + shot.line(up - 0.86, 0.05) * shot.line(across, 0.4) * 0.5
   doorway = shading.mix(0.045, landing, shot.closeness()) * has_door
-  gangway = rgb(0.014, 0.015, 0.024) * shot.stripes(0.08 - at.y, 1, 0.12)
-  color = rgb(0.002, 0.003, 0.008) + gangway + @color * (0.006 + rails * 0.16 + doorway)
+  beam = rgb(0.014, 0.015, 0.024) * shot.stripes(0.08 - at.y, 1, 0.12)
+  shaft = rgb(0.002, 0.003, 0.008) + beam + @color * (0.006 + rails * 0.16 + doorway)
+
+  // The gangway is seen from a little above, and is deep enough for the back row's feet.
+  deck = rgb(0.13, 0.115, 0.11) * (1 - up * 2.8)
+  color = shaft.mix(deck, shot.coverage(up - 0.18) * has_gangway * shot.closeness())
   edge = box_distance(at - @area.center, @area.size.x / 2, @area.size.y / 2)
   color.with_alpha(shot.coverage(edge))
 }
