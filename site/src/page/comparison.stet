@@ -16,7 +16,6 @@ import ../rules/layout { Layout }
 // `place` is in the lineup. The figures are all none until the trial is over.
 data Row {
   place: Size,
-  id: Text,
   name: Text,
   beaten_by: Text?,
   reached_desk: Int?,
@@ -36,7 +35,6 @@ fn rows_for(entrants: [Entrant]) -> List<Row> {
     victor = if figures is some(own) { lineup.victor_over(own, everyones) } else { none }
     Row {
       place,
-      id: "{entrant.origin.name} {entrant.name}",
       name: entrant.name,
       beaten_by: victor.map(other => entrants[other].mention()),
       reached_desk: figures?.reached_desk,
@@ -57,7 +55,7 @@ pub view Comparison(on.close) {
   }
 
   <dialog.Dialog class="comparison" aria-label="Compare designs" on.close={on.close()}>
-    <h2 tabindex="-1" autofocus>"Designs on trial"</h2>
+    <h2 id="comparison-title" tabindex="-1" autofocus>"Designs on trial"</h2>
     <p class="hint">
       "A trial runs a design's first day, unseen. A design is beaten if another does at least as well on getting people to desks, giving up and mean journey, and better on one."
     </p>
@@ -88,7 +86,7 @@ view Standings(on.open) {
     data_table.column("buttons", "Actions", width: 230, cell_class: "buttons", has_data: false),
   ]
   live rows = rows_for(trials.entrants)
-  live table = data_table.table(@rows, row => row.id, @columns, is_paged: false)
+  live table = data_table.table(@rows, row => "{row.place}", @columns, is_paged: false)
 
   <data_table.Table
     table={@table}
@@ -139,6 +137,7 @@ action ask_to_delete(design: Design) {
     is_destructive: true,
   ) {
     shelf.delete(design)
+    Window.focus("comparison-title")
   }
 }
 

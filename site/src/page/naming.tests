@@ -129,3 +129,21 @@ test "two tabs can't take the same name, and neither loses the other's design" {
   wait(100ms)
   expect names(one)[5..] == ["Spine", "Ribs"]
 }
+
+test "the keys can keep, rename and delete a design, and don't reach the tower meanwhile" {
+  set_time_limit(120s)
+  tab = open_without_gpu()
+  click_at(tab, middle_of(45, 30))
+  tab.press_in("Compare", "enter")
+  tab.press_in("Keep the present tower", "enter")
+  for key in ["2", "+", "p", "delete", "enter"] { tab.press(key) }
+  tab.press_in("Rename 2+p", "enter")
+  give_name(tab, "Spine")
+  expect tab.is_focused("Rename Spine")
+
+  for key in ["tab", "enter"] { tab.press(key) }
+  tab.press_in(css(".confirm-buttons .danger"), "enter")
+  expect names(tab).size == 5 and tab.count(css(".comparison:focus-within")) == 1
+  for key in ["delete", "escape"] { tab.press(key) }
+  expect tab.is_focused("Compare") and tab.is_disabled("Undo") and tab.is_visible("Zoom in here")
+}
