@@ -105,3 +105,17 @@ test "a row shows its five worst floors, by keyboard or on a phone, once its tri
   tab.click("Worst floors of Empty shell")
   expect tab.is_visible("Nobody came in from any floor.")
 }
+
+test "the trials go on after Compare is closed, with their progress on the page" {
+  set_time_limit(300s)
+  tab = open_without_gpu()
+  tab.click("Compare")
+  tab.click("Back to the tower")
+  wait(500ms)
+  expect tab.is_visible("On trial: the present tower")
+  expect 0 < (tab.attribute(css("progress"), "value")?.to_int() else 0) < 100
+
+  finish_trials(tab)
+  tab.click("Compare")
+  expect tab.is_visible("Every trial is over.")
+}

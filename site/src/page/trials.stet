@@ -1,5 +1,6 @@
 // Runs the trials that are wanted, one at a time, on another of the device's cores.
 import worker
+import ../rules/agenda { minute }
 import ../rules/layout { Layout }
 import ../rules/trial { Trial }
 import ./board
@@ -8,8 +9,12 @@ import ./lineup { Entrant }
 import ./results
 import ./shelf
 
+// A trial reports its progress after so many of the tower's seconds.
+const stride = 15 * minute
+
 pub live entrants = lineup.of(board.layout, shelf.kept.all)
 
+// The layouts that Compare has asked for, and that haven't been tried yet.
 var asked_for: List<Layout> = []
 
 live wanted = @entrants.filter(
@@ -23,7 +28,7 @@ live on_trial: Layout? = @waiting.first()?.layout
 // How far that trial has got. It's none while the browser can't start it.
 var percent: Int? = 0
 
-pub fn ask_for_all() { @asked_for = @entrants.map(entrant => entrant.layout) }
+pub fn ask_for_all() { @asked_for = @entrants.map(entrant => entrant.layout).filter(layout => results.of(layout) is none) }
 
 task try_next {
   restart on @on_trial
@@ -38,9 +43,12 @@ task try_next {
     }
 
     loop {
-      match await kept.run((edit trial) => trial.advance(15 * 60)) {
+      match await kept.run((edit trial) => trial.advance(stride)) {
         :under_way(done) => @percent = done
-        :over(outcome) => return results.add(outcome)
+        :over(outcome) => {
+          @asked_for.retain(other => other != layout)
+          return results.add(outcome)
+        }
       }
     }
   }
