@@ -19,7 +19,7 @@ type Action =
   | cancel
   | help
 
-const commands: List<Command<Action>> = [
+live commands: List<Command<Action>> = [
   Command { id: Action.pick_up(:look), label: "Look", keys: "1" },
   Command { id: Action.pick_up(:local), label: "Draw a local", keys: "2" },
   Command { id: Action.pick_up(:express), label: "Draw an express", keys: "3" },
@@ -43,7 +43,7 @@ var shows_help = false
 pub fn show_help() { @shows_help = true }
 
 pub fn press(event: KeyEvent) {
-  chosen = @listener.press(event, commands) else return stage.zoom_by_key(event)
+  chosen = @listener.press(event, @commands) else return stage.zoom_by_key(event)
   match chosen {
     :pick_up(tool) => {
       board.pick_up(tool)
@@ -80,7 +80,7 @@ pub view Help() {
       <p class="wide-only">
         "To draw with the keyboard, pick a tool by its number, and press Enter for a marker. The arrows move it, ten at a time with Shift. Enter then clicks, or sets each end of a drag, and Escape puts it away."
       </p>
-      <shortcuts.Sheet commands={commands} class="wide-only"/>
+      <shortcuts.Sheet commands={@commands} class="wide-only"/>
       <footer><button on.click={@shows_help = false}>"Back to the tower"</button></footer>
     </dialog.Dialog>
   }

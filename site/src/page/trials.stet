@@ -28,7 +28,9 @@ live on_trial: Layout? = @waiting.first()?.layout
 // How far that trial has got. It's none while the browser can't start it.
 var percent: Int? = 0
 
-pub fn ask_for_all() { @asked_for = @entrants.map(entrant => entrant.layout).filter(layout => results.of(layout) is none) }
+pub fn ask_for_all() {
+  @asked_for = @entrants.map(entrant => entrant.layout).filter(layout => results.of(layout) is none)
+}
 
 task try_next {
   restart on @on_trial

@@ -52,7 +52,12 @@ pub fn draw_shafts(edit pass: RenderPass, shot: Shot, layout: Layout) {
     (pixel, well) => {
       at = pixel.position_2d()
       level = floor(space.level_at(at.y)).to_int_clamped(0, tower.top_floor)
-      well.color_at(shot, at, doors.items().get(Int(well.first_door) + level) else 0, gangways.items().get(level) else 0)
+      well.color_at(
+        shot,
+        at,
+        doors.items().get(Int(well.first_door) + level) else 0,
+        gangways.items().get(level) else 0,
+      )
     },
   )
 }

@@ -38,7 +38,14 @@ fn Designs.objection(self, name: Str, own_place: Int? = none) -> BadName? {
   none
 }
 
+spec fn is_good_name(name: Str, others: [Design]) -> Bool {
+  1 <= unicode.grapheme_count(name) <= 40
+    and blueprint_named(name) is none
+    and others.all(other => not is_same_name(other.name, name))
+}
+
 pub fn Designs.keep(edit self, typed: Str, layout: Layout) {
+  claim succeeds == is_good_name(unicode.trim(typed), old @all)
   claim if fails { identical(self, old self) }
   claim if succeeds {
     @all == old @all + [Design { name: unicode.trim(typed), layout }]

@@ -25,6 +25,8 @@ pub data Outcome { layout: Layout, figures: Figures, floors: List<FloorFigures> 
 pub Outcome is Json
 
 pub fn Outcome.of(layout: Layout, score: Score) -> Outcome {
+  claim result.layout == layout
+
   figures = Figures {
     reached_desk: score.reached_desk,
     gave_up: score.gave_up,
