@@ -18,9 +18,14 @@ sit down, and every car's height is woven into a banner in the sky, which holds 
 - **Choose the floors** that a bank serves, by painting its doors or picking a pattern on its card.
 - **Look closely.** Zoom in anywhere, or use the close-up to watch a lobby or follow one worker.
   People wear their floor's color, so you can see the dispatcher sorting them into cars.
-- **Compare designs.** Start from one of four blueprints, skip to the next rush or replay the first
-  morning, and read the report. A layout of your own that you leave for another joins the blueprints'
-  menu, and stays there. The browser keeps your layouts, but not the undo history or the days' scores.
+- **Watch a day.** Start from one of four blueprints, skip to the next rush or replay the first
+  morning, and read the report.
+- **Compare designs.** Compare puts the present tower, the blueprints and your own designs on trial,
+  and lists their figures and their worst floors. Keep, open, rename and delete designs there.
+- **See where to build.** Switch on Color floors, and point at a floor or tap it.
+
+A layout of your own that you leave for another joins the blueprints' menu. The browser keeps your
+layouts and their trials, but not the undo history or the days' scores.
 
 Press `?` for the keys. To draw with them, pick a tool by its number, and press Enter for a marker.
 
@@ -87,7 +92,7 @@ Press `?` for the keys. To draw with them, pick a tool by its number, and press 
 ## The rules that it keeps
 
 These are proved, for any layout and any calls. The proofs say nothing of a call that panics or never
-ends, except where the table says so, and none of them covers the picture or the page.
+ends, except where the table says so, and only the last covers the page.
 
 | Proved | Where, in site/src/rules |
 |-|-|
@@ -106,9 +111,24 @@ ends, except where the table says so, and none of them covers the picture or the
 | The count of desks that prices come from is four for each office that's left, and the ledger's lost desks are exactly the rest of the 40,000. | layout.stet, building.stet |
 | Banks never overlap, or stick out of the tower. | layout.stet |
 | After a rebuild, each shaft has one car in service, and no car in service is anywhere else. Only a demolished car can share a shaft, and it takes no calls. A car whose shaft remains keeps its bookings, whichever doors are closed. | roll.stet, lift.stet |
+| A day's journeys, their seconds and its givings up are the sums of the floors'. Counting one changes only the floor of that worker's desk. | score.stet |
+| Of the waits that were tallied, the longest is right, and the 95% wait is the fewest seconds that at least 95% don't exceed. Each is a dash just when there were none. | tally.stet, score.stet |
+| One design beats another just when it's worse in none of the three figures, and doesn't tie in all. A victor is found just when there is one. | outcome.stet, ../page/lineup.stet |
+| The worst floors are five of a trial's floors, or as many as it has. They're in order, and none that's left out is worse. | outcome.stet |
+| A design can be kept just when its trimmed name has 1 to 40 characters, and is no other design's or blueprint's, ignoring case. No rename breaks that. Keeping, renaming or deleting one changes no other, and a layout that's set aside is then on offer. | designs.stet |
+| Deleting a design always follows a confirmation. | ../app.stet |
 
 These are only tested:
 
+- That a trial gives what watching day 1 does, on blueprints that are altered at random, and leaves the
+  watched tower alone. It runs the same rules on traffic of its own, in a worker that has only a copy
+  of the layout.
+- That the traffic counts each journey and giving up once, for the right worker, and that the floors
+  still add up without those from which nobody came in.
+- That the page shows each layout's own result, also after a reload or a change in mid-trial, and
+  that designs are saved, are read from the old page's format and get the lowest free number.
+- That floor numbers and bank letters are apart and on what they name, and that the plus key keeps
+  the tower in view.
 - That a plan comes true. Every car's quoted wait and delay are compared with what really follows when
   nobody else calls, with locals and expresses of several banks competing over the whole height.
 - That every ride ends, that like destinations share a car, and that everyone gets home. Whole days
@@ -123,14 +143,17 @@ These are only tested:
 - That the price on the screen is the change in the ledger, and the means of waits and journeys.
 - That a layout which the menu replaces can be had back, that a bank's card and record stay with that
   bank, that the keys can make any stroke, and that the ledger fits a window that's 720 high.
-- What's drawn: app.tests looks in the picture for the sky, windows, lobbies, shafts, cars, people and
-  the weave. That's on Chromium's software GPU, and the page hasn't been tried on a real one.
+- What's drawn: app.tests looks in the picture for the sky, windows, lobbies, shafts, gangways, cars,
+  people, the floors' colors and the weave. That's on Chromium's software GPU, and the page hasn't
+  been tried on a real one.
 
 These are checked as it runs:
 
 - A saved layout isn't read if its banks overlap, stick out or share a number, or if it has the street
   as a sky lobby. The page then starts from the first blueprint, and says that the saved tower couldn't
   be read. It says the same of the designs that were set aside.
+- A saved result is used only if it matches its checksum, which covers its layout, its figures and the
+  `edition` in rules/trial.stet. Raise that whenever a change to the rules alters a first day.
 - Only someone who is due can start something new, and it has to take less than a day. Anything else
   is a panic.
 
@@ -141,7 +164,8 @@ It's all in site/src.
 - **rules/** is the simulation, in whole numbers. Start with traffic.stet, and then itinerary.stet.
   Its lemmas are in rules/proofs/.
 - **picture/** draws it. painter.stet has the order, and each kind of thing has a file of its own.
-- **page/** has the controls. engine.stet is the loop that runs everything.
+- **page/** has the controls. engine.stet is the loop that runs the watched tower, and trials.stet
+  runs the unseen ones.
 
 The page uses Stet's look, dialog, menus, toasts, tooltips, shortcuts, icons, data_table, gestures and
 undo. It leaves out extra/zoomable, which scales markup, since here the shaders redraw the tower at

@@ -77,6 +77,9 @@ pub view Help() {
       <p>
         "The banner traces every car's height. The last few minutes are next to the tower, and this morning is out at the far end. Full cars leave brighter threads."
       </p>
+      <p>
+        "Compare runs each design's first day unseen, and lists its figures and its worst floors. You can keep the present tower there, under a name. To see where to build, switch on Color floors, and point at a floor or tap it."
+      </p>
       <p class="wide-only">
         "To draw with the keyboard, pick a tool by its number, and press Enter for a marker. The arrows move it, ten at a time with Shift. Enter then clicks, or sets each end of a drag, and Escape puts it away."
       </p>
