@@ -93,6 +93,7 @@ spec fn FloorFigures.is_worse_than(self, other: FloorFigures) -> Bool {
 pub fn Outcome.worst_floors(self) -> List<FloorFigures> {
   claim result.size == min(@floors.size, 5)
   claim every listed in result { @floors.has(listed) }
+  claim every listed in result { result.count_of(listed) <= @floors.count_of(listed) }
   claim every later in 1..result.size { not result[later].is_worse_than(result[later - 1]) }
   claim every floor in @floors {
     result.has(floor) or every listed in result { not floor.is_worse_than(listed) }
