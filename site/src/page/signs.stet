@@ -62,7 +62,7 @@ fn letter_for(bank: Bank, camera: Camera, others: [Sign]) -> Sign? {
 
   width = width_of(bank.letter())
   var offset = 0.0
-  while middle + offset <= seen.bottom {
+  while offset == 0.0 or middle + offset + sign_height / 2.0 <= seen.bottom {
     for y in [middle - offset, middle + offset] {
       room = Patch.around(x, y, width + gap, sign_height + gap)
       if clearing.holds(room) and others.all(other => room.overlap(other.patch) is none) {

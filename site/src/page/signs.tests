@@ -31,6 +31,14 @@ fn are_apart(one: Patch, other: Patch) -> Bool {
 }
 
 test "however crowded the tower, signs are in the clear, apart, and on what they name" (seed: u32) {
+  check_crowded_tower(seed)
+}
+
+test "a letter that makes way for another isn't pushed off the end of its bank" {
+  check_crowded_tower(4_227_795_574)
+}
+
+fn check_crowded_tower(seed: u32) {
   var dice = random.new(seed), layout = Layout()
   for _ in 0..dice.below(150) {
     (left, bottom) = (dice.below(62), dice.below(200))
