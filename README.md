@@ -16,6 +16,7 @@ sit down, and every car's height is woven into a banner in the sky, which holds 
 - **Draw** locals and expresses by dragging up the tower, and drag wider for more cars. The price in
   desks is shown before you let go. Click a floor to make it a transfer lobby.
 - **Choose the floors** that a bank serves, by painting its doors or picking a pattern on its card.
+- **Raise or lower a local's top** from its card, a floor at a time.
 - **Look closely.** Zoom in anywhere, or use the close-up to watch a lobby or follow one worker.
   People wear their floor's color, so you can see the dispatcher sorting them into cars.
 - **Watch a day.** Start from one of four blueprints, skip to the next rush or replay the first
@@ -62,6 +63,23 @@ Press `?` for the keys. To draw with them, pick a tool by its number, and press 
   at the closed floors. Likewise, someone who is booked to a lobby that's then removed goes there, and
   plans again from that floor.
 - Unless the clock is paused, the hours from 20:00 to 7:30 go by quickly.
+
+## Moving a local's top
+
+- Each press moves the top by one floor, and is one step for Undo. A floor that the bank gains has a
+  door, and its other doors and the lobbies stay as they are. It takes or gives back only the offices
+  in the bank's columns on that floor.
+- It can't be raised past floor 200, into another bank or out of the tower, or lowered to less than
+  two floors. An express's top can't be moved.
+- It's still the same bank, with its letter, its card and today's record, and its cars carry on with
+  their riders and queues. That goes for Undo and Redo too.
+- **The exception is a car that still needs the floor that's lost,** because it's there or is bound
+  for it, or someone aboard or booked is going to it or from it. A car in service can't leave its
+  shaft, and a rider has to be let out where they asked. So that car is demolished: it delivers those
+  who are aboard, its queue plans again, and a new car starts from the bottom. The rest carry on.
+- Only the layout counts, and not how it was reached. So a local with the same letter and bottom floor,
+  in one of the same columns, is the same bank even if it was redrawn during a pause or is another
+  design's. A trial is the same whether its banks were drawn at their height or brought to it.
 
 ## Trials and kept designs
 
