@@ -54,3 +54,14 @@ fn has_room_at(place: Int, shafts: Footprint, layout: Layout) -> Bool {
 pub fn narrowed(shafts: Footprint) -> Footprint? {
   if shafts.width() == 1 { none } else { Footprint { ..shafts, right: shafts.right - 1 } }
 }
+
+// The bank's footprint with another floor on top, if there's room.
+pub fn raised(shafts: Footprint, layout: Layout) -> Footprint? {
+  top = try Floor.of(shafts.top + 1)
+  if not layout.has_room_for(Footprint { ..shafts, bottom: top, top }) { return none }
+  Footprint { ..shafts, top }
+}
+
+pub fn lowered(shafts: Footprint) -> Footprint? {
+  if shafts.top - shafts.bottom < 2 { none } else { Footprint { ..shafts, top: shafts.top - 1 } }
+}

@@ -171,7 +171,7 @@ pub fn Layout.set_doors(edit self, number: Size, doors: Doors) {
   @banks[place].doors = doors
 }
 
-// Gives a bank a new footprint, and keeps its doors.
+// Gives a bank a new footprint. It keeps its doors, and has one at each floor that it gains.
 pub fn Layout.reshape(edit self, number: Size, footprint: Footprint) {
   claim if fails { identical(self, old self) }
 
@@ -183,9 +183,25 @@ pub fn Layout.reshape(edit self, number: Size, footprint: Footprint) {
     }
   }
 
+  // It stops at each floor that it gains, and wherever else in its new shafts it did before.
+  claim if succeeds and old @bank(number) is some(former) {
+    @bank(number) is some(bank)
+      and (bank.kind, bank.footprint) == (former.kind, footprint)
+      and every floor in footprint.bottom..=footprint.top {
+        bank.stops_at(floor) == (former.stops_at(floor) or not former.footprint.spans(floor))
+      }
+  }
+
+  // The lobbies and the other banks stay as they are.
+  claim @sky_lobbies == old @sky_lobbies and @banks.size == old @banks.size
+  claim every place, other in old @banks { other.number == number or @banks[place] == other }
+
   place = @banks.find_where(bank => bank.number == number) else return
   var others = copy self
-  _ = others.banks.remove(place)
+  former = others.banks.remove(place)
   if others.refusal(footprint) is some(refusal) { fail refusal }
-  @banks[place].footprint = footprint
+  doors = bank.doors_where(
+    floor => former.doors[floor] or (footprint.spans(floor) and not former.footprint.spans(floor))
+  )
+  @banks[place] = Bank { ..former, footprint, doors }
 }
