@@ -98,6 +98,36 @@ test "whenever people call, each is let out once, at the right floor" (parties: 
   expect still_going.size == 0 and lifts.all(lift => lift.is_empty())
 }
 
+test "a car no longer stops for a booking that's canceled" {
+  var lifts = bank_of(1), alone = bank_of(1)
+  _ = call(edit alone, 1, 9, 20)
+  for (worker, from, to) in [(1, 9, 20), (2, 9, 24), (3, 5, 20), (4, 24, 0)] {
+    _ = call(edit lifts, worker, from, to)
+  }
+
+  expect lifts[0].cancel(booking => booking.worker > 1).map(booking => booking.worker) == [2, 3, 4]
+  expect lifts == alone
+}
+
+test "whoever is canceled, the others are each let out at the right floor" (parties: List<Party>) {
+  var lifts = bank_of(1), still_going = Map<WorkerId, Floor>(), worker = 0
+  for party in parties.filter(party => party.from != party.to) {
+    for _ in 0..party.size {
+      _ = call(edit lifts, worker, party.from, party.to)
+      still_going[worker] = party.to
+      worker += 1
+    }
+
+    for _ in 0..party.seconds_to_next { tick_all(edit lifts, edit still_going) }
+    for booking in lifts[0].cancel(it => it.trip.to == party.from or it.worker % 7 == party.to) {
+      expect still_going.swap_remove(booking.worker) is not none
+    }
+  }
+
+  for _ in 0..200 + 10 * worker { tick_all(edit lifts, edit still_going) }
+  expect still_going.size == 0 and lifts[0].is_empty()
+}
+
 // How a lift's work goes if nobody else calls. `total` adds up the times at which its doors opened
 // to let each rider out, and `wait` is when they opened to let one worker in.
 data Outcome { total: Int = 0, wait: Int? = none }

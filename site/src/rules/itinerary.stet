@@ -342,6 +342,25 @@ fn add_stop(edit stops: List<Stop>, added: Stop) {
   prove (old stops)[place..] == [(old stops)[place]] + stops[place + 1..]
 }
 
+// Takes back a booking. The car no longer stops where nobody else gets in or out.
+pub fn Itinerary.cancel(edit self, pickup: Mark, drop_off: Mark) {
+  proved require pickup < drop_off and sweep_of(pickup) == sweep_of(drop_off)
+  proved require @boarding_at(pickup) > 0 and @leaving_at(drop_off) > 0
+  claim @reached == old @reached and @load() == old @load()
+  claim every mark: Int {
+    @boarding_at(mark) == old @boarding_at(mark) - Int(mark == pickup)
+      and @leaving_at(mark) == old @leaving_at(mark) - Int(mark == drop_off)
+      and @load_after(mark) == old @load_after(mark) - Int(pickup <= mark < drop_off)
+  }
+
+  claim every stop in @stops { (old @stops).any(other => other.mark == stop.mark) }
+
+  (boards_at, leaves_at) = (place_of(@stops, pickup), place_of(@stops, drop_off))
+  @stops[boards_at].boarding -= 1
+  @stops[leaves_at].leaving -= 1
+  @stops.retain(stop => stop.boarding + stop.leaving > 0)
+}
+
 // Commits the car to its next stop, so that nothing can be booked ahead of it.
 pub fn Itinerary.commit(edit self) -> Floor? {
   claim @stops == old @stops and @reached == (@stops.first()?.mark else old @reached)

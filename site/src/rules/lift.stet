@@ -140,6 +140,30 @@ pub fn Lift.book(edit self, worker: WorkerId, trip: Trip, quote: Quote) {
   @waiting.push(Booking { worker, trip, pickup: quote.pickup })
 }
 
+// Takes some bookings out of the queue and the itinerary, and returns them.
+pub fn Lift.cancel(edit self, is_canceled: pure fn(Booking) -> Bool) -> List<Booking> {
+  claim identical(self, Lift { ..old self, waiting: @waiting, itinerary: @itinerary })
+  claim result == (old @waiting).filter(is_canceled)
+  claim @waiting == (old @waiting).filter(booking => not is_canceled(booking))
+
+  var canceled = List<Booking>(), kept = 0
+  while kept < @waiting.size {
+    if is_canceled(@waiting[kept]) { canceled.push(@cancel_at(kept)) } else { kept += 1 }
+  }
+
+  canceled
+}
+
+fn Lift.cancel_at(edit self, place: Size) -> Booking {
+  require place < @waiting.size
+  claim identical(self, Lift { ..old self, waiting: @waiting, itinerary: @itinerary })
+  claim result == (old @waiting)[place] and @waiting == (old @waiting).without(place)
+
+  booking = @waiting.remove(place)
+  @itinerary.cancel(booking.pickup, booking.pickup + (booking.trip.to - booking.trip.from).abs())
+  booking
+}
+
 // ## Running
 
 pub fn Lift.is_open(self) -> Bool { @car.is_standing() and @doors == @car.kind.door_seconds }
