@@ -25,6 +25,8 @@ pub fn Footprint.width(self) -> Int { @right - @left + 1 }
 
 pub fn Footprint.spans(self, floor: Int) -> Bool { @bottom <= floor <= @top }
 
+pub fn Footprint.holds(self, trip: Trip) -> Bool { @spans(trip.from) and @spans(trip.to) }
+
 pub fn Footprint.covers(self, bay: Bay) -> Bool {
   @spans(bay.floor) and @left <= bay.column <= @right
 }
@@ -46,11 +48,15 @@ pub fn Bank.stops_at(self, floor: Floor) -> Bool { @footprint.spans(floor) and @
 
 pub fn Bank.serves(self, trip: Trip) -> Bool { @stops_at(trip.from) and @stops_at(trip.to) }
 
-// Whether both have the same kind of car, and run between the same floors.
+// Whether both have the same kind of car, and run between the same floors. A local that has kept
+// its letter may have had its top moved.
 pub fn Bank.runs_like(self, other: Bank) -> Bool {
   @kind == other.kind
-    and (@footprint.bottom, @footprint.top) == (other.footprint.bottom, other.footprint.top)
+    and @footprint.bottom == other.footprint.bottom
+    and (@footprint.top == other.footprint.top or (@has_movable_top() and @number == other.number))
 }
+
+pub fn Bank.has_movable_top(self) -> Bool { @kind == :local }
 
 pub fn Bank.stops(self) -> List<Floor> {
   claim every floor: Floor { result.has(floor) == @stops_at(floor) }

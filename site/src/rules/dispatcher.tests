@@ -64,7 +64,7 @@ test "a retired lift gives back its queue, and delivers its passengers" {
   _ = call(edit lifts, 2, 0, 6)
   _ = call(edit lifts, 3, 9, 20)
   for _ in 0..5 { _ = tick(edit lifts[0]) }
-  expect lifts[0].refit([]).map(booking => booking.worker) == [3]
+  expect lifts[0].retire().map(booking => booking.worker) == [3]
   expect best_offer(lifts, rider_at(lifts[0], 4, 0, 1)) is none
 
   var released = List<WorkerId>()

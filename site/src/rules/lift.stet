@@ -1,5 +1,5 @@
 // A lift is a car in its shaft, with its doors, its itinerary and the people who wait for it.
-import ./bank { Bank }
+import ./bank { Bank, Footprint }
 import ./car { Car, Passenger, floor_height }
 import ./itinerary { Itinerary, Mark, Progress, Quote, Timer }
 import ./tower { Column, Floor, Trip, WorkerId }
@@ -306,11 +306,22 @@ fn Lift.set_off(edit self) {
 
 // ## Rebuilding
 
-// Whether the bank has this very shaft, though it may have other doors or neighbors.
+// Whether the bank has this very shaft, though it may have other doors or neighbors, or another
+// top. A car can't leave its shaft, so that top mustn't be below the car, its next stop or a
+// rider's floor.
 pub fn Lift.belongs_in(self, bank: Bank) -> Bool {
+  top = bank.footprint.top
   not @is_retired
     and @bank.runs_like(bank)
     and bank.footprint.left <= @column <= bank.footprint.right
+    and @car.height <= top * floor_height
+    and @car.floor <= top
+    and @car.aboard.all(rider => rider.to <= top)
+}
+
+// Whether everyone in its queue is going between two of these floors.
+pub fn Lift.is_booked_within(self, shafts: Footprint) -> Bool {
+  @waiting.all(booking => shafts.holds(booking.trip))
 }
 
 // Whether both are in service, and have some of one shaft in common.
@@ -325,24 +336,19 @@ pub spec fn Lift.continues(self, former: Lift) -> Bool {
   not @is_retired and @column == former.column and @car == former.car and @waiting == former.waiting
 }
 
-// Moves the lift to its place among these banks, or else retires it, and returns its queue.
-pub fn Lift.refit(edit self, banks: [Bank]) -> List<Booking> {
-  claim identical(@car, old @car) and @column == old @column and @bank.runs_like(old @bank)
-  claim @is_retired == not banks.any(bank => (old self).belongs_in(bank))
-
-  claim @is_retired or identical(self, Lift { ..old self, bank: @bank })
+pub fn Lift.move_into(edit self, bank: Bank) {
+  proved require @belongs_in(bank) and @is_booked_within(bank.footprint)
 
   // Bookings stand as long as the shaft does, even at doors that have since been closed.
-  claim if @is_retired {
-    result == old @waiting
-  } else {
-    result.is_empty() and @waiting == old @waiting and banks.has(@bank)
-  }
+  claim identical(self, Lift { ..old self, bank })
 
-  if banks.first_where(bank => @belongs_in(bank)) is some(bank) {
-    @bank = bank
-    return []
-  }
+  @bank = bank
+}
+
+// Takes it out of service, and returns its queue.
+pub fn Lift.retire(edit self) -> List<Booking> {
+  claim identical(@car, old @car) and @column == old @column and @bank == old @bank
+  claim @is_retired and result == old @waiting
 
   @is_retired = true
   @itinerary = Itinerary.new(@car.floor)

@@ -13,12 +13,14 @@ import ./tower { WorkerId }
 // When someone called, and how many seconds it takes them to walk to the bank of the car they got.
 pub data Call { time: Time = 0, walk: Int = 0 }
 
-// `calls` has each worker's latest, and is only kept for the proofs.
+fn Call.is_walking_at(self, now: Time) -> Bool { now < @time + @walk }
+
+// `calls` has each worker's latest.
 pub type Roll {
   pub readonly now: Time,
   pub readonly lifts: List<Lift> = [],
   pub readonly census: Census,
-  pub readonly calls: ProofOnly<List<Call>> = proof_only(List.filled(tower.worker_count, Call {})),
+  pub readonly calls: List<Call> = List.filled(tower.worker_count, Call {}),
   agenda: Agenda,
 }
   // Whoever the census has as riding is in one car, and whoever it has as waiting is in one queue.
@@ -150,8 +152,7 @@ pub fn Roll.hail(edit self, rider: Rider, patience: Int) -> Offer? {
   prove @lifts.sum(lift => lift.expects(rider.worker)) == 0
   prove every lift in @lifts { lift.expects(rider.worker) == 0 }
   @lifts[offer.lift].book(rider.worker, rider.trip, offer.quote)
-  call = Call { time: @now, walk: rider.walk_to(@lifts[offer.lift].bank) }
-  @calls = proof_only(@calls.with_item_at(rider.worker, call))
+  @calls[rider.worker] = Call { time: @now, walk: rider.walk_to(@lifts[offer.lift].bank) }
   @census.record(rider.worker, :waiting)
   offer
 }
@@ -235,7 +236,7 @@ fn Roll.exchange(edit self, place: Size, passed: ProofOnly<Size>) -> Passage? {
   passage
 }
 
-// Makes the lifts match these banks. Those who were queuing at a demolished shaft are due at once.
+// Makes the lifts match these banks. Those who lose their place in a queue are due at once.
 pub fn Roll.rebuild(edit self, banks: [Bank]) {
   proved require are_apart(banks)
 
@@ -248,18 +249,10 @@ pub fn Roll.rebuild(edit self, banks: [Bank]) {
     if banks.any(bank => former.belongs_in(bank)) { @lifts.any(lift => lift.continues(former)) }
   }
 
-  for place in 0..@lifts.size {
-    invariant @lifts.size == old @lifts.size and @lifts[place..] == (old @lifts)[place..]
-    invariant every earlier in 0..place {
-      spec former = (old @lifts)[earlier]
-      if banks.any(bank => former.belongs_in(bank)) { @lifts[earlier].continues(former) }
-    }
-
-    invariant every earlier in 0..place {
-      @lifts[earlier].is_retired or banks.has(@lifts[earlier].bank)
-    }
-
-    @refit(place, banks)
+  // Every car gives way before any moves in, since a top may have been raised into another's shaft.
+  for place in 0..@lifts.size { @give_way(place, banks) }
+  for edit lift in @lifts {
+    if banks.first_where(bank => lift.belongs_in(bank)) is some(bank) { lift.move_into(bank) }
   }
 
   @scrap_finished_lifts()
@@ -309,15 +302,22 @@ fn Roll.scrap_finished_lifts(edit self) {
   @lifts.retain(lift => not (lift.is_retired and lift.is_empty()))
 }
 
-fn Roll.refit(edit self, place: Size, banks: [Bank]) {
+// Retires a lift that has no place among these banks, or else cancels its trips to and from floors
+// that its shaft has lost.
+fn Roll.give_way(edit self, place: Size, banks: [Bank]) {
   require place < @lifts.size
   claim @lifts == (old @lifts).with_item_at(place, @lifts[place])
-  claim @lifts[place].is_retired or banks.has(@lifts[place].bank)
-  claim if banks.any(bank => (old @lifts)[place].belongs_in(bank)) {
-    @lifts[place].continues((old @lifts)[place])
+
+  queue = match banks.first_where(bank => @lifts[place].belongs_in(bank))?.footprint {
+    none => @lifts[place].retire()
+    some(shafts) if @lifts[place].is_booked_within(shafts) => return
+
+    // With fewer stops the car will come sooner, which may be too soon for someone still walking.
+    some(shafts) => @lifts[place].cancel(
+      booking => not shafts.holds(booking.trip) or @calls[booking.worker].is_walking_at(@now)
+    )
   }
 
-  queue = @lifts[place].refit(banks)
   for done, booking in queue {
     invariant every worker: WorkerId {
       spec in_hand = queue[done..].count(other => other.worker == worker)

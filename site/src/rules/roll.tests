@@ -1,6 +1,6 @@
 import ./bank { Footprint }
 import ./layout { Layout }
-import ./car { Kind }
+import ./car { Car, Kind }
 import ./tower { Trip }
 import ./worker { call_point }
 
@@ -138,4 +138,58 @@ test "a demolished car shares its column with a new one while it empties, and ta
   roll.occupy(1, :at_desk, 50_000)
   _ = roll.tick()
   expect roll.lifts.map(lift => lift.column) == [30, 31]
+}
+
+// ## Moving a top
+
+const single = Footprint { ..pair, right: 30 }
+
+test "a car is replaced if it's at the floor that's lost, is bound for it or has a rider for it" {
+  (trip, seconds, top, is_replaced) = each(
+    (going_up, 0, 19, false),
+    (going_up, 1, 19, true),
+    (Trip { from: 20, to: 0 }, 1, 19, true),
+    (Trip { from: 0, to: 19 }, 8, 19, false),
+    (going_up, 60, 19, true),
+    (Trip { from: 0, to: 19 }, 60, 19, false),
+    (going_up, 8, 21, false),
+  )
+  var roll = quiet_roll()
+  roll.rebuild(banks_on(single))
+  roll.occupy(0, :at_desk, 50_000)
+  _ = roll.hail(Rider { worker: 1, spot: call_point(1, single), trip }, 60)
+  for _ in 0..seconds {
+    if roll.next_due() == 1 { roll.occupy(1, :at_desk, 50_000) }
+    _ = roll.tick()
+  }
+
+  former = copy roll.lifts[0].car
+  roll.rebuild(banks_on(Footprint { ..single, top }))
+  expect roll.lifts.filter(lift => not lift.is_retired).map(lift => lift.car)
+    == [if is_replaced { Car.new(:local, 0) } else { former }]
+  expect roll.lifts.sum(lift => lift.carries(1)) == former.aboard.size
+}
+
+test "someone who is still walking to a car calls again just if it loses a booking" {
+  top = each(19, 21)
+  var roll = quiet_roll()
+  roll.rebuild(banks_on(single))
+  spot = call_point(1, single)
+  _ = roll.hail(Rider { worker: 1, spot, trip: going_up }, 60)
+
+  // Without its trip to 20, the car would be at floor 2 long before they could.
+  walker = Rider { worker: 0, spot: spot + 25, trip: Trip { from: 2, to: 0 } }
+  expect roll.hail(walker, 60) is not none and walker.walk_to(roll.lifts[0].bank) > 15
+  roll.rebuild(banks_on(Footprint { ..single, top }))
+  expect roll.census.activities[..2] == [if top == 19 { Activity.walking } else { :waiting }; 2]
+}
+
+test "a top can be raised into the shaft of a bank that goes in the same rebuild" {
+  var layout = Layout(), roll = quiet_roll()
+  _ = layout.build(:local, pair)
+  _ = layout.build(:local, Footprint { ..pair, bottom: 21, top: 30 })
+  roll.rebuild(layout.banks)
+  _ = roll.hail(at_pair(1, going_up), 60)
+  roll.rebuild(banks_on(Footprint { ..pair, top: 25 }))
+  expect roll.lifts.map(lift => (lift.bank.footprint.top, lift.waiting.size)) == [(25, 1), (25, 0)]
 }

@@ -2,10 +2,10 @@ import random { Rng }
 import ./bank { Bank, Footprint }
 import ./blueprints { Blueprint }
 import ./car { Kind }
-import ./lift { Booking }
+import ./lift { Booking, Lift }
 import ./score { FloorScore, Mean }
-import ./tower { Bay }
-import ./tinkering { edit_at_random, tinker }
+import ./tower { Bay, Floor }
+import ./tinkering { edit_at_random, move_top, tinker }
 
 fn run_until(edit traffic: Traffic, time: Time) {
   while traffic.now() < time { traffic.tick() }
@@ -276,30 +276,31 @@ test "a bank elsewhere with the same letter and floors doesn't get an old one's 
 }
 
 // Two banks, drawn from so few choices that they often resemble another layout's.
-fn lookalikes(edit dice: Rng) -> Layout {
+fn lookalikes(edit dice: Rng, bottoms: [Floor]) -> Layout {
   var layout = Layout()
   while layout.banks.size < 2 {
-    left = 28 + dice.below(6)
-    shafts = Footprint { left, right: left + dice.below(2), bottom: street, top: 3 + dice.below(2) }
+    (left, bottom) = (28 + dice.below(6), bottoms[dice.below(bottoms.size)])
+    shafts = Footprint { left, right: left + dice.below(2), bottom, top: 3 + dice.below(2) }
     if layout.refusal(shafts) is none { _ = layout.build(:local, shafts) }
   }
 
   layout
 }
 
-// The column and the top floor of each car that a bank has in service.
+// The column and the bottom floor of each car that a bank has in service.
 fn shafts_of(traffic: Traffic, number: Size) -> List<(Int, Int)> {
   traffic.roll.lifts
     .filter(lift => lift.bank.number == number and not lift.is_retired)
-    .map(lift => (lift.column, lift.bank.footprint.top))
+    .map(lift => (lift.column, lift.bank.footprint.bottom))
 }
 
-test "a bank keeps its record just when it still has one of its shafts" {
+test "a local keeps its record just when it still has one of its shafts, whatever their top" {
   set_time_limit(120s)
-  var dice = random.new(each(0..16)), traffic = Traffic.new(lookalikes(edit dice), 9 * hour)
+  var dice = random.new(each(0..32))
+  var traffic = Traffic.new(lookalikes(edit dice, [street]), 9 * hour)
   run_until(edit traffic, 9 * hour + 5 * minute)
   before = copy traffic
-  traffic.rebuild(lookalikes(edit dice))
+  traffic.rebuild(lookalikes(edit dice, [street, 1]))
   for number in 0..2 {
     record = before.today.waits_at(number)
     is_kept = shafts_of(traffic, number).any(shaft => shafts_of(before, number).has(shaft))
@@ -545,4 +546,110 @@ test "nobody calls for a lobby that has gone, or that no longer leads to their f
   }
 
   expect walkers.size >= 5 and walkers.all(id => traffic.roll.census.activities[id] == :at_home)
+}
+
+// ## Moving a top
+
+const local_h = 7
+
+fn sky_lobbies_at_nine() -> Traffic {
+  var traffic = Traffic.new(Blueprint.sky_lobbies.layout(), 5 * hour)
+  run_until(edit traffic, 9 * hour)
+  traffic
+}
+
+fn with_top_moved(take traffic: Traffic, number: Size, floors: Int) -> Traffic {
+  var layout = copy traffic.building.layout
+  move_top(edit layout, number, floors)
+  traffic.rebuild(layout)
+  audit(traffic)
+  traffic
+}
+
+fn cars_of(traffic: Traffic, number: Size) -> List<Lift> {
+  traffic.roll.lifts.filter(lift => lift.bank.number == number)
+}
+
+test "Local H's cars, riders, queues and record carry on when it's raised, and when that's undone" {
+  set_time_limit(120s)
+  before = sky_lobbies_at_nine()
+  raised = with_top_moved(before, local_h, 1)
+  expect cars_of(raised, local_h).map(lift => lift.bank.footprint.top) == [126, 126, 126]
+  expect cars_of(raised, local_h).map(lift => lift.waiting.size) == [116, 120, 127]
+  expect raised.roll.lifts.map(lift => (lift.car, lift.doors, lift.waiting))
+    == before.roll.lifts.map(lift => (lift.car, lift.doors, lift.waiting))
+  expect raised.today.waits_at(local_h) == before.today.waits_at(local_h)
+  expect before.today.waits_at(local_h).count > 100
+
+  undone = with_top_moved(raised, local_h, -1)
+  expect undone.roll.lifts == before.roll.lifts and undone.today == before.today
+}
+
+test "lowering Local H in the rush loses only what needs floor 125, and its riders still get there" {
+  set_time_limit(120s)
+  before = sky_lobbies_at_nine()
+  var traffic = with_top_moved(before, local_h, -1)
+  (former, cars) = (cars_of(before, local_h), cars_of(traffic, local_h))
+  expect cars[..3].map(lift => lift.car) == former.map(lift => lift.car)
+  expect traffic.today.waits_at(local_h) == before.today.waits_at(local_h)
+
+  // The middle car has riders for 125, so it's replaced.
+  expect cars.map(lift => (lift.column, lift.is_retired))
+    == [(18, false), (19, true), (20, false), (19, false)]
+  for place in [0, 2] {
+    staying = former[place].waiting.filter(booking => booking.trip.to != 125)
+    expect cars[place].waiting[..staying.size] == staying and staying != former[place].waiting
+  }
+
+  expect bookings_at(traffic, local_h).all(booking => booking.trip.to != 125)
+  riders = former[1].car.aboard.filter(rider => rider.to == 125)
+  run_audited(edit traffic, 9 * hour + 10 * minute)
+  expect riders.size > 0 and riders.all(rider => traffic.workers[rider.worker].at.floor == 125)
+  expect cars_of(traffic, local_h).size == 3
+
+  run_audited(edit traffic, day + hour)
+  expect_everyone_home(traffic)
+}
+
+test "an express with another top is another bank, and so is a local with another letter" {
+  kind = each(Kind.local, Kind.express)
+  var layout = Layout(), other = Layout()
+  layout.set_doors(layout.build(kind, left_wall), bank.doors_where(_ => true))
+  if kind == :local { _ = other.build(kind, right_wall) }
+  _ = other.build(kind, Footprint { ..left_wall, top: 21 })
+  var traffic = Traffic.new(layout, 5 * hour)
+  run_until(edit traffic, 8 * hour + 30 * minute)
+  expect traffic.today.waits_at(0).count > 0
+
+  traffic.rebuild(other)
+  expect traffic.today.waits_by_bank.size == 0
+  expect traffic.roll.lifts.all(lift => lift.is_retired or lift.car.height == 0)
+}
+
+// A run is a whole day, so this tries a few seeds in place of hundreds of generated inputs.
+test "however tops are moved, riders get out where they asked, and none boards too soon or is lost" {
+  set_time_limit(300s)
+  var dice = random.new(each(0..6))
+  var layout = locals_on([5, 20, 35, 50].map(left => Footprint { ..left_wall, left, right: left }))
+  var traffic = Traffic.new(layout, 5 * hour), stopwatch = Stopwatch {}
+  run_timed(edit traffic, edit stopwatch, 8 * hour)
+  while traffic.now() < 19 * hour {
+    var aboard = traffic.roll.lifts.flat_map(lift => lift.car.aboard)
+    move_top(edit layout, dice.below(4), dice.below(2) * 2 - 1)
+    traffic.rebuild(layout)
+    audit(traffic)
+    for _ in 0..=dice.below(10 * minute) {
+      run_timed(edit traffic, edit stopwatch, traffic.now() + 1)
+      for rider in aboard {
+        expect traffic.roll.census.activities[rider.worker] == :riding
+          or traffic.workers[rider.worker].at.floor == rider.to
+      }
+
+      aboard.retain(rider => traffic.roll.census.activities[rider.worker] == :riding)
+    }
+  }
+
+  run_timed(edit traffic, edit stopwatch, day + 2 * hour)
+  expect stopwatch.too_soon == 0 and stopwatch.crossings > 100
+  expect_everyone_home(traffic)
 }
