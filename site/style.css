@@ -154,10 +154,11 @@ h1 { font: italic 500 21px/1.2 Georgia, "Times New Roman", serif; color: var(--g
 }
 .price span { display: block; }
 
-/* The selected bank */
+/* The selected bank. In a small window its card lies over the close-up, so its buttons can be reached. */
 
 .inspector {
   position: fixed;
+  z-index: 1;
   top: 14px;
   right: 14px;
   width: var(--inspector-width);
@@ -172,7 +173,7 @@ h1 { font: italic 500 21px/1.2 Georgia, "Times New Roman", serif; color: var(--g
 .inspector h2 { font-size: 16px; }
 .swatch { display: inline-block; width: 0.7em; height: 0.7em; margin-right: 0.5em; border-radius: 2px; }
 .patterns { display: grid; grid-template-columns: repeat(3, 1fr); }
-.cars output { flex: 3; align-self: center; text-align: center; }
+:is(.cars, .top) output { flex: 3; align-self: center; text-align: center; }
 .caution { color: var(--alarm); }
 
 /* The chart and the report */
@@ -259,6 +260,6 @@ h1 { font: italic 500 21px/1.2 Georgia, "Times New Roman", serif; color: var(--g
   .lens .strip, .lens .strip > button { flex: 1; }
   .trial-card { position: fixed; right: 4px; bottom: 176px; width: 140px; padding: 6px; border-radius: 7px; background: var(--glass); pointer-events: none; }
   .color-key li { padding-right: 3px; }
-  .inspector { top: 84px; right: 6px; left: 6px; width: auto; }
+  .inspector { top: 84px; right: 6px; left: 6px; width: auto; background: #0a0c1e; }
   .price { inset: auto auto 120px 8px; max-width: none; translate: none; }
 }

@@ -2,7 +2,7 @@
 import icons { Icon }
 import ../picture/palette
 import ../rules/bank { Bank, Footprint }
-import ./alterations { Pattern, narrowed, widened }
+import ./alterations { Pattern, lowered, narrowed, raised, widened }
 import ./board
 import ./readings
 import ./words
@@ -49,6 +49,7 @@ pub view Inspector(bank: Bank) {
       <p class="caution">"It stops at no lobby, so nobody can change to it."</p>
     }
     <Cars bank={bank}/>
+    if bank.has_movable_top() { <Top bank={bank}/> }
     <div class="strip patterns" role="group" aria-label="Floors to stop at">
       for pattern in Pattern.all {
         <button
@@ -82,6 +83,31 @@ view Cars(bank: Bank) {
     </output>
     <button aria-label="Add a car" disabled={@more is none} on.click={reshape(bank.number, @more)}>
       <Icon name={icons.plus}/>
+    </button>
+  </div>
+}
+
+view Top(bank: Bank) {
+  live lower = lowered(bank.footprint)
+  live higher = raised(bank.footprint, board.layout)
+
+  <div class="strip top">
+    <button
+      aria-label="Lower the top"
+      data-tip="Lower the top"
+      disabled={@lower is none}
+      on.click={reshape(bank.number, @lower)}
+    >
+      <Icon name={icons.arrow_down}/>
+    </button>
+    <output>"Top floor {bank.footprint.top}"</output>
+    <button
+      aria-label="Raise the top"
+      data-tip="Raise the top"
+      disabled={@higher is none}
+      on.click={reshape(bank.number, @higher)}
+    >
+      <Icon name={icons.arrow_up}/>
     </button>
   </div>
 }

@@ -1,0 +1,191 @@
+import json
+import test_tabs { BrowserTab, becomes_true, css, role, wait }
+import ../rules/blueprints { Blueprint }
+import ../rules/layout { Layout }
+import ../rules/trial { with_two_car_local }
+import ../visitor {
+  choose_blueprint, click_at, drag, figures, let_go, middle_of, open_on_phone, open_page,
+  open_without_gpu,
+}
+import ./comparison { figures_of }
+
+with test_tabs
+
+const raise = "Raise the top"
+const lower = "Lower the top"
+
+fn open_card(tab: BrowserTab, name: Str) {
+  tab.click("Report")
+  tab.click(name)
+}
+
+// The open card's title and its top floor.
+fn card(tab: BrowserTab) -> List<Text> { tab.texts(css(".inspector h2, .inspector .top output")) }
+
+fn press(tab: BrowserTab, button: Str) {
+  tab.click(button)
+  wait(300ms)
+}
+
+fn draw_local(tab: BrowserTab, left: Int, right: Int, top: Int) {
+  tab.click("Local")
+  drag(tab, middle_of(left, 0), middle_of(right, top))
+  let_go(tab)
+}
+
+fn trial_figures(tab: BrowserTab) -> Text {
+  tab.click("Compare")
+  expect becomes_true(60s, () => not figures_of(tab, "Present tower").contains("…"))
+  shown = figures_of(tab, "Present tower")
+  tab.click("Back to the tower")
+  shown
+}
+
+test "Local H keeps its card and its record when it's raised at 9:00, and through Undo and Redo" {
+  set_time_limit(300s)
+  tab = open_without_gpu()
+  tab.click("120×")
+  expect becomes_true(30s, () => tab.texts(role(:timer)) == ["9:00"])
+  press(tab, "Pause")
+  open_card(tab, "Local H")
+  (record, waiting_and_riding) =
+    (figures(tab, "Selected bank")[1..], figures(tab, "Whereabouts")[1..3])
+  expect record[0] != "0" and card(tab) == ["Local H", "Top floor 125"]
+
+  for (button, top, desks) in [
+    (raise, 126, "30,808"),
+    ("Undo", 125, "30,820"),
+    ("Redo", 126, "30,808"),
+  ] {
+    press(tab, button)
+    expect card(tab) == ["Local H", "Top floor {top}"] and figures(tab, "Desks")[0] == desks
+    expect figures(tab, "Selected bank") == ["100, 102–{top}"] + record
+    expect figures(tab, "Whereabouts")[1..3] == waiting_and_riding
+  }
+
+  expect trial_figures(tab).ends_with(" | 16m 33s | 3m 18s")
+}
+
+test "handing floor 125 from Local H to Local I cuts the longest wait, and two Undos take it back" {
+  set_time_limit(300s)
+  tab = open_page(has_gpu: true)
+  for rush in ["lunch", "evening rush", "morning rush"] { tab.click("Skip to {rush}") }
+  expect becomes_true(40s, () => tab.is_visible("Day 2"))
+  tab.click("Pause")
+  open_card(tab, "Local H")
+  press(tab, lower)
+  expect card(tab) == ["Local H", "Top floor 124"]
+  expect figures(tab, "Desks") == ["30,660", "172", "9,168"]
+
+  tab.click("Stops")
+  click_at(tab, middle_of(44, 125))
+  expect figures(tab, "Selected bank")[0] == "100, 125–149"
+  expect figures(tab, "Desks") == ["30,832", "0", "9,168"]
+  shown = trial_figures(tab)
+  expect shown.starts_with("30,832 | 0 | 1m 07s | ") and shown.ends_with(" | 11m 17s | 3m 15s")
+
+  tab.click("Undo")
+  tab.click("Undo")
+  expect tab.stored(:local, "layout") == json.encode(Blueprint.sky_lobbies.layout())
+  expect tab.is_disabled("Undo")
+}
+
+test "a top can't be raised into another bank or past the roof, and an express's can't be moved" {
+  set_time_limit(120s)
+  tab = open_without_gpu()
+  for name in ["Local E", "Local K"] {
+    open_card(tab, name)
+    expect tab.is_disabled(raise) and not tab.is_disabled(lower)
+  }
+
+  open_card(tab, "Local D")
+  for _ in 0..24 { tab.click(raise) }
+  expect card(tab) == ["Local D", "Top floor 49"] and tab.is_disabled(raise)
+  tab.click("Undo")
+  expect card(tab) == ["Local D", "Top floor 48"] and not tab.is_disabled(raise)
+
+  open_card(tab, "Express A")
+  expect card(tab) == ["Express A"] and not tab.is_visible(raise) and not tab.is_visible(lower)
+}
+
+test "a top can't be raised past a setback, or lowered to the bank's bottom floor" {
+  set_time_limit(120s)
+  tab = open_without_gpu()
+  choose_blueprint(tab, "Empty shell")
+  draw_local(tab, 0, 1, 25)
+  expect card(tab) == ["Local A", "Top floor 25"]
+  expect tab.is_disabled(raise) and not tab.is_disabled(lower)
+
+  // A pointer's end would be drawn down to the street, so this uses the keys.
+  for key in ["2", "enter", "left", "left", "enter", "up", "enter"] { tab.press(key) }
+  expect card(tab) == ["Local B", "Top floor 1"]
+  expect tab.is_disabled(lower) and not tab.is_disabled(raise)
+}
+
+test "a local that's raised to 40 is the one that's drawn to 40, in its trial and after a reload" {
+  set_time_limit(120s)
+  tab = open_without_gpu()
+  choose_blueprint(tab, "Empty shell")
+  draw_local(tab, 30, 31, 39)
+  tab.click(raise)
+  expect trial_figures(tab).starts_with("3,137 | 7,185 | ")
+  expect tab.stored(:local, "layout") == json.encode(with_two_car_local(:empty, 30, 0, 40))
+
+  tab.reload()
+  open_card(tab, "Local A")
+  expect card(tab) == ["Local A", "Top floor 40"]
+}
+
+test "a local that stops at odd floors also stops at the even one that it's raised to" {
+  set_time_limit(120s)
+  tab = open_without_gpu()
+  choose_blueprint(tab, "Empty shell")
+  draw_local(tab, 30, 30, 9)
+  tab.click("Odd floors")
+  press(tab, raise)
+  expect figures(tab, "Selected bank")[0] == "street, 1, 3 … 9–10"
+
+  saved = tab.stored(:local, "layout") else panic("nothing is saved")
+  expect json.decode<Layout>(saved).banks[0].stops() == [0, 1, 3, 5, 7, 9, 10]
+}
+
+test "a top can be moved by keyboard, and the keys go on working when it can go no further" {
+  set_time_limit(120s)
+  tab = open_without_gpu()
+  open_card(tab, "Local E")
+  tab.focus(lower)
+  for key in ["enter", "space"] { tab.press(key) }
+  expect card(tab) == ["Local E", "Top floor 47"] and tab.is_focused(lower)
+
+  for key in ["tab", "enter", "space", "enter"] { tab.press(key) }
+  expect card(tab) == ["Local E", "Top floor 49"] and tab.is_disabled(raise)
+  for key in ["shift+tab", "enter"] { tab.press(key) }
+  expect card(tab) == ["Local E", "Top floor 48"]
+}
+
+test "on a phone, a top can be moved by a tap, and the card is clear of the controls" {
+  set_time_limit(120s)
+  tab = open_on_phone()
+  open_card(tab, "Local H")
+  for button in [raise, raise, lower] { tab.tap(button) }
+  wait(300ms)
+  expect card(tab) == ["Local H", "Top floor 126"]
+  expect tab.texts(css(".reach")) == ["30,808 desks in reach"]
+  for part in [".clock", ".reach", ".toolbox"] {
+    expect not tab.bounding_box(css(".inspector")).overlaps(tab.bounding_box(css(part)))
+  }
+}
+
+test "the close-up doesn't cover the card's buttons, whichever way a phone is held" {
+  set_time_limit(120s)
+  tab = open_on_phone()
+  (width, height) = each((360, 640), (844, 390))
+  tab.resize(width, height)
+  tab.tap("Follow someone")
+  open_card(tab, "Local H")
+  wait(300ms)
+  for button in [raise, raise, lower] { tab.tap(button) }
+  expect card(tab) == ["Local H", "Top floor 126"]
+  tab.tap("Close")
+  expect card(tab) == []
+}
