@@ -356,6 +356,12 @@ pub fn Itinerary.cancel(edit self, pickup: Mark, drop_off: Mark) {
   claim every stop in @stops { (old @stops).any(other => other.mark == stop.mark) }
 
   (boards_at, leaves_at) = (place_of(@stops, pickup), place_of(@stops, drop_off))
+  prove boards_at < @stops.size
+    and @stops[boards_at].mark == pickup
+    and @stops[boards_at].boarding > 0
+  prove leaves_at < @stops.size
+    and @stops[leaves_at].mark == drop_off
+    and @stops[leaves_at].leaving > 0
   @stops[boards_at].boarding -= 1
   @stops[leaves_at].leaving -= 1
   @stops.retain(stop => stop.boarding + stop.leaving > 0)

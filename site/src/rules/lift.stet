@@ -145,9 +145,26 @@ pub fn Lift.cancel(edit self, is_canceled: pure fn(Booking) -> Bool) -> List<Boo
   claim identical(self, Lift { ..old self, waiting: @waiting, itinerary: @itinerary })
   claim result == (old @waiting).filter(is_canceled)
   claim @waiting == (old @waiting).filter(booking => not is_canceled(booking))
+  claim every worker: WorkerId {
+    @expects(worker) + result.count(booking => booking.worker == worker) == old @expects(worker)
+  }
+
+  claim @waiting.size + result.size == old @waiting.size
+  claim every booking in @waiting {
+    not is_canceled(booking) and @wait_for(booking.pickup, 0) >= 0
+  }
 
   var canceled = List<Booking>(), kept = 0
   while kept < @waiting.size {
+    invariant 0 <= kept <= @waiting.size and @waiting.size + canceled.size == old @waiting.size
+    invariant @waiting[kept..] == (old @waiting)[kept + canceled.size..]
+    invariant canceled == (old @waiting)[..kept + canceled.size].filter(is_canceled)
+    invariant @waiting[..kept]
+      == (old @waiting)[..kept + canceled.size].filter(booking => not is_canceled(booking))
+    invariant every worker: WorkerId {
+      @expects(worker) + canceled.count(booking => booking.worker == worker) == old @expects(worker)
+    }
+
     if is_canceled(@waiting[kept]) { canceled.push(@cancel_at(kept)) } else { kept += 1 }
   }
 
@@ -310,6 +327,18 @@ fn Lift.set_off(edit self) {
 // top. A car can't leave its shaft, so that top mustn't be below the car, its next stop or a
 // rider's floor.
 pub fn Lift.belongs_in(self, bank: Bank) -> Bool {
+  // Only a top that has come down can cost a shaft its car, or any of its bookings.
+  claim if not @is_retired
+      and (bank.kind, bank.footprint.bottom) == (@bank.kind, @bank.footprint.bottom)
+      and bank.footprint.left <= @column <= bank.footprint.right
+      and (bank.footprint.top == @bank.footprint.top
+        or (bank.kind == :local
+          and bank.number == @bank.number
+          and bank.footprint.top > @bank.footprint.top)) {
+    result and @is_booked_within(bank.footprint)
+  }
+
+  proof pickups_are_within(self)
   top = bank.footprint.top
   not @is_retired
     and @bank.runs_like(bank)
@@ -333,7 +362,10 @@ pub spec fn Lift.is_in_the_way_of(self, other: Lift) -> Bool {
 }
 
 pub spec fn Lift.continues(self, former: Lift) -> Bool {
-  not @is_retired and @column == former.column and @car == former.car and @waiting == former.waiting
+  @is_retired == former.is_retired
+    and @column == former.column
+    and @car == former.car
+    and @waiting == former.waiting
 }
 
 pub fn Lift.move_into(edit self, bank: Bank) {
@@ -342,6 +374,7 @@ pub fn Lift.move_into(edit self, bank: Bank) {
   // Bookings stand as long as the shaft does, even at doors that have since been closed.
   claim identical(self, Lift { ..old self, bank })
 
+  proof stops_are_within(self, bank.footprint)
   @bank = bank
 }
 

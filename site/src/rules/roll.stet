@@ -246,17 +246,56 @@ pub fn Roll.rebuild(edit self, banks: [Bank]) {
 
   // A car whose shaft remains is still in service, with its passengers and its bookings.
   claim every former in old @lifts {
-    if banks.any(bank => former.belongs_in(bank)) { @lifts.any(lift => lift.continues(former)) }
+    every bank in banks {
+      if former.belongs_in(bank) {
+        @lifts.any(lift => carries_on_in(lift, former, bank, @calls, @now))
+      }
+    }
   }
 
   // Every car gives way before any moves in, since a top may have been raised into another's shaft.
-  for place in 0..@lifts.size { @give_way(place, banks) }
-  for edit lift in @lifts {
-    if banks.first_where(bank => lift.belongs_in(bank)) is some(bank) { lift.move_into(bank) }
+  for place in 0..@lifts.size {
+    invariant @now == old @now and @calls == old @calls
+    invariant @lifts.size == old @lifts.size and @lifts[place..] == (old @lifts)[place..]
+    invariant every earlier in 0..place {
+      can_move_in(@lifts[earlier], banks)
+        and carries_on(@lifts[earlier], (old @lifts)[earlier], banks, @calls, @now)
+    }
+
+    @give_way(place, banks)
   }
 
+  @move_in(banks)
   @scrap_finished_lifts()
   for bank in banks { @add_cars(bank, banks) }
+}
+
+// It has its whole queue, unless the bank lacks a floor that someone was booked to or from. Then it
+// has all but those, and any who were still walking to it.
+pub spec fn carries_on_in(lift: Lift, former: Lift, bank: Bank, calls: [Call], now: Time) -> Bool {
+  not lift.is_retired
+    and lift.column == former.column
+    and lift.car == former.car
+    and lift.waiting
+      == (if former.is_booked_within(bank.footprint) {
+        former.waiting
+      } else {
+        former.waiting.filter(
+          booking => bank.footprint.holds(booking.trip)
+            and not calls[booking.worker].is_walking_at(now)
+        )
+      })
+}
+
+spec fn carries_on(lift: Lift, former: Lift, banks: [Bank], calls: [Call], now: Time) -> Bool {
+  every bank in banks {
+    if former.belongs_in(bank) { carries_on_in(lift, former, bank, calls, now) }
+  }
+}
+
+spec fn can_move_in(lift: Lift, banks: [Bank]) -> Bool {
+  lift.is_retired
+    or banks.any(bank => lift.belongs_in(bank) and lift.is_booked_within(bank.footprint))
 }
 
 pub spec fn are_apart(banks: [Bank]) -> Bool {
@@ -306,7 +345,11 @@ fn Roll.scrap_finished_lifts(edit self) {
 // that its shaft has lost.
 fn Roll.give_way(edit self, place: Size, banks: [Bank]) {
   require place < @lifts.size
+  proved require are_apart(banks)
+  claim @now == old @now and @calls == old @calls
   claim @lifts == (old @lifts).with_item_at(place, @lifts[place])
+  claim can_move_in(@lifts[place], banks)
+  claim carries_on(@lifts[place], (old @lifts)[place], banks, @calls, @now)
 
   queue = match banks.first_where(bank => @lifts[place].belongs_in(bank))?.footprint {
     none => @lifts[place].retire()
@@ -335,5 +378,24 @@ fn Roll.give_way(edit self, place: Size, banks: [Bank]) {
     prove @census.activities[booking.worker] == :waiting
     @census.record(booking.worker, :walking)
     @agenda.add(booking.worker, @now)
+  }
+}
+
+fn Roll.move_in(edit self, banks: [Bank]) {
+  proved require are_apart(banks) and every lift in @lifts { can_move_in(lift, banks) }
+  claim @now == old @now and @calls == old @calls and @is_within(banks)
+  claim @lifts.size == old @lifts.size
+  claim every place, former in old @lifts { @lifts[place].continues(former) }
+
+  for place in 0..@lifts.size {
+    invariant @lifts.size == old @lifts.size and @lifts[place..] == (old @lifts)[place..]
+    invariant every lift in @lifts { can_move_in(lift, banks) }
+    invariant every earlier in 0..place {
+      @lifts[earlier].continues((old @lifts)[earlier])
+        and (@lifts[earlier].is_retired or banks.has(@lifts[earlier].bank))
+    }
+
+    bank = banks.first_where(bank => @lifts[place].belongs_in(bank)) else continue
+    @lifts[place].move_into(bank)
   }
 }

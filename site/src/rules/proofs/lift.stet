@@ -61,3 +61,26 @@ pub proof fn passing_takes_a_second(lift: Lift, passed: Size) {
     itinerary.crowd_passes(lift.car.kind, lift.car.floor, passed, 0, 1, lift.itinerary.stops, mark)
   }
 }
+
+// Each stop is for someone who is aboard or booked.
+proof fn stops_are_within(lift: Lift, shafts: Footprint) {
+  require not lift.is_retired and lift.is_booked_within(shafts)
+  require lift.car.aboard.all(rider => shafts.spans(rider.to))
+  claim every stop in lift.itinerary.stops { shafts.spans(itinerary.floor_at(stop.mark)) }
+
+  prove every stop in lift.itinerary.stops {
+    lift.itinerary.boarding_at(stop.mark) > 0 or lift.itinerary.leaving_at(stop.mark) > 0
+  }
+}
+
+// Each booking has a stop, and each stop is in the shaft.
+proof fn pickups_are_within(lift: Lift) {
+  claim every booking in lift.waiting { lift.bank.footprint.spans(booking.trip.from) }
+
+  prove every booking in lift.waiting { lift.itinerary.boarding_at(booking.pickup) > 0 }
+  prove every booking in lift.waiting {
+    lift.itinerary.stops.any(stop => stop.mark == booking.pickup)
+  }
+
+  prove every booking in lift.waiting { itinerary.floor_at(booking.pickup) == booking.trip.from }
+}
