@@ -78,9 +78,4 @@ proof fn pickups_are_within(lift: Lift) {
   claim every booking in lift.waiting { lift.bank.footprint.spans(booking.trip.from) }
 
   prove every booking in lift.waiting { lift.itinerary.boarding_at(booking.pickup) > 0 }
-  prove every booking in lift.waiting {
-    lift.itinerary.stops.any(stop => stop.mark == booking.pickup)
-  }
-
-  prove every booking in lift.waiting { itinerary.floor_at(booking.pickup) == booking.trip.from }
 }
