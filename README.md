@@ -73,10 +73,13 @@ Press `?` for the keys. To draw with them, pick a tool by its number, and press 
   two floors. An express's top can't be moved.
 - It's still the same bank, with its letter, its card and today's record, and its cars carry on with
   their riders and queues. That goes for Undo and Redo too.
-- **The exception is a car that still needs the floor that's lost,** because it's there or is bound
-  for it, or someone aboard or booked is going to it or from it. A car in service can't leave its
-  shaft, and a rider has to be let out where they asked. So that car is demolished: it delivers those
-  who are aboard, its queue plans again, and a new car starts from the bottom. The rest carry on.
+- **The exception is whatever still needs the floor that's lost,** since a car in service can't leave
+  its shaft, and a rider has to be let out where they asked.
+  - A car that's at that floor, is leaving it, is bound for it or has a rider for it is demolished. It
+    delivers those who are aboard, its queue plans again, and a new car starts from the bottom.
+  - Any other car carries on, but those who were booked to or from that floor plan again. The car will
+    then come sooner, so anyone who is still walking to it from another bank plans again too.
+- In a small window, a bank's card lies over the close-up.
 - Only the layout counts, and not how it was reached. So a local with the same letter and bottom floor,
   in one of the same columns, is the same bank even if it was redrawn during a pause or is another
   design's. A trial is the same whether its banks were drawn at their height or brought to it.
@@ -126,9 +129,11 @@ ends, except where the table says so, and only the last covers the page.
 | The number who have come in, less the number who have gone out, is the number that the census has inside. Its count for each activity is right too. | census.stet |
 | A rider's next ride is in a bank that has doors at both floors. It's called from the floor that they're on, and goes to their goal's floor or to a lobby. | routes.stet, traffic.stet |
 | A new bank takes just the offices in its bays and on its new lobbies' floors, wherever it stops. Narrowing or demolishing it gives back its bays, unless a lobby has them. | layout.stet |
+| A top can be raised just when the next floor is in the tower, is wide enough and has no bank in the way, and lowered just when two floors would be left. That takes or gives back just the offices in its columns on that floor. A floor that's gained has a door, and the other doors, the lobbies and the other banks stay. | layout.stet, ../page/alterations.stet |
+| A local that's drawn and then brought to another height gives the very layout that drawing it there does. | ../page/alterations.stet |
 | The count of desks that prices come from is four for each office that's left, and the ledger's lost desks are exactly the rest of the 40,000. | layout.stet, building.stet |
 | Banks never overlap, or stick out of the tower. | layout.stet |
-| After a rebuild, each shaft has one car in service, and no car in service is anywhere else. Only a demolished car can share a shaft, and it takes no calls. A car whose shaft remains keeps its bookings, whichever doors are closed. | roll.stet, lift.stet |
+| After a rebuild, each shaft has one car in service, and no car in service is anywhere else. Only a demolished car can share a shaft, and it takes no calls. A car whose shaft remains keeps its place, its riders and its bookings, whichever doors are closed and however far a local's top is raised. Under a lowered top, it loses no more than "Moving a local's top" says. | roll.stet, lift.stet |
 | A day's journeys, their seconds and its givings up are the sums of the floors'. Counting one changes only the floor of that worker's desk. | score.stet |
 | Of the waits that were tallied, the longest is right, and the 95% wait is the fewest seconds that at least 95% don't exceed. Each is a dash just when there were none. | tally.stet, score.stet |
 | One design beats another just when it's worse in none of the three figures, and doesn't tie in all. A victor is found just when there is one. | outcome.stet, ../page/lineup.stet |
@@ -141,6 +146,9 @@ These are only tested:
 - That a trial gives what watching day 1 does, on blueprints that are altered at random, and leaves the
   watched tower alone. It runs the same rules on traffic of its own, in a worker that has only a copy
   of the layout.
+- That a bank whose top has moved has the trial of one that's drawn there with the same stops, once
+  its doors have been changed. That the card's buttons make these moves, one Undo each, by keyboard
+  and on a phone, and that the bank keeps its card and its record.
 - That the traffic counts each journey and giving up once, for the right worker, and that the floors
   still add up without those from which nobody came in.
 - That the page shows each layout's own result, also after a reload or a change in mid-trial, and
