@@ -348,6 +348,9 @@ fn Roll.give_way(edit self, place: Size, banks: [Bank]) {
   proved require are_apart(banks)
   claim @now == old @now and @calls == old @calls
   claim @lifts == (old @lifts).with_item_at(place, @lifts[place])
+  claim @lifts[place].is_retired == not banks.any(bank => (old @lifts)[place].belongs_in(bank))
+  claim @lifts[place].car == (old @lifts)[place].car
+    and @lifts[place].bank == (old @lifts)[place].bank
   claim can_move_in(@lifts[place], banks)
   claim carries_on(@lifts[place], (old @lifts)[place], banks, @calls, @now)
 
