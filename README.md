@@ -112,31 +112,31 @@ Press `?` for the keys. To draw with them, pick a tool by its number, and press 
 
 ## The rules that it keeps
 
-These are proved, for any layout and any calls. The proofs say nothing of a call that panics or never
-ends, except where the table says so, and only the last covers the page.
+These are proved, for any layout and any riders. They don't rule out a crash or a hang, except where
+the table says so. Only the last is about the page itself: what the page shows and saves is only tested.
 
 | Proved | Where, in site/src/rules |
 |-|-|
 | No car holds more than its capacity, or is booked for more. | car.stet, lift.stet |
 | No car moves away from a passenger's floor, or past it, so it never reverses with someone who needs to go onward. Each move brings it nearer to its next stop. | car.stet |
 | A car stays in its shaft, and moves only with its doors shut. People pass only while it's standing at a floor with its doors fully open. | lift.stet |
-| A rider is taken on at the floor that they called from, and let out at the one that they asked for. A car never refuses someone who is booked, and letting people in or out never panics. | lift.stet |
-| Each rider is booked on the car whose estimate of added delay is least, among all that they can catch. A rider who is due is turned away just when there's no such car, or its quoted wait is over twenty minutes. | dispatcher.stet, roll.stet, traffic.stet |
-| Nobody boards a car sooner after their call than they could have walked to its bank, as it stood when they called. A walk takes its desks at the rider's own pace, rounded up to a second. A later call never brings a planned pickup forward. | roll.stet, lift.stet, itinerary.stet, worker.stet |
+| A rider is taken on at the floor that they called from, and let out at the one that they asked for. A car never refuses someone who is booked, and letting people in or out never crashes. | lift.stet |
+| Each rider is booked on the car whose estimate of added delay is least, among all that they can catch. A rider who calls is turned away just when there's no such car, or its quoted wait is over twenty minutes. | dispatcher.stet, roll.stet, traffic.stet |
+| Nobody boards a car sooner after their call than they could have walked to its bank, as it stood when they called. A walk is timed at the rider's own pace, rounded up to a second. A later call never brings a planned pickup forward. | roll.stet, lift.stet, itinerary.stet, worker.stet |
 | When a rider chooses among banks, it's the one with the least walk plus delay, or in a tie the earlier letter. They call from their place at a bank that has doors at both floors, and are always offered a car if it has one in service. | dispatcher.stet, traffic.stet |
 | An estimate is for the car's first sweep with room. Its delay is exactly what the booking adds to the sum of the planned times of arrival, and its wait is the planned time until the doors open for the rider. A plan's flights take as long as the car's real ones. | itinerary.stet, lift.stet, car.stet |
-| Each worker is in exactly one place, and the census agrees. Those whom it has as riding are in one car, and those waiting are in one queue, where the close-up's search always finds them. The rest are on their own, with one time at which they'll next act. | roll.stet |
-| The number who have come in, less the number who have gone out, is the number that the census has inside. Its count for each activity is right too. | census.stet |
+| Nobody is lost or counted twice. Whoever is counted as riding is in exactly one car, and whoever is counted as waiting is in exactly one queue. Everyone else is in neither, and has one time at which they'll next act. | roll.stet |
+| The number who have come in, less the number who have gone out, is the number inside. The count for each activity is right too. | census.stet |
 | A rider's next ride is in a bank that has doors at both floors. It's called from the floor that they're on, and goes to their goal's floor or to a lobby. | routes.stet, traffic.stet |
 | A new bank takes just the offices in its bays and on its new lobbies' floors, wherever it stops. Narrowing or demolishing it gives back its bays, unless a lobby has them. | layout.stet |
 | A top can be raised just when the next floor is in the tower, is wide enough and has no bank in the way, and lowered just when two floors would be left. That takes or gives back just the offices in its columns on that floor. A floor that's gained has a door, and the other doors, the lobbies and the other banks stay. | layout.stet, ../page/alterations.stet |
-| A local that's drawn and then brought to another height gives the very layout that drawing it there does. | ../page/alterations.stet |
+| Drawing a local and then moving its top, with no other change in between, gives the very layout that drawing it at that height does. This doesn't cover demolishing a bank and drawing it again, which can give a different trial (bug 1 in REVIEWS.md). | ../page/alterations.stet |
 | The count of desks that prices come from is four for each office that's left, and the ledger's lost desks are exactly the rest of the 40,000. | layout.stet, building.stet |
 | Banks never overlap, or stick out of the tower. | layout.stet |
-| After a rebuild, each shaft has one car in service, and no car in service is anywhere else. Only a demolished car can share a shaft, and it takes no calls. A car whose shaft remains keeps its place, its riders and its bookings, whichever doors are closed and however far a local's top is raised. Under a lowered top, it loses no more than "Moving a local's top" says. | roll.stet, lift.stet |
+| After a rebuild, each shaft has one car in service, and no car in service is anywhere else. Only a demolished car can share a shaft, and it takes no calls. A car whose shaft remains keeps its place, its riders and its bookings, whichever doors are closed and however far a local's top is raised. A car that carries on under a lowered top loses just the bookings that "Moving a local's top" says. Which cars carry on under a lowered top is only tested. | roll.stet, lift.stet |
 | A day's journeys, their seconds and its givings up are the sums of the floors'. Counting one changes only the floor of that worker's desk. | score.stet |
-| Of the waits that were tallied, the longest is right, and the 95% wait is the fewest seconds that at least 95% don't exceed. Each is a dash just when there were none. | tally.stet, score.stet |
-| One design beats another just when it's worse in none of the three figures, and doesn't tie in all. A victor is found just when there is one. | outcome.stet, ../page/lineup.stet |
+| Of the waits that were recorded, the longest is right, and the 95% wait is the fewest seconds that at least 95% don't exceed. Each is a dash just when there were none. Timing the waits, and copying these figures to a trial's result, are only tested. | tally.stet, score.stet |
+| One design beats another just when it's worse in none of the three figures, and doesn't tie in all. Whenever a design is beaten, one that beats it is found. | outcome.stet, ../page/lineup.stet |
 | The worst floors are five of a trial's floors, or as many as it has. They're in order, and none that's left out is worse. | outcome.stet |
 | A design can be kept just when its trimmed name has 1 to 40 characters, and is no other design's or blueprint's, ignoring case. No rename breaks that. Keeping, renaming or deleting one changes no other, and a layout that's set aside is then on offer. | designs.stet |
 | Deleting a design always follows a confirmation. | ../app.stet |
@@ -146,9 +146,10 @@ These are only tested:
 - That a trial gives what watching day 1 does, on blueprints that are altered at random, and leaves the
   watched tower alone. It runs the same rules on traffic of its own, in a worker that has only a copy
   of the layout.
-- That a bank whose top has moved has the trial of one that's drawn there with the same stops, once
-  its doors have been changed. That the card's buttons make these moves, one Undo each, by keyboard
-  and on a phone, and that the bank keeps its card and its record.
+- That a local whose doors were changed before its top moved has the trial of one that's drawn there
+  with the same stops. That's tested only in a tower with one bank.
+- That the card's buttons move a top, one Undo each, by keyboard and on a phone, and that the bank
+  keeps its card and its record.
 - That the traffic counts each journey and giving up once, for the right worker, and that the floors
   still add up without those from which nobody came in.
 - That the page shows each layout's own result, also after a reload or a change in mid-trial, and
@@ -180,8 +181,8 @@ These are checked as it runs:
   be read. It says the same of the designs that were set aside.
 - A saved result is used only if it matches its checksum, which covers its layout, its figures and the
   `edition` in rules/trial.stet. Raise that whenever a change to the rules alters a first day.
-- Only someone who is due can start something new, and it has to take less than a day. Anything else
-  is a panic.
+- A worker starts something new only when their time to act has come, and it takes less than a day.
+  Otherwise the simulation stops with an error.
 
 ## The code
 
