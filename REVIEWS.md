@@ -49,3 +49,49 @@ panicked, and everyone got home. No real GPU or phone was to hand.
   36m 53s, where twenty minutes is the longest quote that anyone accepts.
 - **Names can look blank or alike.** A lone zero-width space is a name, and "Sky  lobbies", with two
   spaces, is accepted and shows just as the blueprint does.
+
+## 2027-01-09, a second look, at 066cb73
+
+The code is as the review above found it, so its bugs still stand. Tried, in Chromium: taps on the
+tower itself, pressing twice in one place, windows the size of a tablet, keys in dialogs, menus and
+the name field, two tabs editing and comparing at once, and 40 changes in mid-trial. Also four days
+in a row and a replay, the weave on day 3, and seven extreme layouts, with up to 400 banks or 100
+lobbies. Nothing panicked, and no trial took over three seconds. Touch was emulated, and the GPU was
+the software one.
+
+### Bugs, worst first
+
+1. **On a phone, tapping a shaft to look at it can demolish it.**
+   - Input: a touch screen of 390 × 844. Open the page, and with the Look tool, tap Local H once at
+     floor 106, which is at (103, 432). In a test, that's `open_on_phone()`,
+     `tab.finger_down(picture, 103.0, 432.0)`, a wait of 80 ms and `tab.finger_up()`.
+   - Right: its card opens, and the tower stays as it is. Look says "Click a shaft to change it", and
+     nobody has chosen a change yet.
+   - Seen: the same tap also presses the button of the card that opens under the finger. Local H is
+     demolished with no message, and the desks in reach go from 30,820 to 26,980. Undo brings it
+     back, but a reload makes the loss final. A tap on Local I at floor 118 sets it to Even floors. At
+     360 × 640, a tap on Local H at floor 114 lowers its top, and one on Express A at floor 70
+     demolishes it. A tap with Stops can press the card's buttons too.
+2. **Pressing Lower the top again, in the same place, can remove a car.**
+   - Input: in Sky lobbies, draw a local in columns 8 to 10, from 30 to 50. Press Lower the top three
+     times without moving the mouse, at 1280 × 800, or the finger, at 390 × 844.
+   - Right: three cars, with their top at 47. The ticket says "Each press moves the top by one floor".
+   - Seen: one car, with its top at 49. The first press brings up "It stops at no lobby", which pushes
+     the buttons down a row, so the next two land on Remove a car.
+3. **On a tablet held upright, the close-up hides a quarter of the tower.**
+   - Input: open the page at 768 × 1024.
+   - Right: the whole view shows the whole tower, as it does at 1024 × 768.
+   - Seen: the close-up covers the right half of every floor up to 88, under a sky that's mostly empty.
+     Express C and Local E can't be seen or tapped, and the letters C, E and G are hidden. It can't be
+     closed, and dragging doesn't move the tower until you zoom in. At 820 × 1180 it covers the
+     24 columns on the right, up to floor 86, and at 960 × 1080, 14 of them, up to floor 60.
+
+### For the owner to decide
+
+- **Add a car and then Remove a car can move a bank.** In the empty shell, draw a local in column 63,
+  from the street to 20, let it run, pause, and press both. It ends up in column 62, its 263 rides
+  become 0, and its queue is dropped. Should the two presses cancel out?
+- **Near a lobby, a click goes to the lobby,** which README.md doesn't say. In the whole view of Sky
+  lobbies, Stops on Local D at floor 2 closes its street door, and puts 4,600 desks out of reach.
+  Lobby at floor 48 removes the lobby at 50. A mouse is shown that first, but a tap isn't. Should a
+  single click be drawn to a lobby, as the end of a drag is?
