@@ -27,10 +27,12 @@ pub fn open_without_gpu() -> BrowserTab {
   tab
 }
 
-pub fn open_on_phone() -> BrowserTab {
+pub fn open_on_phone() -> BrowserTab { open_window(390, 844, is_touch: true) }
+
+pub fn open_window(width: Int, height: Int, is_touch: Bool) -> BrowserTab {
   tab = open_blank_tab()
-  tab.add_touch_screen()
-  tab.resize(390, 844)
+  if is_touch { tab.add_touch_screen() }
+  tab.resize(width, height)
   tab.set_frame_rate(10)
   tab.visit("/")
   wait(300ms)
@@ -70,6 +72,20 @@ pub fn click_at(tab: BrowserTab, point: Vec2) {
   point_at(tab, point)
   tab.pointer_down()
   let_go(tab)
+}
+
+// Where a bay is in the whole view, whatever the window's size.
+pub fn pixel_of(tab: BrowserTab, column: Int, floor: Int) -> (F64, F64) {
+  window = tab.bounding_box(picture)
+  (width, height) = (window.width.to_int_clamped(0, 9999), window.height.to_int_clamped(0, 9999))
+  Camera.new(width, height).pixel_of(middle_of(column, floor))
+}
+
+// Unlike `tab.tap`, this presses whatever is at that place in the window.
+pub fn tap_at(tab: BrowserTab, place: (F64, F64)) {
+  tab.finger_down(css("body"), place.0, place.1)
+  wait(80ms)
+  tab.finger_up()
 }
 
 pub fn choose_blueprint(tab: BrowserTab, title: Str) {

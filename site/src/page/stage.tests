@@ -4,8 +4,8 @@ import shading { vec2 }
 import test_tabs { BrowserTab, css, open_blank_tab, wait }
 import ../rules/blueprints { Blueprint }
 import ../visitor {
-  choose_blueprint, click_at, drag, figures, let_go, middle_of, number_in, open_without_gpu,
-  picture,
+  choose_blueprint, click_at, drag, figures, let_go, middle_of, number_in, open_on_phone,
+  open_window, open_without_gpu, picture, pixel_of, tap_at,
 }
 import ./tools { Tool }
 
@@ -118,6 +118,41 @@ test "on a phone, one finger draws and two fingers zoom, clear of the controls" 
   tab.finger_move(picture, 60.0, 640.0)
   tab.finger_up()
   expect tab.texts(css(".inspector h2")) == ["Local L"]
+}
+
+test "a tap on a shaft only opens its card, and the very next tap can press a button there" {
+  set_time_limit(120s)
+  (width, height, taps) = each(
+    (390, 844, [("Local H", 19, 106), ("Local I", 44, 118)]),
+    (360, 640, [("Local H", 19, 114), ("Express A", 32, 70)]),
+  )
+  tab = open_window(width, height, is_touch: true)
+  for (name, column, floor) in taps {
+    tap_at(tab, pixel_of(tab, column, floor))
+    wait(300ms)
+    expect tab.texts(css(".inspector h2, .reach")) == ["30,820 desks in reach", name]
+    expect tab.is_disabled("Undo")
+    tab.tap("Close")
+  }
+
+  tap_at(tab, pixel_of(tab, 19, 106))
+  tab.tap("Demolish Local H")
+  wait(300ms)
+  expect tab.texts(css(".reach")) == ["26,980 desks in reach"]
+}
+
+test "a tap with Stops closes one door, and one Undo opens it again" {
+  set_time_limit(120s)
+  tab = open_on_phone()
+  tab.tap("Stops")
+  tap_at(tab, (103.0, 432.0))
+  wait(300ms)
+  expect tab.texts(css(".reach")) == ["30,660 desks in reach"]
+  expect figures(tab, "Selected bank")[0] == "100, 102–105, 107–125"
+
+  tab.tap("Undo")
+  expect tab.stored(:local, "layout") == json.encode(Blueprint.sky_lobbies.layout())
+  expect tab.is_disabled("Undo")
 }
 
 test "the tower can still be changed when the browser won't save it" {
