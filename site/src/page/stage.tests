@@ -155,6 +155,43 @@ test "a tap with Stops closes one door, and one Undo opens it again" {
   expect tab.is_disabled("Undo")
 }
 
+// What a press has led to. The page is then put back as it was.
+fn take_back_press(tab: BrowserTab) -> (Text?, List<Text>, Bool) {
+  wait(200ms)
+  effects = (
+    tab.stored(:local, "layout"),
+    tab.texts(css(".inspector h2, .lens strong, .tools [aria-pressed='true']")),
+    tab.is_focused(picture),
+  )
+  tab.press("escape")
+  while not tab.is_disabled("Undo") { tab.click("Undo") }
+  effects
+}
+
+test "with any tool, a tap on the tower does just what a click there does" {
+  set_time_limit(300s)
+  (width, height) = each((360, 640), (390, 844), (667, 375), (1024, 768))
+  var dice = random.new(width)
+  banks = Blueprint.sky_lobbies.layout().banks
+  tab = open_window(width, height, is_touch: true)
+  tab.click("Pause")
+  for tool in Tool.all[..] + [Tool.look, Tool.stops, Tool.look, Tool.stops] {
+    shafts = banks[dice.below(banks.size)].footprint
+    floor = shafts.bottom + dice.below(shafts.top - shafts.bottom + 1)
+    (x, y) = pixel_of(tab, shafts.left + dice.below(shafts.width() + 1), floor)
+
+    tab.click(tool.title)
+    tab.point_at(picture, x, y)
+    tab.pointer_down()
+    tab.pointer_up()
+    clicked = take_back_press(tab)
+
+    tab.click(tool.title)
+    tap_at(tab, (x, y))
+    expect take_back_press(tab) == clicked
+  }
+}
+
 test "the tower can still be changed when the browser won't save it" {
   tab = open_without_gpu()
   tab.set_storage_full(true)
