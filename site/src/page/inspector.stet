@@ -30,7 +30,14 @@ pub view Inspector(bank: Bank) {
   <section class="inspector" aria-label="Selected bank">
     <header>
       <h2><Swatch bank={bank}/>{bank.name()}</h2>
-      <button class="ghost icon small" aria-label="Close" on.click={board.select(none)}>
+      // A tap that opens a card makes no click, so closing two in a row can look like a double
+      // press.
+      <button
+        class="ghost icon small"
+        aria-label="Close"
+        data-allow-double-press=""
+        on.click={board.select(none)}
+      >
         <Icon name={icons.x}/>
       </button>
     </header>

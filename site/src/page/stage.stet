@@ -179,6 +179,8 @@ fn press_enter() {
   }
 }
 
+// A browser follows a tap with a click on whatever is under the finger by then, which may be a card
+// that the tap has opened. So that click is prevented, and the canvas takes the focus without it.
 pub view Stage() {
   <canvas
     id="stage"
@@ -194,6 +196,7 @@ pub view Stage() {
     on.pointerup={lift(event)}
     on.pointercancel={abandon(event)}
     on.pointerleave={@cursor = none}
+    on.touchend.prevent={focus()}
     on.contextmenu.prevent={}
     on.wheel.prevent={@camera.follow(gestures.wheel(event, always_zooms: true))}
   ></canvas>
