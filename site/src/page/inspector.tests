@@ -5,7 +5,7 @@ import ../rules/layout { Layout }
 import ../rules/trial { with_two_car_local }
 import ../visitor {
   choose_blueprint, click_at, drag, figures, let_go, middle_of, open_on_phone, open_page,
-  open_without_gpu,
+  open_window, open_without_gpu, picture, pixel_of, tap_at,
 }
 import ./comparison { figures_of }
 
@@ -188,4 +188,48 @@ test "the close-up doesn't cover the card's buttons, whichever way a phone is he
   expect card(tab) == ["Local H", "Top floor 126"]
   tab.tap("Close")
   expect card(tab) == []
+}
+
+// ## Buttons that stay put
+
+const warning = "It stops at no lobby, so nobody can change to it."
+
+fn place_of(tab: BrowserTab, button: Str) -> (F64, F64) {
+  box = tab.bounding_box(role(:button, button))
+  (box.x + box.width / 2.0, box.y + box.height / 2.0)
+}
+
+// A person pauses between presses for longer than a double click.
+fn press_at(tab: BrowserTab, place: (F64, F64), is_touch: Bool) {
+  if is_touch {
+    tap_at(tab, place)
+  } else {
+    tab.point_at(css("body"), place.0, place.1)
+    tab.pointer_down()
+    tab.pointer_up()
+  }
+
+  wait(600ms)
+}
+
+test "three presses in one place move a top by three floors, though a warning comes or goes" {
+  set_time_limit(120s)
+  (width, height, is_touch) = each((1280, 800, false), (390, 844, true))
+  tab = open_window(width, height, is_touch)
+  (from, to) = (pixel_of(tab, 8, 30), pixel_of(tab, 10, 50))
+  tab.click("Local")
+  tab.point_at(picture, from.0, from.1)
+  tab.pointer_down()
+  tab.point_at(picture, to.0, to.1)
+  let_go(tab)
+  (down, up) = (place_of(tab, lower), place_of(tab, raise))
+
+  for _ in 0..3 { press_at(tab, down, is_touch) }
+  expect tab.texts(css(".inspector output")) == ["3 cars of 20 people", "Top floor 47"]
+  expect tab.is_visible(warning)
+  expect tab.texts(css(".reach b, .desks-open dd")) == ["30,604"]
+
+  for _ in 0..3 { press_at(tab, up, is_touch) }
+  expect tab.texts(css(".inspector output")) == ["3 cars of 20 people", "Top floor 50"]
+  expect not tab.is_visible(warning)
 }
