@@ -1,5 +1,7 @@
 import json
+import random { Rng }
 import test_tabs { BrowserTab, becomes_true, css, role, wait }
+import ../rules/bank { Footprint }
 import ../rules/blueprints { Blueprint }
 import ../rules/layout { Layout }
 import ../rules/trial { with_two_car_local }
@@ -232,4 +234,44 @@ test "three presses in one place move a top by three floors, though a warning co
   for _ in 0..3 { press_at(tab, up, is_touch) }
   expect tab.texts(css(".inspector output")) == ["3 cars of 20 people", "Top floor 50"]
   expect not tab.is_visible(warning)
+}
+
+// Local A, with floors of three digits. It has so many runs of stops, and may have a lobby at one.
+fn any_local(runs: Int, edit dice: Rng) -> Layout {
+  var layout = Layout()
+  shafts = Footprint {
+    left: 17,
+    right: 17 + dice.below(30),
+    bottom: 100,
+    top: 130 + dice.below(71),
+  }
+
+  _ = layout.build(:local, shafts) catch _ { panic("the tower is empty") }
+  layout.set_doors(0, bank.doors_where(floor => floor < 100 + 4 * runs and floor % 4 < 2))
+  layout.set_lobby(100, dice.below(2) == 0)
+  layout
+}
+
+fn show_layout(tab: BrowserTab, layout: Layout) {
+  tab.store(:local, "layout", json.encode(layout))
+  wait(100ms)
+}
+
+test "a card's buttons stay put, whatever becomes of its bank, and its words stay clear of them" {
+  set_time_limit(300s)
+  (width, height) = each((360, 640), (640, 360), (844, 390), (1280, 800))
+  var dice = random.new(width)
+  tab = open_window(width, height, is_touch: each(false, true))
+  show_layout(tab, any_local(1, edit dice))
+  open_card(tab, "Local A")
+  tab.scroll_by(css(".inspector h2"), 0.0, 1000.0)
+  wait(600ms)
+  buttons = tab.bounding_boxes(css(".inspector button"))
+  for step in 0..14 {
+    show_layout(tab, any_local(step % 7, edit dice))
+    expect tab.bounding_boxes(css(".inspector button")) == buttons
+    for words in tab.bounding_boxes(css(".inspector :is(dd, .caution)")) {
+      expect buttons.count(button => button.overlaps(words)) == 0
+    }
+  }
 }
