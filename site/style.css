@@ -173,8 +173,13 @@ h1 { font: italic 500 21px/1.2 Georgia, "Times New Roman", serif; color: var(--g
 .inspector h2 { font-size: 16px; }
 .swatch { display: inline-block; width: 0.7em; height: 0.7em; margin-right: 0.5em; border-radius: 2px; }
 .patterns { display: grid; grid-template-columns: repeat(3, 1fr); }
-:is(.cars, .top) output { flex: 3; align-self: center; text-align: center; }
+:is(.cars, .top) output { flex: 3; min-width: 0; align-self: center; text-align: center; white-space: nowrap; }
 .caution { color: var(--alarm); }
+
+/* There's always room for a second line of stops and two of warning, so the buttons never move. */
+.facts { height: calc(6lh + 4px); overflow-y: auto; font-size: 13px; line-height: 17px; }
+.facts :is(dt, p) { margin: 0; font-size: inherit; line-height: inherit; }
+.facts dd { text-align: end; }
 
 /* The chart and the report */
 

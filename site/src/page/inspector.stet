@@ -41,20 +41,22 @@ pub view Inspector(bank: Bank) {
         <Icon name={icons.x}/>
       </button>
     </header>
-    <dl class="lines">
-      <div><dt>"Stops"</dt><dd>{words.floor_list(bank.stops())}</dd></div>
-      <div>
-        <dt>"Rides today"</dt>
-        <dd>{readings.latest.today.waits_at(bank.number).count.with_commas()}</dd>
-      </div>
-      <div>
-        <dt>"Mean wait"</dt>
-        <dd>{words.duration(readings.latest.today.waits_at(bank.number).seconds())}</dd>
-      </div>
-    </dl>
-    if not bank.stops().any(floor => board.layout.is_lobby(floor)) {
-      <p class="caution">"It stops at no lobby, so nobody can change to it."</p>
-    }
+    <div class="facts">
+      <dl class="lines">
+        <div><dt>"Stops"</dt><dd>{words.floor_list(bank.stops())}</dd></div>
+        <div>
+          <dt>"Rides today"</dt>
+          <dd>{readings.latest.today.waits_at(bank.number).count.with_commas()}</dd>
+        </div>
+        <div>
+          <dt>"Mean wait"</dt>
+          <dd>{words.duration(readings.latest.today.waits_at(bank.number).seconds())}</dd>
+        </div>
+      </dl>
+      if not bank.stops().any(floor => board.layout.is_lobby(floor)) {
+        <p class="caution">"It stops at no lobby, so nobody can change to it."</p>
+      }
+    </div>
     <Cars bank={bank}/>
     if bank.has_movable_top() { <Top bank={bank}/> }
     <div class="strip patterns" role="group" aria-label="Floors to stop at">
