@@ -22,6 +22,9 @@ pub fn figures_of(tab: BrowserTab, name: Str) -> Text {
 }
 
 pub const sky_lobbies = "30,820 | 0 | 1m 10s | 5m 06s | 16m 23s | 3m 19s"
+
+// Sky lobbies, with Local F stopping at every floor from 50 to 76.
+pub const raised_f = "30,804 | 0 | 1m 08s | 4m 38s | 16m 23s | 3m 16s"
 pub const untried = "… | … | … | … | … | …"
 
 test "on a first visit, Compare tries the present tower first, and comes to show every blueprint" {

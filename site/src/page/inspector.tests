@@ -9,7 +9,8 @@ import ../visitor {
   choose_blueprint, click_at, drag, figures, let_go, middle_of, open_on_phone, open_page,
   open_window, open_without_gpu, picture, pixel_of, tap_at,
 }
-import ./comparison { figures_of }
+import ./comparison { compare, figures_of, names, raised_f }
+import ./naming { keep_as }
 
 with test_tabs
 
@@ -136,6 +137,53 @@ test "a local that's raised to 40 is the one that's drawn to 40, in its trial an
   tab.reload()
   open_card(tab, "Local A")
   expect card(tab) == ["Local A", "Top floor 40"]
+}
+
+fn redraw_local(tab: BrowserTab, name: Str, shafts: Footprint) {
+  open_card(tab, name)
+  tab.click("Demolish {name}")
+  tab.click("Local")
+  drag(tab, middle_of(shafts.left, shafts.bottom), middle_of(shafts.right, shafts.top))
+  let_go(tab)
+  expect card(tab) == [name, "Top floor {shafts.top}"]
+}
+
+test "Local F is one design with one trial, whether it's raised to 76 or drawn again" {
+  set_time_limit(300s)
+  tab = open_without_gpu()
+  open_card(tab, "Local F")
+  for button in [raise, "Every floor", "Compare"] { tab.click(button) }
+  keep_as(tab, "Raised")
+  tab.click("Open Sky lobbies")
+  redraw_local(tab, "Local F", Footprint { left: 17, right: 20, bottom: 50, top: 76 })
+  compare(tab)
+  expect ["Raised", "Present tower"].map(name => figures_of(tab, name)) == [raised_f, raised_f]
+  expect tab.texts(css("tr:has(.beaten) b")) == ["Empty shell"]
+
+  tab.click("Open Relay")
+  tab.click("Compare")
+  expect names(tab)[5..] == ["Raised"]
+}
+
+test "Local J has one trial, whether it's raised to 176 or drawn again" {
+  set_time_limit(120s)
+  tab = open_without_gpu()
+  if each(true, false) {
+    open_card(tab, "Local J")
+    for button in [raise, "Every floor"] { tab.click(button) }
+  } else {
+    redraw_local(tab, "Local J", Footprint { left: 26, right: 28, bottom: 150, top: 176 })
+  }
+
+  shown = trial_figures(tab).split_text(" | ").list()
+  expect (shown[0], shown[3]) == ("30,808", "5m 11s")
+}
+
+test "pressing the pattern that's already lit changes nothing" {
+  tab = open_without_gpu()
+  open_card(tab, "Express C")
+  tab.click("Lobbies only")
+  expect tab.is_disabled("Undo")
 }
 
 test "a local that stops at odd floors also stops at the even one that it's raised to" {

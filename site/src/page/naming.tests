@@ -11,7 +11,7 @@ fn give_name(tab: BrowserTab, name: Str) {
   tab.press("enter")
 }
 
-fn keep_as(tab: BrowserTab, name: Str) {
+pub fn keep_as(tab: BrowserTab, name: Str) {
   tab.click(css("button", text: "Keep"))
   give_name(tab, name)
 }

@@ -1,8 +1,9 @@
 import test_tabs { BrowserTab, css, wait }
+import ../rules/bank { Bank, Footprint }
 import ../rules/blueprints { Blueprint }
 import ../rules/designs { with_lobby }
-import ../visitor { open_without_gpu }
-import ./comparison { compare, figures_of, finish_trials, names, sky_lobbies, untried }
+import ../visitor { figures, open_without_gpu }
+import ./comparison { compare, figures_of, finish_trials, names, raised_f, sky_lobbies, untried }
 
 with test_tabs
 
@@ -37,6 +38,36 @@ test "results outlast a reload, and one that's damaged is worked out again, at n
     finish_trials(tab)
     expect figures_of(tab, "Sky lobbies") == sky_lobbies and names(tab)[5..] == ["Your design 1"]
   }
+}
+
+// Edition 1 listed banks in the order they were drawn, and gave them doors beyond their shafts.
+test "a design that edition 1 saved still opens, and its trial is worked out again" {
+  set_time_limit(300s)
+  redrawn = Bank {
+    number: 5,
+    kind: :local,
+    footprint: Footprint { left: 17, right: 20, bottom: 50, top: 76 },
+    doors: bank.doors_where(_ => true),
+  }
+
+  banks = Blueprint.sky_lobbies.layout().banks.filter(other => other.number != 5) + [redrawn]
+  layout = json.fill(`{"banks": ?, "sky_lobbies": [50, 100, 150]}`, banks)
+  wrong = `{"reached_desk":30804,"gave_up":0,"mean_wait":69,"wait_95":289,"longest_wait":983,"mean_journey":197}`
+  outcome = "\{\"layout\":{layout},\"figures\":{wrong},\"floors\":[]}"
+
+  tab = open_without_gpu()
+  tab.store(:local, "layout", layout)
+  tab.store(:local, "designs", "[\{\"name\":\"Redrawn\",{layout[1..]}]")
+  tab.store_file("trials/{codec.hex(sha256.sha256("1 {outcome}"))}", outcome.bytes)
+  reload_and_compare(tab)
+  finish_trials(tab)
+  expect names(tab)[5..] == ["Redrawn"]
+  expect ["Redrawn", "Present tower"].map(name => figures_of(tab, name)) == [raised_f, raised_f]
+
+  tab.click("Open Redrawn")
+  wait(300ms)
+  expect figures(tab, "Desks")[0] == "30,804" and tab.is_disabled("Undo")
+  expect not tab.has_text(css("body"), "couldn't be read")
 }
 
 test "a reload forgets the result for a layout that's no longer anywhere" {
