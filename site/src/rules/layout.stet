@@ -205,3 +205,24 @@ pub fn Layout.reshape(edit self, number: Size, footprint: Footprint) {
   )
   @banks[place] = Bank { ..former, footprint, doors }
 }
+
+// ## One layout for each tower
+
+// Whether each bank has a twin in the other layout, with its letter, its cars and its stops.
+spec fn Layout.has_banks_of(self, other: Layout) -> Bool {
+  every theirs in other.banks {
+    @banks.any(
+      ours => (ours.number, ours.kind, ours.footprint)
+          == (theirs.number, theirs.kind, theirs.footprint)
+        and every floor: Floor { ours.stops_at(floor) == theirs.stops_at(floor) }
+    )
+  }
+}
+
+// Towers that an architect can't tell apart are equal, however they were reached. A trial is given
+// nothing but the layout, and designs and results are looked up by it.
+pub proof fn a_tower_has_one_layout(one: Layout, other: Layout) {
+  require every floor: Floor { one.is_lobby(floor) == other.is_lobby(floor) }
+  require one.has_banks_of(other) and other.has_banks_of(one)
+  claim one == other
+}
