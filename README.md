@@ -91,9 +91,11 @@ Press `?` for the keys. To draw with them, pick a tool by its number, and press 
   dash.
 - Trials run one at a time, the present tower's first. Those that Compare has started go on after
   it's closed. One is dropped when its layout is no longer the tower's, a blueprint's or a design's.
-- A result belongs to one exact layout, down to its letters. Results are saved apart from the designs,
-  and take none of their room. One that can't be read is worked out again. A reload forgets those that
-  only the undo history could have led back to.
+- Towers with the same lobbies, and the same banks with the same letters and stops, are one layout with
+  one trial, however they were reached. A change that leaves the same layout isn't a step for Undo.
+- A result belongs to one layout. Results are saved apart from the designs, and take none of their
+  room. One that can't be read is worked out again. A reload forgets those that only the undo history
+  could have led back to.
 - A design is beaten if another is at least as good in getting people to desks, giving up and mean
   journey, and better in one. Times compare in whole seconds, and a dash is worst. The one that's
   named is the first in the Blueprints menu that beats it, or failing that, the present tower.
@@ -130,7 +132,8 @@ the table says so. Only the last is about the page itself: what the page shows a
 | A rider's next ride is in a bank that has doors at both floors. It's called from the floor that they're on, and goes to their goal's floor or to a lobby. | routes.stet, traffic.stet |
 | A new bank takes just the offices in its bays and on its new lobbies' floors, wherever it stops. Narrowing or demolishing it gives back its bays, unless a lobby has them. | layout.stet |
 | A top can be raised just when the next floor is in the tower, is wide enough and has no bank in the way, and lowered just when two floors would be left. That takes or gives back just the offices in its columns on that floor. A floor that's gained has a door, and the other doors, the lobbies and the other banks stay. | layout.stet, ../page/alterations.stet |
-| Drawing a local and then moving its top, with no other change in between, gives the very layout that drawing it at that height does. This doesn't cover demolishing a bank and drawing it again, which can give a different trial (bug 1 in REVIEWS.md). | ../page/alterations.stet |
+| Drawing a local and then moving its top, with no other change in between, gives the very layout that drawing it at that height does. | ../page/alterations.stet |
+| Towers with the same lobbies, and the same banks with the same letters, shafts and stops, are equal layouts, however they were reached. A saved layout that's read has just the lobbies and banks that were saved, with their stops. | layout.stet |
 | The count of desks that prices come from is four for each office that's left, and the ledger's lost desks are exactly the rest of the 40,000. | layout.stet, building.stet |
 | Banks never overlap, or stick out of the tower. | layout.stet |
 | After a rebuild, each shaft has one car in service, and no car in service is anywhere else. Only a demolished car can share a shaft, and it takes no calls. A car whose shaft remains keeps its place, its riders and its bookings, whichever doors are closed and however far a local's top is raised. A car that carries on under a lowered top loses just the bookings that "Moving a local's top" says. Which cars carry on under a lowered top is only tested. | roll.stet, lift.stet |
@@ -146,8 +149,8 @@ These are only tested:
 - That a trial gives what watching day 1 does, on blueprints that are altered at random, and leaves the
   watched tower alone. It runs the same rules on traffic of its own, in a worker that has only a copy
   of the layout.
-- That a local whose doors were changed before its top moved has the trial of one that's drawn there
-  with the same stops. That's tested only in a tower with one bank.
+- That Compare shows the same figures for a raised bank and a redrawn one, and that a design which was
+  saved with its banks in another order opens, and is tried again.
 - That the card's buttons move a top, one Undo each, by keyboard and on a phone, and that the bank
   keeps its card and its record.
 - That the traffic counts each journey and giving up once, for the right worker, and that the floors

@@ -76,7 +76,6 @@ test "a floor that's gained has a door, whatever the pattern, and the other door
   expect layout.sky_lobbies == [5]
 }
 
-// The two layouts differ in the doors that they'd have above their tops.
 test "a bank that's brought to a height has the trial of one that's drawn there with those stops" {
   set_time_limit(120s)
   top = each(3, 9)
@@ -88,5 +87,5 @@ test "a bank that's brought to a height has the trial of one that's drawn there 
 
   (one, other) = (outcome_of(brought), outcome_of(drawn))
   expect one.figures == other.figures and one.floors == other.floors
-  expect brought != drawn and one.figures.reached_desk > 400
+  expect brought == drawn and one.figures.reached_desk > 400
 }

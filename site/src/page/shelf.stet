@@ -3,10 +3,10 @@ import format { Flat }
 import json { Json }
 import storage
 import ../rules/designs { Design, Designs }
-import ../rules/layout { Layout }
+import ../rules/layout { Layout, SavedLayout }
 
 // A design is saved as its layout with a name added, since they were once saved without names.
-data SavedDesign { name: Text = "", layout: Flat<Layout> }
+data SavedDesign { name: Text = "", layout: Flat<SavedLayout> }
 
 SavedDesign is Json
 
@@ -18,9 +18,8 @@ pub live is_unreadable = @saved.is_unreadable
 fn designs_in(entries: [SavedDesign]) -> Designs {
   var designs = Designs()
   for entry in entries {
-    designs.keep(entry.name, entry.layout.value) catch _ {
-      designs.keep_unnamed(entry.layout.value)
-    }
+    layout = entry.layout.value.layout()
+    designs.keep(entry.name, layout) catch _ { designs.keep_unnamed(layout) }
   }
 
   designs
@@ -30,8 +29,10 @@ fn change<E>(make_change: pure fn(edit Designs) fails E) fails E {
   @saved.change(entries => {
     var designs = designs_in(entries)
     make_change(edit designs)
-    entries =
-      designs.all.map(design => SavedDesign { name: design.name, layout: Flat(design.layout) })
+    entries = designs.all.map(design => SavedDesign {
+      name: design.name,
+      layout: Flat(SavedLayout.of(design.layout)),
+    })
   })
 }
 

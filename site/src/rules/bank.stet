@@ -46,6 +46,15 @@ pub Bank is Json
 
 pub fn Bank.stops_at(self, floor: Floor) -> Bool { @footprint.spans(floor) and @doors[floor] }
 
+// The same bank, with those of these doors that are on its shafts' floors.
+pub fn Bank.with_doors(self, doors: Doors) -> Bank {
+  Bank { ..self, doors: doors_where(floor => @footprint.spans(floor) and doors[floor]) }
+}
+
+pub spec fn Bank.has_no_stray_doors(self) -> Bool {
+  every floor in 0..tower.levels { @footprint.spans(floor) or not @doors[floor] }
+}
+
 pub fn Bank.serves(self, trip: Trip) -> Bool { @stops_at(trip.from) and @stops_at(trip.to) }
 
 // Whether both have the same kind of car, and run between the same floors. A local that has kept

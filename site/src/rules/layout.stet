@@ -12,6 +12,26 @@ pub type Refusal = too_short | outside_tower | blocked
 pub type Layout { pub readonly banks: List<Bank> = [], pub readonly sky_lobbies: List<Floor> = [] }
   // Every shaft is inside the tower, and no two banks share a bay.
   claim every bank in @banks { bank.footprint.fits_tower() }
+  claim every later in 0..@banks.size {
+    every earlier in 0..later {
+      not @banks[earlier].footprint.overlaps(@banks[later].footprint)
+    }
+  }
+  claim not @sky_lobbies.has(street)
+  // Nothing shows how the tower was reached. Its banks and lobbies are in order, and no bank has a
+  // door beyond its shafts.
+  claim every later in 0..@banks.size {
+    every earlier in 0..later { @banks[earlier].number < @banks[later].number }
+  }
+  claim every later in 0..@sky_lobbies.size {
+    every earlier in 0..later { @sky_lobbies[earlier] < @sky_lobbies[later] }
+  }
+  claim every bank in @banks { bank.has_no_stray_doors() }
+
+// A layout as it's saved. It isn't read if it breaks one of these claims, but it may be in any
+// order, and may have doors beyond a bank's shafts.
+pub type SavedLayout { banks: List<Bank> = [], sky_lobbies: List<Floor> = [] }
+  claim every bank in @banks { bank.footprint.fits_tower() }
   // allow(slow-guard): it's only read from this browser's storage, and banks are drawn by hand.
   claim every later in 0..@banks.size {
     every earlier in 0..later {
@@ -23,6 +43,29 @@ pub type Layout { pub readonly banks: List<Bank> = [], pub readonly sky_lobbies:
     every earlier in 0..later { @banks[earlier].number != @banks[later].number }
   }
   claim not @sky_lobbies.has(street)
+
+pub SavedLayout is Json
+
+pub fn SavedLayout.of(layout: Layout) -> SavedLayout {
+  SavedLayout { banks: layout.banks, sky_lobbies: layout.sky_lobbies }
+}
+
+pub fn SavedLayout.layout(self) -> Layout {
+  // It has the lobbies and the banks that were saved, and no others.
+  claim every floor: Floor { result.sky_lobbies.has(floor) == @sky_lobbies.has(floor) }
+  claim result.banks.size == @banks.size
+  claim every bank in @banks { result.banks.has(bank.with_doors(bank.doors)) }
+
+  var layout = Layout()
+  for floor in @sky_lobbies { layout.set_lobby(floor, true) }
+  for bank in @banks { layout.add(bank) }
+  layout
+}
+
+pub Layout is StandIn {
+  fn stand_in(self) -> SavedLayout { SavedLayout.of(self) }
+  fn from_stand_in(take saved: SavedLayout) -> Layout? { saved.layout() }
+}
 
 pub Layout is Json
 
@@ -137,8 +180,15 @@ pub fn Layout.build(edit self, kind: Kind, footprint: Footprint) -> Size {
 
   doors = bank.doors_where(floor => kind == :local or @is_lobby(floor))
   number = @unused_number()
-  @banks.push(Bank { number, kind, footprint, doors })
+  @add(Bank { number, kind, footprint, doors })
   number
+}
+
+fn Layout.add(edit self, added: Bank) {
+  proved require @has_room_for(added.footprint) and @bank(added.number) is none
+
+  place = @banks.find_where(bank => bank.number > added.number) else @banks.size
+  @banks.insert(place, added.with_doors(added.doors))
 }
 
 spec fn is_in_sky_lobby(bay: Bay, lobby: Floor) -> Bool {
@@ -168,7 +218,7 @@ pub fn Layout.set_doors(edit self, number: Size, doors: Doors) {
   claim every bay: Bay { @has_office(bay) == old @has_office(bay) }
 
   place = @banks.find_where(bank => bank.number == number) else return
-  @banks[place].doors = doors
+  @banks[place] = @banks[place].with_doors(doors)
 }
 
 // Gives a bank a new footprint. It keeps its doors, and has one at each floor that it gains.
@@ -200,10 +250,8 @@ pub fn Layout.reshape(edit self, number: Size, footprint: Footprint) {
   var others = copy self
   former = others.banks.remove(place)
   if others.refusal(footprint) is some(refusal) { fail refusal }
-  doors = bank.doors_where(
-    floor => former.doors[floor] or (footprint.spans(floor) and not former.footprint.spans(floor))
-  )
-  @banks[place] = Bank { ..former, footprint, doors }
+  doors = bank.doors_where(floor => former.doors[floor] or not former.footprint.spans(floor))
+  @banks[place] = Bank { ..former, footprint }.with_doors(doors)
 }
 
 // ## One layout for each tower

@@ -1,3 +1,7 @@
+import random
+import ./blueprints { Blueprint }
+import ./tinkering { tinker }
+
 const low_rise = Footprint { left: 30, right: 32, bottom: 0, top: 20 }
 
 // This counts bay by bay, and checks that the quicker count by floors agrees.
@@ -72,6 +76,25 @@ test "a saved layout reads back, unless it has been made to break a rule" {
   expect text.contains(good) and json.try_decode<Layout>(text.replace(good, bad)) is none
 }
 
+test "a layout reads back the same in any order, and whatever doors it has beyond its shafts" (
+  seed: u32,
+) {
+  var dice = random.new(seed), layout = Blueprint.sky_lobbies.layout(), previous = Layout()
+  for _ in 0..dice.below(20) { tinker(edit layout, edit previous, edit dice) }
+
+  var banks = copy layout.banks, lobbies = layout.sky_lobbies + layout.sky_lobbies
+  dice.shuffle(edit banks)
+  dice.shuffle(edit lobbies)
+  for edit saved in banks {
+    for floor in 0..tower.levels {
+      if not saved.footprint.spans(floor) { saved.doors[floor] = dice.below(2) == 0 }
+    }
+  }
+
+  text = json.fill(`{"banks": ?, "sky_lobbies": ?}`, banks, lobbies)
+  expect json.try_decode<Layout>(text) == layout
+}
+
 test "a new bank takes the first free letter" {
   var layout = Layout()
   for column in 0..27 {
@@ -80,5 +103,5 @@ test "a new bank takes the first free letter" {
 
   layout.demolish(1)
   _ = layout.build(:express, low_rise)
-  expect layout.banks[25..].map(bank => bank.name()) == ["Local A2", "Express B"]
+  expect [1, 26].map(place => layout.banks[place].name()) == ["Express B", "Local A2"]
 }

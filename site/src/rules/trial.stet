@@ -5,7 +5,7 @@ import ./outcome { Outcome }
 import ./traffic { Traffic, first_light }
 
 // Raise this when a change to the rules alters any first day, and saved results will be redone.
-pub const edition = 1
+pub const edition = 2
 
 pub type Trial { traffic: Traffic }
 
