@@ -1,3 +1,4 @@
+import random
 import test_tabs { BoundingBox, BrowserTab, css, wait }
 import ../rules/worker { wing_columns }
 import ../visitor { open_window, pixel_of, tap_at }
@@ -32,5 +33,32 @@ test "on a tablet held upright, the close-up leaves the whole tower to be seen a
   for (name, column, floor) in [("Express C", 37, 25), ("Local E", 45, 30)] {
     tap_at(tab, pixel_of(tab, column, floor))
     expect tab.texts(css(".inspector h2")) == [name]
+  }
+}
+
+test "in any window, the close-up and its key are in sight, and clear of the tower and the toolbox" {
+  set_time_limit(300s)
+  var dice = random.new(4)
+  var windows: List<(Int, Int)> = [(360, 640), (360, 800), (390, 844), (450, 760)]
+  for _ in 0..16 { windows.push((360 + dice.below(700), 640 + dice.below(800))) }
+  tab = open_window(390, 844, is_touch: each(false, true))
+
+  // A worker's caption is the longest, and a trial adds to the key.
+  for control in ["Pause", "Follow someone", "Color floors"] { tab.click(control) }
+  for (short, long) in windows {
+    for (width, height) in [(short, long), (long, short)] {
+      tab.resize(width, height)
+      wait(100ms)
+      window = Patch { left: 0.0, top: 0.0, right: F64(width), bottom: F64(height) }
+      for box in tab.bounding_boxes(css(".lens, .trial-card")) {
+        expect (width, height, floors_under(patch_of(box), width, height)) == (width, height, [])
+        expect window.holds(patch_of(box)) and not box.overlaps(tab.bounding_box(css(".toolbox")))
+      }
+
+      close_up = patch_of(tab.bounding_box(css(".lens")))
+      for box in tab.bounding_boxes(css(".lens :is(canvas, button)")) {
+        expect close_up.holds(patch_of(box)) and min(box.width, box.height) >= 30.0
+      }
+    }
   }
 }
