@@ -9,7 +9,6 @@
   --faint: #a3a9cc;
   --gold: #ffc266;
   --alarm: #ff7587;
-  --lens-width: clamp(260px, 30vw, 520px);
   --inspector-width: 290px;
 }
 
@@ -98,13 +97,17 @@ h1 { font: italic 500 21px/1.2 Georgia, "Times New Roman", serif; color: var(--g
 .turnstiles { margin-bottom: 4px; color: var(--faint); }
 .turnstiles strong { color: #eef0ff; font-weight: 600; }
 
-/* The close-up */
+/* The close-up. It stays in the room that camera.stet gives it, and its picture shrinks to fit. */
 
 .lens {
   position: fixed;
-  right: 14px;
-  bottom: 14px;
+  right: calc(100% - var(--lens-right));
+  bottom: calc(100% - var(--lens-bottom));
   width: var(--lens-width);
+  max-height: var(--lens-height);
+  display: flex;
+  flex-direction: column;
+  justify-content: flex-end;
   margin: 0;
   overflow: hidden;
   border: 1px solid rgb(255 194 102 / 0.45);
@@ -112,10 +115,11 @@ h1 { font: italic 500 21px/1.2 Georgia, "Times New Roman", serif; color: var(--g
   background: var(--glass);
   box-shadow: 0 6px 30px rgb(0 0 10 / 0.6);
 }
-.lens canvas { display: block; width: 100%; height: clamp(100px, 20vh, 230px); }
-.lens figcaption { display: flex; align-items: center; gap: 8px; min-height: 48px; margin: 0; padding: 6px 8px 6px 12px; }
-.lens p { flex: 1; color: #eef0ff; line-height: 1.3; }
+.lens canvas { flex: auto; width: 100%; height: clamp(100px, 20vh, min(230px, 0.9 * var(--lens-width))); min-height: 0; }
+.lens figcaption { flex: none; display: flex; flex-wrap: wrap; align-items: center; gap: 4px 8px; min-height: 48px; margin: 0; padding: 6px 8px 6px 12px; }
+.lens p { flex: 1 100px; color: #eef0ff; line-height: 1.3; }
 .lens p span { display: block; color: var(--faint); }
+.lens .strip { align-self: end; }
 .lens .strip > button { flex: none; width: 32px; }
 
 /* Drawing */
@@ -212,12 +216,12 @@ h1 { font: italic 500 21px/1.2 Georgia, "Times New Roman", serif; color: var(--g
 .standings .buttons::before { display: none; }
 :is(.naming, .confirm, .worst-floors) :is(h2, p) { overflow-wrap: anywhere; }
 .beaten { display: block; color: var(--alarm); overflow-wrap: anywhere; }
-.trial-card { display: grid; gap: 6px; padding: 8px 12px; }
+.trial-card { display: grid; gap: 6px; padding: 8px 12px; font-size: min(1em, var(--lens-width) / 13); }
 .trial-card:not(:has(*)) { display: none; }
 .color-switch { display: flex; align-items: center; gap: 8px; margin: 0; padding-inline: 12px 8px; font-weight: 400; }
 .color-key { display: grid; gap: 3px; color: var(--faint); }
 .color-key ol { display: flex; margin: 0; padding: 0; list-style: none; }
-.color-key li { flex: 1; margin: 0; border-top: 10px solid; color: #eef0ff; }
+.color-key li { flex: 1; margin: 0; padding-right: 3px; border-top: 10px solid; color: #eef0ff; }
 .color-key li:last-child::after { content: "+"; }
 .gave-up::before {
   content: "";
@@ -258,13 +262,11 @@ h1 { font: italic 500 21px/1.2 Georgia, "Times New Roman", serif; color: var(--g
   .color-switch { position: fixed; top: 48px; right: 0; height: 30px; min-height: 0; }
   .tools { grid-template-columns: repeat(6, 1fr); }
   .tools > button { flex-direction: column; gap: 0; height: 44px; font-size: 11px; }
-  .lens { top: 84px; right: 6px; bottom: auto; width: 176px; font-size: 11px; }
-  .lens canvas { height: 96px; }
-  .lens figcaption { flex-wrap: wrap; gap: 2px; padding: 4px 6px; font-size: inherit; }
+  .lens { height: var(--lens-height); font-size: 11px; }
+  .lens figcaption { gap: 2px; padding: 4px 6px; font-size: inherit; }
   .lens p { flex-basis: 100%; }
   .lens .strip, .lens .strip > button { flex: 1; }
-  .trial-card { position: fixed; right: 4px; bottom: 176px; width: 140px; padding: 6px; border-radius: 7px; background: var(--glass); pointer-events: none; }
-  .color-key li { padding-right: 3px; }
+  .trial-card { position: fixed; right: 4px; bottom: 176px; width: min(140px, 33vw); padding: 6px; border-radius: 7px; background: var(--glass); pointer-events: none; }
   .inspector { top: 84px; right: 6px; left: 6px; width: auto; background: #0a0c1e; }
   .price { inset: auto auto 120px 8px; max-width: none; translate: none; }
 }

@@ -24,8 +24,16 @@ claim before shelf.delete(_) { dialog.confirm returned true }
 view Page() {
   var shows_report = false
   var shows_comparison = false
+  live room = stage.camera.close_up_room()
 
-  <main class="dark" on.keydown={commands.press(event)}>
+  <main
+    class="dark"
+    style.--lens-width="{@room.right - @room.left}px"
+    style.--lens-height="{@room.bottom - @room.top}px"
+    style.--lens-right="{@room.right}px"
+    style.--lens-bottom="{@room.bottom}px"
+    on.keydown={commands.press(event)}
+  >
     <Stage/>
     <aside class="panel">
       <h1>"A Tower Full of Elevators"</h1>

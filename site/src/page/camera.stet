@@ -3,6 +3,7 @@
 import shading { Camera2d, Vec2, vec2 }
 import extra/gestures { Motion, Placement }
 import ../picture/space
+import ../rules/worker { wing_columns }
 
 // These are in CSS pixels, and have to agree with style.css.
 const narrow_window = 760.0
@@ -64,6 +65,31 @@ pub fn Camera.clearing(self) -> Patch {
   } else {
     Patch { left: side_panel, top: 0.0, right: @width, bottom: @height }
   }
+}
+
+// The room that the close-up has. It's in the sky to the right of the whole view's tower, and is
+// narrower than usual if it has to be.
+pub fn Camera.close_up_room(self) -> Patch {
+  whole = Camera { ..self, zoomed: none }
+  if @width < narrow_window {
+    (top, right) = (top_bar + 4.0, @width - 6.0)
+    bottom = min(top + 210.0, @height - bottom_bar - 4.0)
+    return Patch { left: max(right - 176.0, whole.beside_wall(bottom)), top, right, bottom }
+  }
+
+  (right, lowest) = (@width - 14.0, @height - 14.0)
+  left = max(right - (@width * 0.3).clamp(260.0, 520.0), whole.beside_wall(lowest))
+
+  // The street's hall is wider than the floors above it.
+  (wing_end, hall_roof) =
+    whole.pixel_of(vec2(space.half_width + F32(wing_columns) * space.bay_width, -space.hall_height))
+  Patch { left, top: 14.0, right, bottom: if left < wing_end + 2.0 { hall_roof - 4.0 } else { lowest } }
+}
+
+// Just clear of the right wall and its stairs, from this height up. No floor overhangs a lower one.
+fn Camera.beside_wall(self, y: F64) -> F64 {
+  floor = space.nearest_bay(@point_under(0.0, y)).floor
+  @pixel_of(vec2(space.half_width_of(floor) + 2, 0)).0
 }
 
 fn Camera.placement(self) -> Placement { @zoomed else @whole() }

@@ -62,3 +62,19 @@ test "in any window, the close-up and its key are in sight, and clear of the tow
     }
   }
 }
+
+test "the close-up's room is clear of the tower at every size, and is the same when zoomed in" {
+  for short in 360..=1600 by 31 {
+    for long in 640..=3440 by 40 {
+      for (width, height) in [(short, long), (long, short)] {
+        var camera = Camera.new(width, height)
+        room = camera.close_up_room()
+        expect floors_under(room, width, height) == [] and camera.clearing().holds(room)
+        expect room.right - room.left >= 135.0 and room.bottom - room.top >= 160.0
+
+        camera.look_at(vec2(0, -100), 26.0)
+        expect camera.close_up_room() == room
+      }
+    }
+  }
+}
