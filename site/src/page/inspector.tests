@@ -323,3 +323,39 @@ test "a card's buttons stay put, whatever becomes of its bank, and its words sta
     }
   }
 }
+
+// ## Buttons in reach
+
+// Swipes the card, as a person has to, until the button is wholly inside it.
+fn swipe_to(tab: BrowserTab, button: Str) {
+  sheet = tab.bounding_box(css(".inspector"))
+  bottom = min(sheet.y + sheet.height, tab.bounding_box(picture).height)
+  for _ in 0..8 {
+    box = tab.bounding_box(role(:button, button))
+    if sheet.y <= box.y and box.y + box.height <= bottom { return }
+    (x, middle) = (sheet.x + sheet.width / 2.0, (sheet.y + bottom) / 2.0)
+    tab.finger_down(css("body"), x, middle)
+    tab.finger_move(css("body"), x, if box.y < sheet.y { middle + 75.0 } else { middle - 75.0 })
+    tab.finger_up()
+    wait(300ms)
+  }
+
+  panic("{button} is out of reach")
+}
+
+test "on a phone held sideways, a card scrolls to its last buttons, and Undo works beside it" {
+  set_time_limit(120s)
+  (width, height) = each((667, 375), (640, 360))
+  tab = open_window(width, height, is_touch: true)
+  open_card(tab, "Local H")
+  swipe_to(tab, "Lower half")
+  press_at(tab, place_of(tab, "Lower half"), is_touch: true)
+  expect figures(tab, "Selected bank")[0] == "100–112"
+
+  press_at(tab, place_of(tab, "Undo"), is_touch: true)
+  expect figures(tab, "Selected bank")[0] == "100, 102–125"
+
+  swipe_to(tab, "Demolish Local H")
+  press_at(tab, place_of(tab, "Demolish Local H"), is_touch: true)
+  expect tab.texts(css(".reach")) == ["26,980 desks in reach"]
+}
