@@ -359,3 +359,31 @@ test "on a phone held sideways, a card scrolls to its last buttons, and Undo wor
   press_at(tab, place_of(tab, "Demolish Local H"), is_touch: true)
   expect tab.texts(css(".reach")) == ["26,980 desks in reach"]
 }
+
+test "in any window, every button of a card can be reached, and it's clear of the other controls" {
+  set_time_limit(300s)
+  var dice = random.new(each(0..2)), windows: List<(Int, Int)> = [(360, 640)]
+  for _ in 0..3 { windows.push((360 + dice.below(200), 640 + dice.below(300))) }
+  tab = open_on_phone()
+  tab.click("Pause")
+  for (short, long) in windows {
+    for (width, height) in [(short, long), (long, short)] {
+      tab.resize(width, height)
+      open_card(tab, "Local H")
+      sheet = tab.bounding_box(css(".inspector"))
+      expect sheet.x >= 0.0 and sheet.x + sheet.width <= F64(width)
+      expect tab.bounding_boxes(css(".clock, .reach, .toolbox")).count(box => box.overlaps(sheet))
+        == 0
+
+      unworded: List<Text> = ["Close", "Remove a car", "Add a car", lower, raise]
+      buttons = unworded + tab.texts(css(".inspector button:not([aria-label])"))
+      expect buttons.size == tab.count(css(".inspector button"))
+      for button in buttons {
+        swipe_to(tab, button)
+
+        // This fails if anything else is at that point.
+        tab.point_at(role(:button, button), 10.0, 10.0)
+      }
+    }
+  }
+}
