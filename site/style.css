@@ -158,7 +158,7 @@ h1 { font: italic 500 21px/1.2 Georgia, "Times New Roman", serif; color: var(--g
 }
 .price span { display: block; }
 
-/* The selected bank. In a small window its card lies over the close-up, so its buttons can be reached. */
+/* The selected bank. In a small window its card scrolls, and lies over the close-up. */
 
 .inspector {
   position: fixed;
@@ -166,6 +166,9 @@ h1 { font: italic 500 21px/1.2 Georgia, "Times New Roman", serif; color: var(--g
   top: 14px;
   right: 14px;
   width: var(--inspector-width);
+  max-height: calc(100% - 28px);
+  overflow-y: auto;
+  overscroll-behavior: contain;
   padding: 10px 14px 14px;
   display: grid;
   gap: 8px;
@@ -267,6 +270,14 @@ h1 { font: italic 500 21px/1.2 Georgia, "Times New Roman", serif; color: var(--g
   .lens p { flex-basis: 100%; }
   .lens .strip, .lens .strip > button { flex: 1; }
   .trial-card { position: fixed; right: 4px; bottom: 176px; width: min(140px, 33vw); padding: 6px; border-radius: 7px; background: var(--glass); pointer-events: none; }
-  .inspector { top: 84px; right: 6px; left: 6px; width: auto; background: #0a0c1e; }
+  .inspector { top: 84px; right: 6px; left: 6px; width: auto; max-height: calc(100% - 84px - 114px); background: #0a0c1e; }
   .price { inset: auto auto 120px 8px; max-width: none; translate: none; }
+}
+
+/* On a phone held sideways, a card's buttons go beside its words, so that it opens with some in sight. */
+
+@media (560px <= width < 760px) and (height < 480px) {
+  .inspector { grid-template-columns: 1fr 1fr; gap: 4px 24px; padding-block: 4px; }
+  .inspector .facts { grid-row: 2 / span 3; }
+  .inspector > .strip { grid-column: 2; }
 }

@@ -49,7 +49,7 @@ view Page() {
       </Toolbox>
       <Ledger/>
     </aside>
-    if board.selected_bank is some(bank) { <Inspector bank={bank}/> }
+    if board.selected_bank is some(bank) { <Inspector key={bank.number} bank={bank}/> }
     <Lens layout={board.layout}>
       <div class="trial-card">
         if not @shows_comparison { <TrialProgress/> }
