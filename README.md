@@ -79,10 +79,22 @@ Press `?` for the keys. To draw with them, pick a tool by its number, and press 
     delivers those who are aboard, its queue plans again, and a new car starts from the bottom.
   - Any other car carries on, but those who were booked to or from that floor plan again. The car will
     then come sooner, so anyone who is still walking to it from another bank plans again too.
-- In a small window, a bank's card lies over the close-up.
 - Only the layout counts, and not how it was reached. So a local with the same letter and bottom floor,
   in one of the same columns, is the same bank even if it was redrawn during a pause or is another
   design's. A trial is the same whether its banks were drawn at their height or brought to it.
+
+## The controls
+
+- A tap on the tower does just what a click there does. It never presses the card that it opens.
+- A click near a lobby goes to the lobby, and so does a tap or either end of a drag. Near is within
+  seven pixels and three floors. That goes for every tool but Look, though Demolish takes a shaft
+  that's clicked.
+- Undo holds 100 steps.
+- A card's buttons stay where they are while it's open, whatever its warning and its stops say.
+- In every window from 360 by 640 up, held either way, the close-up covers none of the tower in the
+  whole view. It gets narrower where there's little sky beside the tower.
+- In those windows, every button of a card is in reach, and the toolbox can be used while it's open.
+  In a small one the card scrolls, and lies over the close-up.
 
 ## Trials and kept designs
 
@@ -109,6 +121,10 @@ Press `?` for the keys. To draw with them, pick a tool by its number, and press 
 - A layout that you leave is set aside as "Your design N", with the lowest free number, unless a
   blueprint or a kept design already holds it. Designs that were saved without names are numbered in
   their order.
+- One damaged design makes all of them unreadable. The page says so, and the next design that's kept or
+  set aside replaces them.
+- A layout that you leave can be lost when the browser's storage is full. The page says that it couldn't
+  save, but still opens the other layout, and the one that you left is gone after a reload.
 - Floor numbers and bank letters never overlap. A letter that has no room on its bank is left out
   until you zoom in.
 
@@ -153,6 +169,8 @@ These are only tested:
   saved with its banks in another order opens, and is tried again.
 - That the card's buttons move a top, one Undo each, by keyboard and on a phone, and that the bank
   keeps its card and its record.
+- That a tap does what a click does, that a card's buttons stay put and are in reach, and that the
+  close-up is clear of the tower. These run in Chromium, in a sample of windows, with touch emulated.
 - That the traffic counts each journey and giving up once, for the right worker, and that the floors
   still add up without those from which nobody came in.
 - That the page shows each layout's own result, also after a reload or a change in mid-trial, and

@@ -1,5 +1,7 @@
 # Reviews
 
+The six bugs below have been fixed. The owner has settled the questions: each of those behaviors stays.
+
 ## 2027-01-09, at 509ef19
 
 Tried, in Chromium: moving tops by pointer and keyboard, long runs of Undo, eight phone sizes, odd
