@@ -86,9 +86,8 @@ Press `?` for the keys. To draw with them, pick a tool by its number, and press 
 ## The controls
 
 - A tap on the tower does just what a click there does. It never presses the card that it opens.
-- A click near a lobby goes to the lobby, and so does a tap or either end of a drag. Near is within
-  seven pixels and three floors. That goes for every tool but Look, though Demolish takes a shaft
-  that's clicked.
+- A click near a lobby goes to the lobby, and so does a tap or either end of a drag. Near is three
+  floors at most, and fewer as you zoom in. So in the whole view, Stops on floor 2 can close a street door.
 - Undo holds 100 steps.
 - A card's buttons stay where they are while it's open, whatever its warning and its stops say.
 - In every window from 360 by 640 up, held either way, the close-up covers none of the tower in the

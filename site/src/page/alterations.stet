@@ -114,8 +114,8 @@ spec fn with_local(layout: Layout, shafts: Footprint) -> Layout? {
 // A local that's drawn and then brought to another height is the one that's drawn there. A trial
 // is given nothing but the layout, so it can't tell them apart.
 pub proof fn brought_is_as_drawn(layout: Layout, shafts: Footprint, moved: Footprint) {
-  claim if with_local(layout, shafts) is some(drawn)
-      and drawn.bank_at(Bay { floor: shafts.bottom, column: shafts.left }) is some(local) {
-    reshaped(drawn, local.number, moved) == with_local(layout, moved)
+  claim if with_local(layout, shafts) is some(drawn) {
+    drawn.bank_at(Bay { floor: shafts.bottom, column: shafts.left }) is some(local)
+      and reshaped(drawn, local.number, moved) == with_local(layout, moved)
   }
 }

@@ -83,7 +83,12 @@ pub fn Camera.close_up_room(self) -> Patch {
   // The street's hall is wider than the floors above it.
   (wing_end, hall_roof) =
     whole.pixel_of(vec2(space.half_width + F32(wing_columns) * space.bay_width, -space.hall_height))
-  Patch { left, top: 14.0, right, bottom: if left < wing_end + 2.0 { hall_roof - 4.0 } else { lowest } }
+  Patch {
+    left,
+    top: 14.0,
+    right,
+    bottom: if left < wing_end + 2.0 { hall_roof - 4.0 } else { lowest },
+  }
 }
 
 // Just clear of the right wall and its stairs, from this height up. No floor overhangs a lower one.

@@ -48,6 +48,9 @@ pub fn Bank.stops_at(self, floor: Floor) -> Bool { @footprint.spans(floor) and @
 
 // The same bank, with those of these doors that are on its shafts' floors.
 pub fn Bank.with_doors(self, doors: Doors) -> Bank {
+  claim (result.number, result.kind, result.footprint) == (@number, @kind, @footprint)
+  claim every floor in @footprint.bottom..=@footprint.top { result.stops_at(floor) == doors[floor] }
+
   Bank { ..self, doors: doors_where(floor => @footprint.spans(floor) and doors[floor]) }
 }
 
