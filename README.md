@@ -89,6 +89,8 @@ Press `?` for the keys. To draw with them, pick a tool by its number, and press 
 - A click near a lobby goes to the lobby, and so does a tap or either end of a drag. Near is three
   floors at most, and fewer as you zoom in. So in the whole view, Stops on floor 2 can close a street door.
 - Undo holds 100 steps.
+- Add a car and then Remove a car can move a bank by a column. A car is added on the left if there's
+  no room on the right, and is always removed from the right.
 - A card's buttons stay where they are while it's open, whatever its warning and its stops say.
 - In every window from 360 by 640 up, held either way, the close-up covers none of the tower in the
   whole view. It gets narrower where there's little sky beside the tower.
@@ -117,6 +119,8 @@ Press `?` for the keys. To draw with them, pick a tool by its number, and press 
   switch is off when the page opens.
 - A name has 1 to 40 characters once trimmed, and differs from every other design's and blueprint's,
   ignoring case. Characters are counted as they're seen, so an accented letter or an emoji is one.
+- A name can look blank, as a lone zero-width space does, or look like another, as "Sky lobbies" does
+  with two spaces in it.
 - A layout that you leave is set aside as "Your design N", with the lowest free number, unless a
   blueprint or a kept design already holds it. Designs that were saved without names are numbered in
   their order.
