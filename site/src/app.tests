@@ -14,7 +14,7 @@ import ./picture/space
 import ./picture/tints
 import ./rules/blueprints { Blueprint }
 import ./rules/tower { Bay }
-import ./rules/trial { with_two_car_local }
+import ./rules/samples { with_two_car_local }
 import ./visitor {
   choose_blueprint, drag, middle_of, on_screen, open_page, picture, point_at, whole_view,
 }

@@ -2,8 +2,8 @@ import random
 import ./rules/agenda { day }
 import ./rules/blueprints { Blueprint }
 import ./rules/outcome { Outcome }
+import ./rules/samples { outcome_of }
 import ./rules/tinkering { tinker }
-import ./rules/trial { outcome_of }
 
 // A run is most of a day, so this tries a few seeds in place of hundreds of generated inputs.
 test "of the layouts that are tried while the clock is stopped, only the last affects anyone" {

@@ -1,7 +1,7 @@
 import json
 import random
 import test_tabs { BrowserTab, css, wait }
-import ../rules/designs { with_lobby }
+import ../rules/samples { with_lobby }
 import ../visitor { choose_blueprint, click_at, drag, figures, let_go, middle_of, open_without_gpu }
 
 with test_tabs

@@ -1,6 +1,6 @@
 import json
 import test_tabs { BrowserTab, becomes_true, css, role, wait }
-import ../rules/trial { with_two_car_local }
+import ../rules/samples { with_two_car_local }
 import ../visitor { drag, let_go, middle_of, open_on_phone, open_without_gpu, picture, point_at }
 import ./camera { Camera }
 import ./comparison { figures_of, finish_trials }

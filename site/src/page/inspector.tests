@@ -4,7 +4,7 @@ import test_tabs { BrowserTab, becomes_true, css, role, wait }
 import ../rules/bank { Footprint }
 import ../rules/blueprints { Blueprint }
 import ../rules/layout { Layout }
-import ../rules/trial { with_two_car_local }
+import ../rules/samples { with_two_car_local }
 import ../visitor {
   choose_blueprint, click_at, drag, figures, let_go, middle_of, open_on_phone, open_page,
   open_window, open_without_gpu, picture, pixel_of, tap_at,

@@ -1,6 +1,6 @@
 import json
 import test_tabs { BrowserTab, css, wait }
-import ../rules/designs { with_lobby }
+import ../rules/samples { with_lobby }
 import ../visitor { choose_blueprint, click_at, drag, let_go, middle_of, open_without_gpu }
 import ./comparison { compare, figures_of, names }
 

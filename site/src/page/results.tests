@@ -1,7 +1,7 @@
 import test_tabs { BrowserTab, css, wait }
 import ../rules/bank { Bank, Footprint }
 import ../rules/blueprints { Blueprint }
-import ../rules/designs { with_lobby }
+import ../rules/samples { outcome_of, with_lobby }
 import ../visitor { figures, open_without_gpu }
 import ./comparison { compare, figures_of, finish_trials, names, raised_f, sky_lobbies, untried }
 
@@ -23,7 +23,7 @@ test "results outlast a reload, and one that's damaged is worked out again, at n
   expect figures_of(tab, "Sky lobbies") == sky_lobbies and tab.count(css("progress")) == 0
 
   // It's cut short, has a wrong figure, or has lost one.
-  outcome = trial.outcome_of(Blueprint.sky_lobbies.layout())
+  outcome = outcome_of(Blueprint.sky_lobbies.layout())
   whole = json.encode(outcome)
   damaged: List<Text> = [
     whole.first_bytes(whole.size / 2),
@@ -72,7 +72,7 @@ test "a design that edition 1 saved still opens, and its trial is worked out aga
 
 test "a reload forgets the result for a layout that's no longer anywhere" {
   tab = open_without_gpu()
-  outcomes = [Layout(), with_lobby(9)].map(layout => trial.outcome_of(layout))
+  outcomes = [Layout(), with_lobby(9)].map(layout => outcome_of(layout))
   for outcome in outcomes {
     tab.store_file("trials/{seal(outcome)}", json.encode(outcome).bytes)
   }

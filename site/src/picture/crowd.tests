@@ -1,14 +1,7 @@
-import ../rules/agenda { hour }
-import ../rules/blueprints { Blueprint }
-
-fn rush() -> Traffic {
-  var traffic = Traffic.new(Blueprint.sky_lobbies.layout(), 5 * hour)
-  while traffic.now() < 9 * hour { traffic.tick() }
-  traffic
-}
+import ../rules/samples { sky_lobbies_at_nine }
 
 test "everyone who is inside and away from their desk is drawn once" {
-  var traffic = rush(), crowd = Crowd()
+  var traffic = sky_lobbies_at_nine(), crowd = Crowd()
   drawn = crowd.arrange(traffic, 0.5, 1000).map(figure => Int(figure.worker)).sorted()
   expect drawn.size > 2000
   expect drawn == List.filled_by(worker_count, id => id).filter(id => {
@@ -19,12 +12,12 @@ test "everyone who is inside and away from their desk is drawn once" {
 
 test "people wear the color of their own floor" {
   var crowd = Crowd()
-  figures = crowd.arrange(rush(), 0.5, 1000)
+  figures = crowd.arrange(sky_lobbies_at_nine(), 0.5, 1000)
   expect figures.all(figure => figure.floor == F32(tower.office_of(Int(figure.worker)).floor))
 }
 
 test "passengers are drawn in their car, and those who wait are on their floor" {
-  var traffic = rush(), crowd = Crowd()
+  var traffic = sky_lobbies_at_nine(), crowd = Crowd()
   places = Map.of(crowd.arrange(traffic, 0.5, 1000), figure => (Int(figure.worker), figure.at))
   for lift in traffic.roll.lifts {
     for rider in lift.car.aboard {

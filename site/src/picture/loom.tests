@@ -1,13 +1,11 @@
 import ../rules/agenda { day, hour }
 import ../rules/bank { Footprint }
-import ../rules/layout { Layout }
-import ../rules/traffic { Traffic }
+import ../rules/samples { first_day, with_banks }
 
 // Runs a tower that has one car, and also returns how many floors that car has traveled.
 fn weave_until(end: Int) -> (Loom, Int) {
-  var layout = Layout()
-  _ = layout.build(:local, Footprint { left: 30, right: 30, bottom: 0, top: 8 })
-  var traffic = Traffic.new(layout, 5 * hour), loom = Loom(), climbed = 0
+  layout = with_banks([Footprint { left: 30, right: 30, bottom: 0, top: 8 }])
+  var traffic = first_day(layout), loom = Loom(), climbed = 0
   while traffic.now() < end {
     traffic.tick()
     loom.watch(traffic.roll.lifts)

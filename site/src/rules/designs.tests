@@ -1,10 +1,6 @@
-fn names(designs: Designs) -> List<Text> { designs.all.map(design => design.name) }
+import ./samples { with_lobby }
 
-pub fn with_lobby(floor: Int) -> Layout {
-  var layout = Layout()
-  layout.set_lobby(floor, true)
-  layout
-}
+fn names(designs: Designs) -> List<Text> { designs.all.map(design => design.name) }
 
 test "a name is trimmed, and refused if it's blank, too long or taken" {
   var designs = Designs()

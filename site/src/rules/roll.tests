@@ -1,6 +1,6 @@
 import ./bank { Footprint }
-import ./layout { Layout }
 import ./car { Car, Kind }
+import ./samples { with_banks }
 import ./tower { Trip }
 import ./worker { call_point }
 
@@ -11,17 +11,11 @@ fn at_pair(id: WorkerId, trip: Trip) -> Rider {
   Rider { worker: id, spot: call_point(id, pair), trip }
 }
 
-fn banks_on(footprint: Footprint, kind: Kind = :local) -> List<Bank> {
-  var layout = Layout()
-  _ = layout.build(kind, footprint) catch _ { panic("the footprint doesn't fit") }
-  layout.banks
-}
-
 // Only workers 0 and 1 are due, and the rest are out of the way until the afternoon.
 fn quiet_roll() -> Roll {
   var roll = Roll.new(0)
   for worker in reverse 2..tower.worker_count { roll.reschedule(worker, 0, 50_000) }
-  roll.rebuild(banks_on(pair))
+  roll.rebuild(with_banks([pair]).banks)
   roll
 }
 
@@ -55,7 +49,7 @@ test "the census follows a rider from the queue, through the car, and out of its
 test "a crowd's quotes add up to the times at which the doors really open for them" {
   var roll = Roll.new(0), quoted = 0
   for worker in reverse 150..tower.worker_count { roll.reschedule(worker, 0, 50_000) }
-  roll.rebuild(banks_on(pair, each(Kind.local, Kind.express)))
+  roll.rebuild(with_banks([pair], kind: each(Kind.local, Kind.express)).banks)
   while roll.next_due() is some(worker) {
     trip = if worker % 3 == 0 { Trip { from: 20, to: 0 } } else { going_up }
     quoted += roll.hail(at_pair(worker, trip), 1000)?.quote.delay else panic("turned away")
@@ -97,7 +91,7 @@ test "widening a bank keeps its queues, and demolishing it sets them free" {
   var roll = quiet_roll()
   _ = roll.hail(at_pair(0, going_up), 60)
   _ = roll.hail(at_pair(1, going_up), 60)
-  roll.rebuild(banks_on(Footprint { ..pair, right: 32 }))
+  roll.rebuild(with_banks([Footprint { ..pair, right: 32 }]).banks)
   expect roll.lifts.map(lift => lift.column) == [30, 31, 32]
   expect roll.next_due() is none
 
@@ -127,7 +121,7 @@ test "a demolished car shares its column with a new one while it empties, and ta
 
   // Drawing the same bank again doesn't bring the old car back.
   roll.rebuild([])
-  roll.rebuild(banks_on(pair, each(Kind.local, Kind.express)))
+  roll.rebuild(with_banks([pair], kind: each(Kind.local, Kind.express)).banks)
   expect roll.lifts.map(lift => (lift.column, lift.is_retired))
     == [(30, true), (30, false), (31, false)]
   expect roll.hail(at_pair(0, Trip { from: 20, to: 0 }), 60) is not none
@@ -155,7 +149,7 @@ test "a car is replaced if it's at the floor that's lost, is bound for it or has
     (going_up, 8, 21, false),
   )
   var roll = quiet_roll()
-  roll.rebuild(banks_on(single))
+  roll.rebuild(with_banks([single]).banks)
   roll.occupy(0, :at_desk, 50_000)
   _ = roll.hail(Rider { worker: 1, spot: call_point(1, single), trip }, 60)
   for _ in 0..seconds {
@@ -164,7 +158,7 @@ test "a car is replaced if it's at the floor that's lost, is bound for it or has
   }
 
   former = copy roll.lifts[0].car
-  roll.rebuild(banks_on(Footprint { ..single, top }))
+  roll.rebuild(with_banks([Footprint { ..single, top }]).banks)
   expect roll.lifts.filter(lift => not lift.is_retired).map(lift => lift.car)
     == [if is_replaced { Car.new(:local, 0) } else { former }]
   expect roll.lifts.sum(lift => lift.carries(1)) == former.aboard.size
@@ -173,23 +167,21 @@ test "a car is replaced if it's at the floor that's lost, is bound for it or has
 test "someone who is still walking to a car calls again just if it loses a booking" {
   top = each(19, 21)
   var roll = quiet_roll()
-  roll.rebuild(banks_on(single))
+  roll.rebuild(with_banks([single]).banks)
   spot = call_point(1, single)
   _ = roll.hail(Rider { worker: 1, spot, trip: going_up }, 60)
 
   // Without its trip to 20, the car would be at floor 2 long before they could.
   walker = Rider { worker: 0, spot: spot + 25, trip: Trip { from: 2, to: 0 } }
   expect roll.hail(walker, 60) is not none and walker.walk_to(roll.lifts[0].bank) > 15
-  roll.rebuild(banks_on(Footprint { ..single, top }))
+  roll.rebuild(with_banks([Footprint { ..single, top }]).banks)
   expect roll.census.activities[..2] == [if top == 19 { Activity.walking } else { :waiting }; 2]
 }
 
 test "a top can be raised into the shaft of a bank that goes in the same rebuild" {
-  var layout = Layout(), roll = quiet_roll()
-  _ = layout.build(:local, pair)
-  _ = layout.build(:local, Footprint { ..pair, bottom: 21, top: 30 })
-  roll.rebuild(layout.banks)
+  var roll = quiet_roll()
+  roll.rebuild(with_banks([pair, Footprint { ..pair, bottom: 21, top: 30 }]).banks)
   _ = roll.hail(at_pair(1, going_up), 60)
-  roll.rebuild(banks_on(Footprint { ..pair, top: 25 }))
+  roll.rebuild(with_banks([Footprint { ..pair, top: 25 }]).banks)
   expect roll.lifts.map(lift => (lift.bank.footprint.top, lift.waiting.size)) == [(25, 1), (25, 0)]
 }

@@ -3,13 +3,10 @@ import ./bank { Bank, Footprint }
 import ./blueprints { Blueprint }
 import ./car { Kind }
 import ./lift { Booking, Lift }
+import ./samples { first_day, run_until, sky_lobbies_at_nine, with_banks }
 import ./score { FloorScore, Mean }
 import ./tower { Bay, Floor }
 import ./tinkering { edit_at_random, move_top, tinker }
-
-fn run_until(edit traffic: Traffic, time: Time) {
-  while traffic.now() < time { traffic.tick() }
-}
 
 // That the census agrees with the cars is proved too. That people are where it says is only tested.
 fn audit(traffic: Traffic) {
@@ -50,16 +47,13 @@ fn expect_everyone_home(traffic: Traffic) {
   expect traffic.roll.census.entered == traffic.roll.census.left
 }
 
-fn one_slow_car() -> Layout {
-  var layout = Layout()
-  _ = layout.build(:local, Footprint { left: 30, right: 30, bottom: street, top: 60 })
-  layout
-}
+// One car can't cope with so many floors.
+const long_shaft = Footprint { left: 30, right: 30, bottom: street, top: 60 }
 
 test "in each furnished tower, everyone who has a desk gets to it and gets home again" {
   set_time_limit(120s)
   layout = each(Blueprint.sky_lobbies, Blueprint.relay, Blueprint.direct).layout()
-  var traffic = Traffic.new(layout, 5 * hour)
+  var traffic = first_day(layout)
   run_audited(edit traffic, day + hour)
 
   expect_everyone_home(traffic)
@@ -78,7 +72,7 @@ test "each blueprint's first day has its known waits and journeys, to the second
     (Blueprint.relay, (67, 249), (13_025_820, 23_712_007)),
     (Blueprint.direct, (89, 172), (5_601_089, 10_524_782)),
   )
-  var traffic = Traffic.new(blueprint.layout(), 5 * hour)
+  var traffic = first_day(blueprint.layout())
   run_until(edit traffic, day)
 
   score = traffic.past_days[0]
@@ -88,7 +82,7 @@ test "each blueprint's first day has its known waits and journeys, to the second
 
 test "there's a morning rush, a lunch and an evening rush, with lulls between them" {
   set_time_limit(120s)
-  var traffic = Traffic.new(Blueprint.sky_lobbies.layout(), 5 * hour), riding = List<Int>()
+  var traffic = first_day(Blueprint.sky_lobbies.layout()), riding = List<Int>()
   for minutes in [8 * 60 + 45, 11 * 60, 12 * 60 + 45, 15 * 60, 17 * 60 + 30] {
     run_until(edit traffic, minutes * minute)
     riding.push(traffic.roll.census.count(:riding))
@@ -99,9 +93,8 @@ test "there's a morning rush, a lunch and an evening rush, with lulls between th
 }
 
 test "a wait runs from the call to boarding, and a journey to the last floor" {
-  var layout = Layout()
-  _ = layout.build(:local, Footprint { left: 30, right: 30, bottom: street, top: 9 })
-  var traffic = Traffic.new(layout, 5 * hour), waiting = 0, riding = 0
+  layout = with_banks([Footprint { left: 30, right: 30, bottom: street, top: 9 }])
+  var traffic = first_day(layout), waiting = 0, riding = 0
   while traffic.today.journeys.count < 5
       or traffic.roll.census.count(:waiting) + traffic.roll.census.count(:riding) > 0 {
     traffic.tick()
@@ -115,9 +108,8 @@ test "a wait runs from the call to boarding, and a journey to the last floor" {
 
 test "each journey and each giving up counts to the floor of the worker's desk, wherever it ends" {
   set_time_limit(120s)
-  var layout = Layout()
-  _ = layout.build(:local, Footprint { left: 30, right: 30, bottom: street, top: 14 })
-  var traffic = Traffic.new(layout, 5 * hour), floors = List.filled(tower.levels, FloorScore {})
+  layout = with_banks([Footprint { left: 30, right: 30, bottom: street, top: 14 }])
+  var traffic = first_day(layout), floors = List.filled(tower.levels, FloorScore {})
 
   // This watches the census, and not the score. With one car, each journey is a single ride.
   var called_at = Map<WorkerId, Time>(), quitters = Set<WorkerId>()
@@ -153,14 +145,14 @@ test "each journey and each giving up counts to the floor of the worker's desk, 
 
 test "people come back the next day" {
   set_time_limit(120s)
-  var traffic = Traffic.new(one_slow_car(), 5 * hour)
+  var traffic = first_day(with_banks([long_shaft]))
   run_until(edit traffic, day + 10 * hour)
   expect traffic.today.date == 1 and traffic.roll.census.count(:at_desk) > 500
 }
 
 test "when one car can't cope, people give up, and still all get home" {
   set_time_limit(120s)
-  var traffic = Traffic.new(one_slow_car(), 5 * hour)
+  var traffic = first_day(with_banks([long_shaft]))
   run_audited(edit traffic, day + hour)
   expect traffic.past_days[0].gave_up > 5000
   expect_everyone_home(traffic)
@@ -168,9 +160,8 @@ test "when one car can't cope, people give up, and still all get home" {
 
 test "later calls can stretch a wait past twenty minutes, and nobody leaves the queue" {
   set_time_limit(120s)
-  var layout = Layout()
-  _ = layout.build(:local, Footprint { left: 29, right: 34, bottom: street, top: 200 })
-  var traffic = Traffic.new(layout, 5 * hour), overdue = Set<WorkerId>(), stayed = 0
+  layout = with_banks([Footprint { left: 29, right: 34, bottom: street, top: 200 }])
+  var traffic = first_day(layout), overdue = Set<WorkerId>(), stayed = 0
   while traffic.now() < 10 * hour {
     traffic.tick()
     for id in overdue {
@@ -190,8 +181,7 @@ test "later calls can stretch a wait past twenty minutes, and nobody leaves the 
 
 test "if every shaft is demolished in the rush, people leave by the stairs" {
   set_time_limit(120s)
-  var traffic = Traffic.new(Blueprint.sky_lobbies.layout(), 5 * hour)
-  run_until(edit traffic, 9 * hour)
+  var traffic = sky_lobbies_at_nine()
   traffic.rebuild(Layout())
   audit(traffic)
 
@@ -217,8 +207,7 @@ test "a new shaft brings in those it reaches, and sends home those whose desks i
 
 test "a desk that's taken and given back in one second doesn't bring lunch forward" {
   layout = Blueprint.sky_lobbies.layout()
-  var traffic = Traffic.new(layout, 5 * hour), with_lobby = copy layout
-  run_until(edit traffic, 9 * hour)
+  var traffic = sky_lobbies_at_nine(), with_lobby = copy layout
   with_lobby.set_lobby(10, true)
   traffic.rebuild(with_lobby)
   traffic.rebuild(layout)
@@ -233,7 +222,7 @@ fn bookings_at(traffic: Traffic, number: Size) -> List<Booking> {
 }
 
 test "a bank whose doors are closed honors its bookings, and takes no new ones" {
-  var layout = Blueprint.sky_lobbies.layout(), traffic = Traffic.new(layout, 5 * hour)
+  var layout = Blueprint.sky_lobbies.layout(), traffic = first_day(layout)
   run_until(edit traffic, 8 * hour + 50 * minute)
   expect layout.bank(3)?.name() == "Local D"
   booked = bookings_at(traffic, 3)
@@ -258,16 +247,15 @@ test "a bank whose doors are closed honors its bookings, and takes no new ones" 
 }
 
 test "a bank keeps its record of waits, unless it's replaced" {
-  var traffic = Traffic.new(Blueprint.sky_lobbies.layout(), 5 * hour)
+  var traffic = first_day(Blueprint.sky_lobbies.layout())
   run_until(edit traffic, 8 * hour)
   traffic.rebuild(Blueprint.relay.layout())
   expect traffic.today.waits_at(0).count == 0 and traffic.today.waits_at(3).count > 100
 }
 
 test "a bank elsewhere with the same letter and floors doesn't get an old one's record" {
-  var layout = Layout()
-  _ = layout.build(:local, Footprint { left: 40, right: 40, bottom: street, top: 25 })
-  var traffic = Traffic.new(layout, 5 * hour)
+  layout = with_banks([Footprint { left: 40, right: 40, bottom: street, top: 25 }])
+  var traffic = first_day(layout)
   run_until(edit traffic, 8 * hour)
   expect traffic.today.waits_at(0).count > 100
 
@@ -313,7 +301,7 @@ test "a local keeps its record just when it still has one of its shafts, whateve
 test "however the tower is rebuilt under them, everyone gets home" {
   set_time_limit(300s)
   var dice = random.new(each(0..12)), layout = Blueprint.sky_lobbies.layout()
-  var traffic = Traffic.new(layout, 5 * hour)
+  var traffic = first_day(layout)
   for half_hour in 16..38 {
     run_audited(edit traffic, half_hour * 30 * minute)
     edit_at_random(edit layout, edit dice)
@@ -328,7 +316,7 @@ test "however the tower is rebuilt under them, everyone gets home" {
 test "bursts of changes at any hour lose nobody, and leave nobody at a desk that's gone" {
   set_time_limit(300s)
   var dice = random.new(each(0..8)), layout = Blueprint.sky_lobbies.layout(), previous = Layout()
-  var traffic = Traffic.new(layout, 5 * hour)
+  var traffic = first_day(layout)
   while traffic.now() < day + hour {
     // Some changes come while the cars that the last one demolished are still emptying.
     for _ in 0..=dice.below(4) {
@@ -383,15 +371,9 @@ fn run_timed(edit traffic: Traffic, edit stopwatch: Stopwatch, until: Time) {
 const left_wall = Footprint { left: 0, right: 2, bottom: street, top: 20 }
 const right_wall = Footprint { left: 61, right: 63, bottom: street, top: 20 }
 
-fn locals_on(footprints: [Footprint]) -> Layout {
-  var layout = Layout()
-  for footprint in footprints { _ = layout.build(:local, footprint) }
-  layout
-}
-
 test "with a local at each wall, nobody boards sooner than they could have crossed the floor" {
   set_time_limit(120s)
-  var traffic = Traffic.new(locals_on([left_wall, right_wall]), 5 * hour), stopwatch = Stopwatch {}
+  var traffic = first_day(with_banks([left_wall, right_wall])), stopwatch = Stopwatch {}
   run_timed(edit traffic, edit stopwatch, day)
   expect stopwatch.too_soon == 0
 
@@ -401,7 +383,7 @@ test "with a local at each wall, nobody boards sooner than they could have cross
     expect score.waits_at(number).count * 100 >= score.waits.count * 40
   }
 
-  var central = Traffic.new(locals_on([Footprint { ..left_wall, left: 29, right: 34 }]), 5 * hour)
+  var central = first_day(with_banks([Footprint { ..left_wall, left: 29, right: 34 }]))
   run_until(edit central, day)
   expect central.past_days[0].journeys.seconds() == 41 and (score.journeys.seconds() else 0) > 41
 }
@@ -422,7 +404,7 @@ fn rivals(edit dice: Rng) -> Layout {
 test "wherever banks stand, and however they're rebuilt, nobody boards before they could walk there" {
   set_time_limit(300s)
   var dice = random.new(each(0..12)), layout = rivals(edit dice), previous = rivals(edit dice)
-  var traffic = Traffic.new(layout, 5 * hour), stopwatch = Stopwatch {}
+  var traffic = first_day(layout), stopwatch = Stopwatch {}
   while traffic.now() < 19 * hour {
     run_timed(edit traffic, edit stopwatch, traffic.now() + 1 + dice.below(hour))
     if dice.below(2) == 0 { layout = rivals(edit dice) }
@@ -446,11 +428,11 @@ fn bound_for_a_bank(traffic: Traffic) -> List<WorkerId> {
 
 test "riders call at the bank that they set out for, though another has become the better one" {
   set_time_limit(120s)
-  layout = locals_on([
+  layout = with_banks([
     Footprint { ..left_wall, left: 26, right: 28 },
     Footprint { ..left_wall, left: 31, right: 33 },
   ])
-  var traffic = Traffic.new(layout, 5 * hour), regrets = 0
+  var traffic = first_day(layout), regrets = 0
   run_until(edit traffic, 8 * hour + 30 * minute)
   while traffic.now() < 8 * hour + 45 * minute {
     arriving = bound_for_a_bank(traffic)
@@ -479,7 +461,7 @@ fn bank_before(traffic: Traffic, id: WorkerId) -> read Bank? {
 // Rebuilds in the rush, and follows those who were on their way to Local B to their desks. Returns
 // the banks at which they made their first calls.
 fn calls_after_rebuild(before: Layout, after: Layout) -> List<Text> {
-  var traffic = Traffic.new(before, 5 * hour), names = Set<Text>()
+  var traffic = first_day(before), names = Set<Text>()
   run_until(edit traffic, 8 * hour + 30 * minute)
   walkers = bound_for_a_bank(traffic)
     .filter(id => bank_before(traffic, id)?.number == 1 and after.has_office(tower.office_of(id)))
@@ -501,7 +483,7 @@ fn calls_after_rebuild(before: Layout, after: Layout) -> List<Text> {
 }
 
 test "riders whose bank is demolished go on to call at another, and reach their desks" {
-  expect calls_after_rebuild(locals_on([left_wall, right_wall]), locals_on([left_wall]))
+  expect calls_after_rebuild(with_banks([left_wall, right_wall]), with_banks([left_wall]))
     == ["Local A"]
 }
 
@@ -509,7 +491,7 @@ type Mishap = nothing | widened | narrowed | doors_closed | letter_moved
 
 test "riders choose again only if a rebuild rules out their call" {
   set_time_limit(120s)
-  before = locals_on([left_wall, Footprint { ..right_wall, left: 59, right: 61 }])
+  before = with_banks([left_wall, Footprint { ..right_wall, left: 59, right: 61 }])
 
   // Whoever chooses again prefers Local C, an empty new bank that's next to where they are.
   var after = copy before
@@ -531,9 +513,10 @@ test "riders choose again only if a rebuild rules out their call" {
 }
 
 test "nobody calls for a lobby that has gone, or that no longer leads to their floor" {
-  var layout = locals_on([Footprint { ..left_wall, top: 2 }, Footprint { ..right_wall, bottom: 2 }])
+  var layout =
+    with_banks([Footprint { ..left_wall, top: 2 }, Footprint { ..right_wall, bottom: 2 }])
   layout.set_lobby(2, true)
-  var traffic = Traffic.new(layout, 5 * hour)
+  var traffic = first_day(layout)
   run_until(edit traffic, 8 * hour + 30 * minute)
   walkers = bound_for_a_bank(traffic)
     .filter(id => traffic.workers[id].at.floor == street and traffic.workers[id].goal.floor > 2)
@@ -551,12 +534,6 @@ test "nobody calls for a lobby that has gone, or that no longer leads to their f
 // ## Moving a top
 
 const local_h = 7
-
-fn sky_lobbies_at_nine() -> Traffic {
-  var traffic = Traffic.new(Blueprint.sky_lobbies.layout(), 5 * hour)
-  run_until(edit traffic, 9 * hour)
-  traffic
-}
 
 fn with_top_moved(take traffic: Traffic, number: Size, floors: Int) -> Traffic {
   var layout = copy traffic.building.layout
@@ -617,7 +594,7 @@ test "an express with another top is another bank, and so is a local with anothe
   layout.set_doors(layout.build(kind, left_wall), bank.doors_where(_ => true))
   if kind == :local { _ = other.build(kind, right_wall) }
   _ = other.build(kind, Footprint { ..left_wall, top: 21 })
-  var traffic = Traffic.new(layout, 5 * hour)
+  var traffic = first_day(layout)
   run_until(edit traffic, 8 * hour + 30 * minute)
   expect traffic.today.waits_at(0).count > 0
 
@@ -630,8 +607,8 @@ test "an express with another top is another bank, and so is a local with anothe
 test "however tops are moved, riders get out where they asked, and none boards too soon or is lost" {
   set_time_limit(300s)
   var dice = random.new(each(0..6))
-  var layout = locals_on([5, 20, 35, 50].map(left => Footprint { ..left_wall, left, right: left }))
-  var traffic = Traffic.new(layout, 5 * hour), stopwatch = Stopwatch {}
+  var layout = with_banks([5, 20, 35, 50].map(left => Footprint { ..left_wall, left, right: left }))
+  var traffic = first_day(layout), stopwatch = Stopwatch {}
   run_timed(edit traffic, edit stopwatch, 8 * hour)
   while traffic.now() < 19 * hour {
     var aboard = traffic.roll.lifts.flat_map(lift => lift.car.aboard)

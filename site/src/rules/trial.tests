@@ -1,23 +1,6 @@
-import ./bank { Footprint }
 import ./blueprints { Blueprint }
 import ./outcome { Figures }
-import ./tower { Column, Floor }
-
-pub fn outcome_of(layout: Layout, stride: Size = day) -> Outcome {
-  var trial = Trial.new(layout)
-  loop {
-    if trial.advance(stride) is :over(outcome) { return outcome }
-  }
-}
-
-pub fn with_two_car_local(blueprint: Blueprint, left: Column, bottom: Floor, top: Floor) -> Layout {
-  var layout = blueprint.layout()
-  _ = layout.build(:local, Footprint { left, right: left + 1, bottom, top }) catch _ {
-    panic("there's no room")
-  }
-
-  layout
-}
+import ./samples { outcome_of, with_two_car_local }
 
 fn time(minutes: Int, seconds: Int) -> Int? { minutes * 60 + seconds }
 
