@@ -15,9 +15,7 @@ import ./picture/tints
 import ./rules/blueprints { Blueprint }
 import ./rules/tower { Bay }
 import ./rules/samples { with_two_car_local }
-import ./visitor {
-  choose_blueprint, drag, middle_of, on_screen, open_page, picture, point_at, whole_view,
-}
+import ./visitor { choose_blueprint, click_at, drag, middle_of, open_page, picture, whole_view }
 import ./world { World }
 
 with test_tabs
@@ -25,7 +23,7 @@ with test_tabs
 fn opening_world() -> World { World.new(Blueprint.sky_lobbies.layout()) }
 
 fn open_paused(has_gpu: Bool = true) -> BrowserTab {
-  tab = open_page(has_gpu)
+  tab = open_page(has_gpu: has_gpu)
   tab.click("Pause")
   tab
 }
@@ -38,11 +36,11 @@ fn draw_opening(tab: BrowserTab) {
 }
 
 fn color_in(tab: BrowserTab, camera: Camera, point: Vec2) -> TestColor {
-  (x, y) = on_screen(camera, point)
+  (x, y) = camera.pixel_of(point)
   tab.color_at(picture, x, y)
 }
 
-fn color_of(tab: BrowserTab, point: Vec2) -> TestColor { color_in(tab, whole_view(), point) }
+fn color_of(tab: BrowserTab, point: Vec2) -> TestColor { color_in(tab, whole_view(tab), point) }
 
 fn brightness(color: TestColor) -> Int { color.r + color.g + color.b }
 
@@ -112,7 +110,7 @@ fn expect_cars(tab: BrowserTab, world: World) {
 }
 
 fn expect_weave(tab: BrowserTab, world: World) {
-  shape = Banner { reach: whole_view().horizon_end() }
+  shape = Banner { reach: whole_view(tab).horizon_end() }
   now = world.loom.now(0)
 
   // The thread of a flight to the very top is mint, and there's nothing above it.
@@ -151,13 +149,11 @@ fn expect_coat(seen: TestColor, figure: Figure) {
 test "the close-up shows the street's hall, and zooming in shows each person in their floor's color" {
   set_time_limit(300s)
   (tab, world) = (open_paused(), opening_world())
-  point_at(tab, middle_of(29, 0))
-  tab.pointer_down()
-  tab.pointer_up()
+  click_at(tab, middle_of(29, 0))
   tab.click("Zoom in here")
   draw_opening(tab)
 
-  var camera = whole_view()
+  var camera = whole_view(tab)
   camera.look_at(vec2(middle_of(29, 0).x, -9), 26.0)
   people = lone_figures(world)
   expect people.size >= 6
@@ -186,7 +182,7 @@ test "zoomed in, there's a floor under the feet of those who are crossing a shaf
   for _ in 0..4 { tab.press("+") }
   draw_opening(tab)
 
-  var camera = whole_view()
+  var camera = whole_view(tab)
   for _ in 0..4 {
     camera.zoom_by_key(Motion { x: 500.0, y: 369.0, scale: 2.0 })
   }

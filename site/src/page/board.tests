@@ -2,16 +2,14 @@ import json
 import random
 import test_tabs { BrowserTab, css, wait }
 import ../rules/samples { with_lobby }
-import ../visitor { choose_blueprint, click_at, drag, figures, let_go, middle_of, open_without_gpu }
+import ../visitor { choose_blueprint, click_at, draw_local, figures, middle_of, open_page }
 
 with test_tabs
 
 test "a design that's swapped for a blueprint can be had back after a reload" {
   set_time_limit(120s)
-  tab = open_without_gpu()
-  tab.click("Local")
-  drag(tab, middle_of(5, 0), middle_of(5, 20))
-  let_go(tab)
+  tab = open_page()
+  draw_local(tab, middle_of(5, 0), middle_of(5, 20))
   choose_blueprint(tab, "Relay")
   tab.reload()
   wait(300ms)
@@ -34,7 +32,7 @@ fn menu_titles(tab: BrowserTab) -> List<Text> {
 test "whatever the menu replaces can be chosen from it again, and is listed once" {
   set_time_limit(300s)
   var dice = random.new(each(0..2)), replaced = List<Text?>()
-  tab = open_without_gpu()
+  tab = open_page()
   choose_blueprint(tab, "Relay")
   for _ in 0..6 {
     if dice.below(4) > 0 {
@@ -62,7 +60,7 @@ test "whatever the menu replaces can be chosen from it again, and is listed once
 
 test "an undo doesn't hand the card, and the Delete key, to a bank that wasn't picked" {
   set_time_limit(120s)
-  tab = open_without_gpu()
+  tab = open_page()
   choose_blueprint(tab, "No transfers")
   click_at(tab, middle_of(9, 10))
   tab.click("Add a car")
@@ -77,7 +75,7 @@ test "an undo doesn't hand the card, and the Delete key, to a bank that wasn't p
 }
 
 fn open_with_saved(key: Str, text: Str) -> BrowserTab {
-  tab = open_without_gpu()
+  tab = open_page()
   tab.store(:local, key, text)
   tab.reload()
   wait(300ms)
@@ -89,7 +87,7 @@ const unreadable_tower =
 
 test "a saved tower that can't be read gives way to the first blueprint, and the page says so" {
   set_time_limit(120s)
-  expect not open_without_gpu().is_visible(unreadable_tower)
+  expect not open_page().is_visible(unreadable_tower)
 
   tab = open_with_saved("layout", "\{")
   expect figures(tab, "Desks") == ["30,820", "0", "9,180"]

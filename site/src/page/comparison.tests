@@ -1,5 +1,5 @@
 import test_tabs { BrowserTab, becomes_true, css, role, wait }
-import ../visitor { click_at, figures, middle_of, open_without_gpu }
+import ../visitor { click_at, figures, middle_of, open_page }
 
 with test_tabs
 
@@ -29,7 +29,7 @@ pub const untried = "… | … | … | … | … | …"
 
 test "on a first visit, Compare tries the present tower first, and comes to show every blueprint" {
   set_time_limit(300s)
-  tab = open_without_gpu()
+  tab = open_page()
   tab.click("Compare")
   wait(300ms)
   expect tab.is_visible("On trial: the present tower")
@@ -54,7 +54,7 @@ test "on a first visit, Compare tries the present tower first, and comes to show
 
 test "trials leave the tower that's being watched as it was" {
   set_time_limit(300s)
-  tab = open_without_gpu()
+  tab = open_page()
   tab.click("120×")
   expect becomes_true(30s, () => tab.texts(role(:timer)) == ["9:00"])
   tab.click("Pause")
@@ -72,7 +72,7 @@ test "trials leave the tower that's being watched as it was" {
 
 test "opening a row sets the present layout aside, and can be undone" {
   set_time_limit(120s)
-  tab = open_without_gpu()
+  tab = open_page()
   tab.click("Lobby")
   click_at(tab, middle_of(22, 10))
   edited = figures(tab, "Desks")
@@ -90,7 +90,7 @@ test "opening a row sets the present layout aside, and can be undone" {
 
 test "a row shows its five worst floors, by keyboard or on a phone, once its trial is over" {
   set_time_limit(300s)
-  tab = open_without_gpu()
+  tab = open_page()
   tab.click("Compare")
   expect tab.is_disabled("Worst floors of Empty shell")
   finish_trials(tab)
@@ -111,7 +111,7 @@ test "a row shows its five worst floors, by keyboard or on a phone, once its tri
 
 test "the trials go on after Compare is closed, with their progress on the page" {
   set_time_limit(300s)
-  tab = open_without_gpu()
+  tab = open_page()
   tab.click("Compare")
   tab.click("Back to the tower")
   wait(500ms)

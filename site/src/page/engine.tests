@@ -1,12 +1,14 @@
 import test_tabs { becomes_true, css, role, wait }
-import ../visitor { choose_blueprint, figures, middle_of, number_in, open_without_gpu, point_at }
+import ../visitor {
+  choose_blueprint, figures, middle_of, number_in, open_on_phone, open_page, point_at,
+}
 import ./tools { Tool }
 
 with test_tabs
 
 test "the clock runs at the chosen speed, pauses and skips" {
   set_time_limit(120s)
-  tab = open_without_gpu()
+  tab = open_page()
   expect tab.texts(role(:timer)) == ["8:25"] and tab.has_text(css(".clock"), "Morning rush")
   tab.click("120×")
   wait(5s)
@@ -20,7 +22,7 @@ test "the clock runs at the chosen speed, pauses and skips" {
 }
 
 test "the close-up steps through the lobbies, follows someone, and describes what's pointed at" {
-  tab = open_without_gpu()
+  tab = open_page()
   title = css(".lens strong")
   var seen = List<Text>()
   for _ in 0..5 {
@@ -41,7 +43,7 @@ test "the close-up steps through the lobbies, follows someone, and describes wha
 
 test "the report lists each day and each bank, and leads to a bank's card" {
   set_time_limit(300s)
-  tab = open_without_gpu()
+  tab = open_page()
   for rush in ["lunch", "evening rush", "morning rush"] { tab.click("Skip to {rush}") }
   expect becomes_true(
     40s,
@@ -60,7 +62,7 @@ test "the report lists each day and each bank, and leads to a bank's card" {
 
 test "a replay runs the first morning again, in the tower as it now is" {
   set_time_limit(120s)
-  tab = open_without_gpu()
+  tab = open_page()
   at_first = figures(tab, "Whereabouts")
   choose_blueprint(tab, "Empty shell")
   expect number_in(figures(tab, "Whereabouts")[4]) > 8000
@@ -77,7 +79,7 @@ test "a replay runs the first morning again, in the tower as it now is" {
 
 test "a blueprint that's tried and undone while paused sends nobody to lunch, or home" {
   set_time_limit(120s)
-  tab = open_without_gpu()
+  tab = open_page()
   tab.click("Pause")
   choose_blueprint(tab, "No transfers")
   tab.click("Undo")
@@ -90,13 +92,13 @@ test "a blueprint that's tried and undone while paused sends nobody to lunch, or
 }
 
 test "a browser without WebGPU is told so" {
-  tab = open_without_gpu()
+  tab = open_page()
   expect tab.is_visible("This page needs WebGPU.")
 }
 
 test "clicking about at random breaks nothing" {
   set_time_limit(300s)
-  tab = open_without_gpu()
+  tab = open_page()
   for _ in 0..6 {
     tab.run_random_steps(10)
     wait(300ms)
@@ -107,7 +109,7 @@ test "clicking about at random breaks nothing" {
 
 test "the help and the report open at their beginnings, in a window that's too short for them" {
   set_time_limit(120s)
-  tab = open_without_gpu()
+  tab = open_page()
   tab.resize(each(1000, 390), 420)
   for (button, sheet) in [("Help", ".help"), ("Report", ".report")] {
     tab.click(button)
@@ -121,8 +123,7 @@ test "the help and the report open at their beginnings, in a window that's too s
 
 test "the ledger's last line is inside a window of 1280 by 720" {
   set_time_limit(120s)
-  tab = open_without_gpu()
-  tab.resize(1280, 720)
+  tab = open_page(1280, 720)
   line = tab.bounding_box(css(".panel .paired > :last-child"))
   expect tab.texts(css(".panel .paired > :last-child dt")) == ["In cafés"]
   expect line.y + line.height <= 720.0
@@ -130,7 +131,7 @@ test "the ledger's last line is inside a window of 1280 by 720" {
 
 test "with any tool, a window that's 720 high or more shows all of the panel without scrolling" {
   set_time_limit(300s)
-  tab = open_without_gpu()
+  tab = open_page()
 
   // In the evening, the figures are at their longest.
   for rush in ["lunch", "evening rush"] { tab.click("Skip to {rush}") }
@@ -153,7 +154,7 @@ test "with any tool, a window that's 720 high or more shows all of the panel wit
 
 test "a phone shows the desks in reach on the opening page, clear of the controls" {
   set_time_limit(120s)
-  tab = visitor.open_on_phone()
+  tab = open_on_phone()
   expect tab.texts(css(".reach")) == ["30,820 desks in reach"]
   line = tab.bounding_box(css(".reach"))
   for part in [".clock", ".lens", ".toolbox"] {

@@ -1,8 +1,7 @@
 import json
 import test_tabs { BrowserTab, becomes_true, css, role, wait }
 import ../rules/samples { with_two_car_local }
-import ../visitor { drag, let_go, middle_of, open_on_phone, open_without_gpu, picture, point_at }
-import ./camera { Camera }
+import ../visitor { drag, let_go, middle_of, open_on_phone, open_page, point_at, tap_at }
 import ./comparison { figures_of, finish_trials }
 
 with test_tabs
@@ -14,7 +13,7 @@ fn note_at(tab: BrowserTab, floor: Int) -> Text {
 
 test "at noon on day 2, a change clears the floors' figures, and they come back for the new tower" {
   set_time_limit(300s)
-  tab = open_without_gpu()
+  tab = open_page()
   tab.click("Pause")
   for rush in ["lunch", "evening rush", "morning rush", "lunch"] { tab.click("Skip to {rush}") }
   wait(45s)
@@ -49,7 +48,7 @@ test "at noon on day 2, a change clears the floors' figures, and they come back 
 
 test "a trial that's overtaken by a change doesn't lend its figures to the new tower" {
   set_time_limit(120s)
-  tab = open_without_gpu()
+  tab = open_page()
   tab.click("Local")
   tab.click("Color floors")
   wait(500ms)
@@ -70,9 +69,7 @@ test "a floor's figures can be had by a tap on a phone, or with the keyboard's m
   tab.store(:local, "layout", json.encode(with_two_car_local(:empty, 30, 0, 40)))
   tab.tap("Color floors")
   finish_trials(tab)
-  (x, y) = Camera.new(390, 844).pixel_of(middle_of(10, 17))
-  tab.finger_down(picture, x, y)
-  tab.finger_up()
+  tap_at(tab, middle_of(10, 17))
   wait(300ms)
   expect tab.texts(css(".price")) == ["Floor 17: mean journey 14m 35s, and 203 gave up"]
   expect not tab.bounding_box(css(".price")).overlaps(tab.bounding_box(css(".color-key")))

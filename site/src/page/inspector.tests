@@ -6,8 +6,8 @@ import ../rules/blueprints { Blueprint }
 import ../rules/layout { Layout }
 import ../rules/samples { with_two_car_local }
 import ../visitor {
-  choose_blueprint, click_at, drag, figures, let_go, middle_of, open_on_phone, open_page,
-  open_window, open_without_gpu, picture, pixel_of, tap_at,
+  choose_blueprint, click_at, click_pixel, draw_local, figures, middle_of, open_card, open_on_phone,
+  open_page, picture, swipe, tap_pixel,
 }
 import ./comparison { compare, figures_of, names, raised_f }
 import ./naming { keep_as }
@@ -17,23 +17,12 @@ with test_tabs
 const raise = "Raise the top"
 const lower = "Lower the top"
 
-fn open_card(tab: BrowserTab, name: Str) {
-  tab.click("Report")
-  tab.click(name)
-}
-
 // The open card's title and its top floor.
 fn card(tab: BrowserTab) -> List<Text> { tab.texts(css(".inspector h2, .inspector .top output")) }
 
 fn press(tab: BrowserTab, button: Str) {
   tab.click(button)
   wait(300ms)
-}
-
-fn draw_local(tab: BrowserTab, left: Int, right: Int, top: Int) {
-  tab.click("Local")
-  drag(tab, middle_of(left, 0), middle_of(right, top))
-  let_go(tab)
 }
 
 fn trial_figures(tab: BrowserTab) -> Text {
@@ -46,7 +35,7 @@ fn trial_figures(tab: BrowserTab) -> Text {
 
 test "Local H keeps its card and its record when it's raised at 9:00, and through Undo and Redo" {
   set_time_limit(300s)
-  tab = open_without_gpu()
+  tab = open_page()
   tab.click("120×")
   expect becomes_true(30s, () => tab.texts(role(:timer)) == ["9:00"])
   press(tab, "Pause")
@@ -95,7 +84,7 @@ test "handing floor 125 from Local H to Local I cuts the longest wait, and two U
 
 test "a top can't be raised into another bank or past the roof, and an express's can't be moved" {
   set_time_limit(120s)
-  tab = open_without_gpu()
+  tab = open_page()
   for name in ["Local E", "Local K"] {
     open_card(tab, name)
     expect tab.is_disabled(raise) and not tab.is_disabled(lower)
@@ -113,9 +102,9 @@ test "a top can't be raised into another bank or past the roof, and an express's
 
 test "a top can't be raised past a setback, or lowered to the bank's bottom floor" {
   set_time_limit(120s)
-  tab = open_without_gpu()
+  tab = open_page()
   choose_blueprint(tab, "Empty shell")
-  draw_local(tab, 0, 1, 25)
+  draw_local(tab, middle_of(0, 0), middle_of(1, 25))
   expect card(tab) == ["Local A", "Top floor 25"]
   expect tab.is_disabled(raise) and not tab.is_disabled(lower)
 
@@ -127,9 +116,9 @@ test "a top can't be raised past a setback, or lowered to the bank's bottom floo
 
 test "a local that's raised to 40 is the one that's drawn to 40, in its trial and after a reload" {
   set_time_limit(120s)
-  tab = open_without_gpu()
+  tab = open_page()
   choose_blueprint(tab, "Empty shell")
-  draw_local(tab, 30, 31, 39)
+  draw_local(tab, middle_of(30, 0), middle_of(31, 39))
   tab.click(raise)
   expect trial_figures(tab).starts_with("3,137 | 7,185 | ")
   expect tab.stored(:local, "layout") == json.encode(with_two_car_local(:empty, 30, 0, 40))
@@ -142,15 +131,13 @@ test "a local that's raised to 40 is the one that's drawn to 40, in its trial an
 fn redraw_local(tab: BrowserTab, name: Str, shafts: Footprint) {
   open_card(tab, name)
   tab.click("Demolish {name}")
-  tab.click("Local")
-  drag(tab, middle_of(shafts.left, shafts.bottom), middle_of(shafts.right, shafts.top))
-  let_go(tab)
+  draw_local(tab, middle_of(shafts.left, shafts.bottom), middle_of(shafts.right, shafts.top))
   expect card(tab) == [name, "Top floor {shafts.top}"]
 }
 
 test "Local F is one design with one trial, whether it's raised to 76 or drawn again" {
   set_time_limit(300s)
-  tab = open_without_gpu()
+  tab = open_page()
   open_card(tab, "Local F")
   for button in [raise, "Every floor", "Compare"] { tab.click(button) }
   keep_as(tab, "Raised")
@@ -167,7 +154,7 @@ test "Local F is one design with one trial, whether it's raised to 76 or drawn a
 
 test "Local J has one trial, whether it's raised to 176 or drawn again" {
   set_time_limit(120s)
-  tab = open_without_gpu()
+  tab = open_page()
   if each(true, false) {
     open_card(tab, "Local J")
     for button in [raise, "Every floor"] { tab.click(button) }
@@ -180,7 +167,7 @@ test "Local J has one trial, whether it's raised to 176 or drawn again" {
 }
 
 test "pressing the pattern that's already lit changes nothing" {
-  tab = open_without_gpu()
+  tab = open_page()
   open_card(tab, "Express C")
   tab.click("Lobbies only")
   expect tab.is_disabled("Undo")
@@ -188,9 +175,9 @@ test "pressing the pattern that's already lit changes nothing" {
 
 test "a local that stops at odd floors also stops at the even one that it's raised to" {
   set_time_limit(120s)
-  tab = open_without_gpu()
+  tab = open_page()
   choose_blueprint(tab, "Empty shell")
-  draw_local(tab, 30, 30, 9)
+  draw_local(tab, middle_of(30, 0), middle_of(30, 9))
   tab.click("Odd floors")
   press(tab, raise)
   expect figures(tab, "Selected bank")[0] == "street, 1, 3 … 9–10"
@@ -201,7 +188,7 @@ test "a local that stops at odd floors also stops at the even one that it's rais
 
 test "a top can be moved by keyboard, and the keys go on working when it can go no further" {
   set_time_limit(120s)
-  tab = open_without_gpu()
+  tab = open_page()
   open_card(tab, "Local E")
   tab.focus(lower)
   for key in ["enter", "space"] { tab.press(key) }
@@ -251,27 +238,15 @@ fn place_of(tab: BrowserTab, button: Str) -> (F64, F64) {
 
 // A person pauses between presses for longer than a double click.
 fn press_at(tab: BrowserTab, place: (F64, F64), is_touch: Bool) {
-  if is_touch {
-    tap_at(tab, place)
-  } else {
-    tab.point_at(css("body"), place.0, place.1)
-    tab.pointer_down()
-    tab.pointer_up()
-  }
-
+  if is_touch { tap_pixel(tab, place) } else { click_pixel(tab, place) }
   wait(600ms)
 }
 
 test "three presses in one place move a top by three floors, though a warning comes or goes" {
   set_time_limit(120s)
   (width, height, is_touch) = each((1280, 800, false), (390, 844, true))
-  tab = open_window(width, height, is_touch)
-  (from, to) = (pixel_of(tab, 8, 30), pixel_of(tab, 10, 50))
-  tab.click("Local")
-  tab.point_at(picture, from.0, from.1)
-  tab.pointer_down()
-  tab.point_at(picture, to.0, to.1)
-  let_go(tab)
+  tab = open_page(width, height, is_touch: is_touch)
+  draw_local(tab, middle_of(8, 30), middle_of(10, 50))
   (down, up) = (place_of(tab, lower), place_of(tab, raise))
 
   for _ in 0..3 { press_at(tab, down, is_touch) }
@@ -309,7 +284,7 @@ test "a card's buttons stay put, whatever becomes of its bank, and its words sta
   set_time_limit(300s)
   (width, height) = each((360, 640), (640, 360), (844, 390), (1280, 800))
   var dice = random.new(width)
-  tab = open_window(width, height, is_touch: each(false, true))
+  tab = open_page(width, height, is_touch: each(false, true))
   show_layout(tab, any_local(1, edit dice))
   open_card(tab, "Local A")
   tab.scroll_by(css(".inspector h2"), 0.0, 1000.0)
@@ -334,9 +309,7 @@ fn swipe_to(tab: BrowserTab, button: Str) {
     box = tab.bounding_box(role(:button, button))
     if sheet.y <= box.y and box.y + box.height <= bottom { return }
     (x, middle) = (sheet.x + sheet.width / 2.0, (sheet.y + bottom) / 2.0)
-    tab.finger_down(css("body"), x, middle)
-    tab.finger_move(css("body"), x, if box.y < sheet.y { middle + 75.0 } else { middle - 75.0 })
-    tab.finger_up()
+    swipe(tab, (x, middle), (x, if box.y < sheet.y { middle + 75.0 } else { middle - 75.0 }))
     wait(300ms)
   }
 
@@ -346,7 +319,7 @@ fn swipe_to(tab: BrowserTab, button: Str) {
 test "on a phone held sideways, a card scrolls to its last buttons, and Undo works beside it" {
   set_time_limit(120s)
   (width, height) = each((667, 375), (640, 360))
-  tab = open_window(width, height, is_touch: true)
+  tab = open_page(width, height, is_touch: true)
   open_card(tab, "Local H")
   swipe_to(tab, "Lower half")
   press_at(tab, place_of(tab, "Lower half"), is_touch: true)

@@ -1,7 +1,7 @@
 import random
 import test_tabs { BoundingBox, BrowserTab, css, wait }
 import ../rules/worker { wing_columns }
-import ../visitor { open_window, pixel_of, tap_at }
+import ../visitor { middle_of, open_page, tap_at }
 import ./camera { Camera, Patch }
 
 with test_tabs
@@ -27,11 +27,11 @@ fn patch_of(box: BoundingBox) -> Patch {
 test "on a tablet held upright, the close-up leaves the whole tower to be seen and tapped" {
   set_time_limit(120s)
   (width, height) = each((768, 1024), (820, 1180), (960, 1080))
-  tab = open_window(width, height, is_touch: true)
+  tab = open_page(width, height, is_touch: true)
   expect tab.texts(css(".lens strong")) == ["Street lobby"]
   expect floors_under(patch_of(tab.bounding_box(css(".lens"))), width, height) == []
   for (name, column, floor) in [("Express C", 37, 25), ("Local E", 45, 30)] {
-    tap_at(tab, pixel_of(tab, column, floor))
+    tap_at(tab, middle_of(column, floor))
     expect tab.texts(css(".inspector h2")) == [name]
   }
 }
@@ -41,7 +41,7 @@ test "in any window, the close-up and its key are in sight, and clear of the tow
   var dice = random.new(4)
   var windows: List<(Int, Int)> = [(360, 640), (360, 800), (390, 844), (450, 760)]
   for _ in 0..16 { windows.push((360 + dice.below(700), 640 + dice.below(800))) }
-  tab = open_window(390, 844, is_touch: each(false, true))
+  tab = open_page(390, 844, is_touch: each(false, true))
 
   // A worker's caption is the longest, and a trial adds to the key.
   for control in ["Pause", "Follow someone", "Color floors"] { tab.click(control) }

@@ -1,7 +1,7 @@
 import json
 import test_tabs { BrowserTab, css, wait }
 import ../rules/samples { with_lobby }
-import ../visitor { choose_blueprint, click_at, drag, let_go, middle_of, open_without_gpu }
+import ../visitor { choose_blueprint, click_at, draw_local, middle_of, open_page }
 import ./comparison { compare, figures_of, names }
 
 with test_tabs
@@ -20,10 +20,8 @@ fn answer(tab: BrowserTab, button: Str) { tab.click(css(".confirm-buttons button
 
 test "a kept design is tried, beats another, and has its figures after a replay and a reload" {
   set_time_limit(300s)
-  tab = open_without_gpu()
-  tab.click("Local")
-  drag(tab, middle_of(34, 0), middle_of(35, 200))
-  let_go(tab)
+  tab = open_page()
+  draw_local(tab, middle_of(34, 0), middle_of(35, 200))
   tab.click("Compare")
   keep_as(tab, " Spine ")
   expect names(tab)[5..] == ["Spine"]
@@ -46,7 +44,7 @@ test "a kept design is tried, beats another, and has its figures after a replay 
 
 test "a bad name is refused with its reason, whether keeping or renaming" {
   set_time_limit(120s)
-  tab = open_without_gpu()
+  tab = open_page()
   tab.click("Compare")
   for name in ["Spine", "Ribs 2"] { keep_as(tab, name) }
   for button in [css("button", text: "Keep"), "Rename Ribs 2"] {
@@ -73,7 +71,7 @@ test "a bad name is refused with its reason, whether keeping or renaming" {
 
 test "deleting an old design renames nothing, and frees its number" {
   set_time_limit(120s)
-  (tab, layouts) = (open_without_gpu(), [10, 20, 30].map(with_lobby))
+  (tab, layouts) = (open_page(), [10, 20, 30].map(with_lobby))
   tab.store(:local, "designs", json.encode(layouts))
   tab.click("Compare")
   tab.click("Delete Your design 2")
@@ -97,7 +95,7 @@ test "deleting an old design renames nothing, and frees its number" {
 
 test "editing the tower leaves a kept design alone, and deleting that leaves the tower" {
   set_time_limit(120s)
-  tab = open_without_gpu()
+  tab = open_page()
   tab.click("Lobby")
   click_at(tab, middle_of(22, 70))
   kept = tab.stored(:local, "layout")
@@ -116,7 +114,7 @@ test "editing the tower leaves a kept design alone, and deleting that leaves the
 
 test "two tabs can't take the same name, and neither loses the other's design" {
   set_time_limit(120s)
-  (one, other) = (open_without_gpu(), open_without_gpu())
+  (one, other) = (open_page(), open_page())
   for tab in [one, other] {
     tab.click("Compare")
     tab.click(css("button", text: "Keep"))
@@ -132,7 +130,7 @@ test "two tabs can't take the same name, and neither loses the other's design" {
 
 test "the keys can keep, rename and delete a design, and don't reach the tower meanwhile" {
   set_time_limit(120s)
-  tab = open_without_gpu()
+  tab = open_page()
   click_at(tab, middle_of(45, 30))
   tab.press_in("Compare", "enter")
   tab.press_in("Keep the present tower", "enter")

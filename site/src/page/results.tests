@@ -2,7 +2,7 @@ import test_tabs { BrowserTab, css, wait }
 import ../rules/bank { Bank, Footprint }
 import ../rules/blueprints { Blueprint }
 import ../rules/samples { outcome_of, with_lobby }
-import ../visitor { figures, open_without_gpu }
+import ../visitor { figures, open_page }
 import ./comparison { compare, figures_of, finish_trials, names, raised_f, sky_lobbies, untried }
 
 with test_tabs
@@ -16,7 +16,7 @@ fn reload_and_compare(tab: BrowserTab) {
 
 test "results outlast a reload, and one that's damaged is worked out again, at no design's cost" {
   set_time_limit(300s)
-  tab = open_without_gpu()
+  tab = open_page()
   tab.store(:local, "designs", json.encode([with_lobby(9)]))
   compare(tab)
   reload_and_compare(tab)
@@ -55,7 +55,7 @@ test "a design that edition 1 saved still opens, and its trial is worked out aga
   wrong = `{"reached_desk":30804,"gave_up":0,"mean_wait":69,"wait_95":289,"longest_wait":983,"mean_journey":197}`
   outcome = "\{\"layout\":{layout},\"figures\":{wrong},\"floors\":[]}"
 
-  tab = open_without_gpu()
+  tab = open_page()
   tab.store(:local, "layout", layout)
   tab.store(:local, "designs", "[\{\"name\":\"Redrawn\",{layout[1..]}]")
   tab.store_file("trials/{codec.hex(sha256.sha256("1 {outcome}"))}", outcome.bytes)
@@ -71,7 +71,7 @@ test "a design that edition 1 saved still opens, and its trial is worked out aga
 }
 
 test "a reload forgets the result for a layout that's no longer anywhere" {
-  tab = open_without_gpu()
+  tab = open_page()
   outcomes = [Layout(), with_lobby(9)].map(layout => outcome_of(layout))
   for outcome in outcomes {
     tab.store_file("trials/{seal(outcome)}", json.encode(outcome).bytes)
@@ -84,7 +84,7 @@ test "a reload forgets the result for a layout that's no longer anywhere" {
 
 test "trials still finish, once each, when the browser won't save them" {
   set_time_limit(300s)
-  tab = open_without_gpu()
+  tab = open_page()
   tab.set_storage_full(true)
   compare(tab)
   expect names(tab).count(name => figures_of(tab, name) != untried) == 5

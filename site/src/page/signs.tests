@@ -2,7 +2,7 @@ import random
 import test_tabs { css, wait }
 import ../rules/bank { Footprint }
 import ../rules/blueprints { Blueprint }
-import ../visitor { choose_blueprint, open_on_phone, open_without_gpu }
+import ../visitor { choose_blueprint, open_on_phone, open_page }
 
 fn letters(signs: [Sign]) -> List<Text> {
   signs.filter(sign => sign.color is not none).map(sign => sign.text).sorted()
@@ -77,9 +77,7 @@ fn check_crowded_tower(seed: u32) {
 test "the page shows the signs whole and apart, and they follow the zoom and the layout"
     with test_tabs {
   set_time_limit(120s)
-  is_phone = each(false, true)
-  tab = if is_phone { open_on_phone() } else { open_without_gpu() }
-  if not is_phone { tab.resize(1280, 720) }
+  tab = if each(false, true) { open_on_phone() } else { open_page(1280, 720) }
   expect tab.texts(css(".signs .letter")).sorted().join("") == "ABCDEFGHIJK"
   boxes = tab.bounding_boxes(css(".signs span"))
   expect boxes.size == 31 and boxes.all(box => boxes.count(other => other.overlaps(box)) == 1)

@@ -1,11 +1,11 @@
 import json
 import random { Rng }
 import shading { vec2 }
-import test_tabs { BrowserTab, css, open_blank_tab, wait }
+import test_tabs { BrowserTab, css, wait }
 import ../rules/blueprints { Blueprint }
 import ../visitor {
-  choose_blueprint, click_at, drag, figures, let_go, middle_of, number_in, open_on_phone,
-  open_window, open_without_gpu, picture, pixel_of, tap_at,
+  choose_blueprint, click_at, drag, figures, let_go, middle_of, number_in, open_on_phone, open_page,
+  picture, press_keys, swipe, tap_at, tap_pixel,
 }
 import ./tools { Tool }
 
@@ -13,7 +13,7 @@ with test_tabs
 
 test "a dragged shaft shows its price, takes those desks, and can be undone or kept" {
   set_time_limit(120s)
-  tab = open_without_gpu()
+  tab = open_page()
   choose_blueprint(tab, "Empty shell")
   expect figures(tab, "Desks") == ["0", "40,000", "0"]
 
@@ -39,7 +39,7 @@ test "a dragged shaft shows its price, takes those desks, and can be undone or k
 
 test "a bank that's clicked can be widened, given other stops and demolished" {
   set_time_limit(120s)
-  tab = open_without_gpu()
+  tab = open_page()
   click_at(tab, middle_of(45, 30))
   expect tab.texts(css(".inspector h2")) == ["Local E"]
   expect figures(tab, "Selected bank")[0] == "street, 26–49"
@@ -60,7 +60,7 @@ test "a bank that's clicked can be widened, given other stops and demolished" {
 }
 
 test "clicking a window follows its worker, and clicking a lobby watches it" {
-  tab = open_without_gpu()
+  tab = open_page()
   click_at(tab, middle_of(2, 1) + vec2(0.1, 0))
   expect tab.texts(css(".lens strong")) == ["Worker 11, of floor 1"]
   click_at(tab, middle_of(10, 101))
@@ -69,7 +69,7 @@ test "clicking a window follows its worker, and clicking a lobby watches it" {
 
 test "keys choose tools, cancel a drag, undo and ask for help" {
   set_time_limit(120s)
-  tab = open_without_gpu()
+  tab = open_page()
   tab.press("2")
   drag(tab, middle_of(5, 0), middle_of(5, 20))
   tab.press("escape")
@@ -93,11 +93,7 @@ test "keys choose tools, cancel a drag, undo and ask for help" {
 
 test "on a phone, one finger draws and two fingers zoom, clear of the controls" {
   set_time_limit(120s)
-  tab = open_blank_tab()
-  tab.add_touch_screen()
-  tab.resize(390, 800)
-  tab.set_frame_rate(10)
-  tab.visit("/")
+  tab = open_page(390, 800, is_touch: true)
   boxes = [".clock", ".lens", ".toolbox"].map(part => tab.bounding_box(css(part)))
   expect boxes.all(
     box => box.x >= 0.0 and box.x + box.width <= 390.0 and box.y + box.height <= 800.0
@@ -114,9 +110,7 @@ test "on a phone, one finger draws and two fingers zoom, clear of the controls" 
   expect tab.is_disabled("Undo")
 
   tab.tap("Show the whole tower")
-  tab.finger_down(picture, 60.0, 680.0)
-  tab.finger_move(picture, 60.0, 640.0)
-  tab.finger_up()
+  swipe(tab, (60.0, 680.0), (60.0, 640.0))
   expect tab.texts(css(".inspector h2")) == ["Local L"]
 }
 
@@ -126,16 +120,16 @@ test "a tap on a shaft only opens its card, and the very next tap can press a bu
     (390, 844, [("Local H", 19, 106), ("Local I", 44, 118)]),
     (360, 640, [("Local H", 19, 114), ("Express A", 32, 70)]),
   )
-  tab = open_window(width, height, is_touch: true)
+  tab = open_page(width, height, is_touch: true)
   for (name, column, floor) in taps {
-    tap_at(tab, pixel_of(tab, column, floor))
+    tap_at(tab, middle_of(column, floor))
     wait(300ms)
     expect tab.texts(css(".inspector h2, .reach")) == ["30,820 desks in reach", name]
     expect tab.is_disabled("Undo")
     tab.tap("Close")
   }
 
-  tap_at(tab, pixel_of(tab, 19, 106))
+  tap_at(tab, middle_of(19, 106))
   tab.tap("Demolish Local H")
   wait(300ms)
   expect tab.texts(css(".reach")) == ["26,980 desks in reach"]
@@ -145,7 +139,7 @@ test "a tap with Stops closes one door, and one Undo opens it again" {
   set_time_limit(120s)
   tab = open_on_phone()
   tab.tap("Stops")
-  tap_at(tab, (103.0, 432.0))
+  tap_pixel(tab, (103.0, 432.0))
   wait(300ms)
   expect tab.texts(css(".reach")) == ["30,660 desks in reach"]
   expect figures(tab, "Selected bank")[0] == "100, 102–105, 107–125"
@@ -173,58 +167,51 @@ test "with any tool, a tap on the tower does just what a click there does" {
   (width, height) = each((360, 640), (390, 844), (667, 375), (1024, 768))
   var dice = random.new(width)
   banks = Blueprint.sky_lobbies.layout().banks
-  tab = open_window(width, height, is_touch: true)
+  tab = open_page(width, height, is_touch: true)
   tab.click("Pause")
   for tool in Tool.all[..] + [Tool.look, Tool.stops, Tool.look, Tool.stops] {
     shafts = banks[dice.below(banks.size)].footprint
     floor = shafts.bottom + dice.below(shafts.top - shafts.bottom + 1)
-    (x, y) = pixel_of(tab, shafts.left + dice.below(shafts.width() + 1), floor)
+    point = middle_of(shafts.left + dice.below(shafts.width() + 1), floor)
 
     tab.click(tool.title)
-    tab.point_at(picture, x, y)
-    tab.pointer_down()
-    tab.pointer_up()
+    click_at(tab, point)
     clicked = take_back_press(tab)
 
     tab.click(tool.title)
-    tap_at(tab, (x, y))
+    tap_at(tab, point)
     expect take_back_press(tab) == clicked
   }
 }
 
 test "the tower can still be changed when the browser won't save it" {
-  tab = open_without_gpu()
+  tab = open_page()
   tab.set_storage_full(true)
   choose_blueprint(tab, "No transfers")
   expect figures(tab, "Desks") == ["21,000", "0", "19,000"]
 }
 
-fn press_all(tab: BrowserTab, keys: [Str]) {
-  for key in keys { tab.press(key) }
-  wait(300ms)
-}
-
 test "with only a keyboard, a shaft can be drawn, a lobby made and a worker followed" {
   set_time_limit(120s)
-  tab = open_without_gpu()
+  tab = open_page()
   choose_blueprint(tab, "Empty shell")
-  press_all(tab, ["2", "enter", "enter", "shift+up", "shift+up", "right", "right"])
+  press_keys(tab, ["2", "enter", "enter", "shift+up", "shift+up", "right", "right"])
   expect tab.texts(css(".price")) == ["3 cars from the street to 20: takes 240 desks"]
-  press_all(tab, ["enter"])
+  press_keys(tab, ["enter"])
   expect figures(tab, "Desks") == ["4,880", "34,880", "240"]
 
-  press_all(tab, ["4", "enter"])
+  press_keys(tab, ["4", "enter"])
   expect figures(tab, "Desks") == ["4,636", "34,624", "740"]
   expect tab.texts(css(".lens strong")) == ["Sky lobby 20"]
 
   // Escape drops a stroke, and then puts the marker away.
-  press_all(tab, ["2", "shift+left", "enter", "shift+down", "escape", "down"])
+  press_keys(tab, ["2", "shift+left", "enter", "shift+down", "escape", "down"])
   expect tab.texts(css(".lens strong")) == ["Floor 9"] and tab.count(css(".price")) == 0
-  press_all(tab, ["escape"])
+  press_keys(tab, ["escape"])
   expect tab.texts(css(".lens strong")) == ["Street lobby"]
   expect figures(tab, "Desks") == ["4,636", "34,624", "740"]
 
-  press_all(tab, ["1", "enter", "up", "left", "enter"])
+  press_keys(tab, ["1", "enter", "up", "left", "enter"])
   expect tab.texts(css(".lens strong")) == ["Worker 127, of floor 1"]
 }
 
@@ -246,9 +233,9 @@ test "the keys can make any stroke of any tool, whether or not the view is zoome
   set_time_limit(300s)
   var dice = random.new(7), layout = Blueprint.sky_lobbies.layout()
   var marker = Bay { floor: 0, column: 32 }
-  tab = open_without_gpu()
+  tab = open_page()
   tab.click("Pause")
-  press_all(tab, ["1", "enter"])
+  press_keys(tab, ["1", "enter"])
   for round in 0..2 {
     for tool in Tool.all[1..] {
       var stroke = Stroke { tool, from: marker, to: marker }
@@ -274,7 +261,7 @@ test "the keys can make any stroke of any tool, whether or not the view is zoome
 
 test "the price of a low shaft isn't hidden behind the close-up" {
   set_time_limit(120s)
-  tab = open_without_gpu()
+  tab = open_page()
   tab.click("Local")
   drag(tab, middle_of(55, 0), middle_of(56, 20))
   expect tab.texts(css(".price")) == ["2 cars from the street to 20: takes 160 desks"]
@@ -288,7 +275,7 @@ test "the price of a low shaft isn't hidden behind the close-up" {
 
 test "wherever a drag goes, its price is in the window and clear of the controls" {
   set_time_limit(300s)
-  tab = open_without_gpu()
+  tab = open_page()
   click_at(tab, middle_of(45, 30))
   tab.click("Local")
   drag(tab, middle_of(22, 0), middle_of(22, 20))
@@ -310,14 +297,13 @@ test "wherever a drag goes, its price is in the window and clear of the controls
 
 test "six presses of plus from the opening view end on the tower, wherever the focus is" {
   set_time_limit(120s)
-  tab = open_without_gpu()
-  tab.resize(1280, 720)
+  tab = open_page(1280, 720)
   if each(false, true) { tab.focus(picture) }
-  press_all(tab, ["+"; 6])
+  press_keys(tab, ["+"; 6])
   tab.point_at(picture, 640.0, 360.0)
   wait(300ms)
   expect tab.is_visible("Show the whole tower") and tab.texts(css(".lens strong")) == ["Floor 107"]
 
-  press_all(tab, ["-"; 6])
+  press_keys(tab, ["-"; 6])
   expect not tab.is_visible("Show the whole tower")
 }
