@@ -15,6 +15,7 @@ import ./picture/tints
 import ./rules/blueprints { Blueprint }
 import ./rules/tower { Bay }
 import ./rules/samples { with_two_car_local }
+import ./standings { finish_trials }
 import ./visitor { choose_blueprint, click_at, drag, middle_of, open_page, picture, whole_view }
 import ./world { World }
 
@@ -228,7 +229,7 @@ fn is_near(seen: TestColor, wanted: Rgb) -> Bool {
 // Drawing is slow, so it's off while the trial runs.
 fn draw_after_trial(tab: BrowserTab) {
   tab.set_gpu_drawing(false)
-  comparison.finish_trials(tab)
+  finish_trials(tab)
   tab.set_gpu_drawing(true)
   wait(200ms)
 }

@@ -1,31 +1,8 @@
 import test_tabs { BrowserTab, becomes_true, css, role, wait }
+import ../standings { compare, figures_of, finish_trials, names, sky_lobbies, untried }
 import ../visitor { click_at, figures, middle_of, open_page }
 
 with test_tabs
-
-pub fn finish_trials(tab: BrowserTab) {
-  wait(100ms)
-  expect becomes_true(60s, () => tab.count(css("progress")) == 0)
-}
-
-pub fn compare(tab: BrowserTab) {
-  tab.click("Compare")
-  finish_trials(tab)
-}
-
-pub fn names(tab: BrowserTab) -> List<Text> { tab.texts(css(".standings b")) }
-
-// A row's six figures, with bars between them.
-pub fn figures_of(tab: BrowserTab, name: Str) -> Text {
-  place = names(tab).find(name) else panic("{name} isn't listed")
-  tab.texts(css(".standings td:not(:first-child, .buttons)"))[place * 6..place * 6 + 6].join(" | ")
-}
-
-pub const sky_lobbies = "30,820 | 0 | 1m 10s | 5m 06s | 16m 23s | 3m 19s"
-
-// Sky lobbies, with Local F stopping at every floor from 50 to 76.
-pub const raised_f = "30,804 | 0 | 1m 08s | 4m 38s | 16m 23s | 3m 16s"
-pub const untried = "… | … | … | … | … | …"
 
 test "on a first visit, Compare tries the present tower first, and comes to show every blueprint" {
   set_time_limit(300s)

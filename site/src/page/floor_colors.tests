@@ -1,8 +1,8 @@
 import json
 import test_tabs { BrowserTab, becomes_true, css, role, wait }
 import ../rules/samples { with_two_car_local }
+import ../standings { figures_of, finish_trials }
 import ../visitor { drag, let_go, middle_of, open_on_phone, open_page, point_at, tap_at }
-import ./comparison { figures_of, finish_trials }
 
 with test_tabs
 

@@ -1,20 +1,10 @@
 import json
 import test_tabs { BrowserTab, css, wait }
 import ../rules/samples { with_lobby }
+import ../standings { compare, figures_of, give_name, keep_as, names }
 import ../visitor { choose_blueprint, click_at, draw_local, middle_of, open_page }
-import ./comparison { compare, figures_of, names }
 
 with test_tabs
-
-fn give_name(tab: BrowserTab, name: Str) {
-  tab.type("Name", name)
-  tab.press("enter")
-}
-
-pub fn keep_as(tab: BrowserTab, name: Str) {
-  tab.click(css("button", text: "Keep"))
-  give_name(tab, name)
-}
 
 fn answer(tab: BrowserTab, button: Str) { tab.click(css(".confirm-buttons button", text: button)) }
 

@@ -2,8 +2,8 @@ import test_tabs { BrowserTab, css, wait }
 import ../rules/bank { Bank, Footprint }
 import ../rules/blueprints { Blueprint }
 import ../rules/samples { outcome_of, with_lobby }
+import ../standings { compare, figures_of, finish_trials, names, raised_f, sky_lobbies, untried }
 import ../visitor { figures, open_page }
-import ./comparison { compare, figures_of, finish_trials, names, raised_f, sky_lobbies, untried }
 
 with test_tabs
 
