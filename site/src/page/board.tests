@@ -1,8 +1,12 @@
 import json
 import random
 import test_tabs { BrowserTab, css, wait }
-import ../rules/samples { with_lobby }
-import ../visitor { choose_blueprint, click_at, draw_local, figures, middle_of, open_page }
+import ../rules/bank { Footprint }
+import ../rules/samples { with_banks, with_lobby }
+import ../standings { keep_as, names }
+import ../visitor {
+  choose_blueprint, click_at, draw_local, figures, middle_of, open_card, open_page,
+}
 
 with test_tabs
 
@@ -136,4 +140,83 @@ test "designs that were saved without names keep their numbers, and get them at 
   text = tab.stored(:local, "designs") else panic("nothing is saved")
   expect text.contains(`"name":"Your design 4"`)
   expect json.decode<List<Layout>>(text)[..3] == layouts
+}
+
+fn card_lines(tab: BrowserTab) -> List<Text> { tab.texts(css(".inspector :is(h2, output)")) }
+
+test "Undo holds 100 steps, and a card stays open through them all" {
+  set_time_limit(300s)
+  tab = open_page(1280, 800)
+  choose_blueprint(tab, "Empty shell")
+  draw_local(tab, middle_of(30, 0), middle_of(30, 10))
+  for _ in 0..110 { tab.click("Raise the top") }
+  expect card_lines(tab) == ["Local A", "1 car of 20 people", "Top floor 120"]
+
+  for _ in 0..100 {
+    expect not tab.is_disabled("Undo")
+    tab.click("Undo")
+  }
+
+  wait(300ms)
+  expect tab.is_disabled("Undo")
+  expect card_lines(tab) == ["Local A", "1 car of 20 people", "Top floor 20"]
+  expect figures(tab, "Desks") == ["5,040", "34,880", "80"]
+}
+
+test "adding a car and removing one moves a bank that's against the right wall, and keeps its card" {
+  set_time_limit(120s)
+  tab = open_page(1280, 800)
+  choose_blueprint(tab, "Empty shell")
+  draw_local(tab, middle_of(63, 0), middle_of(63, 20))
+  for button in ["Add a car", "Remove a car"] { tab.click(button) }
+  wait(300ms)
+  expect card_lines(tab) == ["Local A", "1 car of 20 people", "Top floor 20"]
+  expect saved_layout(tab)
+    == json.encode(with_banks([Footprint { left: 62, right: 62, bottom: 0, top: 20 }]))
+  expect figures(tab, "Desks") == ["5,040", "34,880", "80"]
+
+  // It goes back to column 63, though it now has no shaft there.
+  for _ in 0..2 { tab.click("Undo") }
+  expect card_lines(tab) == ["Local A", "1 car of 20 people", "Top floor 20"]
+}
+
+test "two tabs show one tower, and only the one that changed it last can Undo" {
+  set_time_limit(120s)
+  (first, second) = (open_page(1280, 800), open_page(1280, 800))
+  for (changer, other, button, desks) in [
+    (first, second, "Raise the top", "30,808"),
+    (second, first, "Remove a car", "30,908"),
+  ] {
+    open_card(changer, "Local H")
+    changer.click(button)
+    wait(500ms)
+    expect [first, second].map(tab => figures(tab, "Desks")[0]) == [desks, desks]
+    expect not changer.is_disabled("Undo") and other.is_disabled("Undo")
+  }
+
+  expect card_lines(first) == ["Local H", "2 cars of 20 people", "Top floor 126"]
+}
+
+test "one damaged design hides them all, until the next one that's kept replaces them" {
+  set_time_limit(120s)
+  tab = open_page(1280, 800)
+  designs =
+    `[{"name":"Good","banks":[],"sky_lobbies":[10]},{"name":"Bad","banks":[],"sky_lobbies":[0]}]`
+  tab.store(:local, "designs", designs)
+  tab.reload()
+  wait(300ms)
+  expect tab.has_text(css(".toasts"), "The designs that you set aside couldn't be read")
+
+  // Leaving a blueprint sets nothing aside, so it doesn't replace them.
+  choose_blueprint(tab, "Relay")
+  expect tab.stored(:local, "designs") == designs
+
+  tab.click("Compare")
+  expect names(tab)[5..] == []
+  keep_as(tab, "Fresh")
+  tab.reload()
+  wait(300ms)
+  expect not tab.has_text(css("body"), "couldn't be read")
+  tab.click("Compare")
+  expect names(tab)[5..] == ["Fresh"]
 }

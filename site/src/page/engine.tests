@@ -1,6 +1,7 @@
-import test_tabs { becomes_true, css, role, wait }
+import test_tabs { BrowserTab, becomes_true, css, role, wait }
 import ../visitor {
-  choose_blueprint, figures, middle_of, number_in, open_on_phone, open_page, point_at,
+  choose_blueprint, click_at, draw_local, figures, middle_of, number_in, open_card, open_on_phone,
+  open_page, point_at, press_keys,
 }
 import ./tools { Tool }
 
@@ -163,4 +164,42 @@ test "a phone shows the desks in reach on the opening page, clear of the control
 
   choose_blueprint(tab, "Empty shell")
   expect tab.texts(css(".reach")) == ["0 desks in reach"]
+}
+
+fn speed(tab: BrowserTab) -> Text { tab.name_of(css(".clock [aria-pressed='true']")) }
+
+test "the keys pause, change the close-up, skip, demolish, undo and redo" {
+  set_time_limit(120s)
+  tab = open_page(1280, 800)
+  press_keys(tab, ["p"])
+  wait(3s)
+  expect tab.texts(role(:timer)) == ["8:25"] and speed(tab) == "Pause"
+  press_keys(tab, ["l"])
+  expect tab.texts(css(".lens strong")) == ["Sky lobby 50"]
+
+  press_keys(tab, ["s"])
+  wait(10s)
+  expect tab.texts(role(:timer)) == ["11:50"] and speed(tab) == "Pause"
+  press_keys(tab, ["f"])
+  expect tab.has_text(css(".lens strong"), "Worker ") and speed(tab) == "5×"
+
+  open_card(tab, "Local H")
+  for (key, desks) in [
+    ("delete", "26,980"), ("control+z", "30,820"), ("control+shift+z", "26,980"),
+  ] {
+    press_keys(tab, [key])
+    expect figures(tab, "Desks")[0] == desks
+  }
+}
+
+test "the close-up says why a worker is at home, and keeps up with a change" {
+  set_time_limit(120s)
+  tab = open_page(1280, 800)
+  choose_blueprint(tab, "Empty shell")
+  for button in ["Replay the first morning", "Pause"] { tab.click(button) }
+  click_at(tab, middle_of(30, 10))
+  expect tab.texts(css(".lens p span")) == ["At home, since no car leads to their floor"]
+
+  draw_local(tab, middle_of(30, 0), middle_of(30, 20))
+  expect tab.texts(css(".lens p span")) == ["At home, since their desk was built over"]
 }

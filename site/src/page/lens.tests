@@ -1,7 +1,7 @@
 import random
 import test_tabs { BoundingBox, BrowserTab, css, wait }
 import ../rules/worker { wing_columns }
-import ../visitor { middle_of, open_page, tap_at }
+import ../visitor { middle_of, open_card, open_page, tap_at }
 import ./camera { Camera, Patch }
 
 with test_tabs
@@ -77,4 +77,28 @@ test "the close-up's room is clear of the tower at every size, and is the same w
       }
     }
   }
+}
+
+test "the bars give way to the panel at 760 pixels, and the close-up and a card have their places" {
+  set_time_limit(120s)
+  tab = open_page(759, 700)
+  open_card(tab, "Local H")
+  card = tab.bounding_box(css(".inspector"))
+  expect tab.is_visible(css(".reach")) and not tab.is_visible(css("h1"))
+  expect tab.bounding_box(css(".lens"))
+    == BoundingBox { x: 577.0, y: 84.0, width: 176.0, height: 210.0 }
+  expect (card.x, card.y, card.width) == (6.0, 84.0, 747.0)
+
+  tab.resize(760, 700)
+  wait(100ms)
+  beside = tab.bounding_box(css(".inspector"))
+  expect tab.is_visible(css("h1")) and not tab.is_visible(css(".reach"))
+  expect (beside.x, beside.y, beside.width) == (456.0, 14.0, 290.0)
+
+  tab.resize(640, 360)
+  wait(100ms)
+  expect tab.bounding_box(css(".lens"))
+    == BoundingBox { x: 458.0, y: 84.0, width: 176.0, height: 162.0 }
+  expect tab.bounding_box(css(".inspector"))
+    == BoundingBox { x: 6.0, y: 84.0, width: 628.0, height: 162.0 }
 }

@@ -5,7 +5,7 @@ import test_tabs { BrowserTab, css, wait }
 import ../rules/blueprints { Blueprint }
 import ../visitor {
   choose_blueprint, click_at, drag, figures, let_go, middle_of, number_in, open_on_phone, open_page,
-  picture, press_keys, swipe, tap_at, tap_pixel,
+  picture, point_at, press_keys, swipe, tap_at, tap_pixel,
 }
 import ./tools { Tool }
 
@@ -306,4 +306,20 @@ test "six presses of plus from the opening view end on the tower, wherever the f
 
   press_keys(tab, ["-"; 6])
   expect not tab.is_visible("Show the whole tower")
+}
+
+test "a click near a lobby goes to the lobby" {
+  set_time_limit(120s)
+  tab = open_page(1280, 800)
+  tab.click("Stops")
+  click_at(tab, middle_of(18, 2))
+  expect tab.texts(css(".inspector h2")) == ["Local D"]
+  expect figures(tab, "Selected bank")[0] == "1–25"
+  expect figures(tab, "Desks") == ["26,220", "4,600", "9,180"]
+
+  for button in ["Undo", "Lobby"] { tab.click(button) }
+  point_at(tab, middle_of(10, 48))
+  expect tab.texts(css(".price")) == ["Remove the lobby on floor 50: gives back 356 desks"]
+  click_at(tab, middle_of(10, 48))
+  expect figures(tab, "Desks") == ["22,552", "8,624", "8,824"]
 }
