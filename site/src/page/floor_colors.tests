@@ -2,7 +2,9 @@ import json
 import test_tabs { BrowserTab, becomes_true, css, role, wait }
 import ../rules/samples { with_two_car_local }
 import ../standings { figures_of, finish_trials }
-import ../visitor { drag, let_go, middle_of, open_on_phone, open_page, point_at, tap_at }
+import ../visitor {
+  choose_blueprint, drag, let_go, middle_of, open_on_phone, open_page, point_at, press_keys, tap_at,
+}
 
 with test_tabs
 
@@ -79,4 +81,19 @@ test "a floor's figures can be had by a tap on a phone, or with the keyboard's m
 
   tab.press_in("Color floors", "space")
   expect tab.count(css(".price, .color-key")) == 0
+}
+
+test "a tapped floor's figures outlast the marker, and go with Escape" {
+  set_time_limit(120s)
+  tab = open_on_phone()
+  choose_blueprint(tab, "Empty shell")
+  tab.tap("Color floors")
+  finish_trials(tab)
+  tap_at(tab, middle_of(10, 17))
+  press_keys(tab, ["enter", "up"])
+  expect tab.texts(css(".price")) == ["Floor 1: nobody came in"]
+  press_keys(tab, ["enter"])
+  expect tab.texts(css(".price")) == ["Floor 17: nobody came in"]
+  press_keys(tab, ["escape"])
+  expect tab.count(css(".price")) == 0
 }

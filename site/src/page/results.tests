@@ -89,3 +89,10 @@ test "trials still finish, once each, when the browser won't save them" {
   compare(tab)
   expect names(tab).count(name => figures_of(tab, name) != untried) == 5
 }
+
+// If this changes, every saved result is worked out again, so it should only change with `edition`.
+test "a result has the key that edition 2 saved it under" {
+  set_time_limit(120s)
+  expect seal(outcome_of(Blueprint.sky_lobbies.layout()))
+    == "76365a8c05ca8d522ec282b3f2b9cd1d94995de27cd685abfa4ab077f0bfb818"
+}

@@ -323,3 +323,37 @@ test "a click near a lobby goes to the lobby" {
   click_at(tab, middle_of(10, 48))
   expect figures(tab, "Desks") == ["22,552", "8,624", "8,824"]
 }
+
+test "a marker's stroke ends with the marker, when the pointer moves or the focus leaves" {
+  set_time_limit(120s)
+  tab = open_page()
+  choose_blueprint(tab, "Empty shell")
+  press_keys(tab, ["2", "enter", "enter", "shift+up"])
+  expect tab.texts(css(".price")) == ["1 car from the street to 10: takes 40 desks"]
+  if each(true, false) { point_at(tab, middle_of(20, 30)) } else { tab.focus("Report") }
+  expect tab.count(css(".price")) == 0
+
+  // This brings the marker out again, and doesn't finish the stroke.
+  press_keys(tab, ["2", "enter"])
+  expect tab.texts(css(".lens strong")) == ["Street lobby"] and tab.count(css(".price")) == 0
+  expect figures(tab, "Desks") == ["0", "40,000", "0"]
+}
+
+test "a drag is dropped if the touch is interrupted, or if Enter brings out the marker" {
+  set_time_limit(120s)
+  tab = open_on_phone()
+  tab.tap("Local")
+  tab.focus(picture)
+  tab.finger_down(picture, 60.0, 720.0)
+  tab.finger_move(picture, 60.0, 680.0)
+  expect tab.has_text(css(".price"), "1 car from ")
+  if each(true, false) {
+    tab.cancel_touch()
+  } else {
+    tab.press("enter")
+    tab.finger_up()
+  }
+
+  wait(300ms)
+  expect tab.count(css(".price")) == 0 and tab.is_disabled("Undo")
+}
