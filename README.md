@@ -150,15 +150,15 @@ the table says so. Only the last is about the page itself: what the page shows a
 | The number who have come in, less the number who have gone out, is the number inside. The count for each activity is right too. | census.stet |
 | A rider's next ride is in a bank that has doors at both floors. It's called from the floor that they're on, and goes to their goal's floor or to a lobby. | routes.stet, traffic.stet |
 | A new bank takes just the offices in its bays and on its new lobbies' floors, wherever it stops. Narrowing or demolishing it gives back its bays, unless a lobby has them. | layout.stet |
-| A top can be raised just when the next floor is in the tower, is wide enough and has no bank in the way, and lowered just when two floors would be left. That takes or gives back just the offices in its columns on that floor. A floor that's gained has a door, and the other doors, the lobbies and the other banks stay. | layout.stet, ../page/alterations.stet |
-| Drawing a local and then moving its top, with no other change in between, gives the very layout that drawing it at that height does. | ../page/alterations.stet |
+| A top can be raised just when the next floor is in the tower, is wide enough and has no bank in the way, and lowered just when two floors would be left. That takes or gives back just the offices in its columns on that floor. A floor that's gained has a door, and the other doors, the lobbies and the other banks stay. | layout.stet, alterations.stet |
+| Drawing a local and then moving its top, with no other change in between, gives the very layout that drawing it at that height does. | alterations.stet |
 | Towers with the same lobbies, and the same banks with the same letters, shafts and stops, are equal layouts, however they were reached. A saved layout that's read has just the lobbies and banks that were saved, with their stops. | layout.stet |
 | The count of desks that prices come from is four for each office that's left, and the ledger's lost desks are exactly the rest of the 40,000. | layout.stet, building.stet |
 | Banks never overlap, or stick out of the tower. | layout.stet |
 | After a rebuild, each shaft has one car in service, and no car in service is anywhere else. Only a demolished car can share a shaft, and it takes no calls. A car whose shaft remains keeps its place, its riders and its bookings, whichever doors are closed and however far a local's top is raised. A car that carries on under a lowered top loses just the bookings that "Moving a local's top" says. Which cars carry on under a lowered top is only tested. | roll.stet, lift.stet |
 | A day's journeys, their seconds and its givings up are the sums of the floors'. Counting one changes only the floor of that worker's desk. | score.stet |
 | Of the waits that were recorded, the longest is right, and the 95% wait is the fewest seconds that at least 95% don't exceed. Each is a dash just when there were none. Timing the waits, and copying these figures to a trial's result, are only tested. | tally.stet, score.stet |
-| One design beats another just when it's worse in none of the three figures, and doesn't tie in all. Whenever a design is beaten, one that beats it is found. | outcome.stet, ../page/lineup.stet |
+| One design beats another just when it's worse in none of the three figures, and doesn't tie in all. Whenever a design is beaten, one that beats it is found. | outcome.stet, lineup.stet |
 | The worst floors are five of a trial's floors, or as many as it has. They're in order, and none that's left out is worse. | outcome.stet |
 | A design can be kept just when its trimmed name has 1 to 40 characters, and is no other design's or blueprint's, ignoring case. No rename breaks that. Keeping, renaming or deleting one changes no other, and a layout that's set aside is then on offer. | designs.stet |
 | Deleting a design always follows a confirmation. | ../app.stet |

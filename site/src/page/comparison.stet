@@ -4,14 +4,14 @@ import icons { Icon }
 import extra/data_table
 import widgets/dialog
 import ../rules/designs { Design }
+import ../rules/layout { Layout }
+import ../rules/lineup { Entrant }
 import ./board
-import ./lineup { Entrant }
 import ./naming { NameDialog, Naming }
 import ./results
 import ./shelf
 import ./trials { TrialProgress }
 import ./words
-import ../rules/layout { Layout }
 
 // `place` is in the lineup. The figures are all none until the trial is over.
 data Row {

@@ -1,8 +1,8 @@
 // The card for the selected bank, which shows how it's doing and lets it be altered.
 import icons { Icon }
 import ../picture/palette
+import ../rules/alterations { Pattern, lowered, narrowed, raised, widened }
 import ../rules/bank { Bank, Footprint }
-import ./alterations { Pattern, lowered, narrowed, raised, widened }
 import ./board
 import ./readings
 import ./words

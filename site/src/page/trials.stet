@@ -2,10 +2,10 @@
 import worker
 import ../rules/agenda { minute }
 import ../rules/layout { Layout }
+import ../rules/lineup { Entrant }
 import ../rules/trial { Trial }
 import ./board
 import ./floor_colors
-import ./lineup { Entrant }
 import ./results
 import ./shelf
 

@@ -1,5 +1,5 @@
-import ../rules/blueprints { Blueprint }
-import ../rules/samples { outcome_of, with_two_car_local }
+import ./blueprints { Blueprint }
+import ./samples { outcome_of, with_two_car_local }
 
 const shafts = Footprint { left: 62, right: 63, bottom: 0, top: 6 }
 

@@ -1,7 +1,7 @@
-// The changes that the inspector's buttons make to one bank.
-import ../rules/bank { Bank, Doors, Footprint }
-import ../rules/layout { Layout }
-import ../rules/tower { Bay, Column, Floor }
+// The ways in which one bank can be altered: its pattern of stops, its width and its top.
+import ./bank { Bank, Doors, Footprint }
+import ./layout { Layout }
+import ./tower { Bay, Column, Floor }
 
 pub table Pattern | title: Str {
   every_floor     | "Every floor"

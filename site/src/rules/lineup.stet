@@ -1,8 +1,8 @@
 // The designs that are compared, and which of them are beaten.
-import ../rules/blueprints { Blueprint }
-import ../rules/designs { Design }
-import ../rules/layout { Layout }
-import ../rules/outcome { Figures }
+import ./blueprints { Blueprint }
+import ./designs { Design }
+import ./layout { Layout }
+import ./outcome { Figures }
 
 pub type Origin = present | blueprint | kept
 
