@@ -5,8 +5,9 @@ import widgets/toasts
 import ../rules/bank { Bank }
 import ../rules/blueprints { Blueprint }
 import ../rules/layout { Layout }
+import ./changes { Change }
 import ./shelf
-import ./tools { Change, Tool }
+import ./tools { Tool }
 
 live saved =
   storage.slot("layout", Blueprint.sky_lobbies.layout(), on.outside_change: { @history.clear() })
@@ -46,18 +47,21 @@ pub fn select(number: Size?) {
 }
 
 // Makes this the layout, as one step that can be undone.
-pub fn adopt(next: Layout) {
+fn adopt(next: Layout) {
   if next == @layout { return }
   @selected = @selected_bank
   @history.record(@layout)
   @saved.set(next)
 }
 
+// The tools and the card both change the layout through this.
 pub fn make(change: Change) {
   var next = copy @layout
   altered = change.apply(edit next)
   adopt(next)
-  select(altered)
+
+  // An open card goes on knowing its bank as it was, so it outlasts an Undo that moves it back.
+  if not change.keeps_card() { select(altered) }
 }
 
 pub fn demolish_selected() {

@@ -7,16 +7,9 @@ import ./board
 import ./readings
 import ./words
 
+// There's no footprint while the button is disabled.
 fn reshape(number: Size, footprint: Footprint?) {
-  var next = copy board.layout
-  next.reshape(number, footprint else return) catch _ { return }
-  board.adopt(next)
-}
-
-fn set_pattern(bank: Bank, pattern: Pattern) {
-  var next = copy board.layout
-  next.set_doors(bank.number, pattern.doors(bank.footprint, board.layout))
-  board.adopt(next)
+  board.make(:reshape(number, footprint else return))
 }
 
 // A dot in the bank's color.
@@ -63,7 +56,7 @@ pub view Inspector(bank: Bank) {
       for pattern in Pattern.all {
         <button
           aria-pressed={pattern.is_used_by(bank, board.layout)}
-          on.click={set_pattern(bank, pattern)}
+          on.click={board.make(:set_pattern(bank.number, pattern))}
         >
           {pattern.title}
         </button>

@@ -6,8 +6,8 @@ import ../picture/shafts { area_of }
 import ../rules/bank { Footprint }
 import ../rules/tower { Floor }
 import ./board
+import ./changes { Change }
 import ./stage
-import ./tools { Change }
 
 const adding = rgb(0.5, 1.6, 0.9)
 const removing = rgb(2, 0.12, 0.16)
@@ -18,7 +18,7 @@ pub fn outlines() -> List<Mark> {
     found.push(Mark { area: area_of(bank.footprint), color: rgb(0.7, 0.7, 0.7) })
   }
 
-  if stage.draft is some(change) { found.push(preview(change)) }
+  if stage.draft is some(change) and preview(change) is some(mark) { found.push(mark) }
   if stage.marked is some(bay) {
     found.push(Mark {
       area: area_of(Footprint.between(bay, bay)),
@@ -30,13 +30,14 @@ pub fn outlines() -> List<Mark> {
   found
 }
 
-fn preview(change: Change) -> Mark {
+fn preview(change: Change) -> Mark? {
   match change {
     :build(kind, footprint) => filled(footprint, palette.bank_color(kind, footprint.top) * 1.5)
     :set_lobby(floor, is_lobby) =>
       filled(lobby_footprint(floor), if is_lobby { adding } else { removing })
     :set_stops(_, span, is_served) => filled(span, if is_served { adding } else { removing })
     :demolish(_, footprint) => filled(footprint, removing)
+    :reshape(_, _) | :set_pattern(_, _) => none
   }
 }
 

@@ -1,9 +1,8 @@
-// The drawing tools, and what a stroke of each one does to a layout.
+// The drawing tools, and the change that a stroke of each one asks for.
 import ../rules/bank { Footprint }
-import ../rules/car { Kind }
 import ../rules/layout { Layout }
 import ../rules/tower { Bay, Floor, street }
-import ./words { floor_name }
+import ./changes { Change }
 
 pub table Tool | title: Str | hint: Str {
   look         | "Look"     | "Click a shaft to change it, or a window to follow its worker. Drag to pan, and scroll to zoom."
@@ -27,12 +26,6 @@ pub table advice_for(tool: Tool) -> Str {
 
 // A drag from one bay to another. An end that's within `snap` floors of a lobby is drawn to it.
 pub data Stroke { tool: Tool, from: Bay, to: Bay, snap: Int = 0 }
-
-pub type Change =
-  | build(Kind, Footprint)
-  | set_lobby(Floor, is_lobby: Bool)
-  | set_stops(bank: Size, Footprint, is_served: Bool)
-  | demolish(bank: Size, Footprint)
 
 // It's none if the stroke would do nothing.
 pub fn Stroke.change(self, layout: Layout) -> Change? {
@@ -107,55 +100,4 @@ fn Stroke.stops_change(self, layout: Layout) -> Change? {
   end = @snapped(layout, @to.floor).clamp(shaft.bottom, shaft.top)
   span = Footprint { ..shaft, bottom: min(start, end), top: max(start, end) }
   :set_stops(bank.number, span, is_served: not bank.doors[start])
-}
-
-// Returns the bank that was built or altered, if there is one.
-pub fn Change.apply(self, edit layout: Layout) -> Size? {
-  match self {
-    :build(kind, footprint) => return layout.build(kind, footprint) catch _ { none }
-    :set_lobby(floor, is_lobby) => layout.set_lobby(floor, is_lobby)
-    :set_stops(number, span, is_served) => {
-      doors = try layout.bank(number)?.doors
-      layout.set_doors(number, bank.doors_where(floor => if span.spans(floor) {
-        is_served
-      } else {
-        doors[floor]
-      }))
-
-      return number
-    }
-    :demolish(number, _) => layout.demolish(number)
-  }
-
-  none
-}
-
-// What it does, and what that costs.
-pub fn Change.describe(self, layout: Layout) -> Text {
-  var after = copy layout
-  _ = @apply(edit after)
-  lost = layout.desk_count() - after.desk_count()
-  price = if lost >= 0 {
-    "takes {lost.with_commas()} desks"
-  } else {
-    "gives back {(-lost).with_commas()} desks"
-  }
-
-  match self {
-    :build(_, footprint) =>
-      "{footprint.width().with_noun("car", "cars")} from {floors_of(footprint)}: {price}"
-    :set_lobby(floor, true) => "A lobby on floor {floor}: {price}"
-    :set_lobby(floor, false) => "Remove the lobby on floor {floor}: {price}"
-    :set_stops(_, span, is_served) =>
-      "{if is_served { "Stop at" } else { "Skip" }} {floors_of(span)}"
-    :demolish(number, _) => "Demolish {layout.bank(number)?.name() else "it"}: {price}"
-  }
-}
-
-fn floors_of(span: Footprint) -> Text {
-  if span.bottom == span.top {
-    floor_name(span.top)
-  } else {
-    "{floor_name(span.bottom)} to {span.top}"
-  }
 }
