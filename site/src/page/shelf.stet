@@ -6,6 +6,7 @@ import ../rules/designs { Design, Designs }
 import ../rules/layout { Layout, SavedLayout }
 
 // A design is saved as its layout with a name added, since they were once saved without names.
+// Flat takes a record, and refuses a type that has a stand-in, so this file converts by hand.
 data SavedDesign { name: Text = "", layout: Flat<SavedLayout> }
 
 SavedDesign is Json

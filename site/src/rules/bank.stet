@@ -54,6 +54,9 @@ pub fn Bank.with_doors(self, doors: Doors) -> Bank {
   Bank { ..self, doors: doors_where(floor => @footprint.spans(floor) and doors[floor]) }
 }
 
+// A stray door is one at a floor that the bank's shafts don't reach.
+pub fn Bank.without_stray_doors(self) -> Bank { @with_doors(@doors) }
+
 pub spec fn Bank.has_no_stray_doors(self) -> Bool {
   every floor in 0..tower.levels { @footprint.spans(floor) or not @doors[floor] }
 }

@@ -1,9 +1,9 @@
 // What the architect has drawn: banks of shafts and transfer lobbies, and the offices they cost.
-import json { Json }
 import ./bank { Bank, Doors, Footprint }
 import ./car { Kind }
 import ./tower { Bay, Floor, street }
 
+part saved_layout
 part proofs/layout
 
 pub type Refusal = too_short | outside_tower | blocked
@@ -27,47 +27,6 @@ pub type Layout { pub readonly banks: List<Bank> = [], pub readonly sky_lobbies:
     every earlier in 0..later { @sky_lobbies[earlier] < @sky_lobbies[later] }
   }
   claim every bank in @banks { bank.has_no_stray_doors() }
-
-// A layout as it's saved. It isn't read if it breaks one of these claims, but it may be in any
-// order, and may have doors beyond a bank's shafts.
-pub type SavedLayout { banks: List<Bank> = [], sky_lobbies: List<Floor> = [] }
-  claim every bank in @banks { bank.footprint.fits_tower() }
-  // allow(slow-guard): it's only read from this browser's storage, and banks are drawn by hand.
-  claim every later in 0..@banks.size {
-    every earlier in 0..later {
-      not @banks[earlier].footprint.overlaps(@banks[later].footprint)
-    }
-  }
-  // allow(slow-guard): as above.
-  claim every later in 0..@banks.size {
-    every earlier in 0..later { @banks[earlier].number != @banks[later].number }
-  }
-  claim not @sky_lobbies.has(street)
-
-pub SavedLayout is Json
-
-pub fn SavedLayout.of(layout: Layout) -> SavedLayout {
-  SavedLayout { banks: layout.banks, sky_lobbies: layout.sky_lobbies }
-}
-
-pub fn SavedLayout.layout(self) -> Layout {
-  // It has the lobbies and the banks that were saved, and no others.
-  claim every floor: Floor { result.sky_lobbies.has(floor) == @sky_lobbies.has(floor) }
-  claim result.banks.size == @banks.size
-  claim every bank in @banks { result.banks.has(bank.with_doors(bank.doors)) }
-
-  var layout = Layout()
-  for floor in @sky_lobbies { layout.set_lobby(floor, true) }
-  for bank in @banks { layout.add(bank) }
-  layout
-}
-
-pub Layout is StandIn {
-  fn stand_in(self) -> SavedLayout { SavedLayout.of(self) }
-  fn from_stand_in(take saved: SavedLayout) -> Layout? { saved.layout() }
-}
-
-pub Layout is Json
 
 pub fn Layout.new() -> Layout { Layout {} }
 
@@ -188,7 +147,7 @@ fn Layout.add(edit self, added: Bank) {
   proved require @has_room_for(added.footprint) and @bank(added.number) is none
 
   place = @banks.find_where(bank => bank.number > added.number) else @banks.size
-  @banks.insert(place, added.with_doors(added.doors))
+  @banks.insert(place, added.without_stray_doors())
 }
 
 spec fn is_in_sky_lobby(bay: Bay, lobby: Floor) -> Bool {
