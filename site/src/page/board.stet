@@ -43,7 +43,7 @@ pub live selected_bank: Bank? = if @selected is some(bank) {
 pub fn pick_up(next: Tool) { @tool = next }
 
 pub fn select(number: Size?) {
-  @selected = @layout.banks.first_where(bank => bank.number == number)
+  @selected = if number is some(chosen) { @layout.bank(chosen) } else { none }
 }
 
 // Makes this the layout, as one step that can be undone.

@@ -39,7 +39,8 @@ pub fn Footprint.fits_tower(self) -> Bool {
   tower.is_inside(@top, @left) and tower.is_inside(@top, @right)
 }
 
-// A bank keeps its `number` for life, and takes its name and its color from it.
+// A bank keeps its `number` for life, and takes its name from it. Its color comes from its kind and
+// its top.
 pub data Bank { key number: Size, kind: Kind, footprint: Footprint, doors: Doors }
 
 pub Bank is Json
@@ -62,14 +63,6 @@ pub spec fn Bank.has_no_stray_doors(self) -> Bool {
 }
 
 pub fn Bank.serves(self, trip: Trip) -> Bool { @stops_at(trip.from) and @stops_at(trip.to) }
-
-// Whether both have the same kind of car, and run between the same floors. A local that has kept
-// its letter may have had its top moved.
-pub fn Bank.runs_like(self, other: Bank) -> Bool {
-  @kind == other.kind
-    and @footprint.bottom == other.footprint.bottom
-    and (@footprint.top == other.footprint.top or (@has_movable_top() and @number == other.number))
-}
 
 pub fn Bank.has_movable_top(self) -> Bool { @kind == :local }
 
@@ -94,4 +87,34 @@ pub fn Bank.name(self) -> Text { "{@kind.title} {@letter()}" }
 
 pub fn doors_where(has_door: fn(Floor) -> Bool) -> Doors {
   List.filled_by(tower.levels, floor => has_door(floor))
+}
+
+// ## Whether it's still the same bank
+
+// Numbers are reused, so a number alone doesn't tell. Three things can outlast a change of layout,
+// and each has its own test, since each needs something different of its bank.
+
+// A walker needs only to find that letter where they were going. They haven't called yet, so its
+// kind and its ends may have changed, as long as it still has the doors that they want.
+pub fn Bank.is_found_at(self, number: Size, shafts: Footprint) -> Bool {
+  @number == number and @footprint.overlaps(shafts)
+}
+
+// A card and a day's record are about one service, so it also has to run as it did.
+pub fn Bank.is_version_of(self, former: Bank) -> Bool {
+  @is_found_at(former.number, former.footprint) and @runs_like(former)
+}
+
+// A car needs its own shaft, and no other will do. It doesn't mind another letter, as when another
+// design has that very shaft, unless the top has moved too.
+pub fn Bank.has_shaft_of(self, former: Bank, column: Column) -> Bool {
+  @runs_like(former) and @footprint.left <= column <= @footprint.right
+}
+
+// Whether both have the same kind of car, and run between the same floors. A local that has kept
+// its letter may have had its top moved.
+fn Bank.runs_like(self, other: Bank) -> Bool {
+  @kind == other.kind
+    and @footprint.bottom == other.footprint.bottom
+    and (@footprint.top == other.footprint.top or (@has_movable_top() and @number == other.number))
 }

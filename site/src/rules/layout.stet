@@ -91,18 +91,14 @@ pub fn Layout.bank_at(self, bay: Bay) -> read Bank? {
   @banks.first_where(bank => bank.footprint.covers(bay))
 }
 
-pub fn Layout.bank(self, number: Size) -> read Bank? {
-  @banks.first_where(bank => bank.number == number)
-}
+pub fn Layout.bank(self, number: Size) -> read Bank? { @banks[try @place_of(number)] }
 
-// What has become of a bank from another layout. Numbers are reused, so it's only the same bank if
-// it still has one of its shafts.
+fn Layout.place_of(self, number: Size) -> Size? { @banks.find_where(bank => bank.number == number) }
+
+// What has become of a bank from another layout.
 pub fn Layout.version_of(self, former: Bank) -> read Bank? {
-  @banks.first_where(
-    bank => bank.number == former.number
-      and bank.runs_like(former)
-      and bank.footprint.overlaps(former.footprint)
-  )
+  bank = try @bank(former.number)
+  if bank.is_version_of(former) { bank } else { none }
 }
 
 pub fn Layout.has_room_for(self, footprint: Footprint) -> Bool {
@@ -169,14 +165,14 @@ pub fn Layout.demolish(edit self, number: Size) {
     }
   }
 
-  place = @banks.find_where(bank => bank.number == number) else return
+  place = @place_of(number) else return
   _ = @banks.remove(place)
 }
 
 pub fn Layout.set_doors(edit self, number: Size, doors: Doors) {
   claim every bay: Bay { @has_office(bay) == old @has_office(bay) }
 
-  place = @banks.find_where(bank => bank.number == number) else return
+  place = @place_of(number) else return
   @banks[place] = @banks[place].with_doors(doors)
 }
 
@@ -205,7 +201,7 @@ pub fn Layout.reshape(edit self, number: Size, footprint: Footprint) {
   claim @sky_lobbies == old @sky_lobbies and @banks.size == old @banks.size
   claim every place, other in old @banks { other.number == number or @banks[place] == other }
 
-  place = @banks.find_where(bank => bank.number == number) else return
+  place = @place_of(number) else return
   var others = copy self
   former = others.banks.remove(place)
   if others.refusal(footprint) is some(refusal) { fail refusal }

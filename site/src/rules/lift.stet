@@ -341,8 +341,7 @@ pub fn Lift.belongs_in(self, bank: Bank) -> Bool {
   proof pickups_are_within(self)
   top = bank.footprint.top
   not @is_retired
-    and @bank.runs_like(bank)
-    and bank.footprint.left <= @column <= bank.footprint.right
+    and bank.has_shaft_of(@bank, @column)
     and @car.height <= top * floor_height
     and @car.floor <= top
     and @car.aboard.all(rider => rider.to <= top)

@@ -162,9 +162,8 @@ fn Traffic.carry_on(edit self, id: WorkerId) {
   next = @planned_leg(id) else @choose_leg(id)
   @workers[id].plan = none
   leg = next else return @give_up(id)
-  bank = @building.layout.banks.first_where(
-    bank => bank.number == leg.bank and bank.serves(leg.trip)
-  ) else panic("the cars in service are the layout's")
+  bank = @building.layout.bank(leg.bank) else panic("the cars in service are the layout's")
+  if not bank.serves(leg.trip) { panic("a ride is only chosen in a bank that serves it") }
   spot = worker.call_point(id, bank.footprint)
   if at.spot == spot { return @call_car(id, leg.trip) }
   @workers[id].plan = Plan { bank: bank.number, footprint: bank.footprint, to: leg.trip.to }
@@ -180,7 +179,7 @@ pub fn Traffic.planned_leg(self, id: WorkerId) -> Leg? {
   trip = Trip { from: person.at.floor, to: plan.to }
   leads_to_goal = trip.to == person.goal.floor
     or (layout.is_lobby(trip.to) and @building.routes.connects(trip.to, person.goal.floor))
-  is_possible = bank.footprint.overlaps(plan.footprint) and bank.serves(trip) and leads_to_goal
+  is_possible = bank.is_found_at(plan.bank, plan.footprint) and bank.serves(trip) and leads_to_goal
   if is_possible { Leg { bank: bank.number, trip } } else { none }
 }
 
