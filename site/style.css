@@ -142,7 +142,7 @@ h1 { font: italic 500 21px/1.2 Georgia, "Times New Roman", serif; color: var(--g
 .blueprints small { display: block; color: var(--faint); }
 
 /* It follows the pointer, but stays in the strip between the panel and the cards on the right. */
-.price {
+.stage-note {
   --strip-left: 308px;
   --strip-right: calc(100vw - max(var(--lens-width), var(--inspector-width)) - 22px);
   position: fixed;
@@ -156,7 +156,7 @@ h1 { font: italic 500 21px/1.2 Georgia, "Times New Roman", serif; color: var(--g
   background: var(--glass);
   pointer-events: none;
 }
-.price span { display: block; }
+.stage-note span { display: block; }
 
 /* The selected bank. In a small window its card scrolls, and lies over the close-up. */
 
@@ -271,7 +271,7 @@ h1 { font: italic 500 21px/1.2 Georgia, "Times New Roman", serif; color: var(--g
   .lens .strip, .lens .strip > button { flex: 1; }
   .trial-card { position: fixed; right: 4px; bottom: 176px; width: min(140px, 33vw); padding: 6px; border-radius: 7px; background: var(--glass); pointer-events: none; }
   .inspector { top: 84px; right: 6px; left: 6px; width: auto; max-height: calc(100% - 84px - 114px); background: #0a0c1e; }
-  .price { inset: auto auto 120px 8px; max-width: none; translate: none; }
+  .stage-note { inset: auto auto 120px 8px; max-width: none; translate: none; }
 }
 
 /* On a phone held sideways, a card's buttons go beside its words, so that it opens with some in sight. */

@@ -10,7 +10,7 @@ with test_tabs
 
 fn note_at(tab: BrowserTab, floor: Int) -> Text {
   point_at(tab, middle_of(22, floor))
-  tab.texts(css(".price")).join("")
+  tab.texts(css(".stage-note")).join("")
 }
 
 test "at noon on day 2, a change clears the floors' figures, and they come back for the new tower" {
@@ -30,7 +30,7 @@ test "at noon on day 2, a change clears the floors' figures, and they come back 
 
   tab.click("Local")
   drag(tab, middle_of(34, 100), middle_of(35, 125))
-  expect tab.texts(css(".price")) == ["2 cars from floor 100 to 125: takes 192 desks"]
+  expect tab.texts(css(".stage-note")) == ["2 cars from floor 100 to 125: takes 192 desks"]
   let_go(tab)
   expect note_at(tab, 200) == "Floor 200: still on trial"
     and tab.is_visible("On trial: the present tower")
@@ -73,14 +73,14 @@ test "a floor's figures can be had by a tap on a phone, or with the keyboard's m
   finish_trials(tab)
   tap_at(tab, middle_of(10, 17))
   wait(300ms)
-  expect tab.texts(css(".price")) == ["Floor 17: mean journey 14m 35s, and 203 gave up"]
-  expect not tab.bounding_box(css(".price")).overlaps(tab.bounding_box(css(".color-key")))
+  expect tab.texts(css(".stage-note")) == ["Floor 17: mean journey 14m 35s, and 203 gave up"]
+  expect not tab.bounding_box(css(".stage-note")).overlaps(tab.bounding_box(css(".color-key")))
 
   for key in ["1", "enter", "shift+up", "shift+up", "up", "up", "up"] { tab.press(key) }
-  expect tab.texts(css(".price")) == ["Floor 23: mean journey 12m 44s, and 203 gave up"]
+  expect tab.texts(css(".stage-note")) == ["Floor 23: mean journey 12m 44s, and 203 gave up"]
 
   tab.press_in("Color floors", "space")
-  expect tab.count(css(".price, .color-key")) == 0
+  expect tab.count(css(".stage-note, .color-key")) == 0
 }
 
 test "a tapped floor's figures outlast the marker, and go with Escape" {
@@ -91,9 +91,9 @@ test "a tapped floor's figures outlast the marker, and go with Escape" {
   finish_trials(tab)
   tap_at(tab, middle_of(10, 17))
   press_keys(tab, ["enter", "up"])
-  expect tab.texts(css(".price")) == ["Floor 1: nobody came in"]
+  expect tab.texts(css(".stage-note")) == ["Floor 1: nobody came in"]
   press_keys(tab, ["enter"])
-  expect tab.texts(css(".price")) == ["Floor 17: nobody came in"]
+  expect tab.texts(css(".stage-note")) == ["Floor 17: nobody came in"]
   press_keys(tab, ["escape"])
-  expect tab.count(css(".price")) == 0
+  expect tab.count(css(".stage-note")) == 0
 }

@@ -37,6 +37,8 @@ fn change<E>(make_change: pure fn(edit Designs) fails E) fails E {
   })
 }
 
+// Designs.set_aside checks too, against the newest saved designs. This check is to avoid saving at
+// all, since any save would replace designs that couldn't be read, or warn that storage is full.
 pub fn set_aside(layout: Layout) {
   if not @kept.offers(layout) { change((edit designs) => designs.set_aside(layout)) }
 }

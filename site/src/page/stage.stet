@@ -202,7 +202,7 @@ pub view Stage() {
   ></canvas>
   <Signs camera={@camera} layout={board.layout}/>
   if (@pointer_note else @floor_note) is not none and @note_position is some((x, y)) {
-    <p class="price" role="status" style.--x="{x}px" style.--y="{y}px">
+    <p class="stage-note" role="status" style.--x="{x}px" style.--y="{y}px">
       if @pointer_note is some(note) { <span>{note}</span> }
       if @floor_note is some(note) { <span>{note}</span> }
     </p>

@@ -19,12 +19,12 @@ test "a dragged shaft shows its price, takes those desks, and can be undone or k
 
   tab.click("Local")
   drag(tab, middle_of(30, 1), middle_of(32, 20))
-  expect tab.texts(css(".price")) == ["3 cars from the street to 20: takes 240 desks"]
+  expect tab.texts(css(".stage-note")) == ["3 cars from the street to 20: takes 240 desks"]
   let_go(tab)
   expect figures(tab, "Desks") == ["4,880", "34,880", "240"]
 
   drag(tab, middle_of(31, 5), middle_of(31, 40))
-  expect tab.texts(css(".price")) == ["Start in an office, and drag up or down"]
+  expect tab.texts(css(".stage-note")) == ["Start in an office, and drag up or down"]
   let_go(tab)
 
   tab.click("Undo")
@@ -196,7 +196,7 @@ test "with only a keyboard, a shaft can be drawn, a lobby made and a worker foll
   tab = open_page()
   choose_blueprint(tab, "Empty shell")
   press_keys(tab, ["2", "enter", "enter", "shift+up", "shift+up", "right", "right"])
-  expect tab.texts(css(".price")) == ["3 cars from the street to 20: takes 240 desks"]
+  expect tab.texts(css(".stage-note")) == ["3 cars from the street to 20: takes 240 desks"]
   press_keys(tab, ["enter"])
   expect figures(tab, "Desks") == ["4,880", "34,880", "240"]
 
@@ -206,7 +206,7 @@ test "with only a keyboard, a shaft can be drawn, a lobby made and a worker foll
 
   // Escape drops a stroke, and then puts the marker away.
   press_keys(tab, ["2", "shift+left", "enter", "shift+down", "escape", "down"])
-  expect tab.texts(css(".lens strong")) == ["Floor 9"] and tab.count(css(".price")) == 0
+  expect tab.texts(css(".lens strong")) == ["Floor 9"] and tab.count(css(".stage-note")) == 0
   press_keys(tab, ["escape"])
   expect tab.texts(css(".lens strong")) == ["Street lobby"]
   expect figures(tab, "Desks") == ["4,636", "34,624", "740"]
@@ -264,12 +264,12 @@ test "the price of a low shaft isn't hidden behind the close-up" {
   tab = open_page()
   tab.click("Local")
   drag(tab, middle_of(55, 0), middle_of(56, 20))
-  expect tab.texts(css(".price")) == ["2 cars from the street to 20: takes 160 desks"]
-  expect not tab.bounding_box(css(".price")).overlaps(tab.bounding_box(css(".lens")))
+  expect tab.texts(css(".stage-note")) == ["2 cars from the street to 20: takes 160 desks"]
+  expect not tab.bounding_box(css(".stage-note")).overlaps(tab.bounding_box(css(".lens")))
 
   // Where there's room, it's beside the pointer.
   tab.point_at(picture, 320.0, 400.0)
-  note = tab.bounding_box(css(".price"))
+  note = tab.bounding_box(css(".stage-note"))
   expect note.x == 336.0 and 380.0 < note.y + note.height < 400.0
 }
 
@@ -288,7 +288,7 @@ test "wherever a drag goes, its price is in the window and clear of the controls
         F64((width - 2) * (spot % 5) / 4 + 1),
         F64((height - 2) * (spot / 5) / 3 + 1),
       )
-      note = tab.bounding_box(css(".price"))
+      note = tab.bounding_box(css(".stage-note"))
       expect controls.count(box => box.overlaps(note)) == 0
       expect 0.0 <= note.x <= F64(width) - note.width and 0.0 <= note.y <= F64(height) - note.height
     }
@@ -319,7 +319,7 @@ test "a click near a lobby goes to the lobby" {
 
   for button in ["Undo", "Lobby"] { tab.click(button) }
   point_at(tab, middle_of(10, 48))
-  expect tab.texts(css(".price")) == ["Remove the lobby on floor 50: gives back 356 desks"]
+  expect tab.texts(css(".stage-note")) == ["Remove the lobby on floor 50: gives back 356 desks"]
   click_at(tab, middle_of(10, 48))
   expect figures(tab, "Desks") == ["22,552", "8,624", "8,824"]
 }
@@ -329,13 +329,13 @@ test "a marker's stroke ends with the marker, when the pointer moves or the focu
   tab = open_page()
   choose_blueprint(tab, "Empty shell")
   press_keys(tab, ["2", "enter", "enter", "shift+up"])
-  expect tab.texts(css(".price")) == ["1 car from the street to 10: takes 40 desks"]
+  expect tab.texts(css(".stage-note")) == ["1 car from the street to 10: takes 40 desks"]
   if each(true, false) { point_at(tab, middle_of(20, 30)) } else { tab.focus("Report") }
-  expect tab.count(css(".price")) == 0
+  expect tab.count(css(".stage-note")) == 0
 
   // This brings the marker out again, and doesn't finish the stroke.
   press_keys(tab, ["2", "enter"])
-  expect tab.texts(css(".lens strong")) == ["Street lobby"] and tab.count(css(".price")) == 0
+  expect tab.texts(css(".lens strong")) == ["Street lobby"] and tab.count(css(".stage-note")) == 0
   expect figures(tab, "Desks") == ["0", "40,000", "0"]
 }
 
@@ -346,7 +346,7 @@ test "a drag is dropped if the touch is interrupted, or if Enter brings out the 
   tab.focus(picture)
   tab.finger_down(picture, 60.0, 720.0)
   tab.finger_move(picture, 60.0, 680.0)
-  expect tab.has_text(css(".price"), "1 car from ")
+  expect tab.has_text(css(".stage-note"), "1 car from ")
   if each(true, false) {
     tab.cancel_touch()
   } else {
@@ -355,5 +355,5 @@ test "a drag is dropped if the touch is interrupted, or if Enter brings out the 
   }
 
   wait(300ms)
-  expect tab.count(css(".price")) == 0 and tab.is_disabled("Undo")
+  expect tab.count(css(".stage-note")) == 0 and tab.is_disabled("Undo")
 }

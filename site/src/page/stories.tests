@@ -11,7 +11,8 @@ test "a worker's story follows them through their transfer" {
     detail = of_worker(traffic, 29_200).detail
     if story.last() != detail { story.push(detail) }
     for lift in traffic.roll.lifts {
-      if lift.holds(29_200) > 0 and columns.last() != lift.column { columns.push(lift.column) }
+      has_them = lift.carries(29_200) + lift.expects(29_200) > 0
+      if has_them and columns.last() != lift.column { columns.push(lift.column) }
     }
 
     traffic.tick()

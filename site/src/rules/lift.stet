@@ -14,7 +14,8 @@ pub type Passage = boarded(WorkerId) | released(WorkerId)
 
 // `last_height` is where the car was a second ago. `doors` runs from 0, which is shut, to the
 // kind's `door_seconds`. `ready_in` counts down to when they're open at the next stop. A lift is
-// retired when its shaft is demolished, and then only delivers those who are already aboard.
+// retired when its shaft is demolished, or when a lowered top takes a floor that the car needs. It
+// then only delivers those who are already aboard.
 pub type Lift {
   pub readonly bank: Bank,
   pub readonly column: Column,
@@ -74,7 +75,7 @@ pub fn Lift.new(bank: Bank, column: Column) -> Lift {
   }
 }
 
-// How many times this worker is in the car, in its queue, and in either.
+// How many times this worker is in the car, and in its queue.
 pub fn Lift.carries(self, worker: WorkerId) -> Int {
   @car.aboard.count(rider => rider.worker == worker)
 }
@@ -82,8 +83,6 @@ pub fn Lift.carries(self, worker: WorkerId) -> Int {
 pub fn Lift.expects(self, worker: WorkerId) -> Int {
   @waiting.count(booking => booking.worker == worker)
 }
-
-pub fn Lift.holds(self, worker: WorkerId) -> Int { @carries(worker) + @expects(worker) }
 
 pub fn Lift.is_empty(self) -> Bool { @car.aboard.is_empty() and @waiting.is_empty() }
 

@@ -58,7 +58,7 @@ pub spec fn Roll.had_time_to_walk(self, passage: Passage) -> Bool {
 }
 
 // Something that happened at the doors of the lift at this position.
-pub data Report { lift: Size, passage: Passage }
+pub data DoorEvent { lift: Size, passage: Passage }
 
 // Someone's place in the car or the queue of the lift at this position.
 pub type Care = aboard(lift: Size, Passenger) | queuing(lift: Size, Booking)
@@ -158,14 +158,14 @@ pub fn Roll.hail(edit self, rider: Rider, patience: Int) -> Offer? {
 }
 
 // Moves on by a second, and runs every lift. Those who step out are due at once.
-pub fn Roll.tick(edit self) -> List<Report> {
+pub fn Roll.tick(edit self) -> List<DoorEvent> {
   proved require @next_due() is none  // Nobody's turn is skipped.
 
   // Nobody boards sooner after their call than they could have walked to the car.
   claim @now == old @now + 1 and @calls == old @calls
-  claim every report in result { @had_time_to_walk(report.passage) }
+  claim every event in result { @had_time_to_walk(event.passage) }
 
-  var reports = List<Report>()
+  var events = List<DoorEvent>()
   @now += 1
   @scrap_finished_lifts()
   for place in 0..@lifts.size {
@@ -173,31 +173,31 @@ pub fn Roll.tick(edit self) -> List<Report> {
       leaves_time_to_walk(@lifts[later], @calls, @now - 1, 0)
     }
 
-    @run_lift(place, edit reports)
+    @run_lift(place, edit events)
   }
 
-  reports
+  events
 }
 
-fn Roll.run_lift(edit self, place: Size, edit reports: List<Report>) {
+fn Roll.run_lift(edit self, place: Size, edit events: List<DoorEvent>) {
   proved require place < @lifts.size and leaves_time_to_walk(@lifts[place], @calls, @now - 1, 0)
-  proved require every report in reports { @had_time_to_walk(report.passage) }
+  proved require every event in events { @had_time_to_walk(event.passage) }
   claim @now == old @now and @calls == old @calls
   claim @lifts == (old @lifts).with_item_at(place, @lifts[place])
-  claim every report in reports { @had_time_to_walk(report.passage) }
+  claim every event in events { @had_time_to_walk(event.passage) }
 
   for passed in 0..@lifts[place].car.kind.people_per_second {
     invariant @lifts == (old @lifts).with_item_at(place, @lifts[place])
     invariant @lifts[place].car.kind == (old @lifts)[place].car.kind
     invariant leaves_time_to_walk(@lifts[place], @calls, @now - 1, passed)
-    invariant every report in reports { @had_time_to_walk(report.passage) }
+    invariant every event in events { @had_time_to_walk(event.passage) }
 
     passage = @exchange(place, proof_only(passed)) else {
       if passed == 0 { @lifts[place].run() }
       return
     }
 
-    reports.push(Report { lift: place, passage })
+    events.push(DoorEvent { lift: place, passage })
   }
 }
 

@@ -25,7 +25,7 @@ test "a rider is off the agenda until the car lets them out" {
   expect roll.hail(at_pair(1, going_up), 60) is not none
 
   var passages = List<Passage>()
-  while roll.next_due() is none { passages.extend(roll.tick().map(report => report.passage)) }
+  while roll.next_due() is none { passages.extend(roll.tick().map(event => event.passage)) }
   expect passages == [:boarded(1), :released(1)]
   expect roll.next_due() == 1 and roll.now == 2 + 4 + car.flight_seconds(:local, 0, 20)
 }
@@ -58,9 +58,9 @@ test "a crowd's quotes add up to the times at which the doors really open for th
   var opened_at = [0, 0], real = 0
   while roll.lifts.any(lift => not lift.is_empty()) {
     was_open = roll.lifts.map(lift => lift.is_open())
-    for report in roll.tick() {
-      :released(worker) = report.passage else continue
-      real += opened_at[report.lift]
+    for event in roll.tick() {
+      :released(worker) = event.passage else continue
+      real += opened_at[event.lift]
       roll.occupy(worker, :at_desk, 50_000)
     }
 

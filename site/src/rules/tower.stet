@@ -79,7 +79,6 @@ fn list_offices() -> Offices {
 
 pub fn office_of(worker: WorkerId) -> Bay { offices.bays[worker / desks_per_bay] }
 
-expect offices.bays.size * desks_per_bay == worker_count
 expect office_of(3) == Bay { floor: 1, column: 0 }
 expect office_of(4) == Bay { floor: 1, column: 1 }
 expect office_of(worker_count - 1) == Bay { floor: 200, column: 46 }

@@ -5,7 +5,7 @@ import ./census { Activity }
 import ./diary { Diary, Errand, scramble }
 import ./dispatcher { Rider }
 import ./layout { Layout }
-import ./roll { Report, Roll }
+import ./roll { DoorEvent, Roll }
 import ./routes { Leg }
 import ./score { Score }
 import ./tower { Trip, WorkerId, desks_per_bay, street, worker_count }
@@ -44,7 +44,7 @@ pub fn Traffic.now(self) -> Time { @roll.now }
 // Moves on by one second.
 pub fn Traffic.tick(edit self) {
   @wake_those_due()
-  for report in @roll.tick() { @hear(report) }
+  for event in @roll.tick() { @hear(event) }
   @wake_those_due()
   if @now() % day == 0 {
     @past_days.push(replace(edit @today, Score.new(@now() / day)))
@@ -84,12 +84,12 @@ fn Traffic.hasten(edit self, id: WorkerId, time: Time) {
   @workers[id].until = time
 }
 
-fn Traffic.hear(edit self, report: Report) {
-  match report.passage {
+fn Traffic.hear(edit self, event: DoorEvent) {
+  match event.passage {
     :boarded(id) =>
-      @today.add_wait(@roll.lifts[report.lift].bank.number, @now() - @workers[id].since)
+      @today.add_wait(@roll.lifts[event.lift].bank.number, @now() - @workers[id].since)
     :released(id) => {
-      lift = @roll.lifts[report.lift]
+      lift = @roll.lifts[event.lift]
       edit rider = @workers[id]
       rider.at = Place { floor: lift.car.floor, spot: lift.column * desks_per_bay + 2 }
       if rider.at.floor == rider.goal.floor and rider.first_called_at is some(start) {

@@ -9,12 +9,12 @@ pub const edition = 2
 
 pub type Trial { traffic: Traffic }
 
-pub type Progress = under_way(percent: Int) | over(Outcome)
+pub type TrialState = under_way(percent: Int) | over(Outcome)
 
 pub fn Trial.new(layout: Layout) -> Trial { Trial { traffic: Traffic.new(layout, first_light) } }
 
 // Runs on by so many of the tower's seconds, but not past midnight.
-pub fn Trial.advance(edit self, seconds: Size) -> Progress {
+pub fn Trial.advance(edit self, seconds: Size) -> TrialState {
   until = min(@traffic.now() + seconds, day)
   while @traffic.now() < until { @traffic.tick() }
   if until < day {
