@@ -1,6 +1,9 @@
 @import "stet/look";
 @palette { color: #f5b04a; gray: cool }
 
+/* The measurements of the panel, the bars, the margins and the close-up are variables that
+   src/page/frame.stet sets on <main>. */
+
 :root {
   --font-size: 13px;
   --radius: 7px;
@@ -36,12 +39,12 @@ main { color: #eef0ff; font-variant-numeric: tabular-nums; }
 .signs .letter { font-weight: 700; }
 .signs .floor { border-width: 0; line-height: 15px; background: rgb(10 12 30 / 0.65); }
 
-/* The side panel. Its width has to agree with camera.stet. */
+/* The side panel */
 
 .panel {
   position: fixed;
   inset: 0 auto 0 0;
-  width: 300px;
+  width: var(--side-panel);
   padding: 16px;
   display: flex;
   flex-direction: column;
@@ -97,7 +100,7 @@ h1 { font: italic 500 21px/1.2 Georgia, "Times New Roman", serif; color: var(--g
 .turnstiles { margin-bottom: 4px; color: var(--faint); }
 .turnstiles strong { color: #eef0ff; font-weight: 600; }
 
-/* The close-up. It stays in the room that camera.stet gives it, and its picture shrinks to fit. */
+/* The close-up. It stays in the room that frame.stet gives it, and its picture shrinks to fit. */
 
 .lens {
   position: fixed;
@@ -143,8 +146,9 @@ h1 { font: italic 500 21px/1.2 Georgia, "Times New Roman", serif; color: var(--g
 
 /* It follows the pointer, but stays in the strip between the panel and the cards on the right. */
 .stage-note {
-  --strip-left: 308px;
-  --strip-right: calc(100vw - max(var(--lens-width), var(--inspector-width)) - 22px);
+  --strip-gap: 8px;
+  --strip-left: calc(var(--side-panel) + var(--strip-gap));
+  --strip-right: calc(100vw - max(var(--lens-width), var(--inspector-width)) - var(--wide-margin) - var(--strip-gap));
   position: fixed;
   inset: 0 auto auto 0;
   max-width: calc(var(--strip-right) - var(--strip-left));
@@ -163,10 +167,10 @@ h1 { font: italic 500 21px/1.2 Georgia, "Times New Roman", serif; color: var(--g
 .inspector {
   position: fixed;
   z-index: 1;
-  top: 14px;
-  right: 14px;
+  top: var(--wide-margin);
+  right: var(--wide-margin);
   width: var(--inspector-width);
-  max-height: calc(100% - 28px);
+  max-height: calc(100% - 2 * var(--wide-margin));
   overflow-y: auto;
   overscroll-behavior: contain;
   padding: 10px 14px 14px;
@@ -201,7 +205,7 @@ h1 { font: italic 500 21px/1.2 Georgia, "Times New Roman", serif; color: var(--g
 .dark { --background: #10132b; --card: #141733; --popover: #141733; --muted: #1b1f42; --border: #2a2e55; }
 .report { width: min(680px, 94vw); max-width: none; }
 :is(.report, .comparison) .hint { min-height: 0; }
-.toasts { --toasts-inset: 14px 14px auto auto; }
+.toasts { --toasts-inset: var(--wide-margin) var(--wide-margin) auto auto; }
 .help { width: min(600px, 94vw); max-width: none; }
 .help .shortcuts { font-size: 12px; }
 
@@ -215,6 +219,7 @@ h1 { font: italic 500 21px/1.2 Georgia, "Times New Roman", serif; color: var(--g
 .standings .present { color: var(--gold); font-style: italic; }
 .standings th :is(button, span) { height: auto; white-space: normal; text-align: end; }
 .standings .row { --gap: 4px; flex-wrap: nowrap; grid-column: 1 / -1; }
+/* This is frame.stet's narrow_window too. */
 @media (width >= 760px) { .standings tr > :last-child { padding-left: 16px; } }
 .standings .buttons::before { display: none; }
 :is(.naming, .confirm, .worst-floors) :is(h2, p) { overflow-wrap: anywhere; }
@@ -248,36 +253,46 @@ h1 { font: italic 500 21px/1.2 Georgia, "Times New Roman", serif; color: var(--g
 }
 
 /* On a phone, the panel splits into a bar above and a bar below, and the figures move to the report.
-   The width and the bars' heights have to agree with camera.stet. */
+   The width is frame.stet's narrow_window, and frame.tests checks that they agree. */
 
 @media (width < 760px) {
   .panel { display: contents; }
   .panel h1, .panel .ledger, .panel .hint, .clock small { display: none; }
   .clock, .toolbox { position: fixed; inset-inline: 0; padding: 8px; gap: 4px; background: var(--glass); }
-  .clock { top: 0; height: 48px; align-content: center; grid-template-columns: auto 1fr; }
+  .clock { top: 0; height: var(--clock-row); align-content: center; grid-template-columns: auto 1fr; }
   .clock .reading { gap: 2px; }
   .clock .reading span { display: none; }
   .clock strong { font-size: 22px; }
-  .reach { display: block; position: fixed; inset: 48px 0 auto; margin: 0; padding: 0 8px; line-height: 30px; background: var(--glass); }
+  .reach { display: block; position: fixed; inset: var(--clock-row) 0 auto; margin: 0; padding: 0 8px; line-height: var(--reach-row); background: var(--glass); }
   .reach b { color: var(--gold); }
   .toolbox { bottom: 0; }
   .commands > button, .commands > button.worded { flex-basis: 0; }
-  .color-switch { position: fixed; top: 48px; right: 0; height: 30px; min-height: 0; }
+  .color-switch { position: fixed; top: var(--clock-row); right: 0; height: var(--reach-row); min-height: 0; }
   .tools { grid-template-columns: repeat(6, 1fr); }
-  .tools > button { flex-direction: column; gap: 0; height: 44px; font-size: 11px; }
+  .tools > button { flex-direction: column; gap: 0; height: var(--tool-row); font-size: 11px; }
   .lens { height: var(--lens-height); font-size: 11px; }
   .lens figcaption { gap: 2px; padding: 4px 6px; font-size: inherit; }
   .lens p { flex-basis: 100%; }
   .lens .strip, .lens .strip > button { flex: 1; }
-  .trial-card { position: fixed; right: 4px; bottom: 176px; width: min(140px, 33vw); padding: 6px; border-radius: 7px; background: var(--glass); pointer-events: none; }
-  .inspector { top: 84px; right: 6px; left: 6px; width: auto; max-height: calc(100% - 84px - 114px); background: #0a0c1e; }
-  .stage-note { inset: auto auto 120px 8px; max-width: none; translate: none; }
-}
 
-/* On a phone held sideways, a card's buttons go beside its words, so that it opens with some in sight. */
+  /* The note is just above the toolbox, and the colors' key leaves it room for two lines. */
+  main { --note-bottom: calc(var(--bottom-bar) + 10px); }
+  .stage-note { inset: auto auto var(--note-bottom) 8px; max-width: none; translate: none; }
+  .trial-card { position: fixed; right: 4px; bottom: calc(var(--note-bottom) + 56px); width: min(140px, 33vw); padding: 6px; border-radius: 7px; background: var(--glass); pointer-events: none; }
 
-@media (560px <= width < 760px) and (height < 480px) {
-  .inspector { grid-template-columns: 1fr 1fr; gap: 4px 24px; padding-block: 4px; }
-  .inspector .facts { grid-row: 2 / span 3; }
-  .inspector > .strip { grid-column: 2; }
+  .inspector {
+    top: calc(var(--top-bar) + var(--bar-gap));
+    right: var(--narrow-margin);
+    left: var(--narrow-margin);
+    width: auto;
+    max-height: calc(100% - var(--top-bar) - var(--bottom-bar) - 2 * var(--bar-gap));
+    background: #0a0c1e;
+  }
+
+  /* On a phone held sideways, a card's buttons go beside its words, so that it opens with some in sight. */
+  @media (width >= 560px) and (height < 480px) {
+    .inspector { grid-template-columns: 1fr 1fr; gap: 4px 24px; padding-block: 4px; }
+    .inspector .facts { grid-row: 2 / span 3; }
+    .inspector > .strip { grid-column: 2; }
+  }
 }

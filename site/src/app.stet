@@ -9,6 +9,7 @@ import ./page/commands { Help }
 import ./page/comparison { Comparison }
 import ./page/engine
 import ./page/floor_colors { ColorKey, ColorSwitch }
+import ./page/frame { Framed }
 import ./page/inspector { Inspector }
 import ./page/ledger { Ledger, Reach }
 import ./page/lens { Lens }
@@ -24,16 +25,8 @@ claim before shelf.delete(_) { dialog.confirm returned true }
 view Page() {
   var shows_report = false
   var shows_comparison = false
-  live room = stage.camera.close_up_room()
 
-  <main
-    class="dark"
-    style.--lens-width="{@room.right - @room.left}px"
-    style.--lens-height="{@room.bottom - @room.top}px"
-    style.--lens-right="{@room.right}px"
-    style.--lens-bottom="{@room.bottom}px"
-    on.keydown={commands.press(event)}
-  >
+  <Framed frame={stage.camera.frame} class="dark" on.keydown={commands.press(event)}>
     <Stage/>
     <aside class="panel">
       <h1>"A Tower Full of Elevators"</h1>
@@ -63,5 +56,5 @@ view Page() {
     <ConfirmDialog/>
     <ToastList/>
     <Tooltips/>
-  </main>
+  </Framed>
 }

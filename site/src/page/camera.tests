@@ -28,7 +28,7 @@ test "dragging can't leave the whole view" {
 
 // How many of a hundred points, spread over the clear part of the window, are on the tower.
 fn percent_of_tower(camera: Camera) -> Int {
-  clear = camera.clearing()
+  clear = camera.frame.clearing()
   List
     .filled_by(
       100,
@@ -47,7 +47,9 @@ test "from the whole view, the plus key keeps the tower in view, in a window of 
       for presses in 1..=14 {
         camera.zoom_by_key(Motion { x: F64(width) / 2.0, y: F64(height) / 2.0, scale: 2.0 })
         if presses >= 6 { expect percent_of_tower(camera) >= 10 }
-        expect camera.clearing().left < camera.pixel_of(vec2(0, 0)).0 < camera.clearing().right
+        expect camera.frame.clearing().left
+          < camera.pixel_of(vec2(0, 0)).0
+          < camera.frame.clearing().right
       }
     }
   }

@@ -2,7 +2,8 @@ import random
 import test_tabs { BoundingBox, BrowserTab, css, wait }
 import ../rules/worker { wing_columns }
 import ../visitor { middle_of, open_card, open_page, tap_at }
-import ./camera { Camera, Patch }
+import ./camera { Camera }
+import ./frame { Patch }
 
 with test_tabs
 
@@ -68,12 +69,12 @@ test "the close-up's room is clear of the tower at every size, and is the same w
     for long in 640..=3440 by 40 {
       for (width, height) in [(short, long), (long, short)] {
         var camera = Camera.new(width, height)
-        room = camera.close_up_room()
-        expect floors_under(room, width, height) == [] and camera.clearing().holds(room)
+        room = camera.frame.close_up_room()
+        expect floors_under(room, width, height) == [] and camera.frame.clearing().holds(room)
         expect room.right - room.left >= 135.0 and room.bottom - room.top >= 160.0
 
         camera.look_at(vec2(0, -100), 26.0)
-        expect camera.close_up_room() == room
+        expect camera.frame.close_up_room() == room
       }
     }
   }

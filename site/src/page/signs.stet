@@ -6,9 +6,10 @@ import ../picture/space
 import ../rules/bank { Bank }
 import ../rules/layout { Layout }
 import ../rules/tower { top_floor }
-import ./camera { Camera, Patch }
+import ./camera { Camera }
+import ./frame { Patch }
 
-// These are in CSS pixels, and have to suit the font in style.css.
+// These are in CSS pixels, and have to suit the font in style.css, as signs.tests checks.
 const sign_height = 15.0
 const character_width = 7.0
 const padding = 6.0
@@ -32,7 +33,7 @@ fn signs_for(camera: Camera, layout: Layout) -> List<Sign> {
 
 // They run up the left wall, or up the window's edge once that wall is out of view.
 fn floor_numbers(camera: Camera) -> List<Sign> {
-  clearing = camera.clearing()
+  clearing = camera.frame.clearing()
   least_step = (sign_height + gap) / camera.pixels_per_floor()
   step = [1, 2, 5, 10, 20].first_where(floors => F64(floors) >= least_step) else 50
 
@@ -54,7 +55,7 @@ fn floor_numbers(camera: Camera) -> List<Sign> {
 
 // It goes in the middle of what shows of the bank, or as near above or below that as there's room.
 fn letter_for(bank: Bank, camera: Camera, others: [Sign]) -> Sign? {
-  (area, clearing) = (shafts.area_of(bank.footprint), camera.clearing())
+  (area, clearing) = (shafts.area_of(bank.footprint), camera.frame.clearing())
   (left, top) = camera.pixel_of(area.center - area.size / 2)
   (right, bottom) = camera.pixel_of(area.center + area.size / 2)
   seen = try clearing.overlap(Patch { left, top, right, bottom })

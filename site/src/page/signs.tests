@@ -60,7 +60,7 @@ fn check_crowded_tower(seed: u32) {
   signs = signs_for(camera, layout)
   for place, sign in signs {
     patch = sign.patch
-    expect camera.clearing().holds(patch)
+    expect camera.frame.clearing().holds(patch)
     expect signs[..place].all(other => are_apart(other.patch, patch))
 
     bay = space.nearest_bay(
@@ -81,6 +81,7 @@ test "the page shows the signs whole and apart, and they follow the zoom and the
   expect tab.texts(css(".signs .letter")).sorted().join("") == "ABCDEFGHIJK"
   boxes = tab.bounding_boxes(css(".signs span"))
   expect boxes.size == 31 and boxes.all(box => boxes.count(other => other.overlaps(box)) == 1)
+  expect boxes.all(box => box.height == sign_height)
   for text in ["200", "H"] {
     expect not tab.overflows_horizontally(css(".signs span", text: text))
   }

@@ -4,7 +4,6 @@ import graphics { RenderPass }
 import shading { Quad, Rgb, Rgba, Vec2, abs, exp, fract, rgb, smoothstep, step, vec2 }
 import ../rules/layout { Layout }
 import ../rules/tower { Floor, street }
-import ../rules/worker { wing_columns }
 import ./shot { Shot, box_distance }
 import ./space { bay_width }
 
@@ -19,9 +18,8 @@ pub fn height_of(level: Floor) -> F32 {
 }
 
 fn hall_at(level: Floor) -> Hall {
-  wing = if level == street { F32(wing_columns) * bay_width } else { 0 }
   Hall {
-    half_width: space.half_width_of(level) + wing,
+    half_width: space.half_width_of_lobby(level),
     bottom: space.elevation(F32(level)),
     height: height_of(level),
   }

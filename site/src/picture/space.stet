@@ -1,7 +1,8 @@
 // Where things are in the picture. The unit is one floor's height, x is measured from the tower's
 // middle, and y runs down from the street, so the tower's is negative.
 import shading { Vec2, clamp, floor }
-import ../rules/tower { Bay, Floor }
+import ../rules/tower { Bay, Floor, street }
+import ../rules/worker { wing_columns }
 
 pub const bay_width: F32 = 1.2
 pub const hall_height: F32 = 3
@@ -25,6 +26,12 @@ pub fn column_at(x: F32) -> F32 { (x + half_width) / bay_width }
 pub fn spot_x(spot: F32) -> F32 { column_x((spot + 0.5) / F32(tower.desks_per_bay)) }
 
 pub fn half_width_of(level: Floor) -> F32 { half_width - F32(tower.setback(level)) * bay_width }
+
+// The street's hall has a wing on each side.
+pub fn half_width_of_lobby(level: Floor) -> F32 {
+  wing = if level == street { F32(wing_columns) * bay_width } else { 0 }
+  half_width_of(level) + wing
+}
 
 // How far the stairs are from the wall, at this height.
 pub fn stairs_reach(level: F32) -> F32 { 0.45 + (shading.fract(level) - 0.5).abs() * 1.6 }
