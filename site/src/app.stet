@@ -18,6 +18,7 @@ import ./page/shelf
 import ./page/stage { Stage }
 import ./page/toolbox { Toolbox }
 import ./page/trials { TrialProgress }
+import ./page/viewpoint
 
 // No design is deleted without a confirmation.
 claim before shelf.delete(_) { dialog.confirm returned true }
@@ -26,7 +27,7 @@ view Page() {
   var shows_report = false
   var shows_comparison = false
 
-  <Framed frame={stage.camera.frame} class="dark" on.keydown={commands.press(event)}>
+  <Framed frame={viewpoint.camera.frame} class="dark" on.keydown={commands.press(event)}>
     <Stage/>
     <aside class="panel">
       <h1>"A Tower Full of Elevators"</h1>

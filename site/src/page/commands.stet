@@ -6,6 +6,7 @@ import ./clock
 import ./lens
 import ./stage
 import ./tools { Tool }
+import ./viewpoint
 
 type Action =
   | pick_up(Tool)
@@ -43,7 +44,11 @@ var shows_help = false
 pub fn show_help() { @shows_help = true }
 
 pub fn press(event: KeyEvent) {
-  chosen = @listener.press(event, @commands) else return stage.zoom_by_key(event)
+  chosen = @listener.press(event, @commands) else {
+    if viewpoint.zoom_by_key(event) { stage.follow_marker() }
+    return
+  }
+
   match chosen {
     :pick_up(tool) => {
       board.pick_up(tool)

@@ -10,6 +10,7 @@ import ./lens
 import ./overlay
 import ./readings
 import ./stage
+import ./viewpoint
 
 const milliseconds_between_readings = 150.0
 
@@ -61,8 +62,8 @@ task play {
 }
 
 fn draw(edit painter: Painter, world: World, seconds: F32) {
-  painter.prepare(world, floor_colors.shown, stage.camera.horizon_end(), seconds)
+  painter.prepare(world, floor_colors.shown, viewpoint.camera.horizon_end(), seconds)
   marks = overlay.outlines() + lens.rings(world)
-  if stage.canvas is some(canvas) { painter.paint(world, canvas, stage.camera.view(), marks) }
+  if stage.canvas is some(canvas) { painter.paint(world, canvas, viewpoint.camera.view(), marks) }
   if lens.canvas is some(canvas) { painter.paint(world, canvas, lens.view_for(canvas), marks) }
 }

@@ -12,6 +12,7 @@ import ../world { World }
 import ./clock
 import ./stage
 import ./stories { Caption }
+import ./viewpoint
 
 const floors_in_view: F32 = 7
 
@@ -125,11 +126,11 @@ pub view Lens(layout: Layout, children: view()) {
         <button aria-label="Follow someone" data-tip="Follow someone" on.click={follow_someone()}>
           <Icon name={icons.footprints}/>
         </button>
-        if stage.camera.is_zoomed() {
+        if viewpoint.camera.is_zoomed() {
           <button
             aria-label="Show the whole tower"
             data-tip="Show the whole tower"
-            on.click={stage.show_whole()}
+            on.click={viewpoint.show_whole()}
           >
             <Icon name={icons.zoom_out}/>
           </button>
@@ -137,7 +138,7 @@ pub view Lens(layout: Layout, children: view()) {
           <button
             aria-label="Zoom in here"
             data-tip="Zoom in here"
-            on.click={stage.zoom_to(@center)}
+            on.click={viewpoint.zoom_to(@center)}
           >
             <Icon name={icons.zoom_in}/>
           </button>

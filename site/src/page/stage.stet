@@ -1,23 +1,22 @@
 // The main canvas, and what the pointer and the keys do on it. With a drawing tool, one finger or
 // the main button draws, and a second finger or any other button pans.
 import browser
-import shading { Vec2, vec2 }
+import shading { Vec2 }
 import extra/gestures { Pointers }
 import ../picture/space
 import ../rules/tower { Bay }
 import ./board
-import ./camera { Camera }
 import ./floor_colors
 import ./lens
 import ./marker
 import ./signs { Signs }
 import ./tools { Stroke, advice_for }
+import ./viewpoint
 
 // The ends of a stroke are drawn to a lobby that's within this many pixels.
 const snap_pixels = 7.0
 
 pub var canvas: HTMLCanvasElement? = none
-pub var camera = Camera.new(Window.size().0, Window.size().1)
 var pointers = Pointers.new()
 
 // Where the pointer is in the window, and the bay in which the stroke that it's drawing began.
@@ -52,18 +51,18 @@ live floor_note: Text? = if @stroke_start is none
 }
 
 live note_position =
-  (@marked else @tapped).map(bay => @camera.pixel_of(space.middle_of(bay))) else @cursor
+  (@marked else @tapped).map(bay => viewpoint.camera.pixel_of(space.middle_of(bay))) else @cursor
 
 fn point_in_play() -> Vec2? {
   if @marked is some(bay) { return space.middle_of(bay) }
   (x, y) = try @cursor
-  point = @camera.point_under(x, y)
+  point = viewpoint.camera.point_under(x, y)
   if @stroke_start is not none or space.is_on_tower(point) { point } else { none }
 }
 
 fn stroke() -> Stroke? {
   to = space.nearest_bay(try @pointed_at)
-  snap = (snap_pixels / @camera.pixels_per_floor()).to_int_clamped(0, 3)
+  snap = (snap_pixels / viewpoint.camera.pixels_per_floor()).to_int_clamped(0, 3)
   Stroke {
     tool: board.tool,
     from: @stroke_start else to,
@@ -71,19 +70,6 @@ fn stroke() -> Stroke? {
     snap: if @marked is none { snap } else { 0 },
   }
 }
-
-task follow_window {
-  loop {
-    await Window.wait_for(["resize"])
-    (width, height) = Window.size()
-    @camera.resize(width, height)
-  }
-}
-
-pub fn show_whole() { @camera.show_whole() }
-
-// It aims a little above the street, or half of the window would be water.
-pub fn zoom_to(point: Vec2) { @camera.look_at(vec2(point.x, min(point.y, -9)), 26.0) }
 
 pub fn focus() { Window.focus("stage") }
 
@@ -109,7 +95,7 @@ fn press(event: PointerEvent) {
 fn move(event: PointerEvent) {
   put_marker_away()
   (@cursor, @tapped) = ((event.x, event.y), none)
-  if @pointers.move(event) is some(motion) and @stroke_start is none { @camera.follow(motion) }
+  if @pointers.move(event) is some(motion) and @stroke_start is none { viewpoint.follow(motion) }
 }
 
 fn lift(event: PointerEvent) {
@@ -136,38 +122,25 @@ fn inspect() {
 }
 
 fn steer(event: KeyEvent) {
-  (width, height) = Window.size()
   if event.key == "Enter" {
     if not event.repeat { press_enter() }
   } else if @marked is some(bay) and marker.moved(bay, event) is some(next) {
     @marked = next
-  } else if gestures.key(event, F64(width), F64(height)) is some(motion) and motion.scale == 1.0 {
-    @camera.follow(motion)
+  } else {
+    viewpoint.pan_by_key(event)
   }
 
   follow_marker()
 }
 
-// The keys that zoom work wherever the focus is, since nothing has it when the page opens.
-pub fn zoom_by_key(event: KeyEvent) {
-  (width, height) = Window.size()
-  motion =
-    gestures.key(KeyEvent { ..event, target_is_self: true }, F64(width), F64(height)) else return
-  if motion.scale == 1.0 { return }
-  @camera.zoom_by_key(motion)
-  follow_marker()
-}
-
-fn follow_marker() {
-  if @marked is some(bay) {
-    @camera.look_at(space.middle_of(bay), @camera.pixels_per_floor())
-  }
+pub fn follow_marker() {
+  if @marked is some(bay) { viewpoint.center_on(space.middle_of(bay)) }
 }
 
 // Enter brings the marker out. After that it clicks, or sets one end of a stroke.
 fn press_enter() {
   if @marked is none {
-    (@marked, @cursor, @stroke_start) = (marker.first_place(@camera), none, none)
+    (@marked, @cursor, @stroke_start) = (marker.first_place(viewpoint.camera), none, none)
   } else if board.tool == :look {
     inspect()
     put_marker_away()
@@ -198,9 +171,9 @@ pub view Stage() {
     on.pointerleave={@cursor = none}
     on.touchend.prevent={focus()}
     on.contextmenu.prevent={}
-    on.wheel.prevent={@camera.follow(gestures.wheel(event, always_zooms: true))}
+    on.wheel.prevent={viewpoint.follow(gestures.wheel(event, always_zooms: true))}
   ></canvas>
-  <Signs camera={@camera} layout={board.layout}/>
+  <Signs camera={viewpoint.camera} layout={board.layout}/>
   if (@pointer_note else @floor_note) is not none and @note_position is some((x, y)) {
     <p class="stage-note" role="status" style.--x="{x}px" style.--y="{y}px">
       if @pointer_note is some(note) { <span>{note}</span> }
