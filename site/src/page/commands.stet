@@ -4,6 +4,7 @@ import widgets/shortcuts { Command, Listener }
 import ./board
 import ./clock
 import ./lens
+import ./marker
 import ./stage
 import ./tools { Tool }
 import ./viewpoint
@@ -45,7 +46,7 @@ pub fn show_help() { @shows_help = true }
 
 pub fn press(event: KeyEvent) {
   chosen = @listener.press(event, @commands) else {
-    if viewpoint.zoom_by_key(event) { stage.follow_marker() }
+    if viewpoint.zoom_by_key(event) { marker.keep_in_view() }
     return
   }
 

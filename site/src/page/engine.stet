@@ -48,7 +48,7 @@ task play {
     last_frame = now
     world.follow_plan(board.layout)
     world.advance(clock.tempo.seconds_in(real_seconds, world.traffic.now()))
-    lens.aim(world, F32(real_seconds))
+    lens.move(world, F32(real_seconds))
     if now - last_reading >= milliseconds_between_readings {
       readings.take_from(world.traffic)
       lens.write_caption(world)

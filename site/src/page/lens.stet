@@ -9,8 +9,8 @@ import ../picture/space
 import ../rules/layout { Layout }
 import ../rules/tower { Floor, WorkerId, street, worker_count }
 import ../world { World }
+import ./aim
 import ./clock
-import ./stage
 import ./stories { Caption }
 import ./viewpoint
 
@@ -54,7 +54,7 @@ pub fn watch_next_lobby(layout: Layout) {
 }
 
 // Moves the lens for this frame.
-pub fn aim(world: World, real_seconds: F32) {
+pub fn move(world: World, real_seconds: F32) {
   if @subject is :anyone {
     @subject = :worker(stories.someone_on_the_move(world.traffic, Random.below(worker_count)))
   }
@@ -63,7 +63,7 @@ pub fn aim(world: World, real_seconds: F32) {
     @subject = :lobby(street)
   }
 
-  if stage.pointed_at is some(point) {
+  if aim.pointed_at is some(point) {
     @center = point
   } else if @subject is :worker(id) {
     @center = world.position_of(id)
@@ -86,7 +86,7 @@ fn drift_toward_queue(world: World, floor: Floor, real_seconds: F32) -> Vec2 {
 }
 
 pub fn write_caption(world: World) {
-  if stage.pointed_at is some(point) {
+  if aim.pointed_at is some(point) {
     @caption = stories.of_floor(world.traffic, space.nearest_bay(point).floor)
   } else if @subject is :worker(id) {
     @caption = stories.of_worker(world.traffic, id)

@@ -1,18 +1,52 @@
 // The marker, which is the keyboard's pointer. It's always in one bay of the tower.
 import ../picture/space
 import ../rules/tower { Bay, columns, street, top_floor }
+import ./aim
+import ./board
 import ./camera { Camera }
+import ./viewpoint
 
 const stride_with_shift = 10
 
-pub fn first_place(camera: Camera) -> Bay {
+// Returns whether the key was one of the marker's.
+pub fn steer(key: KeyEvent) -> Bool {
+  if key.key == "Enter" {
+    if not key.repeat { press_enter() }
+    return true
+  }
+
+  bay = aim.marked else return false
+  aim.mark(moved(bay, key) else return false)
+  true
+}
+
+pub fn keep_in_view() {
+  if aim.marked is some(bay) { viewpoint.center_on(space.middle_of(bay)) }
+}
+
+// Enter brings the marker out. After that it clicks, or sets one end of a stroke.
+fn press_enter() {
+  if aim.marked is none {
+    aim.mark(first_place(viewpoint.camera))
+  } else if board.tool == :look {
+    aim.inspect()
+    aim.put_marker_away()
+  } else if board.tool.is_dragged() and not aim.is_drawing {
+    aim.begin_stroke()
+  } else {
+    aim.make_draft()
+    aim.end_stroke()
+  }
+}
+
+fn first_place(camera: Camera) -> Bay {
   if not camera.is_zoomed() { return Bay { floor: street, column: columns / 2 } }
   view = camera.view()
   space.nearest_bay(view.top_left + view.size / 2)
 }
 
 // It's none if the key isn't an arrow, or is part of one of the browser's shortcuts.
-pub fn moved(from: Bay, key: KeyEvent) -> Bay? {
+fn moved(from: Bay, key: KeyEvent) -> Bay? {
   if key.ctrl or key.alt or key.meta { return none }
   stride = if key.shift { stride_with_shift } else { 1 }
   (across, up) = match key.key {

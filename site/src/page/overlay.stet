@@ -5,9 +5,9 @@ import ../picture/palette
 import ../picture/shafts { area_of }
 import ../rules/bank { Footprint }
 import ../rules/tower { Floor }
+import ./aim
 import ./board
 import ./changes { Change }
-import ./stage
 
 const adding = rgb(0.5, 1.6, 0.9)
 const removing = rgb(2, 0.12, 0.16)
@@ -18,8 +18,8 @@ pub fn outlines() -> List<Mark> {
     found.push(Mark { area: area_of(bank.footprint), color: rgb(0.7, 0.7, 0.7) })
   }
 
-  if stage.draft is some(change) and preview(change) is some(mark) { found.push(mark) }
-  if stage.marked is some(bay) {
+  if aim.draft is some(change) and preview(change) is some(mark) { found.push(mark) }
+  if aim.marked is some(bay) {
     found.push(Mark {
       area: area_of(Footprint.between(bay, bay)),
       color: rgb(3, 3, 3),
