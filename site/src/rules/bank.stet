@@ -56,7 +56,12 @@ pub fn Bank.with_doors(self, doors: Doors) -> Bank {
 }
 
 // A stray door is one at a floor that the bank's shafts don't reach.
-pub fn Bank.without_stray_doors(self) -> Bank { @with_doors(@doors) }
+pub fn Bank.without_stray_doors(self) -> Bank {
+  claim (result.number, result.kind, result.footprint) == (@number, @kind, @footprint)
+  claim every floor: Floor { result.stops_at(floor) == @stops_at(floor) }
+
+  @with_doors(@doors)
+}
 
 pub spec fn Bank.has_no_stray_doors(self) -> Bool {
   every floor in 0..tower.levels { @footprint.spans(floor) or not @doors[floor] }

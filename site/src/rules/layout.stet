@@ -93,7 +93,14 @@ pub fn Layout.bank_at(self, bay: Bay) -> read Bank? {
 
 pub fn Layout.bank(self, number: Size) -> read Bank? { @banks[try @place_of(number)] }
 
-fn Layout.place_of(self, number: Size) -> Size? { @banks.find_where(bank => bank.number == number) }
+fn Layout.place_of(self, number: Size) -> Size? {
+  claim match result {
+    some(place) => place < @banks.size and @banks[place].number == number
+    none => @banks.all(bank => bank.number != number)
+  }
+
+  @banks.find_where(bank => bank.number == number)
+}
 
 // What has become of a bank from another layout.
 pub fn Layout.version_of(self, former: Bank) -> read Bank? {
