@@ -1,6 +1,6 @@
 import test_tabs { BrowserTab, becomes_true, css, role, wait }
 import ../standings { compare, figures_of, finish_trials, names, sky_lobbies, untried }
-import ../visitor { click_at, figures, middle_of, open_page }
+import ../visitor { choose_blueprint, click_at, figures, middle_of, open_page, press_keys }
 
 with test_tabs
 
@@ -27,6 +27,21 @@ test "on a first visit, Compare tries the present tower first, and comes to show
 
   tab.click(css(".standings th button", text: "Mean journey"))
   expect names(tab) == ["No transfers", "Present tower", "Sky lobbies", "Relay", "Empty shell"]
+}
+
+test "the example in README.md runs as shown" {
+  set_time_limit(300s)
+  tab = open_page(1280, 800)
+  choose_blueprint(tab, "Empty shell")
+  press_keys(tab, ["2", "enter", "enter", "shift+up", "shift+up", "right", "right"])
+  expect tab.texts(css(".stage-note")) == ["3 cars from the street to 20: takes 240 desks"]
+  press_keys(tab, ["enter"])
+  expect figures(tab, "Desks")[0] == "4,880"
+
+  compare(tab)
+  expect names(tab)[0] == "Present tower"
+  expect figures_of(tab, "Present tower") == "4,664 | 216 | 4m 34s | 19m 04s | 20m 01s | 5m 09s"
+  expect tab.texts(css("tr:has(.present) .beaten")) == ["Beaten by Sky lobbies"]
 }
 
 test "trials leave the tower that's being watched as it was" {

@@ -34,6 +34,12 @@ test "a name's length is in characters as they're seen" {
   expect designs.keep(character.repeat(41), Layout()) fails :too_long
 }
 
+test "a name can look blank, or look like another" {
+  var designs = Designs()
+  for name in ["\u{200b}", "Sky  lobbies"] { designs.keep(name, Layout()) }
+  expect names(designs) == ["\u{200b}", "Sky  lobbies"]
+}
+
 test "a design can be renamed to its own name in another case, but not to another's" {
   var designs = Designs()
   for name in ["One", "Two"] { designs.keep(name, Layout()) }
