@@ -4,7 +4,9 @@ import test_tabs { BrowserTab, css, wait }
 import ../rules/bank { Footprint }
 import ../rules/samples { with_banks, with_lobby }
 import ../standings { keep_as, names }
-import ../visitor { choose_blueprint, click_at, draw_local, figures, middle_of, open_card, open_page }
+import ../visitor {
+  choose_blueprint, click_at, draw_local, figures, middle_of, open_card, open_page,
+}
 
 with test_tabs
 

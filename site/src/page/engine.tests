@@ -1,5 +1,8 @@
 import test_tabs { BrowserTab, becomes_true, css, role, wait }
-import ../visitor { choose_blueprint, click_at, draw_local, figures, middle_of, number_in, open_card, open_on_phone, open_page, point_at, press_keys }
+import ../visitor {
+  choose_blueprint, click_at, draw_local, figures, middle_of, number_in, open_card, open_on_phone,
+  open_page, point_at, press_keys,
+}
 import ./tools { Tool }
 
 with test_tabs

@@ -2,7 +2,9 @@ import json
 import test_tabs { BrowserTab, becomes_true, css, role, wait }
 import ../rules/samples { with_two_car_local }
 import ../standings { figures_of, finish_trials }
-import ../visitor { choose_blueprint, drag, let_go, middle_of, open_on_phone, open_page, point_at, press_keys, tap_at }
+import ../visitor {
+  choose_blueprint, drag, let_go, middle_of, open_on_phone, open_page, point_at, press_keys, tap_at,
+}
 
 with test_tabs
 

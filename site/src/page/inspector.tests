@@ -6,7 +6,10 @@ import ../rules/blueprints { Blueprint }
 import ../rules/layout { Layout }
 import ../rules/samples { with_two_car_local }
 import ../standings { compare, figures_of, keep_as, names, raised_f }
-import ../visitor { choose_blueprint, click_at, click_pixel, draw_local, figures, middle_of, open_card, open_on_phone, open_page, picture, swipe, tap_pixel }
+import ../visitor {
+  choose_blueprint, click_at, click_pixel, draw_local, figures, middle_of, open_card, open_on_phone,
+  open_page, picture, swipe, tap_pixel,
+}
 
 with test_tabs
 

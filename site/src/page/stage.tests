@@ -4,7 +4,10 @@ import shading { vec2 }
 import test_tabs { BrowserTab, css, wait }
 import ../rules/blueprints { Blueprint }
 import ../rules/tower { Bay }
-import ../visitor { choose_blueprint, click_at, drag, figures, let_go, middle_of, number_in, open_on_phone, open_page, picture, point_at, press_keys, swipe, tap_at, tap_pixel }
+import ../visitor {
+  choose_blueprint, click_at, drag, figures, let_go, middle_of, number_in, open_on_phone, open_page,
+  picture, point_at, press_keys, swipe, tap_at, tap_pixel,
+}
 import ./tools { Stroke, Tool }
 
 with test_tabs

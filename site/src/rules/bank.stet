@@ -99,19 +99,20 @@ pub fn doors_where(has_door: fn(Floor) -> Bool) -> Doors {
 // Numbers are reused, so a number alone doesn't tell. Three things can outlast a change of layout,
 // and each has its own test, since each needs something different of its bank.
 
-// A walker needs only to find that letter where they were going. They haven't called yet, so its
-// kind and its ends may have changed, as long as it still has the doors that they want.
+// A walker (Traffic.planned_leg) needs only to find that letter where they were going. They haven't
+// called yet, so its kind and its ends may have changed, if it still has the doors that they want.
 pub fn Bank.is_found_at(self, number: Size, shafts: Footprint) -> Bool {
   @number == number and @footprint.overlaps(shafts)
 }
 
-// A card and a day's record are about one service, so it also has to run as it did.
+// A card and a day's record (Layout.version_of) are about one service, so it also has to run as it
+// did.
 pub fn Bank.is_version_of(self, former: Bank) -> Bool {
   @is_found_at(former.number, former.footprint) and @runs_like(former)
 }
 
-// A car needs its own shaft, and no other will do. It doesn't mind another letter, as when another
-// design has that very shaft, unless the top has moved too.
+// A car (Lift.belongs_in) needs its own shaft, and no other will do. It doesn't mind another
+// letter, as when another design has that very shaft, unless the top has moved too.
 pub fn Bank.has_shaft_of(self, former: Bank, column: Column) -> Bool {
   @runs_like(former) and @footprint.left <= column <= @footprint.right
 }
